@@ -1,0 +1,127 @@
+// The things that a person lists. Lengths are in millimeters and weights are in grams.
+import json { Json }
+
+pub type Id = Int
+pub type Units = Int where 1 <= it <= 60, "Enter a whole number from 1 to 60."
+pub type Depth = Int where 1 <= it <= 2000
+pub type Allowance = Int where 0 <= it <= 1000
+pub type CableLength = Int where 1 <= it <= 100_000
+pub type Grams = Int where 0 <= it <= 500_000
+pub type Watts = Int where 0 <= it <= 50_000, "Enter a whole number from 0 to 50,000."
+pub type Count = Int where 1 <= it <= 999, "Enter a whole number from 1 to 999."
+pub type Cords = Int where 1 <= it <= 2
+
+pub data Rack is Json {
+  units: Units = 18,
+  // From the front rails to the rear rails.
+  depth: Depth = 800,
+  // The room for plugs and air between two devices that are mounted back to back.
+  clearance: Allowance = 100,
+  // What every cable needs beyond its path, for bends and plugs.
+  spare: Allowance = 150,
+}
+
+// A strip on the post stands upright beside the rails, and takes no rack unit.
+pub type Face = front | rear | post
+pub Face is Json
+
+pub table Mounting | label: Str {
+  front            | "Front rails"
+  either           | "Front or rear rails"
+  rear             | "Rear rails"
+  post             | "Upright on the rear post"
+}
+
+pub Mounting is Json
+
+pub table allows(mounting: Mounting, face: Face) -> Bool {
+  :front or :either | :front => true
+  :rear or :either  | :rear  => true
+  :post             | :post  => true
+  _                 | _      => false
+}
+
+// A side of the device itself, whichever way round it's mounted.
+pub table Panel | label: Str {
+  faceplate     | "On its faceplate"
+  back          | "On its back"
+}
+
+pub Panel is Json
+
+// This only decides how a device is drawn.
+pub table Look | label: Str {
+  server       | "Server"
+  storage      | "Drive bays"
+  network      | "Switch or router"
+  patch        | "Patch panel"
+  shelf        | "Shelf"
+  battery      | "UPS"
+  strip        | "Power strip"
+}
+
+pub Look is Json
+
+pub data Draw is Json { watts: Watts, cords: Cords = 1 }
+pub data Supply is Json { circuit: Id, outlets: Count, rating: Watts }
+
+// A power strip or a UPS is a device that supplies power. The code calls both of them strips.
+pub type Role = passive | draws(Draw) | supplies(Supply)
+pub Role is Json
+
+pub data Device is Json {
+  key id: Id,
+  name: Text,
+  look: Look = :server,
+  height: Units = 1,
+  depth: Depth = 300,
+  weight: Grams = 0,
+  heat: Watts = 0,
+  mounting: Mounting = :front,
+  slides: Bool = false,
+  // Where its data ports and outlets are. Its own power cords always go in at the back.
+  ports: Panel = :back,
+  role: Role = :passive,
+}
+
+pub fn Device.watts(self) -> Watts {
+  if @role is :draws(draw) { draw.watts } else { 0 }
+}
+
+pub fn Device.cords(self) -> Int {
+  if @role is :draws(draw) { draw.cords } else { 0 }
+}
+
+pub fn Device.supply(self) -> Supply? {
+  if @role is :supplies(supply) { supply } else { none }
+}
+
+pub table CableKind | label: Str {
+  ethernet          | "Ethernet"
+  dac               | "SFP+ DAC"
+  fiber             | "Fiber"
+  sas               | "SAS"
+  usb               | "USB"
+  video             | "Video"
+  coax              | "Coax"
+  power             | "Power"
+}
+
+pub CableKind is Json
+
+pub type Color = black | gray | white | blue | green | yellow | orange | red | purple
+pub Color is Json
+
+// Some cables that the person owns, which are all alike.
+pub data Bundle is Json {
+  key id: Id,
+  kind: CableKind,
+  length: CableLength,
+  color: Color = :black,
+  count: Count = 1,
+}
+
+// A data connection between two devices.
+pub data Link is Json { key id: Id, from: Id, to: Id, kind: CableKind }
+
+pub data Circuit is Json { key id: Id, name: Text, limit: Watts }

@@ -54,6 +54,16 @@ pub fn Layout.mount(edit self, item: Mounted) -> Bool {
   true
 }
 
+pub spec fn keeps_bolts(before: Layout, after: Layout) -> Bool {
+  every id, item in before.mounted { not item.is_bolted or after.mounted.get(id) == item }
+}
+
+pub fn Layout.only_bolted(self) -> Layout {
+  claim keeps_bolts(self, result) and result.rack == @rack
+
+  Layout { rack: @rack, mounted: @mounted.filter((_, item) => item.is_bolted) }
+}
+
 spec fn takes_unit(item: Mounted, unit: Int) -> Bool {
   item.spot.face != :post and item.spot.unit <= unit < item.spot.unit + item.device.height
 }

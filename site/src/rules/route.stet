@@ -1,0 +1,89 @@
+// The path that a cable takes, and how long it has to be.
+//
+// A cable leaves the middle of a panel, runs across to the side of the rack, up or down and forward
+// or back along that side, and across again to the other panel.
+import ./gear { Panel, Rack }
+import ./layout { Mounted }
+
+// Half of the opening between the rails of a 19-inch rack.
+const half_width = 225
+
+// A rack unit is 44.45 mm high.
+const half_unit_in_microns = 22_225
+
+pub data End { item: Mounted, panel: Panel }
+
+pub data Route { across: Int, vertical: Int, lengthwise: Int, slide: Int, spare: Int }
+
+pub fn Route.length(self) -> Int { @across + @vertical + @lengthwise + @slide + @spare }
+
+// How far the middle of a device is above the bottom of the rack, in halves of a unit.
+pub fn middle(item: Mounted) -> Int { 2 * (item.spot.unit - 1) + item.device.height }
+
+// How far behind the front rails a cable is plugged in.
+pub fn End.setback(self, rack: Rack) -> Int {
+  behind_faceplate = if @panel == :back { @item.device.depth } else { 0 }
+  match @item.spot.face {
+    :front => behind_faceplate
+    :rear => rack.depth - behind_faceplate
+    :post => rack.depth
+  }
+}
+
+// A device on sliding rails comes out by its own depth.
+fn End.travel(self) -> Int {
+  if @item.device.slides { @item.device.depth } else { 0 }
+}
+
+// An upright strip is at the side already, but its outlets run half its length from its middle.
+fn End.reach(self) -> Int {
+  if @item.spot.face == :post { millimeters(@item.device.height) } else { half_width }
+}
+
+fn millimeters(half_units: Int) -> Int { (half_units * half_unit_in_microns).ceil_div(1000) }
+
+// Neighbors that stay put and have their ports side by side, as a switch and a patch panel do, are
+// joined directly.
+pub fn is_direct(from: End, to: End) -> Bool {
+  from.panel == :faceplate
+    and to.panel == :faceplate
+    and from.item.spot.face == to.item.spot.face
+    and from.item.spot.face != :post
+    and not from.item.device.slides
+    and not to.item.device.slides
+    and layout.are_stacked(from.item, to.item)
+}
+
+pub fn between(rack: Rack, from: End, to: End) -> Route {
+  Route {
+    across: if is_direct(from, to) { 0 } else { from.reach() + to.reach() },
+    vertical: millimeters((middle(from.item) - middle(to.item)).abs()),
+    lengthwise: (from.setback(rack) - to.setback(rack)).abs(),
+    slide: from.travel() + to.travel(),
+    spare: rack.spare,
+  }
+}
+
+spec fn can_slide(end: End, pulled: Int) -> Bool {
+  pulled == 0 or (end.item.device.slides and 0 <= pulled <= end.item.device.depth)
+}
+
+// Where a plug is once its device has been pulled out, worked out without `setback`.
+spec fn plug_position(rack: Rack, end: End, pulled: Int) -> Int {
+  match (end.item.spot.face, end.panel) {
+    (:front, :faceplate) => -pulled
+    (:front, :back) => end.item.device.depth - pulled
+    (:rear, :faceplate) => rack.depth + pulled
+    (:rear, :back) => rack.depth - end.item.device.depth + pulled
+    (:post, _) => rack.depth
+  }
+}
+
+// However far either device is slid out, the cable still covers its path with its spare left over.
+pub proof fn sliding_pulls_no_plug(rack: Rack, from: End, to: End, from_out: Int, to_out: Int) {
+  require can_slide(from, from_out) and can_slide(to, to_out)
+
+  spec path = between(rack, from, to)
+  spec apart = plug_position(rack, from, from_out) - plug_position(rack, to, to_out)
+  claim path.length() >= path.across + path.vertical + max(apart, -apart) + rack.spare
+}

@@ -1,0 +1,100 @@
+// Which strip each device is plugged into, and the rule that nothing is overloaded.
+import ./gear { Circuit, Id, Supply, Watts }
+
+pub data Strip { id: Id, supply: Supply }
+
+// A device's draw, and the strips that its one or two cords go to. Either cord may have to carry
+// all of it, so the whole draw counts once on each strip and on each circuit that it touches.
+pub data Feed { watts: Watts, first: Strip, second: Strip? = none }
+
+pub fn Feed.strips(self) -> List<Strip> {
+  if @second is some(second) { [@first, second] } else { [@first] }
+}
+
+fn Feed.watts_on_circuit(self, circuit: Id) -> Int {
+  if @first.supply.circuit == circuit or @second?.supply.circuit == circuit { @watts } else { 0 }
+}
+
+fn Feed.cords_in(self, strip: Id) -> Int {
+  (if @first.id == strip { 1 } else { 0 }) + (if @second?.id == strip { 1 } else { 0 })
+}
+
+fn Feed.watts_on_strip(self, strip: Id) -> Int {
+  if @cords_in(strip) > 0 { @watts } else { 0 }
+}
+
+// Whether one tripped breaker would cut both of its cords.
+pub fn Feed.doubles_up(self) -> Bool { @second?.supply.circuit == @first.supply.circuit }
+
+pub fn circuit_load(feeds: Map<Id, Feed>, circuit: Id) -> Int {
+  feeds.values().sum(feed => feed.watts_on_circuit(circuit))
+}
+
+pub fn strip_load(feeds: Map<Id, Feed>, strip: Id) -> Int {
+  feeds.values().sum(feed => feed.watts_on_strip(strip))
+}
+
+pub fn outlets_used(feeds: Map<Id, Feed>, strip: Id) -> Int {
+  feeds.values().sum(feed => feed.cords_in(strip))
+}
+
+// `feeds` is keyed by the id of the device that's fed.
+pub type Power {
+  pub readonly circuits: List<Circuit>,
+  pub readonly strips: List<Strip>,
+  pub readonly feeds: Map<Id, Feed>,
+}
+  claim every circuit in @circuits { circuit_load(@feeds, circuit.id) <= circuit.limit }
+  claim every strip in @strips { strip_load(@feeds, strip.id) <= strip.supply.rating }
+  claim every strip in @strips { outlets_used(@feeds, strip.id) <= strip.supply.outlets }
+  // No load escapes those limits by being on a strip or a circuit that isn't listed.
+  claim every _, feed in @feeds { is_listed(@circuits, @strips, feed.first) }
+  claim every _, feed in @feeds {
+    if feed.second is some(second) { is_listed(@circuits, @strips, second) }
+  }
+
+fn is_listed(circuits: [Circuit], strips: [Strip], strip: Strip) -> Bool {
+  strips.has(strip) and circuits.any(circuit => circuit.id == strip.supply.circuit)
+}
+
+pub fn Power.new(take circuits: List<Circuit>, take strips: List<Strip>) -> Power {
+  Power { circuits, strips, feeds: Map() }
+}
+
+// Plugs in a device's next cord. Returns false, and changes nothing, if that would break a limit.
+pub fn Power.plug(edit self, device: Id, watts: Watts, strip: Strip) -> Bool {
+  claim @circuits == old @circuits and @strips == old @strips
+  claim if not result { identical(self, old self) }
+  claim if result {
+    @feeds.get(device) is some(fed) and fed.watts == watts and (fed.second else fed.first) == strip
+  }
+
+  claim every id: Id { id == device or @feeds.get(id) == (old @feeds).get(id) }
+
+  var feed = Feed { watts, first: strip }
+  var added_to_circuit: Int = watts, added_to_strip: Int = watts
+  if @feeds.get(device) is some(before) {
+    if before.second is not none or before.watts != watts { return false }
+    feed = Feed { ..before, second: strip }
+    added_to_circuit -= before.watts_on_circuit(strip.supply.circuit)
+    added_to_strip -= before.watts_on_strip(strip.id)
+  }
+
+  if not @can_take(strip, added_to_strip, added_to_circuit) { return false }
+  @feeds[device] = feed
+  true
+}
+
+fn Power.can_take(self, strip: Strip, added_to_strip: Int, added_to_circuit: Int) -> Bool {
+  load = circuit_load(@feeds, strip.supply.circuit) + added_to_circuit
+  is_listed(@circuits, @strips, strip)
+    and outlets_used(@feeds, strip.id) < strip.supply.outlets
+    and strip_load(@feeds, strip.id) + added_to_strip <= strip.supply.rating
+    and @circuits.all(circuit => circuit.id != strip.supply.circuit or load <= circuit.limit)
+}
+
+// How full a circuit is, as a whole percentage that's rounded up.
+pub fn Power.percent_used(self, circuit: Circuit) -> Int {
+  if circuit.limit == 0 { return 0 }
+  (circuit_load(@feeds, circuit.id) * 100).ceil_div(circuit.limit)
+}

@@ -1,0 +1,42 @@
+const left = Strip { id: 10, supply: Supply { circuit: 1, outlets: 3, rating: 1000 } }
+const also_left = Strip { id: 11, supply: Supply { circuit: 1, outlets: 3, rating: 100 } }
+const right = Strip { id: 12, supply: Supply { circuit: 2, outlets: 3, rating: 1000 } }
+const unwired = Strip { id: 13, supply: Supply { circuit: 9, outlets: 3, rating: 1000 } }
+
+fn basement() -> Power {
+  Power(
+    [Circuit { id: 1, name: "Left", limit: 500 }, Circuit { id: 2, name: "Right", limit: 300 }],
+    [left, also_left, right, unwired],
+  )
+}
+
+test "a circuit fills to its limit across its strips, and no further" {
+  var power = basement()
+  expect power.plug(1, 450, left)
+  expect not power.plug(2, 51, also_left)
+  expect power.plug(2, 50, also_left)
+  expect power.circuits.map(circuit => power.percent_used(circuit)) == [100, 0]
+}
+
+test "a strip is held to its rating and its outlets, and needs a circuit" {
+  var power = basement()
+  expect not power.plug(1, 101, also_left) and power.plug(1, 100, also_left)
+  expect power.plug(2, 1, right) and power.plug(2, 1, right) and power.plug(3, 1, right)
+  expect not power.plug(4, 1, right)
+  expect not power.plug(4, 1, unwired)
+}
+
+test "a device with two cords counts in full on both circuits" {
+  var power = basement()
+  expect power.plug(1, 301, left) and not power.plug(1, 301, right)
+  expect power.plug(2, 100, left) and power.plug(2, 100, right)
+  expect (circuit_load(power.feeds, 1), circuit_load(power.feeds, 2)) == (401, 100)
+  expect not power.feeds[2].doubles_up()
+}
+
+test "two cords on one circuit count once, and there's no third" {
+  var power = basement()
+  expect power.plug(1, 400, left) and power.plug(1, 400, left) and not power.plug(1, 400, left)
+  expect circuit_load(power.feeds, 1) == 400 and outlets_used(power.feeds, left.id) == 2
+  expect power.feeds[1].doubles_up()
+}

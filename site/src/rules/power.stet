@@ -86,11 +86,15 @@ pub fn Power.plug(edit self, device: Id, watts: Watts, strip: Strip) -> Bool {
 }
 
 fn Power.can_take(self, strip: Strip, added_to_strip: Int, added_to_circuit: Int) -> Bool {
-  load = circuit_load(@feeds, strip.supply.circuit) + added_to_circuit
+  on_circuit = circuit_load(@feeds, strip.supply.circuit) + added_to_circuit
+  on_strip = strip_load(@feeds, strip.id) + added_to_strip
+  cords = outlets_used(@feeds, strip.id) + 1
+
   is_listed(@circuits, @strips, strip)
-    and outlets_used(@feeds, strip.id) < strip.supply.outlets
-    and strip_load(@feeds, strip.id) + added_to_strip <= strip.supply.rating
-    and @circuits.all(circuit => circuit.id != strip.supply.circuit or load <= circuit.limit)
+    and @circuits.all(it => it.id != strip.supply.circuit or on_circuit <= it.limit)
+    and @strips.all(
+      it => it.id != strip.id or (on_strip <= it.supply.rating and cords <= it.supply.outlets)
+    )
 }
 
 // How full a circuit is, as a whole percentage that's rounded up.

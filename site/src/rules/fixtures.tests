@@ -1,6 +1,9 @@
 // Short ways to write gear in the rules' tests.
-import ./gear { Depth, Device, Face, Id, Rack, Units }
+import ./gear {
+  Bundle, Circuit, Cords, Count, Depth, Device, Draw, Face, Id, Link, Rack, Supply, Units, Watts,
+}
 import ./layout { Layout, Mounted, Spot }
+import ./project { Placement, Project }
 
 pub fn box(id: Id, height: Units = 1, depth: Depth = 600) -> Device {
   Device { id, name: "Box {id}", height, depth, mounting: :either }
@@ -17,4 +20,66 @@ pub fn racked(items: [Mounted], units: Units = 12) -> Layout {
   }
 
   filled
+}
+
+pub fn drawing(id: Id, watts: Watts, cords: Cords = 1) -> Device {
+  Device { ..box(id), role: :draws(Draw { watts, cords }) }
+}
+
+pub fn strip(id: Id, circuit: Id, outlets: Count = 8) -> Device {
+  Device { ..box(id), look: :strip, role: :supplies(Supply { circuit, outlets, rating: 2000 }) }
+}
+
+pub fn circuit(id: Id, limit: Watts) -> Circuit { Circuit { id, name: "Circuit {id}", limit } }
+
+pub fn placed(items: [Mounted], circuits: List<Circuit> = []) -> Project {
+  Project {
+    rack: Rack { units: 12 },
+    devices: items.map(item => item.device),
+    circuits,
+    placements: Map.of(
+      items,
+      it => (it.device.id, Placement { spot: it.spot, is_bolted: it.is_bolted }),
+    ),
+  }
+}
+
+// A rack that's small enough to work out by hand. Its cables need these lengths, rounded up, in mm:
+//
+//     Server to Switch    450 across + 201 up + 700 along + 700 slide + 150 spare = 2201
+//     Server to Strip A   450 across + 112 up + 100 along + 700 slide + 150 spare = 1512
+//     Server to Strip B   450 across + 201 up + 100 along + 700 slide + 150 spare = 1601
+//     Switch to Strip B   450 across +   0 up + 600 along +   0 slide + 150 spare = 1200
+pub fn small() -> Project {
+  server = Device {
+    ..drawing(1, 300, cords: 2),
+    name: "Server",
+    height: 2,
+    depth: 700,
+    weight: 20_000,
+    heat: 300,
+    slides: true,
+    mounting: :front,
+  }
+
+  switch = Device {
+    ..drawing(2, 50),
+    name: "Switch",
+    depth: 200,
+    weight: 3000,
+    heat: 40,
+    ports: :faceplate,
+  }
+
+  strip_a = Device { ..strip(3, 1), name: "Strip A", depth: 100, weight: 1000, ports: :faceplate }
+  strip_b = Device { ..strip(4, 2), name: "Strip B", depth: 100, weight: 1000, ports: :faceplate }
+  items = [at(server, 3), at(switch, 8), at(strip_a, 1, face: :rear), at(strip_b, 8, face: :rear)]
+  Project {
+    ..placed(items, circuits: [circuit(1, 1000), circuit(2, 500)]),
+    links: [Link { id: 1, from: 1, to: 2, kind: :ethernet }],
+    cables: [
+      Bundle { id: 1, kind: :ethernet, length: 2100, color: :blue },
+      Bundle { id: 2, kind: :power, length: 1800, count: 2 },
+    ],
+  }
 }

@@ -1,0 +1,49 @@
+import ./fixtures { at, box, circuit, drawing, placed, small, strip }
+
+fn loads(planned: Plan) -> List<Int> {
+  planned.power.circuits.map(it => power.circuit_load(planned.power.feeds, it.id))
+}
+
+test "every link and cord of a small rack has the run that was worked out by hand" {
+  planned = Plan.of(small())
+  runs = planned.wiring.runs.map(
+    run => (run.need.from.item.device.id, run.need.to.item.device.id, run.length)
+  )
+  expect runs == [(1, 2, 2201), (1, 4, 1601), (1, 3, 1512), (2, 4, 1200)]
+  expect planned.wiring.runs.map(run => run.cable is none) == [true, false, false, true]
+  expect loads(planned) == [300, 350]
+}
+
+test "a plan that's saved comes back the same" {
+  planned = Plan.of(small())
+  expect Plan.of(Project { ..small(), placements: planned.placements() }) == planned
+}
+
+test "of two devices saved in one spot, the bolted one stays" {
+  planned = Plan.of(placed([at(box(1), 1), at(box(2), 1, is_bolted: true)]))
+  expect planned.layout.mounted.keys() == [2]
+}
+
+test "a wish for a strip is granted unless it would overload the circuit" {
+  items = [at(drawing(1, 300), 1), at(drawing(2, 200), 2), at(strip(3, 1), 3), at(strip(4, 2), 4)]
+  var saved = placed(items, circuits: [circuit(1, 1000), circuit(2, 500)])
+  saved.placements[1].strips = [4]
+  saved.placements[2].strips = [4]
+  expect loads(Plan.of(saved)) == [0, 500]
+  saved.circuits[1].limit = 499
+  expect loads(Plan.of(saved)) == [200, 300]
+}
+
+test "a second cord doesn't take the last outlet from a device that has none" {
+  items = [at(drawing(1, 300, cords: 2), 1), at(drawing(2, 10), 2), at(strip(3, 1, outlets: 2), 3)]
+  planned = Plan.of(placed(items, circuits: [circuit(1, 1000)]))
+  expect [1, 2].map(id => plugging.cords_plugged(planned.power, id)) == [1, 1]
+}
+
+test "a device on the floor gets no cable, and a strip there feeds nothing" {
+  var saved = small()
+  saved.placements.retain((id, _) => id is 1 | 3)
+  planned = Plan.of(saved)
+  expect planned.wiring.runs.map(run => run.need.to.item.device.id) == [3, 3]
+  expect loads(planned) == [300, 0]
+}

@@ -1,0 +1,98 @@
+// Choosing a strip for each power cord. Power turns down any choice that would break a limit.
+import ./gear { Circuit, Device, Id }
+import ./layout { Layout }
+import ./power { Power, Strip }
+
+// For each device, the strips that it would like its cords to go to.
+pub type Wishes = Map<Id, List<Id>>
+
+// Whether the loads and the strips are those of the devices that are really in the rack.
+pub spec fn is_for(supplied: Power, current: Layout) -> Bool {
+  (every strip in supplied.strips { is_racked(current, strip) })
+    and (every id, feed in supplied.feeds {
+      current.mounted.has(id) and current.mounted[id].device.watts() == feed.watts
+    })
+}
+
+spec fn is_racked(current: Layout, strip: Strip) -> Bool {
+  current.mounted.has(strip.id) and current.mounted[strip.id].device.supply() == strip.supply
+}
+
+// Every device gets its first cord before any gets a second, so that a backup never takes the only
+// outlet that another device could have had.
+pub fn plug_in(current: Layout, circuits: [Circuit], wishes: Wishes) -> Power {
+  claim result.circuits == circuits and is_for(result, current)
+
+  var supplied = Power(circuits, strips_of(current))
+  hungriest_first =
+    current.mounted.values().map(item => item.device).sorted_by(it => (-it.watts(), it.id))
+  for cord in 0..2 {
+    invariant is_for(supplied, current) and supplied.circuits == circuits
+
+    for device in hungriest_first {
+      invariant is_for(supplied, current) and supplied.circuits == circuits
+
+      if is_next_cord(supplied, device, cord)
+          and wished_strip(supplied, wishes, device.id, cord) is some(strip) {
+        plug_into_one(edit supplied, current, device.id, [strip])
+      }
+    }
+
+    for device in hungriest_first {
+      invariant is_for(supplied, current) and supplied.circuits == circuits
+
+      if not is_next_cord(supplied, device, cord) { continue }
+      choices = best_first(supplied, device.id)
+      plug_into_one(edit supplied, current, device.id, choices)
+    }
+  }
+
+  supplied
+}
+
+fn is_next_cord(supplied: Power, device: Device, cord: Int) -> Bool {
+  cord < device.cords() and cords_plugged(supplied, device.id) == cord
+}
+
+// Plugs a cord into the first of the strips that can take it, if any can.
+fn plug_into_one(edit supplied: Power, current: Layout, device: Id, choices: [Strip]) {
+  proved require is_for(supplied, current)
+  claim is_for(supplied, current) and supplied.circuits == old supplied.circuits
+
+  watts = current.mounted[device].device.watts()
+  for strip in choices {
+    invariant identical(supplied, old supplied)
+
+    if supplied.plug(device, watts, strip) { return }
+  }
+}
+
+pub fn cords_plugged(supplied: Power, device: Id) -> Int {
+  feed = supplied.feeds.get(device) else return 0
+  if feed.second is none { 1 } else { 2 }
+}
+
+fn strips_of(current: Layout) -> List<Strip> {
+  claim every strip in result { is_racked(current, strip) }
+
+  var strips = List<Strip>()
+  for id, item in current.mounted {
+    if item.device.supply() is some(supply) { strips.push(Strip { id, supply }) }
+  }
+
+  strips.sorted_by(strip => strip.id)
+}
+
+fn wished_strip(supplied: Power, wishes: Wishes, device: Id, cord: Int) -> Strip? {
+  wished = try (try wishes.get(device)).get(cord)
+  supplied.strips.first_where(strip => strip.id == wished)
+}
+
+// A second cord is best on another circuit. After that, the emptiest circuit comes first.
+fn best_first(supplied: Power, device: Id) -> List<Strip> {
+  taken = supplied.feeds.get(device)?.first.supply.circuit
+  supplied.strips.sorted_by(strip => {
+    circuit = supplied.circuits.first_where(it => it.id == strip.supply.circuit)
+    (taken == strip.supply.circuit, circuit.map(it => supplied.percent_used(it)) else 100)
+  })
+}

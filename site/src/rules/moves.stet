@@ -21,6 +21,17 @@ pub fn nearest_free(current: Layout, device: Device, wish: Spot, toward: Units =
   none
 }
 
+// Mounts each device that isn't in the rack yet as low as it will go, if there's room for it.
+pub fn mount_low(edit current: Layout, devices: [Device]) {
+  claim every id, item in old current.mounted { current.mounted.get(id) == item }
+
+  for device in devices {
+    if current.mounted.has(device.id) { continue }
+    spot = nearest_free(current, device, Spot { unit: 1 }) else continue
+    _ = current.mount(Mounted { device, spot })
+  }
+}
+
 pub fn move(current: Layout, id: Id, spot: Spot) -> Layout fails Refusal {
   require current.mounted.has(id)
   claim if succeeds {

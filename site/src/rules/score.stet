@@ -1,0 +1,94 @@
+// What's good and bad about a plan, beyond the rules that every plan keeps.
+import ./gear { Device, Watts }
+import ./layout { Layout, Mounted }
+import ./plan { Plan }
+import ./plugging
+import ./power { Power }
+import ./route
+
+// Two devices that each give off this much are better with a gap between them.
+pub const hot: Watts = 150
+
+// Each fault is priced by how many kilograms it would be worth lifting one unit higher to avoid it.
+table Fault                | price: F64 {
+  device_on_floor          | 1_000_000.0
+  device_without_power     | 100_000.0
+  second_cord_unplugged    | 2000.0
+  cords_on_one_circuit     | 500.0
+  cable_to_buy             | 100.0
+  hot_neighbors            | 60.0
+  percent_between_circuits | 3.0
+  meter_of_cable           | 1.0
+}
+
+pub fn on_floor(devices: [Device], current: Layout) -> List<Device> {
+  devices.filter(device => not current.mounted.has(device.id))
+}
+
+pub fn total_weight(current: Layout) -> Int {
+  current.mounted.values().sum(item => Int(item.device.weight))
+}
+
+pub fn total_heat(current: Layout) -> Int {
+  current.mounted.values().sum(item => Int(item.device.heat))
+}
+
+// The sum of each device's kilograms times the height of its middle in units.
+fn moment(current: Layout) -> F64 {
+  F64(current.mounted.values().sum(item => item.device.weight * route.middle(item))) / 2000.0
+}
+
+// How many units above the bottom of the rack its load is centered.
+pub fn center_of_weight(current: Layout) -> F64? {
+  grams = total_weight(current)
+  if grams == 0 { none } else { moment(current) * 1000.0 / F64(grams) }
+}
+
+// The pairs of hot devices that touch, each with the lower one first.
+pub fn hot_neighbors(current: Layout) -> List<(Mounted, Mounted)> {
+  items = current.mounted.values().filter(item => item.device.heat >= hot)
+  var pairs = List<(Mounted, Mounted)>()
+  for lower in items {
+    for upper in items {
+      if lower.top() + 1 == upper.spot.unit { pairs.push((lower, upper)) }
+    }
+  }
+
+  pairs
+}
+
+fn imbalance(supplied: Power) -> Int {
+  wired = supplied.circuits.filter(
+    circuit => supplied.strips.any(strip => strip.supply.circuit == circuit.id)
+  )
+  shares = wired.map(circuit => supplied.percent_used(circuit))
+  (shares.max() else 0) - (shares.min() else 0)
+}
+
+fn power_cost(planned: Plan) -> F64 {
+  var total = F64(imbalance(planned.power)) * Fault.percent_between_circuits.price
+  for id, item in planned.layout.mounted {
+    plugged = plugging.cords_plugged(planned.power, id)
+    if plugged < item.device.cords() {
+      total += if plugged == 0 {
+        Fault.device_without_power.price
+      } else {
+        Fault.second_cord_unplugged.price
+      }
+    }
+  }
+
+  doubled = planned.power.feeds.count((_, feed) => feed.doubles_up())
+  total + F64(doubled) * Fault.cords_on_one_circuit.price
+}
+
+// A lower cost is a better plan.
+pub fn cost(planned: Plan, device_count: Int) -> F64 {
+  meters = F64(planned.wiring.runs.sum(run => run.length)) / 1000.0
+  moment(planned.layout)
+    + power_cost(planned)
+    + F64(device_count - planned.layout.mounted.size) * Fault.device_on_floor.price
+    + F64(planned.wiring.missing()) * Fault.cable_to_buy.price
+    + F64(hot_neighbors(planned.layout).size) * Fault.hot_neighbors.price
+    + meters * Fault.meter_of_cable.price
+}

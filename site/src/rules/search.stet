@@ -1,0 +1,130 @@
+// Looks for a better plan by simulated annealing: it tries small random changes, and at first it
+// also keeps some that are worse, so as not to get stuck. Each try is a Plan, so none can break a
+// rule. It runs a step at a time, which lets the page draw in between.
+import random
+import ./gear { Device, Face, Id }
+import ./layout { Layout, Mounted, Spot, keeps_bolts }
+import ./moves
+import ./plan { Plan }
+import ./project { Project }
+import ./score
+
+// These are in the units of `score.cost`.
+const first_temperature = 120.0
+const last_temperature = 0.5
+
+data Scored { plan: Plan, cost: F64 }
+
+pub type Search {
+  saved: Project,
+  start: Scored,
+  current: Scored,
+  best: Scored,
+  rng: random.Rng,
+  pub readonly steps: Size,
+  pub readonly steps_taken: Int = 0,
+}
+  claim respects(@start.plan.layout, @current.plan.layout)
+  claim respects(@start.plan.layout, @best.plan.layout)
+
+// What's bolted down is where it was, and nothing has been taken out of the rack.
+spec fn respects(before: Layout, after: Layout) -> Bool {
+  keeps_bolts(before, after) and (every id, _ in before.mounted { after.mounted.has(id) })
+}
+
+pub fn Search.new(take saved: Project, seed: Int, steps: Size) -> Search {
+  start = scored(saved, Plan.of(saved))
+  var best = start
+  densest_first = saved.devices.sorted_by(device => -device.weight / device.height)
+  hardest_first = saved.devices.sorted_by(device => (-device.height, -device.depth))
+  for order in [densest_first, hardest_first] {
+    invariant respects(start.plan.layout, best.plan.layout)
+
+    packed = repack(start.plan.layout, order) else continue
+    candidate = scored(saved, Plan.around(saved, packed, Map()))
+    if candidate.cost < best.cost { best = candidate }
+  }
+
+  Search { saved, start, current: best, best, rng: random.new(seed), steps }
+}
+
+fn scored(saved: Project, take planned: Plan) -> Scored {
+  Scored { cost: score.cost(planned, saved.devices.size), plan: planned }
+}
+
+// Fills the rack from the bottom, around what's bolted. Returns none if that loses a device.
+fn repack(start: Layout, order: [Device]) -> Layout? {
+  claim if result is some(packed) { respects(start, packed) }
+
+  var packed = start.only_bolted()
+  moves.mount_low(edit packed, order)
+  if start.mounted.all((id, _) => packed.mounted.has(id)) { packed } else { none }
+}
+
+pub fn Search.best_plan(self) -> Plan { @best.plan }
+
+pub fn Search.has_improved(self) -> Bool { @best.cost < @start.cost }
+
+pub fn Search.is_done(self) -> Bool { @steps_taken >= @steps }
+
+pub fn Search.step(edit self) {
+  if @is_done() { return }
+  progress = F64(@steps_taken) / F64(@steps)
+  temperature = first_temperature * (last_temperature / first_temperature).pow(progress)
+  @steps_taken += 1
+
+  // The last quarter polishes the best plan, in case the search has wandered away from it.
+  if @steps_taken == @steps * 3 / 4 { @current = @best }
+
+  changed = neighbor(@saved, @current.plan, edit @rng) else return
+  candidate = scored(@saved, changed)
+  if candidate.cost < @best.cost { @best = candidate }
+  if @rng.float() < ((@current.cost - candidate.cost) / temperature).exp() { @current = candidate }
+}
+
+fn neighbor(saved: Project, planned: Plan, edit rng: random.Rng) -> Plan? {
+  claim if result is some(changed) { respects(planned.layout, changed.layout) }
+
+  if rng.chance(0.25) {
+    return Plan.around(saved, planned.layout, try replugged(planned, edit rng))
+  }
+
+  var moved = try with_one_moved(planned.layout, edit rng)
+  moves.mount_low(edit moved, saved.devices)
+  Plan.around(saved, moved, planned.wishes())
+}
+
+// Sends one cord to another strip, or has two cords trade strips.
+fn replugged(planned: Plan, edit rng: random.Rng) -> Map<Id, List<Id>>? {
+  var wishes = planned.wishes()
+  cords = wishes.map((id, strips) => List.filled_by(strips.size, cord => (id, cord))).flatten()
+  (device, cord) = try rng.choice(cords)
+  if rng.chance(0.5) {
+    wishes[device][cord] = (try rng.choice(planned.power.strips)).id
+  } else {
+    (other, other_cord) = try rng.choice(cords)
+    strip = wishes[device][cord]
+    wishes[device][cord] = wishes[other][other_cord]
+    wishes[other][other_cord] = strip
+  }
+
+  wishes
+}
+
+fn with_one_moved(current: Layout, edit rng: random.Rng) -> Layout? {
+  claim if result is some(moved) { respects(current, moved) }
+
+  item = try rng.choice(current.mounted.values().filter(it => not it.is_bolted))
+  spot = try random_spot(current, item, edit rng)
+  moves.move(current, item.device.id, spot) catch _ { return none }
+}
+
+// Half of the moves are short, since most good ones are.
+fn random_spot(current: Layout, item: Mounted, edit rng: random.Rng) -> Spot? {
+  face = try rng.choice(Face.all.filter(it => gear.allows(item.device.mounting, it)))
+  highest = current.rack.units - item.device.height + 1
+  reach = if rng.chance(0.5) { 2 } else { current.rack.units }
+  unit = rng.between(max(1, item.spot.unit - reach), min(highest, item.spot.unit + reach))
+  spot = Spot { unit, face }
+  if spot == item.spot { none } else { spot }
+}

@@ -25,3 +25,50 @@ pub fn Project.circuit(self, id: Id) -> Circuit? {
 }
 
 pub fn Project.is_bolted(self, id: Id) -> Bool { @placements.get(id)?.is_bolted else false }
+
+// This leaves room to count on from any id in a file that was written by hand.
+const highest_id = 1_000_000_000_000
+
+fn Project.id_lists(self) -> List<List<Id>> {
+  [
+    @devices.map(it => it.id),
+    @links.map(it => it.id),
+    @cables.map(it => it.id),
+    @circuits.map(it => it.id),
+  ]
+}
+
+pub fn Project.unused_id(self) -> Id { (@id_lists().flatten().max() else 0) + 1 }
+
+// Says what's wrong, if the records don't agree with one another.
+pub fn Project.flaw(self) -> Text? {
+  for ids in @id_lists() {
+    if Set.of(ids).size < ids.size or ids.any(id => id > highest_id) {
+      return "An id is repeated or too large."
+    }
+  }
+
+  for link in @links {
+    if link.from == link.to { return "Choose two different devices." }
+    if link.kind == :power {
+      return "Power cords are planned for you, and aren't connections."
+    }
+
+    if @device(link.from) is none or @device(link.to) is none {
+      return "A connection needs a device at each end."
+    }
+  }
+
+  for device in @devices {
+    if device.supply() is some(supply) and @circuit(supply.circuit) is none {
+      return "{device.name} would have no circuit. Plug it into another one first."
+    }
+  }
+
+  none
+}
+
+pub fn from_json(text: Str) -> Project? {
+  saved = try json.try_decode<Project>(text)
+  if saved.flaw() is none { saved } else { none }
+}

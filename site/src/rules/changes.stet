@@ -1,0 +1,138 @@
+// Every way in which a person can change a project.
+import ./gear { Bundle, Circuit, Count, Device, Id, Link, Rack }
+import ./layout { Layout, Mounted, Spot }
+import ./measure { System }
+import ./moves
+import ./plan { Plan }
+import ./project { Placement, Project }
+
+// A `put` replaces the record that has the same id, or else adds one.
+pub type Change =
+  | set_rack(Rack)
+  | set_system(System)
+  | put_device(Device)
+  | remove_device(Id)
+  | add_link(Link)
+  | remove_link(Id)
+  | add_cables(Bundle)
+  | remove_cable(bundle: Id)
+  | put_circuit(Circuit)
+  | remove_circuit(Id)
+  | move(device: Id, to: Spot)
+  | nudge(device: Id, is_up: Bool)
+  | bolt(device: Id, is_bolted: Bool)
+  | replug(device: Id, cord: Size, strip: Id)
+  | arrange(Map<Id, Placement>)
+
+// `reason` is a sentence for the person to read.
+pub data Refused { reason: Text }
+
+const gone = Refused { reason: "That device is no longer in the rack." }
+
+pub fn apply(before: Project, change: Change) -> Project fails Refused {
+  var after = before
+  match change {
+    :set_rack(rack) => after.rack = rack
+    :set_system(system) => after.system = system
+    :put_device(device) => put(edit after.devices, device, it => it.id)
+    :remove_device(id) => {
+      after.devices.retain(device => device.id != id)
+      after.links.retain(link => link.from != id and link.to != id)
+    }
+    :add_link(link) => after.links.push(link)
+    :remove_link(id) => after.links.retain(link => link.id != id)
+    :add_cables(bundle) => add_cables(edit after.cables, bundle)
+    :remove_cable(id) => remove_cable(edit after.cables, id)
+    :put_circuit(circuit) => put(edit after.circuits, circuit, it => it.id)
+    :remove_circuit(id) => after.circuits.retain(circuit => circuit.id != id)
+    :move(id, spot) => rearrange(edit after, id, current => moves.move(current, id, spot))
+    :nudge(id, is_up) => rearrange(edit after, id, current => moves.nudge(current, id, is_up))
+    :bolt(id, is_bolted) => {
+      if not after.placements.has(id) { fail gone }
+      after.placements[id].is_bolted = is_bolted
+    }
+    :replug(id, cord, strip) => replug(edit after, id, cord, strip)
+    :arrange(placements) => after.placements = placements
+  }
+
+  if after.flaw() is some(reason) { fail Refused { reason } }
+  settle(after)
+}
+
+// Finds room for the devices that have none, and records the plan that results. A loose device
+// that has lost its spot takes the nearest one that's free, but a bolted one is never moved.
+pub fn settle(take saved: Project) -> Project fails Refused {
+  planned = Plan.of(saved)
+  var current = planned.layout
+  for device in saved.devices {
+    placement = saved.placements.get(device.id) else continue
+    if current.mounted.has(device.id) { continue }
+    if placement.is_bolted {
+      fail Refused {
+        reason: "{device.name} would have to move, and it's bolted down. Unbolt it first.",
+      }
+    }
+
+    spot = moves.nearest_free(current, device, placement.spot) else continue
+    _ = current.mount(Mounted { device, spot })
+  }
+
+  moves.mount_low(edit current, saved.devices)
+  saved.placements = Plan.around(saved, current, planned.wishes()).placements()
+  saved
+}
+
+fn put<T: Copy + Owned>(edit items: List<T>, item: T, id_of: fn(T) -> Id) {
+  if items.find_where(it => id_of(it) == id_of(item)) is some(at) {
+    items[at] = item
+  } else {
+    items.push(item)
+  }
+}
+
+fn add_cables(edit cables: List<Bundle>, added: Bundle) fails Refused {
+  at = cables.find_where(
+    it => (it.kind, it.length, it.color) == (added.kind, added.length, added.color)
+  ) else return cables.push(added)
+  cables[at].count = Count.of(cables[at].count + added.count)
+    else fail Refused { reason: "There can be at most 999 of one cable." }
+}
+
+fn remove_cable(edit cables: List<Bundle>, bundle: Id) {
+  at = cables.find_where(it => it.id == bundle) else return
+  if cables[at].count > 1 { cables[at].count -= 1 } else { cables.remove(at) }
+}
+
+fn rearrange(edit saved: Project, id: Id, move: fn(Layout) -> Layout fails moves.Refusal)
+    fails Refused {
+  planned = Plan.of(saved)
+  item = planned.layout.mounted.get(id) else fail gone
+  moved = move(planned.layout) catch refusal {
+    fail Refused { reason: explain(item.device.name, refusal) }
+  }
+
+  saved.placements = Plan.around(saved, moved, planned.wishes()).placements()
+}
+
+fn explain(name: Str, refusal: moves.Refusal) -> Text {
+  match refusal {
+    :bolted => "{name} is bolted down. Unbolt it to move it."
+    :does_not_fit => "{name} can't be mounted there."
+    :blocked_by(other) => "{other} is bolted in the way."
+    :no_room => "There's no room to move {name} there."
+  }
+}
+
+// Moves one cord, but only if no other cord has to give way.
+fn replug(edit saved: Project, id: Id, cord: Size, strip: Id) fails Refused {
+  var wanted = Plan.of(saved).wishes()
+  if cord >= (wanted.get(id)?.size else 0) { fail gone }
+  wanted[id][cord] = strip
+  saved.placements[id].strips = wanted[id]
+  granted = Plan.of(saved).wishes()
+  if wanted.any((device, strips) => not (granted.get(device) else []).starts_with(strips)) {
+    fail Refused {
+      reason: "That strip has no free outlet, or it or its circuit would be overloaded.",
+    }
+  }
+}

@@ -1,0 +1,53 @@
+import json
+import ./fixtures { at, box, placed, small }
+import ./project
+
+fn unit_of(saved: Project, id: Id) -> Int? { saved.placements.get(id).map(it => Int(it.spot.unit)) }
+
+test "a new device takes the lowest free spot, or waits on the floor until there is one" {
+  var saved = apply(placed([at(box(1, height: 10), 1)]), :put_device(box(2, height: 2)))
+  saved = apply(saved, :put_device(box(3)))
+  expect unit_of(saved, 2) == 11 and unit_of(saved, 3) is none
+  expect unit_of(apply(saved, :remove_device(2)), 3) == 11
+}
+
+test "a smaller rack moves a loose device, but is refused for a bolted one" {
+  saved = placed([at(box(1), 12)])
+  expect unit_of(apply(saved, :set_rack(Rack { units: 6 })), 1) == 6
+  expect apply(apply(saved, :bolt(1, true)), :set_rack(Rack { units: 6 })) fails Refused { .. }
+}
+
+test "a bolted device that grows pushes a loose one aside" {
+  saved =
+    apply(placed([at(box(1), 2), at(box(2), 1, is_bolted: true)]), :put_device(box(2, height: 3)))
+  expect unit_of(saved, 1) == 4 and unit_of(saved, 2) == 1
+}
+
+test "nothing is left pointing at what has gone" {
+  expect apply(small(), :remove_device(2)).links.is_empty()
+  expect apply(small(), :remove_circuit(1)) fails Refused { .. }
+  expect apply(small(), :add_link(Link { id: 9, from: 1, to: 1, kind: :usb })) fails Refused { .. }
+  expect apply(small(), :add_link(Link { id: 9, from: 1, to: 7, kind: :usb })) fails Refused { .. }
+}
+
+test "cables that are alike are counted together, and go one at a time" {
+  var saved = apply(small(), :add_cables(Bundle { id: 9, kind: :power, length: 1800, count: 3 }))
+  expect saved.cables.map(it => Int(it.count)) == [1, 5]
+  saved = apply(apply(saved, :remove_cable(2)), :remove_cable(1))
+  expect saved.cables.map(it => Int(it.count)) == [4]
+}
+
+test "a cord moves to another strip only if that can take it as things are" {
+  var saved = apply(settle(small()), :replug(2, 0, 3))
+  expect saved.placements[2].strips == [3]
+  saved = apply(saved, :put_circuit(Circuit { id: 2, name: "Weak", limit: 349 }))
+  expect apply(saved, :replug(2, 0, 4)) fails Refused { .. }
+}
+
+test "a project reads back from its file, unless its records disagree" {
+  var saved = settle(small())
+  expect project.from_json(json.encode(saved)) == saved
+  saved.devices.push(box(1))
+  expect project.from_json(json.encode(saved)) is none
+  expect project.from_json("\{}") is none
+}

@@ -1,0 +1,16 @@
+// What the page's tests share.
+import json
+import test_tabs { BrowserTab, css, open_tab }
+import ./rules/project { Project }
+
+pub fn open_with(saved: Project) -> BrowserTab {
+  tab = open_tab("/")
+  tab.store(:local, "rack", json.encode(saved))
+  tab.reload()
+  tab
+}
+
+// What the rear view, which has every device, says about one of them.
+pub fn piece(tab: BrowserTab, id: Int) -> Text {
+  tab.attribute(css("#view-rear [data-device='{id}']"), "aria-label") else ""
+}

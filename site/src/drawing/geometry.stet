@@ -1,0 +1,48 @@
+// Where things go in the drawings, in the drawings' own pixels.
+import ../rules/gear { Face, Rack }
+import ../rules/layout { Mounted }
+
+pub const unit_height = 28
+pub const margin = 16
+pub const bay_width = 300
+pub const post_width = 20
+pub const upright_width = 26
+pub const width = 464
+
+// The side that the rack is seen from. Each is the other's mirror image.
+pub table Side | title: Str | face: Face | bay_left: Int {
+  front        | "Front"    | :front     | 92
+  rear         | "Rear"     | :rear      | 72
+}
+
+pub fn height(rack: Rack) -> Int { rack.units * unit_height + 2 * margin }
+
+pub fn top_of_unit(rack: Rack, unit: Int) -> Int { margin + (rack.units - unit) * unit_height }
+
+pub data Outline { x: Int, y: Int, width: Int, height: Int }
+
+pub fn outline_of(rack: Rack, side: Side, item: Mounted) -> Outline {
+  is_upright = item.spot.face == :post
+  Outline {
+    x: if is_upright { width - upright_width - 2 } else { side.bay_left },
+    y: top_of_unit(rack, item.top()),
+    width: if is_upright { upright_width } else { bay_width },
+    height: item.device.height * unit_height,
+  }
+}
+
+// Cuts a name down to the number of characters that there's room for.
+pub fn shortened(name: Str, room: Int) -> Text {
+  if name.char_count() <= room { return name }
+
+  var kept = ""
+  for letter in name.chars {
+    if kept.char_count() >= room - 1 { break }
+    kept.push_char(letter)
+  }
+
+  "{kept}…"
+}
+
+expect shortened("Büroserver", 10) == "Büroserver"
+expect shortened("Büroserver", 5) == "Büro…"

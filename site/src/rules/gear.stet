@@ -96,15 +96,15 @@ pub fn Device.supply(self) -> Supply? {
   if @role is :supplies(supply) { supply } else { none }
 }
 
-pub table CableKind | label: Str {
-  ethernet          | "Ethernet"
-  dac               | "SFP+ DAC"
-  fiber             | "Fiber"
-  sas               | "SAS"
-  usb               | "USB"
-  video             | "Video"
-  coax              | "Coax"
-  power             | "Power"
+pub table CableKind | label: Str | noun: Str {
+  ethernet          | "Ethernet" | "Ethernet cable"
+  dac               | "SFP+ DAC" | "DAC cable"
+  fiber             | "Fiber"    | "fiber cable"
+  sas               | "SAS"      | "SAS cable"
+  usb               | "USB"      | "USB cable"
+  video             | "Video"    | "video cable"
+  coax              | "Coax"     | "coax cable"
+  power             | "Power"    | "power cord"
 }
 
 pub CableKind is Json

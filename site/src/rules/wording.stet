@@ -1,5 +1,11 @@
 // How a plan is put into words.
+import ./gear { Device }
 import ./layout { Mounted }
+import ./measure { System }
+import ./paperwork { Entry, Purchase }
+import ./plan { Plan }
+import ./plugging
+import ./score
 
 pub fn position(item: Mounted) -> Text {
   units = if item.device.height == 1 {
@@ -9,4 +15,44 @@ pub fn position(item: Mounted) -> Text {
   }
 
   "{units} {item.spot.face.name}"
+}
+
+pub fn cable(entry: Entry, system: System) -> Text {
+  length = system.show(:cable, entry.length)
+  match entry.owned {
+    some(bundle) => "{length} {bundle.color.name} {entry.need.kind.noun}"
+    none => "Buy {length} {entry.need.kind.noun}"
+  }
+}
+
+pub fn purchase(wanted: Purchase, system: System) -> Text {
+  "{wanted.codes.size} × {system.show(:cable, wanted.length)} {wanted.kind.noun}"
+}
+
+// What a plan leaves undone, and what's unwise about it, with the worst first.
+pub fn warnings(planned: Plan, devices: [Device]) -> List<Text> {
+  rack = planned.layout.rack
+  homeless = score.on_floor(devices, planned.layout).map(device => {
+    if device.depth > rack.depth { return "{device.name} is deeper than the rack." }
+    if device.height > rack.units { return "{device.name} is taller than the rack." }
+    "There's no room for {device.name}."
+  })
+
+  stuffy = score.hot_neighbors(planned.layout).map(((lower, upper)) => {
+    "{upper.device.name} sits right on {lower.device.name}, and both run hot."
+  })
+
+  homeless + devices.filter_map(device => power_warning(planned, device)) + stuffy
+}
+
+fn power_warning(planned: Plan, device: Device) -> Text? {
+  if device.cords() == 0 or not planned.layout.mounted.has(device.id) { return none }
+
+  why = "No strip has both an outlet and the watts to spare."
+  feed = planned.power.feeds.get(device.id) else return "{device.name} has no power. {why}"
+  if plugging.cords_plugged(planned.power, device.id) < device.cords() {
+    return "The second cord of {device.name} is unplugged. {why}"
+  }
+
+  if feed.doubles_up() { "Both cords of {device.name} are on one circuit." } else { none }
 }

@@ -1,0 +1,25 @@
+import ./fixtures { at, box, circuit, drawing, placed, small, strip }
+import ./project { Project }
+
+fn warned(saved: Project) -> List<Text> { warnings(Plan.of(saved), saved.devices) }
+
+expect warned(small()) == []
+
+test "each device that's left out is named, with the reason" {
+  saved = Project { ..placed([]), devices: [box(1, depth: 801), box(2, height: 13), box(3)] }
+  expect warned(saved) == [
+    "Box 1 is deeper than the rack.",
+    "Box 2 is taller than the rack.",
+    "There's no room for Box 3.",
+  ]
+}
+
+test "missing power and missing backups are named" {
+  loads = [at(drawing(1, 900), 1), at(drawing(2, 60, cords: 2), 2), at(drawing(3, 50, cords: 2), 3)]
+  saved = placed(loads.list() + [at(strip(4, 1, outlets: 3), 4)], circuits: [circuit(1, 500)])
+  expect warned(saved).map(it => Text(it.cut('.').0)) == [
+    "Box 1 has no power",
+    "Both cords of Box 2 are on one circuit",
+    "The second cord of Box 3 is unplugged",
+  ]
+}

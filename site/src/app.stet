@@ -4,6 +4,6 @@ import ./store
 view Page() {
   <main>
     <h1>"Basement Rack Layout"</h1>
-    <Wall planned={store.planned}/>
+    <Wall planned={store.planned} entries={store.entries}/>
   </main>
 }

@@ -1,12 +1,15 @@
 // The rack as it's seen from the front or from the rear.
 import ../rules/gear { Rack }
 import ../rules/layout { Mounted }
+import ../rules/paperwork { Entry }
 import ../rules/plan { Plan }
 import ../rules/wording
+import ./colors
 import ./faceplate { Faceplate }
 import ./geometry { Side, bay_width, margin, post_width, unit_height }
+import ./paths { Line }
 
-pub view Elevation(planned: Plan, side: Side) {
+pub view Elevation(planned: Plan, entries: List<Entry>, side: Side) {
   live rack = planned.layout.rack
 
   // What's mounted on the near rails is drawn last, so that it hides what's behind it.
@@ -24,7 +27,25 @@ pub view Elevation(planned: Plan, side: Side) {
     for item in @far_to_near key item.device.id {
       <Piece rack={@rack} side={side} item={item}/>
     }
+    for line in paths.lines(@rack, side, entries) key line.entry.code {
+      <Cable line={line} color={colors.of_cable(line.entry, planned.power.circuits)}/>
+    }
   </svg>
+}
+
+view Cable(line: Line, color: Literal) {
+  <g
+    class="cable"
+    class.to-buy={line.entry.owned is none}
+    data-cable="cable-{line.entry.code}"
+    style.color={color}
+  >
+    <path class="shadow" d={line.path}/>
+    <path class="jacket" d={line.path}/>
+    for at, plug in line.plugs key at {
+      <rect class="plug" x={plug.x - 4.5} y={plug.y - 4.5} width="9" height="9" rx="2"/>
+    }
+  </g>
 }
 
 view Frame(rack: Rack, left: Int) {

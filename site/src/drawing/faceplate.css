@@ -12,7 +12,7 @@
 .look-strip .texture { fill: url(#outlets) }
 .look-battery .texture { fill: url(#louvers); opacity: 0.6 }
 
-.back .chassis { fill: #363c45 }
+.back:not(.look-shelf) .chassis { fill: #363c45 }
 .back .texture { fill: url(#vents); opacity: 0.45 }
 
 .heat { fill: #fb7141 }

@@ -1,9 +1,64 @@
-import ./drawing/wall { Wall }
+// A planner for a home server rack. The rules are in rules/, and the views in drawing/ and
+// screens/.
+import icons { Icon }
+import widgets/shortcuts { Command }
+import widgets/toasts
+import widgets/tooltips
+import ./screens/layout_screen { LayoutScreen }
 import ./store
 
+type Shortcut = undo | redo
+
+const commands = [
+  Command { id: Shortcut.undo, label: "Undo", keys: "mod+z" },
+  Command { id: Shortcut.redo, label: "Redo", keys: "mod+shift+z" },
+]
+
 view Page() {
-  <main>
-    <h1>"Basement Rack Layout"</h1>
-    <Wall planned={store.planned} entries={store.entries}/>
-  </main>
+  var listener = shortcuts.Listener()
+
+  <div
+    class="app"
+    on.keydown={if @listener.press(event, commands) is some(shortcut) { run(shortcut) }}
+  >
+    <header>
+      <h1><Icon name={icons.server}/>"Basement Rack Layout"</h1>
+      <Toolbar/>
+    </header>
+    <main>
+      <LayoutScreen/>
+    </main>
+    <toasts.ToastList/>
+    <tooltips.Tooltips/>
+  </div>
+}
+
+fn run(shortcut: Shortcut) {
+  match shortcut {
+    :undo => store.go_back()
+    :redo => store.go_forward()
+  }
+}
+
+view Toolbar() {
+  <div class="tools">
+    <button
+      class="ghost icon"
+      aria-label="Undo"
+      data-tip="Undo"
+      disabled={not store.can_undo}
+      on.click={store.go_back()}
+    >
+      <Icon name={icons.undo_2}/>
+    </button>
+    <button
+      class="ghost icon"
+      aria-label="Redo"
+      data-tip="Redo"
+      disabled={not store.can_redo}
+      on.click={store.go_forward()}
+    >
+      <Icon name={icons.redo_2}/>
+    </button>
+  </div>
 }

@@ -1,12 +1,65 @@
-// The saved project.
+// The saved project, its history, and the plan that the page is showing.
 import storage
+import extra/undo
+import widgets/toasts
+import ./rules/changes { Change }
 import ./rules/paperwork
 import ./rules/plan { Plan }
-import ./rules/project
+import ./rules/project { Project }
 import ./rules/sample
 
-live slot = storage.slot("rack", sample.basement(), from_text: project.from_json)
+var history = undo.History<Project>.new(max_steps: 200)
+
+// A drag or a search shows its work here, and saves nothing until it ends.
+var preview: Project? = none
+
+live slot =
+  storage.slot("rack", sample.basement(), from_text: project.from_json, on.outside_change: forget())
 
 pub live saved = @slot.value
-pub live planned = Plan.of(@saved)
-pub live entries = paperwork.entries(@planned, @saved.system)
+pub live is_untouched = @slot.found is none
+pub live is_unreadable = @slot.is_unreadable
+pub live system = @saved.system
+pub live planned = Plan.of(@preview else @saved)
+pub live entries = paperwork.entries(@planned, @system)
+pub live can_undo = @history.can_undo()
+pub live can_redo = @history.can_redo()
+
+// Returns the reason if the change is refused.
+pub fn attempt(wanted: Change) -> Text? {
+  before = @slot.change(it => {
+    after = changes.apply(it, wanted)
+    replace(edit it, after)
+  }) catch refused {
+    return refused.reason
+  }
+
+  if before != @saved { @history.record(before) }
+  @preview = none
+  none
+}
+
+// Makes a change, or tells the person why it can't be made.
+pub fn change(wanted: Change) {
+  if attempt(wanted) is some(reason) { toasts.show(reason, kind: :warning) }
+}
+
+pub fn show(unsaved: Project?) { @preview = unsaved }
+
+pub fn go_back() {
+  var earlier = copy @saved
+  if @history.undo(edit earlier) { @slot.set(earlier) }
+  @preview = none
+}
+
+pub fn go_forward() {
+  var later = copy @saved
+  if @history.redo(edit later) { @slot.set(later) }
+  @preview = none
+}
+
+// Another tab has saved, and an Undo here would erase its work.
+fn forget() {
+  @history.clear()
+  @preview = none
+}

@@ -1,0 +1,6 @@
+.app { max-width: 96rem; margin: 0 auto; padding: 0 1rem 1rem }
+
+header { display: flex; flex-wrap: wrap; align-items: center; gap: 0.25rem 2rem; padding: 0.6rem 0 }
+h1 { display: flex; align-items: center; gap: 0.5rem; margin: 0; font-size: 1.1rem }
+h1 :global(svg) { color: var(--primary-text) }
+.tools { display: flex; margin-inline-start: auto }

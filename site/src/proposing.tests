@@ -1,0 +1,45 @@
+import test_tabs { css, open_tab, wait }
+import ./browsing { open_with, piece }
+import ./rules/fixtures { small }
+
+with test_tabs
+
+test "the summary has the figures that were worked out by hand" {
+  tab = open_with(small())
+  expect tab.texts(css("#to-buy dd")) == ["2", "2 of 4 owned"]
+  expect tab.texts(css("#weight dd")) == ["3.6U up", "25 kg in all"]
+  expect tab.texts(css("#heat dd")) == ["340 W", "1160 BTU/h"]
+  expect tab.texts(css(".load")) == ["300 of 1,000 W", "350 of 500 W"]
+}
+
+test "a proposal lowers the server and saves a cable, is kept, and is one step to undo" {
+  tab = open_with(small())
+  tab.double_click("Propose a layout")
+  wait(2s)
+  expect piece(tab, 1) == "Server, U1–2 front"
+  expect tab.texts(css("#to-buy dd")) == ["1", "3 of 4 owned"]
+  expect tab.is_visible("Here's a new layout, with 1 cable to buy.")
+
+  tab.click("Undo")
+  expect piece(tab, 1) == "Server, U3–4 front" and tab.is_disabled("Undo")
+  tab.press("ctrl+shift+z")
+  tab.reload()
+  expect piece(tab, 1) == "Server, U1–2 front"
+}
+
+test "a search that's stopped keeps the best that it had" {
+  tab = open_with(small())
+  tab.click("Propose a layout")
+  tab.click("Stop searching")
+  wait(100ms)
+  expect tab.is_visible("Propose a layout") and not tab.is_disabled("Undo")
+}
+
+test "a search doesn't overwrite what another tab saves meanwhile" {
+  tab = open_tab("/")
+  tab.click("Propose a layout")
+  _ = open_with(small())
+  wait(3s)
+  expect tab.is_visible("The search stopped, because the rack was changed.")
+  expect piece(tab, 1) == "Server, U3–4 front" and tab.is_disabled("Undo")
+}

@@ -1,0 +1,17 @@
+.workbench {
+  display: grid;
+  grid-template: "drawings verdict" auto "drawings details" 1fr / minmax(0, 1fr) 21.5rem;
+  gap: 0.75rem 1rem;
+  align-items: start;
+}
+
+.drawings { grid-area: drawings }
+.verdict { grid-area: verdict; --gap: 0.75rem; padding: 1rem }
+.details { grid-area: details; --gap: 0.75rem }
+
+.primary { min-height: 2.5rem; width: 100% }
+progress { width: 6rem }
+
+@media (max-width: 1000px) {
+  .workbench { grid-template: "verdict" "drawings" "details" / minmax(0, 1fr) }
+}

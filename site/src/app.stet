@@ -4,14 +4,16 @@ import icons { Icon }
 import widgets/shortcuts { Command }
 import widgets/toasts
 import widgets/tooltips
+import ./handling
 import ./screens/layout_screen { LayoutScreen }
 import ./store
 
-type Shortcut = undo | redo
+type Shortcut = undo | redo | escape
 
 const commands = [
   Command { id: Shortcut.undo, label: "Undo", keys: "mod+z" },
   Command { id: Shortcut.redo, label: "Redo", keys: "mod+shift+z" },
+  Command { id: Shortcut.escape, label: "Let go", keys: "escape" },
 ]
 
 view Page() {
@@ -37,6 +39,7 @@ fn run(shortcut: Shortcut) {
   match shortcut {
     :undo => store.go_back()
     :redo => store.go_forward()
+    :escape => handling.escape()
   }
 }
 

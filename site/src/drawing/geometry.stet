@@ -19,6 +19,11 @@ pub fn height(rack: Rack) -> Int { rack.units * unit_height + 2 * margin }
 
 pub fn top_of_unit(rack: Rack, unit: Int) -> Int { margin + (rack.units - unit) * unit_height }
 
+// How many units above the bottom of the rack a point is, given how far down the drawing it is.
+pub fn units_up(rack: Rack, share_down: F64) -> F64 {
+  F64(rack.units) - (share_down * F64(height(rack)) - F64(margin)) / F64(unit_height)
+}
+
 pub data Outline { x: Int, y: Int, width: Int, height: Int }
 
 pub fn outline_of(rack: Rack, side: Side, item: Mounted) -> Outline {

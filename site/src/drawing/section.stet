@@ -1,4 +1,5 @@
 // The rack cut through from the side, which shows depths and where the weight is centered.
+import ../handling
 import ../rules/gear { Rack }
 import ../rules/layout { Layout, Mounted }
 import ../rules/score
@@ -46,6 +47,7 @@ view Body(rack: Rack, item: Mounted) {
   <rect
     class="body"
     class.hot={item.device.heat >= score.hot}
+    class.chosen={handling.chosen?.device.id == item.device.id}
     data-device={item.device.id}
     style.translate="{x}px {geometry.top_of_unit(rack, item.top()) + 1}px"
     width={length}

@@ -1,0 +1,72 @@
+import test_tabs { BrowserTab, css, open_blank_tab }
+import ./browsing { open_with, piece }
+import ./drawing/geometry { margin, unit_height }
+import ./rules/fixtures { small }
+
+with test_tabs
+
+// The middle of a unit of the small rack, which has 12.
+fn level(unit: Int) -> F64 { F64(margin + (12 - unit) * unit_height + unit_height / 2) }
+
+fn lift(tab: BrowserTab, from: Int, to: Int) {
+  tab.point_at(css("#view-front"), 240.0, level(from))
+  tab.pointer_down()
+  tab.point_at(css("#view-front"), 240.0, level(to))
+}
+
+test "a drag shows what it would cost, and is saved as one step when it's dropped" {
+  tab = open_with(small())
+  lift(tab, 3, 6)
+  tab.point_at(css("#view-front"), 240.0, level(12))
+  expect tab.texts(css("#weight dd"))[0] == "10.0U up" and tab.is_disabled("Undo")
+  tab.pointer_up()
+  expect piece(tab, 1) == "Server, U11–12 front"
+  tab.click("Undo")
+  expect piece(tab, 1) == "Server, U3–4 front" and tab.is_disabled("Undo")
+}
+
+test "Escape puts back the device that's held, and the one that it pushed" {
+  tab = open_with(small())
+  lift(tab, 8, 3)
+  expect piece(tab, 1) == "Server, U4–5 front"
+  tab.press("escape")
+  tab.pointer_up()
+  expect piece(tab, 1) == "Server, U3–4 front" and piece(tab, 2) == "Switch, U8 front"
+  expect tab.is_disabled("Undo")
+}
+
+test "a bolted device can't be dragged or pushed" {
+  var saved = small()
+  saved.placements[1].is_bolted = true
+  tab = open_with(saved)
+  lift(tab, 8, 3)
+  expect tab.count(css("#view-front .refused")) == 1
+  tab.pointer_up()
+  expect tab.is_visible("Server is bolted in the way.")
+  lift(tab, 3, 10)
+  tab.pointer_up()
+  expect tab.is_visible("Server is bolted down. Unbolt it to move it.")
+  expect piece(tab, 1) == "Server, U3–4 front, bolted" and piece(tab, 2) == "Switch, U8 front"
+}
+
+test "a finger drags a device that it has tapped" {
+  open_with(small()).close()
+  tab = open_blank_tab()
+  tab.add_touch_screen()
+  tab.resize(390, 800)
+  tab.visit("/")
+  tab.tap(css("#view-front [data-device='2']"))
+  tab.finger_down(css("#view-front"), 240.0, level(8))
+  for unit in 9..=11 { tab.finger_move(css("#view-front"), 240.0, level(unit)) }
+  tab.finger_up()
+  expect piece(tab, 2) == "Switch, U11 front"
+}
+
+test "the arrow keys move the device that has the focus" {
+  tab = open_with(small())
+  tab.press_in(css("#view-front [data-device='2']"), "up")
+  tab.press("up")
+  tab.press("up")
+  tab.press("down")
+  expect piece(tab, 2) == "Switch, U10 front"
+}

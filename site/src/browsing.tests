@@ -14,3 +14,7 @@ pub fn open_with(saved: Project) -> BrowserTab {
 pub fn piece(tab: BrowserTab, id: Int) -> Text {
   tab.attribute(css("#view-rear [data-device='{id}']"), "aria-label") else ""
 }
+
+pub fn choose(tab: BrowserTab, id: Int) {
+  tab.press_in(css("#view-rear [data-device='{id}']"), "enter")
+}

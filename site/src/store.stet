@@ -10,7 +10,7 @@ import ./rules/sample
 
 var history = undo.History<Project>.new(max_steps: 200)
 
-// A drag or a search shows its work here, and saves nothing until it ends.
+// A drag or a search shows its work here. That's saved only if a change is made on top of it.
 var preview: Project? = none
 
 live slot =
@@ -25,10 +25,11 @@ pub live entries = paperwork.entries(@planned, @system)
 pub live can_undo = @history.can_undo()
 pub live can_redo = @history.can_redo()
 
-// Returns the reason if the change is refused.
+// Changes the rack as the person sees it. Returns the reason if that's refused.
 pub fn attempt(wanted: Change) -> Text? {
+  shown = @preview
   before = @slot.change(it => {
-    after = changes.apply(it, wanted)
+    after = changes.apply(shown else it, wanted)
     replace(edit it, after)
   }) catch refused {
     return refused.reason

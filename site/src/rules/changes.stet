@@ -125,9 +125,11 @@ fn explain(name: Str, refusal: moves.Refusal) -> Text {
 
 // Moves one cord, but only if no other cord has to give way.
 fn replug(edit saved: Project, id: Id, cord: Size, strip: Id) fails Refused {
-  var wanted = Plan.of(saved).wishes()
+  planned = Plan.of(saved)
+  var wanted = planned.wishes()
   if cord >= (wanted.get(id)?.size else 0) { fail gone }
   wanted[id][cord] = strip
+  saved.placements = planned.placements()
   saved.placements[id].strips = wanted[id]
   granted = Plan.of(saved).wishes()
   if wanted.any((device, strips) => not (granted.get(device) else []).starts_with(strips)) {

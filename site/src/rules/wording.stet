@@ -1,10 +1,11 @@
 // How a plan is put into words.
-import ./gear { Device }
+import ./gear { Device, Rack }
 import ./layout { Mounted }
 import ./measure { System }
 import ./paperwork { Entry, Purchase }
 import ./plan { Plan }
 import ./plugging
+import ./route
 import ./score
 
 pub fn position(item: Mounted) -> Text {
@@ -23,6 +24,17 @@ pub fn cable(entry: Entry, system: System) -> Text {
     some(bundle) => "{length} {bundle.color.name} {entry.need.kind.noun}"
     none => "Buy {length} {entry.need.kind.noun}"
   }
+}
+
+// Says how long a cable has to be, and where that length goes.
+pub fn path(entry: Entry, rack: Rack, system: System) -> Text {
+  taken = route.between(rack, entry.need.from, entry.need.to)
+  legs = [
+    (taken.across, "across"), (taken.vertical, "vertical"), (taken.lengthwise, "front to back"),
+    (taken.slide, "to slide out"), (taken.spare, "spare"),
+  ]
+  parts = legs.filter(leg => leg.0 > 0).map(leg => "{system.show(:size, leg.0)} {leg.1}")
+  "Needs {system.show(:cable, entry.needed, rounds_up: true)}: {parts.join(", ")}"
 }
 
 pub fn purchase(wanted: Purchase, system: System) -> Text {

@@ -12,6 +12,10 @@
 .primary { min-height: 2.5rem; width: 100% }
 progress { width: 6rem }
 
+.guide { margin: 0.25rem 0; padding: 0 1rem 0 2rem; color: var(--muted-foreground) }
+.guide li + li { margin-top: 0.6rem }
+.guide strong { color: var(--foreground) }
+
 @media (max-width: 1000px) {
   .workbench { grid-template: "verdict" "drawings" "details" / minmax(0, 1fr) }
 }

@@ -1,8 +1,10 @@
 // The main screen: the drawings, and beside them how good the plan is.
 import icons { Icon }
 import ../drawing/wall { Wall }
+import ../handling
 import ../proposing
 import ../store
+import ./inspector { Inspector }
 import ./summary { CircuitMeter, Figures, Warnings }
 
 pub view LayoutScreen() {
@@ -15,8 +17,27 @@ pub view LayoutScreen() {
     <div class="drawings"><Wall planned={store.planned} entries={store.entries}/></div>
     <div class="details stack">
       <Warnings/>
+      if handling.chosen is some(item) {
+        <Inspector item={item} key={item.device.id}/>
+      } else {
+        <Guide/>
+      }
     </div>
   </div>
+}
+
+view Guide() {
+  <ol class="guide">
+    <li><strong>"List what you have"</strong>" under Devices, Connections, Cables and Power."</li>
+    <li>
+      <strong>"Propose a layout"</strong>" to bring the weight down and make your cables reach."
+    </li>
+    <li>
+      <strong>"Click a device"</strong>
+      " to see its cables or bolt it down. Drag the others, or propose again around the bolted ones."
+    </li>
+    <li><strong>"Print"</strong>" the labels and the shopping list."</li>
+  </ol>
 }
 
 view ProposeButton() {

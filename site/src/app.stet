@@ -5,6 +5,7 @@ import widgets/shortcuts { Command }
 import widgets/toasts
 import widgets/tooltips
 import ./handling
+import ./screens/dialogs { OpenDialog }
 import ./screens/layout_screen { LayoutScreen }
 import ./store
 
@@ -30,6 +31,7 @@ view Page() {
     <main>
       <LayoutScreen/>
     </main>
+    <OpenDialog/>
     <toasts.ToastList/>
     <tooltips.Tooltips/>
   </div>

@@ -1,12 +1,17 @@
 // The things that a person lists. Lengths are in millimeters and weights are in grams.
 import json { Json }
 
+// These are far beyond any home rack, and are here to catch a slip of the hand.
+pub const most_depth = 2000
+pub const most_cable_length = 152_400
+pub const most_grams = 500_000
+
 pub type Id = Int
 pub type Units = Int where 1 <= it <= 60, "Enter a whole number from 1 to 60."
-pub type Depth = Int where 1 <= it <= 2000
-pub type Allowance = Int where 0 <= it <= 1000
-pub type CableLength = Int where 1 <= it <= 100_000
-pub type Grams = Int where 0 <= it <= 500_000
+pub type Depth = Int where 1 <= it <= most_depth
+pub type Allowance = Int where 0 <= it <= most_depth
+pub type CableLength = Int where 1 <= it <= most_cable_length
+pub type Grams = Int where 0 <= it <= most_grams
 pub type Watts = Int where 0 <= it <= 50_000, "Enter a whole number from 0 to 50,000."
 pub type Count = Int where 1 <= it <= 999, "Enter a whole number from 1 to 999."
 pub type Cords = Int where 1 <= it <= 2

@@ -59,7 +59,13 @@ pub fn Project.flaw(self) -> Text? {
     }
   }
 
+  if @circuits.any(circuit => circuit.name.is_blank()) { return "A circuit needs a name." }
   for device in @devices {
+    if device.name.is_blank() { return "A device needs a name." }
+    if device.mounting == :post and device.supply() is none {
+      return "Only a power strip can stand on the post."
+    }
+
     if device.supply() is some(supply) and @circuit(supply.circuit) is none {
       return "{device.name} would have no circuit. Plug it into another one first."
     }

@@ -7,6 +7,8 @@ import ../rules/layout { Mounted, Spot }
 import ../rules/paperwork { Entry }
 import ../rules/wording
 import ../store
+import ./dialogs
+import ./inputs { EditButton }
 
 pub view Inspector(item: Mounted) {
   device = item.device
@@ -14,6 +16,7 @@ pub view Inspector(item: Mounted) {
   <section class="inspector card stack" aria-label="Chosen device">
     <header>
       <h2>{device.name}</h2>
+      <EditButton subject={device.name} on.press={dialogs.open(:device(device))}/>
       <button class="ghost icon small" aria-label="Close" on.click={handling.choose(none)}>
         <Icon name={icons.x}/>
       </button>

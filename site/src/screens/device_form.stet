@@ -1,0 +1,159 @@
+import unicode
+import ../rules/gear { Count, Device, Draw, Id, Look, Mounting, Panel, Role, Supply, Units, Watts }
+import ../store
+import ./inputs { FormDialog, MeasureField }
+
+table Powering | label: Str {
+  one_cord     | "Has one cord"
+  two_cords    | "Has two redundant cords"
+  supplies     | "Has outlets for others"
+  passive      | "Needs none"
+}
+
+fn powering_of(role: Role) -> Powering {
+  match role {
+    :passive => :passive
+    :supplies(_) => :supplies
+    :draws(draw) => if draw.cords == 2 { :two_cords } else { :one_cord }
+  }
+}
+
+// For a device that `is_new`, `start` is only a suggestion, and it gets its id when it's saved.
+pub view DeviceForm(start: Device, is_new: Bool, on.close) {
+  var name = start.name
+  var look = start.look
+  var height: Units? = start.height
+  var depth: Int? = start.depth
+  var weight: Int? = start.weight
+  var mounting = start.mounting
+  var ports = start.ports
+  var slides = start.slides
+  var powering = powering_of(start.role)
+  var watts: Watts? = start.watts()
+  var heat: Watts? = if start.heat == start.watts() { none } else { start.heat }
+  var circuit: Id? = if start.supply() is some(supply) and not is_new {
+    supply.circuit
+  } else {
+    store.saved.circuits.first()?.id
+  }
+
+  var outlets: Count? = start.supply()?.outlets else 8
+  var rating: Watts? = start.supply()?.rating else 1800
+  var problem: Text? = none
+
+  fn role() -> Role? {
+    match @powering {
+      :passive => :passive
+      :one_cord => :draws(Draw { watts: try @watts })
+      :two_cords => :draws(Draw { watts: try @watts, cords: 2 })
+      :supplies =>
+        :supplies(Supply { circuit: try @circuit, outlets: try @outlets, rating: try @rating })
+    }
+  }
+
+  fn entered() -> Device? {
+    device = Device {
+      id: if is_new { store.saved.unused_id() } else { start.id },
+      name: unicode.trim(@name),
+      look: @look,
+      height: try @height,
+      depth: try @depth,
+      weight: try @weight,
+      mounting: @mounting,
+      slides: @slides,
+      ports: @ports,
+      role: try role(),
+    }
+
+    Device { ..device, heat: @heat else device.watts() }
+  }
+
+  fn save() {
+    @problem = if entered() is some(device) {
+      store.attempt(:put_device(device))
+    } else {
+      "Fill in every field."
+    }
+
+    if @problem is none { on.close() }
+  }
+
+  <FormDialog
+    title={if is_new { "New device" } else { "Change {start.name}" }}
+    problem={@problem}
+    on.save={save()}
+    on.close={on.close()}
+  >
+    <div class="fields">
+      <label>"Name" <input required autofocus value={edit @name}/></label>
+      <label>
+        "Drawn as"
+        <select value={edit @look}>
+          for it in Look.all { <option value={it.name}>{it.label}</option> }
+        </select>
+      </label>
+    </div>
+    <div class="fields">
+      <label>"Height (U)" <input inputmode="numeric" required value={edit @height}/></label>
+      <MeasureField label="Depth" quantity={:size} value={edit @depth} most={gear.most_depth}/>
+      <MeasureField
+        label="Weight"
+        quantity={:weight}
+        value={edit @weight}
+        least={0}
+        most={gear.most_grams}
+      />
+    </div>
+    <MountingFields mounting={edit @mounting} ports={edit @ports} slides={edit @slides}/>
+    <div class="fields">
+      <label>
+        "Power supply"
+        <select value={edit @powering}>
+          for it in Powering.all { <option value={it.name}>{it.label}</option> }
+        </select>
+      </label>
+      if @powering is :one_cord | :two_cords {
+        <label>"Peak draw (W)" <input inputmode="numeric" required value={edit @watts}/></label>
+      }
+    </div>
+    if @powering == :supplies {
+      <SupplyFields circuit={edit @circuit} outlets={edit @outlets} rating={edit @rating}/>
+    }
+    <label>
+      "Heat (W)"
+      <input inputmode="numeric" placeholder="The same as it draws" value={edit @heat}/>
+    </label>
+  </FormDialog>
+}
+
+view MountingFields(edit mounting: Mounting, edit ports: Panel, edit slides: Bool) {
+  <div class="fields">
+    <label>
+      "Mounting"
+      <select value={edit @mounting}>
+        for it in Mounting.all { <option value={it.name}>{it.label}</option> }
+      </select>
+    </label>
+    <label>
+      "Ports and outlets"
+      <select value={edit @ports}>
+        for it in Panel.all { <option value={it.name}>{it.label}</option> }
+      </select>
+    </label>
+  </div>
+  <label><input type="checkbox" checked={edit @slides}/>"It slides out on rails"</label>
+}
+
+view SupplyFields(edit circuit: Id?, edit outlets: Count?, edit rating: Watts?) {
+  <div class="fields">
+    <label>
+      "Circuit"
+      <select required value={edit @circuit}>
+        if store.saved.circuits.is_empty() { <option value="">"Add one under Power"</option> }
+        for it in store.saved.circuits { <option value="{it.id}">{it.name}</option> }
+      </select>
+    </label>
+    <label>"Outlets" <input inputmode="numeric" required value={edit @outlets}/></label>
+    <label>"Rated for (W)" <input inputmode="numeric" required value={edit @rating}/></label>
+  </div>
+}

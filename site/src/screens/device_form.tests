@@ -1,0 +1,62 @@
+import test_tabs { BrowserTab, css }
+import ../browsing { choose, open_with, piece }
+import ../rules/fixtures { small }
+import ../rules/project { Project }
+
+with test_tabs
+
+fn editing_server(saved: Project) -> BrowserTab {
+  tab = open_with(saved)
+  choose(tab, 1)
+  tab.click("Edit Server")
+  tab
+}
+
+test "an edit reaches the drawing, the cables and the circuits" {
+  tab = editing_server(small())
+  tab.type("Name", " Big box ")
+  tab.type("Height (U)", "4")
+  tab.type("Depth (cm)", "65.5")
+  tab.type("Weight (kg)", "31")
+  tab.type("Peak draw (W)", "420")
+  tab.click("It slides out on rails")
+  tab.click("Save")
+  expect piece(tab, 1) == "Big box, U3–6 front"
+  expect tab.texts(css(".facts")) == ["U3–6 front · 65.5 cm deep · 31 kg · 420 W of heat"]
+  expect tab.texts(css(".load")) == ["420 of 1,000 W", "470 of 500 W"]
+  expect tab.texts(css(".cable-row span"))[0] == "2.1 m blue Ethernet cable"
+}
+
+test "a bad entry keeps the form open, and Cancel changes nothing" {
+  tab = editing_server(small())
+  (field, text) = each(
+    ("Name", "  "),
+    ("Height (U)", "0"),
+    ("Depth (cm)", "deep"),
+    ("Depth (cm)", "201"),
+    ("Weight (kg)", "-1"),
+    ("Peak draw (W)", ""),
+    ("Heat (W)", "warm"),
+  )
+  tab.type(field, text)
+  tab.click("Save")
+  tab.click("Cancel")
+  expect tab.is_disabled("Undo")
+}
+
+test "a bolted device can't be made too big for its place" {
+  var saved = small()
+  saved.placements[1].is_bolted = true
+  tab = editing_server(saved)
+  tab.type("Depth (cm)", "90")
+  tab.click("Save")
+  expect tab.is_visible("Server would have to move, and it's bolted down. Unbolt it first.")
+}
+
+test "saving a form in other units doesn't round what wasn't touched" {
+  tab = editing_server(Project { ..small(), system: :imperial })
+  expect tab.value("Depth (in)") == "27.6" and tab.value("Weight (lb)") == "44.1"
+  tab.click("Save")
+  expect not tab.is_visible("Cancel")
+  expect project.from_json(tab.stored(:local, "rack") else "")?.devices == small().devices
+}

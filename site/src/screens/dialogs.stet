@@ -1,0 +1,28 @@
+// The one form that's open, whichever screen asked for it.
+import ../rules/gear { Device }
+import ./device_form { DeviceForm }
+
+pub type Subject = new_device(Device) | device(Device)
+
+var subject: Subject? = none
+
+pub fn open(wanted: Subject) { @subject = wanted }
+
+pub view OpenDialog() {
+  shown = @subject else return
+
+  match shown {
+    :new_device(preset) => <DeviceForm
+      start={preset}
+      key={preset.name}
+      is_new={true}
+      on.close={@subject = none}
+    />
+    :device(device) => <DeviceForm
+      start={device}
+      key={device.id}
+      is_new={false}
+      on.close={@subject = none}
+    />
+  }
+}

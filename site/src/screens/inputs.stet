@@ -1,0 +1,69 @@
+// The pieces that the forms share.
+import icons { Icon }
+import widgets/dialog
+import ../rules/measure { Quantity }
+import ../store
+
+// A length or a weight, which is typed in the person's units. `value` is in millimeters or grams,
+// and is none while the text isn't a number from `least` to `most`. A field that's left alone keeps
+// its exact value, though it shows a rounded one.
+pub view MeasureField(
+  label: Str,
+  quantity: Quantity,
+  edit value: Int?,
+  least: Int = 1,
+  most: Int,
+  hint: Str = "",
+) {
+  live unit = measure.unit_for(store.system, quantity)
+  var typed: F64? = @value.map(base => @unit.number(base))?.to_float()
+
+  fn convert() -> Int? {
+    base = try @unit.to_base(try @typed)
+    if least <= base <= most { base } else { none }
+  }
+
+  <label>
+    "{label} ({@unit.symbol()})"
+    <input
+      inputmode="decimal"
+      required
+      value={edit @typed}
+      on.input={@value = convert()}
+      form-problem={
+        if @typed is not none and @value is none {
+          "Enter a number from {@unit.number(least, rounds_up: true)} to {@unit.number(most)}."
+        } else {
+          ""
+        }
+      }
+    />
+    if not hint.is_empty() { <small>{hint}</small> }
+  </label>
+}
+
+// A click outside doesn't close it, since that would lose a form that's half filled.
+pub view FormDialog(title: Str, problem: Text?, children: view(), on.save, on.close) {
+  <dialog.AlertDialog class="form-dialog" aria-label={title} on.close={on.close()}>
+    <form on.submit={on.save()}>
+      <h2>{title}</h2>
+      children()
+      if problem is some(reason) { <p class="alert danger" role="alert">{reason}</p> }
+      <footer>
+        <button type="button" on.click={on.close()}>"Cancel"</button>
+        <button class="primary">"Save"</button>
+      </footer>
+    </form>
+  </dialog.AlertDialog>
+}
+
+pub view EditButton(subject: Str, on.press) {
+  <button
+    class="ghost icon small"
+    aria-label="Edit {subject}"
+    data-tip="Edit"
+    on.click={on.press()}
+  >
+    <Icon name={icons.pencil}/>
+  </button>
+}

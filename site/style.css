@@ -15,3 +15,11 @@
 .fields { display: flex; flex-wrap: wrap; align-items: start; gap: 0.75rem }
 .fields > label { flex: 1 1 8rem; min-width: 0; margin: 0 }
 .fields :is(input, select) { width: 100%; min-width: 0 }
+
+/* A heading with its buttons, and then a list. */
+.sheet { display: grid; grid-template-columns: minmax(0, 1fr); gap: 1rem; max-width: 64rem; margin: 1.25rem auto 2.5rem }
+.sheet > header { display: flex; flex-wrap: wrap; align-items: center; gap: 0.5rem }
+.sheet hgroup { flex: 1 1 20rem }
+.sheet hgroup > * { margin: 0 }
+.sheet hgroup h2 { font-size: 1.35rem }
+.sheet hgroup p { max-width: 42rem; color: var(--muted-foreground) }

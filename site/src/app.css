@@ -4,3 +4,11 @@ header { display: flex; flex-wrap: wrap; align-items: center; gap: 0.25rem 2rem;
 h1 { display: flex; align-items: center; gap: 0.5rem; margin: 0; font-size: 1.1rem }
 h1 :global(svg) { color: var(--primary-text) }
 .tools { display: flex; margin-inline-start: auto }
+
+header :global([role="tablist"]) { margin: 0; border: 0; box-shadow: none }
+main :global([role="tabpanel"]) { margin: 0; padding: 0 }
+
+@media (max-width: 1000px) {
+  header { column-gap: 0.5rem }
+  header :global([role="tablist"]) { order: 1; width: 100%; overflow-x: auto }
+}

@@ -2,12 +2,19 @@
 // screens/.
 import icons { Icon }
 import widgets/shortcuts { Command }
+import widgets/tabs
 import widgets/toasts
 import widgets/tooltips
 import ./handling
+import ./screens/devices_screen { DevicesScreen }
 import ./screens/dialogs { OpenDialog }
 import ./screens/layout_screen { LayoutScreen }
 import ./store
+
+table Screen | title: Str {
+  layout     | "Layout"
+  devices    | "Devices"
+}
 
 type Shortcut = undo | redo | escape
 
@@ -18,6 +25,7 @@ const commands = [
 ]
 
 view Page() {
+  var screen = Screen.layout
   var listener = shortcuts.Listener()
 
   <div
@@ -26,10 +34,27 @@ view Page() {
   >
     <header>
       <h1><Icon name={icons.server}/>"Basement Rack Layout"</h1>
+      <tabs.Tabs
+        id="screens"
+        aria-label="Screens"
+        items={Screen.all}
+        selected={@screen}
+        on.select={
+          handling.cancel()
+          @screen = value
+        }
+      >
+        view label(tab) { {tab.title} }
+      </tabs.Tabs>
       <Toolbar/>
     </header>
     <main>
-      <LayoutScreen/>
+      <tabs.Panel id="screens">
+        match @screen {
+          :layout => <LayoutScreen/>
+          :devices => <DevicesScreen/>
+        }
+      </tabs.Panel>
     </main>
     <OpenDialog/>
     <toasts.ToastList/>

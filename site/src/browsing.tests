@@ -1,6 +1,6 @@
 // What the page's tests share.
 import json
-import test_tabs { BrowserTab, css, open_tab }
+import test_tabs { BrowserTab, css, open_tab, role }
 import ./rules/project { Project }
 
 pub fn open_with(saved: Project) -> BrowserTab {
@@ -17,4 +17,13 @@ pub fn piece(tab: BrowserTab, id: Int) -> Text {
 
 pub fn choose(tab: BrowserTab, id: Int) {
   tab.press_in(css("#view-rear [data-device='{id}']"), "enter")
+}
+
+pub fn go_to(tab: BrowserTab, screen: Str) { tab.click(role(:tab, screen)) }
+
+// The cells of a table that have any text, with a bar between them.
+pub fn cells(tab: BrowserTab, table: Str) -> Text {
+  tab.texts(css("[aria-label='{table}'] tbody :is(th, td)"))
+    .filter(text => not text.is_blank())
+    .join(" | ")
 }

@@ -1,8 +1,9 @@
 // The one form that's open, whichever screen asked for it.
 import ../rules/gear { Device }
 import ./device_form { DeviceForm }
+import ./rack_form { RackForm }
 
-pub type Subject = new_device(Device) | device(Device)
+pub type Subject = new_device(Device) | device(Device) | rack
 
 var subject: Subject? = none
 
@@ -12,6 +13,7 @@ pub view OpenDialog() {
   shown = @subject else return
 
   match shown {
+    :rack => <RackForm on.close={@subject = none}/>
     :new_device(preset) => <DeviceForm
       start={preset}
       key={preset.name}

@@ -67,3 +67,14 @@ pub view EditButton(subject: Str, on.press) {
     <Icon name={icons.pencil}/>
   </button>
 }
+
+pub view RemoveButton(subject: Str, on.press) {
+  <button
+    class="ghost icon small"
+    aria-label="Remove {subject}"
+    data-tip="Remove"
+    on.click={on.press()}
+  >
+    <Icon name={icons.trash_2}/>
+  </button>
+}

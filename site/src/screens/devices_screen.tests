@@ -1,0 +1,39 @@
+import test_tabs { css }
+import ../browsing { cells, go_to, open_with, piece }
+import ../rules/fixtures { placed, small }
+
+with test_tabs
+
+test "a device that's added is listed, and goes in at the bottom" {
+  tab = open_with(placed([]))
+  go_to(tab, "Devices")
+  expect tab.is_visible("There are no devices yet.")
+  tab.click("Add a device")
+  tab.click("2U server…")
+  tab.type("Heat (W)", "330")
+  tab.click("Save")
+  expect cells(tab, "Your devices")
+    == "2U server slides | U1–2 front | 2U | 70 cm | 24 kg | 350 W | 330 W"
+}
+
+test "a device that's removed takes its cables with it, and Undo brings them back" {
+  tab = open_with(small())
+  go_to(tab, "Devices")
+  tab.double_click("Remove Server")
+  go_to(tab, "Layout")
+  expect tab.texts(css("#to-buy dd")) == ["0", "1 of 1 owned"]
+  tab.click("Undo")
+  expect tab.texts(css("#to-buy dd")) == ["2", "2 of 4 owned"]
+}
+
+test "a smaller rack moves what it can, and says what no longer fits" {
+  tab = open_with(small())
+  go_to(tab, "Devices")
+  tab.click("Change the rack")
+  tab.type("Height (U)", "6")
+  tab.type("Depth (cm) From the front rails to the rear rails.", "60")
+  tab.click("Save")
+  expect cells(tab, "Your devices").starts_with("Server slides | No room")
+  go_to(tab, "Layout")
+  expect tab.is_visible("Server is deeper than the rack.") and piece(tab, 2) == "Switch, U6 front"
+}

@@ -23,3 +23,5 @@
 .sheet hgroup > * { margin: 0 }
 .sheet hgroup h2 { font-size: 1.35rem }
 .sheet hgroup p { max-width: 42rem; color: var(--muted-foreground) }
+
+.adding { flex-direction: row; align-items: end; max-width: none; padding: 1rem; border-radius: var(--radius); background: var(--muted) }

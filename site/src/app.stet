@@ -6,6 +6,7 @@ import widgets/tabs
 import widgets/toasts
 import widgets/tooltips
 import ./handling
+import ./screens/connections_screen { ConnectionsScreen }
 import ./screens/devices_screen { DevicesScreen }
 import ./screens/dialogs { OpenDialog }
 import ./screens/layout_screen { LayoutScreen }
@@ -14,6 +15,7 @@ import ./store
 table Screen | title: Str {
   layout     | "Layout"
   devices    | "Devices"
+  connections | "Connections"
 }
 
 type Shortcut = undo | redo | escape
@@ -53,6 +55,7 @@ view Page() {
         match @screen {
           :layout => <LayoutScreen/>
           :devices => <DevicesScreen/>
+          :connections => <ConnectionsScreen/>
         }
       </tabs.Panel>
     </main>

@@ -1,5 +1,5 @@
 // The lists that a plan ends with: its cables, their labels and what to buy.
-import ./gear { Bundle, CableKind, Id }
+import ./gear { Bundle, CableKind, Id, Link }
 import ./measure { System }
 import ./plan { Plan }
 import ./wiring { Need }
@@ -10,6 +10,10 @@ pub data Entry { key code: Text, need: Need, needed: Int, owned: Bundle?, length
 
 pub fn Entry.touches(self, device: Id) -> Bool {
   @need.from.item.device.id == device or @need.to.item.device.id == device
+}
+
+pub fn Entry.serves(self, link: Link) -> Bool {
+  (@need.from.item.device.id, @need.to.item.device.id, @need.kind) == (link.from, link.to, link.kind)
 }
 
 // The codes go by the devices and not by their places, so moving one doesn't renumber its cables.

@@ -6,6 +6,7 @@ import widgets/tabs
 import widgets/toasts
 import widgets/tooltips
 import ./handling
+import ./screens/cables_screen { CablesScreen }
 import ./screens/connections_screen { ConnectionsScreen }
 import ./screens/devices_screen { DevicesScreen }
 import ./screens/dialogs { OpenDialog }
@@ -16,6 +17,7 @@ table Screen | title: Str {
   layout     | "Layout"
   devices    | "Devices"
   connections | "Connections"
+  cables | "Cables"
 }
 
 type Shortcut = undo | redo | escape
@@ -56,6 +58,7 @@ view Page() {
           :layout => <LayoutScreen/>
           :devices => <DevicesScreen/>
           :connections => <ConnectionsScreen/>
+          :cables => <CablesScreen/>
         }
       </tabs.Panel>
     </main>

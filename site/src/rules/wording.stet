@@ -1,5 +1,5 @@
 // How a plan is put into words.
-import ./gear { Device, Rack }
+import ./gear { Bundle, Device, Rack }
 import ./layout { Mounted }
 import ./measure { System }
 import ./paperwork { Entry, Purchase }
@@ -18,12 +18,13 @@ pub fn position(item: Mounted) -> Text {
   "{units} {item.spot.face.name}"
 }
 
+pub fn bundle(owned: Bundle, system: System) -> Text {
+  "{system.show(:cable, owned.length)} {owned.color.name} {owned.kind.noun}"
+}
+
 pub fn cable(entry: Entry, system: System) -> Text {
-  length = system.show(:cable, entry.length)
-  match entry.owned {
-    some(bundle) => "{length} {bundle.color.name} {entry.need.kind.noun}"
-    none => "Buy {length} {entry.need.kind.noun}"
-  }
+  if entry.owned is some(owned) { return bundle(owned, system) }
+  "Buy {system.show(:cable, entry.length)} {entry.need.kind.noun}"
 }
 
 // Says how long a cable has to be, and where that length goes.

@@ -11,13 +11,15 @@ import ./screens/connections_screen { ConnectionsScreen }
 import ./screens/devices_screen { DevicesScreen }
 import ./screens/dialogs { OpenDialog }
 import ./screens/layout_screen { LayoutScreen }
+import ./screens/power_screen { PowerScreen }
 import ./store
 
-table Screen | title: Str {
-  layout     | "Layout"
-  devices    | "Devices"
+table Screen  | title: Str {
+  layout      | "Layout"
+  devices     | "Devices"
   connections | "Connections"
-  cables | "Cables"
+  cables      | "Cables"
+  power       | "Power"
 }
 
 type Shortcut = undo | redo | escape
@@ -59,6 +61,7 @@ view Page() {
           :devices => <DevicesScreen/>
           :connections => <ConnectionsScreen/>
           :cables => <CablesScreen/>
+          :power => <PowerScreen/>
         }
       </tabs.Panel>
     </main>

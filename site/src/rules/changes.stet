@@ -30,7 +30,8 @@ pub data Refused { reason: Text }
 const gone = Refused { reason: "That device is no longer in the rack." }
 
 pub fn apply(before: Project, change: Change) -> Project fails Refused {
-  var after = before
+  // A plan chooses strips where the project names none, and a change mustn't reshuffle those.
+  var after = Project { ..before, placements: Plan.of(before).placements() }
   match change {
     :set_rack(rack) => after.rack = rack
     :set_system(system) => after.system = system
@@ -129,7 +130,6 @@ fn replug(edit saved: Project, id: Id, cord: Size, strip: Id) fails Refused {
   var wanted = planned.wishes()
   if cord >= (wanted.get(id)?.size else 0) { fail gone }
   wanted[id][cord] = strip
-  saved.placements = planned.placements()
   saved.placements[id].strips = wanted[id]
   granted = Plan.of(saved).wishes()
   if wanted.any((device, strips) => not (granted.get(device) else []).starts_with(strips)) {

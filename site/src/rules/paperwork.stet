@@ -13,7 +13,8 @@ pub fn Entry.touches(self, device: Id) -> Bool {
 }
 
 pub fn Entry.serves(self, link: Link) -> Bool {
-  (@need.from.item.device.id, @need.to.item.device.id, @need.kind) == (link.from, link.to, link.kind)
+  (@need.from.item.device.id, @need.to.item.device.id, @need.kind)
+    == (link.from, link.to, link.kind)
 }
 
 // The codes go by the devices and not by their places, so moving one doesn't renumber its cables.

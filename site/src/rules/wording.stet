@@ -58,7 +58,7 @@ pub fn warnings(planned: Plan, devices: [Device]) -> List<Text> {
   homeless + devices.filter_map(device => power_warning(planned, device)) + stuffy
 }
 
-fn power_warning(planned: Plan, device: Device) -> Text? {
+pub fn power_warning(planned: Plan, device: Device) -> Text? {
   if device.cords() == 0 or not planned.layout.mounted.has(device.id) { return none }
 
   why = "No strip has both an outlet and the watts to spare."

@@ -1,9 +1,10 @@
 // The one form that's open, whichever screen asked for it.
-import ../rules/gear { Device }
+import ../rules/gear { Circuit, Device }
+import ./circuit_form { CircuitForm }
 import ./device_form { DeviceForm }
 import ./rack_form { RackForm }
 
-pub type Subject = new_device(Device) | device(Device) | rack
+pub type Subject = new_device(Device) | device(Device) | rack | circuit(Circuit?)
 
 var subject: Subject? = none
 
@@ -13,6 +14,7 @@ pub view OpenDialog() {
   shown = @subject else return
 
   match shown {
+    :circuit(circuit) => <CircuitForm start={circuit} key={circuit?.id} on.close={@subject = none}/>
     :rack => <RackForm on.close={@subject = none}/>
     :new_device(preset) => <DeviceForm
       start={preset}

@@ -1,0 +1,49 @@
+import test_tabs { BrowserTab, css }
+import ../browsing { go_to, open_with }
+import ../rules/fixtures { small }
+
+with test_tabs
+
+fn set_limit(tab: BrowserTab, circuit: Str, watts: Str) {
+  tab.click("Edit {circuit}")
+  tab.type("Limit (W)", watts)
+  tab.click("Save")
+}
+
+test "each strip lists what it feeds" {
+  tab = open_with(small())
+  go_to(tab, "Power")
+  expect tab.texts(css(".usage"))
+    == ["1 of 8 outlets · 300 of 2,000 W", "2 of 8 outlets · 350 of 2,000 W"]
+  expect tab.texts(css(".strip .badge")) == ["Server, 300 W", "Server, 300 W", "Switch, 50 W"]
+}
+
+test "a load that no circuit can carry is unplugged, until there's a circuit that can" {
+  tab = open_with(small())
+  go_to(tab, "Power")
+  set_limit(tab, "Circuit 1", "299")
+  set_limit(tab, "Circuit 2", "299")
+  expect tab.texts(css(".load")) == ["0 of 299 W", "50 of 299 W"]
+  expect tab.has_text(css(".alert"), "Server has no power.")
+
+  tab.click("Add a circuit")
+  tab.type("Name", "Garage")
+  tab.type("Limit (W)", "1,440")
+  tab.click("Save")
+  tab.click("Add a strip")
+  tab.click("Upright strip…")
+  tab.type("Circuit", "Garage")
+  tab.click("Save")
+  expect tab.texts(css(".load")) == ["0 of 299 W", "50 of 299 W", "300 of 1,440 W"]
+  expect tab.texts(css(".alert")) == ["Both cords of Server are on one circuit."]
+}
+
+test "a circuit can be removed only once its strips have gone" {
+  tab = open_with(small())
+  go_to(tab, "Power")
+  tab.click("Remove Circuit 1")
+  expect tab.is_visible("Strip A would have no circuit. Plug it into another one first.")
+  tab.click("Remove Strip A")
+  tab.click("Remove Circuit 1")
+  expect tab.texts(css(".load")) == ["350 of 500 W"]
+}

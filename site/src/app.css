@@ -12,3 +12,7 @@ main :global([role="tabpanel"]) { margin: 0; padding: 0 }
   header { column-gap: 0.5rem }
   header :global([role="tablist"]) { order: 1; width: 100%; overflow-x: auto }
 }
+
+@media print {
+  header { display: none }
+}

@@ -11,6 +11,7 @@ import ./screens/connections_screen { ConnectionsScreen }
 import ./screens/devices_screen { DevicesScreen }
 import ./screens/dialogs { OpenDialog }
 import ./screens/layout_screen { LayoutScreen }
+import ./screens/paperwork_screen { PaperworkScreen }
 import ./screens/power_screen { PowerScreen }
 import ./store
 
@@ -20,6 +21,7 @@ table Screen  | title: Str {
   connections | "Connections"
   cables      | "Cables"
   power       | "Power"
+  paperwork | "Labels and shopping"
 }
 
 type Shortcut = undo | redo | escape
@@ -62,6 +64,7 @@ view Page() {
           :connections => <ConnectionsScreen/>
           :cables => <CablesScreen/>
           :power => <PowerScreen/>
+          :paperwork => <PaperworkScreen/>
         }
       </tabs.Panel>
     </main>

@@ -1,0 +1,136 @@
+// What to take to the shop, and what to take down to the basement.
+import fields
+import icons { Icon }
+import extra/data_table { column }
+import widgets/toasts
+import ../drawing/colors
+import ../rules/layout { Mounted }
+import ../rules/paperwork { Entry }
+import ../rules/wording
+import ../store
+import ./summary { Warnings }
+
+pub view PaperworkScreen() {
+  <ShoppingList/>
+  <Labels/>
+  <MountingOrder/>
+}
+
+view ShoppingList() {
+  live purchases = paperwork.shopping_list(store.entries)
+
+  action copy_list() {
+    skip if running
+
+    text = @purchases.map(it => wording.purchase(it, store.system)).join("\n")
+    toasts.show(
+      if await Clipboard.write(text) { "Copied." } else { "This browser wouldn't copy it." }
+    )
+  }
+
+  <section class="sheet">
+    <header>
+      <hgroup>
+        <h2>"Shopping list"</h2>
+        <p>"Each is the next common length up. A longer one will do too."</p>
+      </hgroup>
+      <button disabled={@purchases.is_empty()} on.click={copy_list()}>
+        <Icon name={icons.clipboard}/>"Copy the list"
+      </button>
+      <button class="primary" on.click={Window.print()}>
+        <Icon name={icons.printer}/>"Print it all"
+      </button>
+    </header>
+    <Warnings/>
+    if @purchases.is_empty() {
+      <p class="alert success">"There are no cables to buy for what's mounted and plugged in."</p>
+    } else {
+      <ul class="purchases">
+        for purchase in @purchases key (purchase.kind, purchase.length) {
+          <li>
+            <strong>{wording.purchase(purchase, store.system)}</strong>
+            <span class="muted">" for {purchase.codes.join(", ")}"</span>
+          </li>
+        }
+      </ul>
+    }
+  </section>
+}
+
+view Labels() {
+  <section class="sheet">
+    <header>
+      <hgroup>
+        <h2>"Cable labels"</h2>
+        <p>
+          "Cut each pair apart, and put one on each end. It says where that end plugs in, and where the other goes."
+        </p>
+      </hgroup>
+    </header>
+    if store.entries.is_empty() { <p class="empty">"There are no cables to label yet."</p> }
+    <div class="labels">
+      for entry in store.entries {
+        <figure>
+          <figcaption class.warning={entry.owned is none}>
+            {wording.cable(entry, store.system)}
+          </figcaption>
+          <Flag entry={entry} near={entry.need.from.item} far={entry.need.to.item}/>
+          <Flag entry={entry} near={entry.need.to.item} far={entry.need.from.item}/>
+        </figure>
+      }
+    </div>
+  </section>
+}
+
+view Flag(entry: Entry, near: Mounted, far: Mounted) {
+  <div class="flag" style.border-top-color={colors.of_cable(entry, store.saved.circuits)}>
+    <strong><span class="code">{entry.code}</span>" {near.device.name}"</strong>
+    <span class="here">{wording.position(near)}</span>
+    <span class="there">"to {far.device.name}, {wording.position(far)}"</span>
+  </div>
+}
+
+data Step { id: Int, place: Text, name: Text, weight: Text, note: Text }
+Step is fields.Fields
+
+fn step_for(item: Mounted) -> Step {
+  Step {
+    id: item.device.id,
+    place: wording.position(item),
+    name: item.device.name,
+    weight: store.system.show(:weight, item.device.weight),
+    note: if item.is_bolted {
+      "Bolted down"
+    } else if item.device.slides {
+      "Fit its rails first"
+    } else {
+      ""
+    },
+  }
+}
+
+view MountingOrder() {
+  live steps = store.planned.layout.mounted.values()
+    .sorted_by(item => (item.spot.unit, Int(item.spot.face)))
+    .map(item => step_for(item))
+  live columns = [
+    column("place", "Place", sortable: false),
+    column("name", "Device", sortable: false),
+    column("note", "Note", sortable: false),
+    column("weight", "Weight", sortable: false, numeric: true),
+  ]
+  live table = data_table.table(@steps, step => "{step.id}", @columns, is_paged: false)
+
+  <section class="sheet order">
+    <header>
+      <hgroup>
+        <h2>"Mounting order"</h2><p>"Work from the floor up, so that the rack stays steady."</p>
+      </hgroup>
+    </header>
+    <data_table.Table
+      table={@table}
+      label="Devices to mount"
+      empty="There's nothing to mount yet."
+    />
+  </section>
+}

@@ -1,6 +1,7 @@
 // A planner for a home server rack. The rules are in rules/, and the views in drawing/ and
 // screens/.
 import icons { Icon }
+import widgets/dialog
 import widgets/shortcuts { Command }
 import widgets/tabs
 import widgets/toasts
@@ -13,6 +14,7 @@ import ./screens/dialogs { OpenDialog }
 import ./screens/layout_screen { LayoutScreen }
 import ./screens/paperwork_screen { PaperworkScreen }
 import ./screens/power_screen { PowerScreen }
+import ./screens/toolbar { Toolbar }
 import ./store
 
 table Screen  | title: Str {
@@ -21,7 +23,7 @@ table Screen  | title: Str {
   connections | "Connections"
   cables      | "Cables"
   power       | "Power"
-  paperwork | "Labels and shopping"
+  paperwork   | "Labels and shopping"
 }
 
 type Shortcut = undo | redo | escape
@@ -54,9 +56,14 @@ view Page() {
       >
         view label(tab) { {tab.title} }
       </tabs.Tabs>
-      <Toolbar/>
+      <div class="tools"><Toolbar/></div>
     </header>
     <main>
+      if store.is_unreadable {
+        <p class="alert danger">
+          "The rack that was saved in this browser can't be read, so this is the sample."
+        </p>
+      }
       <tabs.Panel id="screens">
         match @screen {
           :layout => <LayoutScreen/>
@@ -69,6 +76,7 @@ view Page() {
       </tabs.Panel>
     </main>
     <OpenDialog/>
+    <dialog.ConfirmDialog/>
     <toasts.ToastList/>
     <tooltips.Tooltips/>
   </div>
@@ -80,27 +88,4 @@ fn run(shortcut: Shortcut) {
     :redo => store.go_forward()
     :escape => handling.escape()
   }
-}
-
-view Toolbar() {
-  <div class="tools">
-    <button
-      class="ghost icon"
-      aria-label="Undo"
-      data-tip="Undo"
-      disabled={not store.can_undo}
-      on.click={store.go_back()}
-    >
-      <Icon name={icons.undo_2}/>
-    </button>
-    <button
-      class="ghost icon"
-      aria-label="Redo"
-      data-tip="Redo"
-      disabled={not store.can_redo}
-      on.click={store.go_forward()}
-    >
-      <Icon name={icons.redo_2}/>
-    </button>
-  </div>
 }

@@ -17,7 +17,7 @@ live slot =
   storage.slot("rack", sample.basement(), from_text: project.from_json, on.outside_change: forget())
 
 pub live saved = @slot.value
-pub live is_untouched = @slot.found is none
+pub live is_sample = @saved.devices == sample.basement().devices
 pub live is_unreadable = @slot.is_unreadable
 pub live system = @saved.system
 pub live planned = Plan.of(@preview else @saved)
@@ -43,6 +43,12 @@ pub fn attempt(wanted: Change) -> Text? {
 // Makes a change, or tells the person why it can't be made.
 pub fn change(wanted: Change) {
   if attempt(wanted) is some(reason) { toasts.show(reason, kind: :warning) }
+}
+
+pub fn replace_with(other: Project) {
+  if other != @saved { @history.record(@saved) }
+  @slot.set(other)
+  @preview = none
 }
 
 pub fn show(unsaved: Project?) { @preview = unsaved }

@@ -16,6 +16,16 @@ progress { width: 6rem }
 .guide li + li { margin-top: 0.6rem }
 .guide strong { color: var(--foreground) }
 
+.invitation {
+  display: flex;
+  align-items: center;
+  justify-content: space-between;
+  margin: 0;
+  padding: 0.6rem 1rem;
+  border-radius: var(--radius);
+  background: var(--muted);
+}
+
 @media (max-width: 1000px) {
   .workbench { grid-template: "verdict" "drawings" "details" / minmax(0, 1fr) }
 }

@@ -3,9 +3,13 @@ import icons { Icon }
 import ../drawing/wall { Wall }
 import ../handling
 import ../proposing
+import ../rules/presets { Preset }
+import ../rules/sample
 import ../store
+import ./devices_screen { AddMenu }
 import ./inspector { Inspector }
 import ./summary { CircuitMeter, Figures, Warnings }
+import ./toolbar
 
 pub view LayoutScreen() {
   <div class="workbench">
@@ -38,6 +42,16 @@ view Guide() {
     </li>
     <li><strong>"Print"</strong>" the labels and the shopping list."</li>
   </ol>
+  if store.is_sample {
+    <p class="invitation">
+      "This is a sample rack."
+      <button on.click={toolbar.start_from(sample.blank())}>"Start your own"</button>
+    </p>
+  } else if store.saved.devices.is_empty() {
+    <div class="invitation">
+      "The rack is empty." <AddMenu title="Add a device" choices={Preset.all}/>
+    </div>
+  }
 }
 
 view ProposeButton() {

@@ -1,0 +1,56 @@
+import test_tabs { css, open_tab }
+import ../browsing { go_to, open_with, piece }
+import ../rules/fixtures { small }
+
+with test_tabs
+
+test "the sample gives way to an empty rack without a question" {
+  tab = open_tab("/")
+  tab.click("Start your own")
+  expect tab.count(css(".piece")) == 0 and tab.is_disabled("Propose a layout")
+  expect tab.texts(css("#weight dd")) == ["–", "0 kg in all"]
+}
+
+test "a rack of one's own is replaced only after a question, and Undo brings it back" {
+  tab = open_with(small())
+  for answer in ["Cancel", "Replace"] {
+    expect piece(tab, 1) == "Server, U3–4 front"
+    tab.click("More")
+    tab.click("Start an empty rack")
+    tab.click(answer)
+  }
+
+  expect tab.count(css(".piece")) == 0
+  tab.click("Undo")
+  expect piece(tab, 1) == "Server, U3–4 front"
+}
+
+test "a saved file opens in another browser, and any other file is turned down" {
+  tab = open_with(small())
+  tab.click("More")
+  tab.click("Save to a file")
+
+  other = open_tab("/", browser: "laptop")
+  other.add_file("notes.json", "application/json", "[1, 2]".bytes)
+  other.type(css("input[type=file]"), "notes.json")
+  expect other.is_visible("That isn't a rack that this page saved.") and other.is_disabled("Undo")
+  other.add_file("rack.json", "application/json", tab.downloads()[0].body)
+  other.type(css("input[type=file]"), "rack.json")
+  expect piece(other, 1) == "Server, U3–4 front"
+}
+
+test "in feet and pounds, the shopping list has lengths that are sold by the foot" {
+  tab = open_with(small())
+  tab.click("More")
+  tab.click("Feet and pounds")
+  expect tab.texts(css("#weight dd"))[1] == "55.1 lb in all"
+  go_to(tab, "Labels and shopping")
+  expect tab.texts(css(".purchases strong")) == ["1 × 10 ft Ethernet cable", "1 × 5 ft power cord"]
+}
+
+test "saved text that can't be read is owned up to" {
+  tab = open_tab("/")
+  tab.store(:local, "rack", "nonsense")
+  tab.reload()
+  expect tab.has_text(css(".alert.danger"), "can't be read")
+}

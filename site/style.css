@@ -25,3 +25,4 @@
 .sheet hgroup p { max-width: 42rem; color: var(--muted-foreground) }
 
 .adding { flex-direction: row; align-items: end; max-width: none; padding: 1rem; border-radius: var(--radius); background: var(--muted) }
+.adding > button { align-self: end }

@@ -8,7 +8,7 @@ test "the summary has the figures that were worked out by hand" {
   tab = open_with(small())
   expect tab.texts(css("#to-buy dd")) == ["2", "2 of 4 owned"]
   expect tab.texts(css("#weight dd")) == ["3.6U up", "25 kg in all"]
-  expect tab.texts(css("#heat dd")) == ["340 W", "1160 BTU/h"]
+  expect tab.texts(css("#heat dd")) == ["340 W", "1,160 BTU/h"]
   expect tab.texts(css(".load")) == ["300 of 1,000 W", "350 of 500 W"]
 }
 

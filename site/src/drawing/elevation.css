@@ -4,7 +4,7 @@ svg { display: block; width: 100%; user-select: none }
 .steel { fill: #30353d; stroke: #4a515c }
 .bay { fill: #0c0e11 }
 .rule { stroke: #ffffff12 }
-.unit { font: 10px var(--font-mono); fill: #aab2bd; text-anchor: middle }
+.unit { font: 11.5px var(--font-mono); fill: #aab2bd; text-anchor: middle }
 
 .piece { cursor: grab; outline: none }
 .piece.bolted { cursor: pointer }

@@ -1,7 +1,7 @@
 // The rack as it's seen from the front or from the rear.
 import ../handling
 import ../rules/gear { Rack }
-import ../rules/layout { Mounted }
+import ../rules/layout { Layout, Mounted }
 import ../rules/paperwork { Entry }
 import ../rules/plan { Plan }
 import ../rules/wording
@@ -29,9 +29,9 @@ pub view Elevation(planned: Plan, entries: List<Entry>, side: Side) {
   >
     <Frame rack={@rack} left={side.bay_left}/>
     for item in @far_to_near key item.device.id {
-      <Piece rack={@rack} side={side} item={item}/>
+      <Piece current={planned.layout} side={side} item={item}/>
     }
-    for line in paths.lines(@rack, side, entries) key line.entry.code {
+    for line in paths.lines(planned.layout, side, entries) key line.entry.code {
       <Cable line={line} color={colors.of_cable(line.entry, planned.power.circuits)}/>
     }
     if handling.drag is some(drag)
@@ -80,7 +80,7 @@ view Frame(rack: Rack, left: Int) {
   </g>
 }
 
-view Piece(rack: Rack, side: Side, item: Mounted) {
+view Piece(current: Layout, side: Side, item: Mounted) {
   live is_chosen = handling.chosen?.device.id == item.device.id
 
   fn grab(press: PointerEvent) {
@@ -89,7 +89,7 @@ view Piece(rack: Rack, side: Side, item: Mounted) {
     handling.grab(item, press.id, press.y / max(press.height, 1.0) * F64(item.device.height))
   }
 
-  outline = geometry.outline_of(rack, side, item)
+  outline = geometry.outline_of(current.rack, side, item)
 
   <g
     class="piece"
@@ -113,7 +113,8 @@ view Piece(rack: Rack, side: Side, item: Mounted) {
     <Faceplate
       item={item}
       outline={outline}
-      is_back={item.spot.face != side.face and item.spot.face != :post}
+      is_back={geometry.shows_back(side, item)}
+      name_level={geometry.eye_level(current, side, item)}
     />
     <rect class="ring" x="1" y="1" width={outline.width - 2} height={outline.height - 2} rx="2"/>
   </g>

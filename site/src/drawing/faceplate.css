@@ -18,6 +18,6 @@
 .heat { fill: #fb7141 }
 .tape { fill: #f5f3ea }
 .back .tape { fill: #b9bec6 }
-.name { font: 600 11.5px var(--font-mono); fill: #14171b; text-anchor: middle }
+.name { font: 600 13px var(--font-mono); fill: #14171b; text-anchor: middle }
 .bolt { fill: #e8c15a; stroke: #4d3b0b }
 .slot { stroke: #4d3b0b; stroke-width: 1.2 }

@@ -3,7 +3,7 @@ import ../rules/layout { Mounted }
 import ../rules/score
 import ./geometry { Outline, unit_height }
 
-const letter_width = 7
+const letter_width = 8
 
 // The textures that the style sheet fills panels with. Draw this once on the page.
 pub view Textures() {
@@ -12,18 +12,18 @@ pub view Textures() {
       <pattern id="vents" width="5" height="5" patternUnits="userSpaceOnUse">
         <circle cx="2.5" cy="2.5" r="1.4" fill="#0b0d10"/>
       </pattern>
-      <pattern id="bays" x="10" width="70" height="28" patternUnits="userSpaceOnUse">
-        <rect x="1" y="4" width="68" height="20" rx="2" fill="#171b21" stroke="#515a66"/>
-        <path d="M7 10h38M7 14h38M7 18h38" stroke="#363d47"/>
-        <rect x="51" y="8" width="7" height="12" rx="1" fill="#8c3b3b"/>
+      <pattern id="bays" x="10" width="70" height={unit_height} patternUnits="userSpaceOnUse">
+        <rect x="1" y="4" width="68" height="28" rx="2" fill="#171b21" stroke="#515a66"/>
+        <path d="M7 12h38M7 18h38M7 24h38" stroke="#363d47"/>
+        <rect x="51" y="9" width="7" height="18" rx="1" fill="#8c3b3b"/>
         <circle cx="63.5" cy="10" r="1.4" fill="#60a5fa"/>
       </pattern>
-      <pattern id="jacks" x="10" width="14" height="28" patternUnits="userSpaceOnUse">
-        <path d="M2 9h10v8h-3v2h-4v-2h-3z" fill="#090b0e" stroke="#6b7480" stroke-width="0.6"/>
+      <pattern id="jacks" x="10" width="14" height={unit_height} patternUnits="userSpaceOnUse">
+        <path d="M2 13h10v8h-3v2h-4v-2h-3z" fill="#090b0e" stroke="#6b7480" stroke-width="0.6"/>
       </pattern>
-      <pattern id="outlets" width="26" height="28" patternUnits="userSpaceOnUse">
-        <rect x="4" y="6" width="18" height="16" rx="4" fill="#4a505a"/>
-        <path d="M10 10v5M16 10v5M13 17v2.5" stroke="#0b0d10" stroke-width="1.8"/>
+      <pattern id="outlets" width="26" height={unit_height} patternUnits="userSpaceOnUse">
+        <rect x="4" y="10" width="18" height="16" rx="4" fill="#4a505a"/>
+        <path d="M10 14v5M16 14v5M13 21v2.5" stroke="#0b0d10" stroke-width="1.8"/>
       </pattern>
       <pattern id="louvers" width="6" height="6" patternUnits="userSpaceOnUse">
         <rect width="2.5" height="6" fill="#0b0d10"/>
@@ -32,7 +32,7 @@ pub view Textures() {
   </svg>
 }
 
-pub view Faceplate(item: Mounted, outline: Outline, is_back: Bool) {
+pub view Faceplate(item: Mounted, outline: Outline, is_back: Bool, name_level: Int) {
   inset = if item.spot.face == :post { 0 } else { 10 }
 
   <g class="look-{item.device.look.name}" class.back={is_back}>
@@ -58,13 +58,18 @@ pub view Faceplate(item: Mounted, outline: Outline, is_back: Bool) {
     if item.device.heat >= score.hot {
       <rect class="heat" x="1" y="1" width={outline.width - 2} height="2.5"/>
     }
-    <Tape name={item.device.name} outline={outline} is_upright={item.spot.face == :post}/>
+    <Tape
+      name={item.device.name}
+      outline={outline}
+      level={name_level}
+      is_upright={item.spot.face == :post}
+    />
     if item.is_bolted { <Bolts outline={outline}/> }
   </g>
 }
 
 view Shelf(outline: Outline) {
-  tall = min(outline.height - 9, unit_height + 6)
+  tall = min(outline.height - 9, unit_height + 14)
 
   <rect
     x="24"
@@ -81,13 +86,13 @@ view Shelf(outline: Outline) {
 }
 
 // The device's name, as if from a label maker.
-view Tape(name: Str, outline: Outline, is_upright: Bool) {
+view Tape(name: Str, outline: Outline, level: Int, is_upright: Bool) {
   shown = geometry.shortened(name, if is_upright { outline.height / letter_width - 2 } else { 17 })
   length = shown.char_count() * letter_width + 12
 
-  <g transform="translate({outline.width / 2} {outline.height / 2}) rotate({if is_upright { -90 } else { 0 }})">
-    <rect class="tape" x={-length / 2} y="-8" width={length} height="16" rx="1.5"/>
-    <text class="name" y="4">{shown}</text>
+  <g transform="translate({outline.width / 2} {level}) rotate({if is_upright { -90 } else { 0 }})">
+    <rect class="tape" x={-length / 2} y="-9.5" width={length} height="19" rx="1.5"/>
+    <text class="name" y="4.5">{shown}</text>
   </g>
 }
 

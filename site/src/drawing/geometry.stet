@@ -1,8 +1,8 @@
 // Where things go in the drawings, in the drawings' own pixels.
 import ../rules/gear { Face, Rack }
-import ../rules/layout { Mounted }
+import ../rules/layout { Layout, Mounted }
 
-pub const unit_height = 28
+pub const unit_height = 36
 pub const margin = 16
 pub const bay_width = 300
 pub const post_width = 20
@@ -34,6 +34,25 @@ pub fn outline_of(rack: Rack, side: Side, item: Mounted) -> Outline {
     width: if is_upright { upright_width } else { bay_width },
     height: item.device.height * unit_height,
   }
+}
+
+// How far below a device's top its name and its plugs go. That's its middle, unless a device on the
+// near rails covers part of it, and then it's the highest unit that's still in view.
+pub fn eye_level(current: Layout, side: Side, item: Mounted) -> Int {
+  near = current.mounted.values().filter(other => other.spot.face == side.face)
+  is_covered = List.filled_by(
+    item.device.height,
+    down => near.any(other => other.spot.unit <= item.top() - down <= other.top()),
+  )
+  if shows_back(side, item) and is_covered.has(true) and is_covered.find(false) is some(down) {
+    return down * unit_height + unit_height / 2
+  }
+
+  item.device.height * unit_height / 2
+}
+
+pub fn shows_back(side: Side, item: Mounted) -> Bool {
+  item.spot.face != side.face and item.spot.face != :post
 }
 
 // Cuts a name down to the number of characters that there's room for.

@@ -1,12 +1,12 @@
 // The lines that stand for cables in the front and rear views. Data goes up one side of the rack,
 // and power up the other.
-import ../rules/gear { Rack }
+import ../rules/layout { Layout }
 import ../rules/paperwork { Entry }
 import ../rules/route { End }
 import ./geometry { Side, bay_width, post_width }
 
 // How much of a panel its plugs spread over, and how wide a side's bundle of cables can get.
-const plug_room = 72.0
+const plug_room = 64.0
 const lane_room = 34.0
 
 pub data Point { x: F64, y: F64 }
@@ -16,13 +16,13 @@ pub data Line { entry: Entry, path: Text, plugs: List<Point> }
 
 // A cable is drawn in each view that shows one of its ends. An end that faces the other way
 // disappears behind the post, at the height of its device.
-pub fn lines(rack: Rack, side: Side, entries: [Entry]) -> List<Line> {
+pub fn lines(current: Layout, side: Side, entries: [Entry]) -> List<Line> {
   shown = entries.filter(entry => faces(entry.need.from, side) or faces(entry.need.to, side))
   var drawn = List<Line>()
   for is_power in [true, false] {
     bundle = shown.filter(entry => (entry.need.kind == :power) == is_power)
     channel = Channel {
-      rack,
+      current,
       side,
       bundle,
       outward: if is_power == (side == :rear) { 1.0 } else { -1.0 },
@@ -40,7 +40,7 @@ fn faces(end: End, side: Side) -> Bool {
 }
 
 // The cables that run along one side of the rack. `outward` is 1 on the right and -1 on the left.
-type Channel { rack: Rack, side: Side, bundle: List<Entry>, outward: F64 }
+type Channel { current: Layout, side: Side, bundle: List<Entry>, outward: F64 }
 
 fn Channel.x(self, beyond_bay: F64) -> F64 {
   F64(@side.bay_left + bay_width / 2) + @outward * (F64(bay_width / 2) + beyond_bay)
@@ -64,8 +64,8 @@ fn Channel.lead(self, at: Size, end: End) -> List<Point> {
   id = end.item.device.id
   slot = F64(@bundle[..at].count(entry => entry.touches(id)))
   slots = F64(@bundle.count(entry => entry.touches(id)))
-  outline = geometry.outline_of(@rack, @side, end.item)
-  middle = F64(outline.y + outline.height / 2)
+  outline = geometry.outline_of(@current.rack, @side, end.item)
+  middle = F64(outline.y + geometry.eye_level(@current, @side, end.item))
   spread = slot - (slots - 1.0) / 2.0
   if not faces(end, @side) {
     return [Point { x: @x(F64(post_width)), y: middle + spread * min(4.0, 20.0 / slots) }]
@@ -77,7 +77,7 @@ fn Channel.lead(self, at: Size, end: End) -> List<Point> {
   }
 
   x = @x(-18.0 - slot * min(14.0, plug_room / slots))
-  [Point { x, y: middle }, Point { x, y: middle + 7.0 + slot * min(2.5, 9.0 / slots) }]
+  [Point { x, y: middle }, Point { x, y: middle + 9.0 + slot * min(2.5, 9.0 / slots) }]
 }
 
 // An SVG path through the points, with its corners rounded off.

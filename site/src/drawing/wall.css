@@ -36,7 +36,7 @@ figcaption {
 .to-buy::before { border-top: 3px dashed var(--to-buy) }
 .hot::before { border-top: 3px solid #fb7141 }
 .balance::before { border-top: 1px dashed #fff }
-.legend .bolted::before { width: 0.6rem; height: 0.6rem; border-radius: 50%; background: #e8c15a }
+.legend .bolted::before { flex: none; width: 0.6rem; height: 0.6rem; border-radius: 50%; background: #e8c15a }
 
 @media screen and (max-width: 700px) {
   .views { flex-direction: column; gap: 1rem }

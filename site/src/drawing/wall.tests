@@ -55,3 +55,10 @@ test "the side view draws depths to scale, from the rails that each device is on
   balance = tab.bounding_box(css("#view-side .balance"))
   expect ((balance.y + balance.height / 2.0 - server.y) / server.height * 10.0).round() == 2.0
 }
+
+test "a strip that's mounted behind a device doesn't hide its plugs" {
+  var saved = small()
+  saved.rack.clearance = 0
+  saved.placements[3].spot.unit = 4
+  expect plugged_into(open_with(saved), "rear", "D1") == [1]
+}

@@ -31,7 +31,8 @@ pub view CircuitForm(start: Circuit?, on.close) {
       <label>"Limit (W)" <input inputmode="numeric" required value={edit @limit}/></label>
     </div>
     <p class="muted">
-      "The limit is what the rack may draw, so leave room for whatever else is on the circuit. "
+      "The limit is what the rack may draw, so leave room for whatever else is on the "
+      "circuit, and for what a UPS uses itself. "
       "At 80% of its breaker, 15 A at 120 V is 1,440 W, and 16 A at 230 V is 2,944 W."
     </p>
   </FormDialog>

@@ -1,10 +1,10 @@
 .inspector { --gap: 0.6rem; padding: 0.75rem 1rem 1rem; overflow-wrap: anywhere }
 
-header { display: flex; align-items: center; gap: 0.25rem }
+header { display: flex; align-items: center; gap: 0.25rem; margin: 0 }
 h2 { flex: 1; margin: 0; font-size: 1.1rem }
 .facts { margin: -0.4rem 0 0; font-size: 0.8rem }
 .controls { --gap: 0.4rem }
-.plug { grid-template-columns: auto minmax(0, 1fr); align-items: center; gap: 0.75rem }
+.plug { display: grid; grid-template-columns: auto minmax(0, 1fr); align-items: center; gap: 0.75rem }
 
 .cable-row {
   display: flex;

@@ -26,6 +26,10 @@ progress { width: 6rem }
   background: var(--muted);
 }
 
+@media (min-width: 1001px) {
+  .drawings { position: sticky; top: 0.5rem }
+}
+
 @media (max-width: 1000px) {
   .workbench { grid-template: "verdict" "drawings" "details" / minmax(0, 1fr) }
 }

@@ -12,7 +12,7 @@
 
 .labels { display: grid; grid-template-columns: repeat(auto-fill, minmax(min(20rem, 100%), 1fr)); gap: 1rem 1.25rem }
 
-figure { display: grid; grid-template: auto 1fr / 1fr 1fr; gap: 0.25rem; margin: 0; break-inside: avoid }
+figure { display: grid; grid-template: auto 1fr / 1fr 1fr; gap: 0.4rem; margin: 0; break-inside: avoid }
 figcaption { grid-column: 1 / -1; margin: 0; font-size: 0.8rem }
 
 .flag {
@@ -20,7 +20,7 @@ figcaption { grid-column: 1 / -1; margin: 0; font-size: 0.8rem }
   align-content: start;
   gap: 0.1rem;
   padding: 0.4rem 0.5rem;
-  border: 1px dashed #8b929c;
+  outline: 1px dashed #8b929c;
   border-top: 5px solid;
   background: #fffef8;
   color: #14171b;

@@ -6,7 +6,7 @@ import ../rules/score
 import ../rules/wording
 import ../store
 
-const btu_an_hour_per_watt = 3.412
+fn btu_an_hour(watts: Int) -> Int { (watts * 3412 + 500) / 1000 }
 
 pub view Figures() {
   live current = store.planned.layout
@@ -34,7 +34,7 @@ pub view Figures() {
     <div id="heat">
       <dt>"Heat"</dt>
       <dd>"{@heat.with_commas()} W"</dd>
-      <dd>"{(F64(@heat) * btu_an_hour_per_watt).to_fixed(0)} BTU/h"</dd>
+      <dd>"{btu_an_hour(@heat).with_commas()} BTU/h"</dd>
     </div>
   </dl>
 }

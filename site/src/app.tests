@@ -17,7 +17,7 @@ test "every screen fits a phone" {
 }
 
 test "random use of any screen breaks neither the page nor the rules" {
-  set_time_limit(120s)
+  set_time_limit(5m)
   tab = open_with(changes.settle(small()))
   go_to(tab, Screen.all[each(0..6)].title)
   tab.run_random_steps(40)

@@ -67,8 +67,8 @@ pub table Look | label: Str {
 
 pub Look is Json
 
-pub data Draw is Json { watts: Watts, cords: Cords = 1 }
-pub data Supply is Json { circuit: Id, outlets: Count, rating: Watts }
+pub data Draw is Json { watts: Watts, cords: Cords = 1, wants_battery: Bool = false }
+pub data Supply is Json { circuit: Id, outlets: Count, rating: Watts, has_battery: Bool = false }
 
 // A power strip or a UPS is a device that supplies power. The code calls both of them strips.
 pub type Role = passive | draws(Draw) | supplies(Supply)

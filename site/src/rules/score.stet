@@ -14,6 +14,7 @@ table Fault                | price: F64 {
   device_on_floor          | 1_000_000.0
   device_without_power     | 100_000.0
   second_cord_unplugged    | 2000.0
+  off_battery | 1000.0
   cords_on_one_circuit     | 500.0
   cable_to_buy             | 100.0
   hot_neighbors            | 60.0
@@ -57,6 +58,12 @@ pub fn hot_neighbors(current: Layout) -> List<(Mounted, Mounted)> {
   pairs
 }
 
+// Whether a device that should be on a UPS is plugged in without one.
+pub fn lacks_battery(supplied: Power, device: Device) -> Bool {
+  feed = supplied.feeds.get(device.id) else return false
+  device.role is :draws(draw) and draw.wants_battery and not feed.strips().any(strip => strip.supply.has_battery)
+}
+
 fn imbalance(supplied: Power) -> Int {
   wired = supplied.circuits.filter(
     circuit => supplied.strips.any(strip => strip.supply.circuit == circuit.id)
@@ -68,6 +75,7 @@ fn imbalance(supplied: Power) -> Int {
 fn power_cost(planned: Plan) -> F64 {
   var total = F64(imbalance(planned.power)) * Fault.percent_between_circuits.price
   for id, item in planned.layout.mounted {
+    if lacks_battery(planned.power, item.device) { total += Fault.off_battery.price }
     plugged = plugging.cords_plugged(planned.power, id)
     if plugged < item.device.cords() {
       total += if plugged == 0 {

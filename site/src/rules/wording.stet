@@ -67,5 +67,6 @@ pub fn power_warning(planned: Plan, device: Device) -> Text? {
     return "The second cord of {device.name} is unplugged. {why}"
   }
 
+  if score.lacks_battery(planned.power, device) { return "{device.name} isn't on a UPS." }
   if feed.doubles_up() { "Both cords of {device.name} are on one circuit." } else { none }
 }

@@ -4,9 +4,9 @@ import ../store
 import ./inputs { FormDialog, MeasureField }
 
 table Powering | label: Str {
-  one_cord     | "Has one cord"
-  two_cords    | "Has two redundant cords"
-  supplies     | "Has outlets for others"
+  one_cord     | "One cord"
+  two_cords    | "Redundant pair"
+  supplies     | "Feeds others"
   passive      | "Needs none"
 }
 
@@ -39,15 +39,21 @@ pub view DeviceForm(start: Device, is_new: Bool, on.close) {
 
   var outlets: Count? = start.supply()?.outlets else 8
   var rating: Watts? = start.supply()?.rating else 1800
+  var has_battery = start.supply()?.has_battery else false
+  var wants_battery = start.role is :draws(draw) and draw.wants_battery
   var problem: Text? = none
 
   fn role() -> Role? {
     match @powering {
       :passive => :passive
-      :one_cord => :draws(Draw { watts: try @watts })
-      :two_cords => :draws(Draw { watts: try @watts, cords: 2 })
-      :supplies =>
-        :supplies(Supply { circuit: try @circuit, outlets: try @outlets, rating: try @rating })
+      :one_cord => :draws(Draw { watts: try @watts, wants_battery: @wants_battery })
+      :two_cords => :draws(Draw { watts: try @watts, cords: 2, wants_battery: @wants_battery })
+      :supplies => :supplies(Supply {
+        circuit: try @circuit,
+        outlets: try @outlets,
+        rating: try @rating,
+        has_battery: @has_battery,
+      })
     }
   }
 
@@ -115,14 +121,18 @@ pub view DeviceForm(start: Device, is_new: Bool, on.close) {
       if @powering is :one_cord | :two_cords {
         <label>"Peak draw (W)" <input inputmode="numeric" required value={edit @watts}/></label>
       }
+      <label>
+        "Heat (W)" <input inputmode="numeric" placeholder="Same as its draw" value={edit @heat}/>
+      </label>
     </div>
     if @powering == :supplies {
       <SupplyFields circuit={edit @circuit} outlets={edit @outlets} rating={edit @rating}/>
+      <label><input type="checkbox" checked={edit @has_battery}/>"It's a UPS"</label>
+    } else if @powering != :passive {
+      <label>
+        <input type="checkbox" checked={edit @wants_battery}/>"Proposals should put it on a UPS"
+      </label>
     }
-    <label>
-      "Heat (W)"
-      <input inputmode="numeric" placeholder="The same as it draws" value={edit @heat}/>
-    </label>
   </FormDialog>
 }
 

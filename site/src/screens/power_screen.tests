@@ -1,4 +1,4 @@
-import test_tabs { BrowserTab, css }
+import test_tabs { BrowserTab, css, wait }
 import ../browsing { go_to, open_with }
 import ../rules/fixtures { small }
 
@@ -46,4 +46,23 @@ test "a circuit can be removed only once its strips have gone" {
   tab.click("Remove Strip A")
   tab.click("Remove Circuit 1")
   expect tab.texts(css(".load")) == ["350 of 500 W"]
+}
+
+test "a device that should be on a UPS is warned of, until a proposal puts it on one" {
+  tab = open_with(small())
+  go_to(tab, "Devices")
+  for (device, box) in [("Switch", "Proposals should put it on a UPS"), ("Strip A", "It's a UPS")] {
+    tab.click("Edit {device}")
+    tab.click(box)
+    tab.click("Save")
+  }
+
+  go_to(tab, "Power")
+  expect tab.texts(css(".alert")) == ["Switch isn't on a UPS."]
+  set_limit(tab, "Circuit 1", "350")  // Now an even load alone would keep the switch off it.
+  go_to(tab, "Layout")
+  tab.click("Propose a layout")
+  wait(2s)
+  expect tab.texts(css(".load")) == ["350 of 350 W", "300 of 500 W"]
+    and tab.count(css(".alert")) == 0
 }

@@ -1,13 +1,10 @@
-.workbench {
-  display: grid;
-  grid-template: "drawings verdict" auto "drawings details" 1fr / minmax(0, 1fr) 21.5rem;
-  gap: 0.75rem 1rem;
-  align-items: start;
-}
+.workbench { display: flex; flex-direction: row-reverse; align-items: start; gap: 1rem }
+.drawings { flex: 1; min-width: 0 }
+.verdict { --gap: 0.75rem; padding: 1rem }
+.details { --gap: 0.75rem; margin-top: 0.75rem }
 
-.drawings { grid-area: drawings }
-.verdict { grid-area: verdict; --gap: 0.75rem; padding: 1rem }
-.details { grid-area: details; --gap: 0.75rem }
+/* It stays in view beside a rack that's taller than the window. */
+.sidebar { position: sticky; top: 0.5rem; width: 21.5rem; max-height: calc(100dvh - 4.75rem); overflow-y: auto }
 
 .primary { min-height: 2.5rem; width: 100% }
 progress { width: 6rem }
@@ -26,10 +23,8 @@ progress { width: 6rem }
   background: var(--muted);
 }
 
-@media (min-width: 1001px) {
-  .drawings { position: sticky; top: 0.5rem }
-}
-
 @media (max-width: 1000px) {
-  .workbench { grid-template: "verdict" "drawings" "details" / minmax(0, 1fr) }
+  .workbench { flex-direction: column; align-items: stretch }
+  .sidebar { display: contents }
+  .details { order: 1; margin: 0 }
 }

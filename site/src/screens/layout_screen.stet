@@ -13,20 +13,22 @@ import ./toolbar
 
 pub view LayoutScreen() {
   <div class="workbench">
-    <section class="verdict card stack" aria-label="Summary">
-      <ProposeButton/>
-      <Figures/>
-      for circuit in store.saved.circuits { <CircuitMeter circuit={circuit}/> }
-    </section>
-    <div class="drawings"><Wall planned={store.planned} entries={store.entries}/></div>
-    <div class="details stack">
-      <Warnings/>
-      if handling.chosen is some(item) {
-        <Inspector item={item} key={item.device.id}/>
-      } else {
-        <Guide/>
-      }
+    <div class="sidebar">
+      <section class="verdict card stack" aria-label="Summary">
+        <ProposeButton/>
+        <Figures/>
+        for circuit in store.saved.circuits { <CircuitMeter circuit={circuit}/> }
+      </section>
+      <div class="details stack">
+        <Warnings/>
+        if handling.chosen is some(item) {
+          <Inspector item={item} key={item.device.id}/>
+        } else {
+          <Guide/>
+        }
+      </div>
     </div>
+    <div class="drawings"><Wall planned={store.planned} entries={store.entries}/></div>
   </div>
 }
 

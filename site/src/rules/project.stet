@@ -40,6 +40,16 @@ fn Project.id_lists(self) -> List<List<Id>> {
 
 pub fn Project.unused_id(self) -> Id { (@id_lists().flatten().max() else 0) + 1 }
 
+pub fn Project.unused_name(self, stem: Str) -> Text {
+  var name: Text = stem, number = 1
+  while @devices.any(device => device.name == name) {
+    number += 1
+    name = "{stem} {number}"
+  }
+
+  name
+}
+
 // Says what's wrong, if the records don't agree with one another.
 pub fn Project.flaw(self) -> Text? {
   for ids in @id_lists() {
@@ -62,6 +72,10 @@ pub fn Project.flaw(self) -> Text? {
   if @circuits.any(circuit => circuit.name.is_blank()) { return "A circuit needs a name." }
   for device in @devices {
     if device.name.is_blank() { return "A device needs a name." }
+    if @devices.count(other => other.name == device.name) > 1 {
+      return "Two devices would be called {device.name}, and their labels would be mixed up."
+    }
+
     if device.mounting == :post and device.supply() is none {
       return "Only a power strip can stand on the post."
     }

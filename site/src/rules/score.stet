@@ -14,10 +14,11 @@ table Fault                | price: F64 {
   device_on_floor          | 1_000_000.0
   device_without_power     | 100_000.0
   second_cord_unplugged    | 2000.0
-  off_battery | 1000.0
+  off_battery              | 1000.0
   cords_on_one_circuit     | 500.0
   cable_to_buy             | 100.0
   hot_neighbors            | 60.0
+  turned_to_rear           | 15.0
   percent_between_circuits | 3.0
   meter_of_cable           | 1.0
 }
@@ -61,7 +62,9 @@ pub fn hot_neighbors(current: Layout) -> List<(Mounted, Mounted)> {
 // Whether a device that should be on a UPS is plugged in without one.
 pub fn lacks_battery(supplied: Power, device: Device) -> Bool {
   feed = supplied.feeds.get(device.id) else return false
-  device.role is :draws(draw) and draw.wants_battery and not feed.strips().any(strip => strip.supply.has_battery)
+  device.role is :draws(draw)
+    and draw.wants_battery
+    and not feed.strips().any(strip => strip.supply.has_battery)
 }
 
 fn imbalance(supplied: Power) -> Int {
@@ -92,11 +95,15 @@ fn power_cost(planned: Plan) -> F64 {
 
 // A lower cost is a better plan.
 pub fn cost(planned: Plan, device_count: Int) -> F64 {
+  turned = planned.layout.mounted.count(
+    (_, item) => item.device.mounting == :either and item.spot.face == :rear
+  )
   meters = F64(planned.wiring.runs.sum(run => run.length)) / 1000.0
   moment(planned.layout)
     + power_cost(planned)
     + F64(device_count - planned.layout.mounted.size) * Fault.device_on_floor.price
     + F64(planned.wiring.missing()) * Fault.cable_to_buy.price
     + F64(hot_neighbors(planned.layout).size) * Fault.hot_neighbors.price
+    + F64(turned) * Fault.turned_to_rear.price
     + meters * Fault.meter_of_cable.price
 }

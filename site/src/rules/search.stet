@@ -89,7 +89,12 @@ fn neighbor(saved: Project, planned: Plan, edit rng: random.Rng) -> Plan? {
     return Plan.around(saved, planned.layout, try replugged(planned, edit rng))
   }
 
-  var moved = try with_one_moved(planned.layout, edit rng)
+  var moved = try if rng.chance(0.25) {
+    with_two_swapped(planned.layout, edit rng)
+  } else {
+    with_one_moved(planned.layout, edit rng)
+  }
+
   moves.mount_low(edit moved, saved.devices)
   Plan.around(saved, moved, planned.wishes())
 }
@@ -117,6 +122,15 @@ fn with_one_moved(current: Layout, edit rng: random.Rng) -> Layout? {
   item = try rng.choice(current.mounted.values().filter(it => not it.is_bolted))
   spot = try random_spot(current, item, edit rng)
   moves.move(current, item.device.id, spot) catch _ { return none }
+}
+
+fn with_two_swapped(current: Layout, edit rng: random.Rng) -> Layout? {
+  claim if result is some(moved) { respects(current, moved) }
+
+  loose = current.mounted.values().filter(it => not it.is_bolted)
+  (a, b) = (try rng.choice(loose), try rng.choice(loose))
+  halfway = moves.move(current, a.device.id, b.spot) catch _ { return none }
+  moves.move(halfway, b.device.id, a.spot) catch _ { return none }
 }
 
 // Half of the moves are short, since most good ones are.

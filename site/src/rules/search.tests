@@ -60,3 +60,8 @@ test "room is made for a device on the floor by mounting others back to back" {
 test "an empty rack has nothing to improve" {
   expect proposed(placed([])).layout.mounted.is_empty()
 }
+
+test "a device that can face either way faces the front, unless the rear gains something" {
+  expect proposed(placed([at(weighing(1, 2), 5, face: :rear)])).layout.mounted[1].spot
+    == Spot { unit: 1 }
+}

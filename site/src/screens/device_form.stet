@@ -20,7 +20,7 @@ fn powering_of(role: Role) -> Powering {
 
 // For a device that `is_new`, `start` is only a suggestion, and it gets its id when it's saved.
 pub view DeviceForm(start: Device, is_new: Bool, on.close) {
-  var name = start.name
+  var name: Text = if is_new { store.saved.unused_name(start.name) } else { start.name }
   var look = start.look
   var height: Units? = start.height
   var depth: Int? = start.depth

@@ -37,3 +37,14 @@ test "a smaller rack moves what it can, and says what no longer fits" {
   go_to(tab, "Layout")
   expect tab.is_visible("Server is deeper than the rack.") and piece(tab, 2) == "Switch, U6 front"
 }
+
+test "a second switch is given a name of its own, and can't take the first one's" {
+  tab = open_with(small())
+  go_to(tab, "Devices")
+  tab.click("Add a device")
+  tab.click("Switch…")
+  expect tab.value("Name") == "Switch 2"
+  tab.type("Name", "Switch")
+  tab.click("Save")
+  expect tab.has_text(css("dialog .alert"), "Two devices would be called Switch")
+}

@@ -40,7 +40,7 @@ fn faces(end: End, side: Side) -> Bool {
 }
 
 // The cables that run along one side of the rack. `outward` is 1 on the right and -1 on the left.
-type Channel { current: Layout, side: Side, bundle: List<Entry>, outward: F64 }
+type Channel { current: read Layout, side: Side, bundle: List<Entry>, outward: F64 }
 
 fn Channel.x(self, beyond_bay: F64) -> F64 {
   F64(@side.bay_left + bay_width / 2) + @outward * (F64(bay_width / 2) + beyond_bay)

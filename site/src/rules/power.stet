@@ -12,6 +12,8 @@ pub fn Feed.strips(self) -> List<Strip> {
 }
 
 fn Feed.watts_on_circuit(self, circuit: Id) -> Int {
+  claim every strip in @strips() { strip.supply.circuit != circuit or result == @watts }
+
   if @first.supply.circuit == circuit or @second?.supply.circuit == circuit { @watts } else { 0 }
 }
 
@@ -101,4 +103,17 @@ fn Power.can_take(self, strip: Strip, added_to_strip: Int, added_to_circuit: Int
 pub fn Power.percent_used(self, circuit: Circuit) -> Int {
   if circuit.limit == 0 { return 0 }
   (circuit_load(@feeds, circuit.id) * 100).ceil_div(circuit.limit)
+}
+
+// The draw that a circuit really has when the devices in `on_second` are running on their second
+// cords, and the rest on their first.
+spec fn real_draw(feed: Feed, circuit: Id, on_second: [Feed]) -> Int {
+  strip = if on_second.has(feed) { feed.second else feed.first } else { feed.first }
+  if strip.supply.circuit == circuit { feed.watts } else { 0 }
+}
+
+// Whichever cords fail, the load that moves to the others trips no breaker.
+pub proof fn failing_over_trips_nothing(supplied: Power, circuit: Circuit, on_second: [Feed]) {
+  require supplied.circuits.has(circuit)
+  claim supplied.feeds.values().sum(feed => real_draw(feed, circuit.id, on_second)) <= circuit.limit
 }

@@ -87,3 +87,13 @@ pub proof fn sliding_pulls_no_plug(rack: Rack, from: End, to: End, from_out: Int
   spec apart = plug_position(rack, from, from_out) - plug_position(rack, to, to_out)
   claim path.length() >= path.across + path.vertical + max(apart, -apart) + rack.spare
 }
+
+// The rest of the path, against the real sizes of a rack: 44.45 mm a unit, and 450 mm wide inside.
+pub proof fn covers_the_rise_and_the_width(rack: Rack, from: End, to: End) {
+  spec path = between(rack, from, to)
+  spec rise = (from.item.spot.unit + from.item.top()) - (to.item.spot.unit + to.item.top())
+  claim path.vertical * 200 >= max(rise, -rise) * 4445
+  claim if from.item.spot.face != :post and to.item.spot.face != :post and not is_direct(from, to) {
+    path.across == 450
+  }
+}

@@ -61,7 +61,7 @@ fn repack(start: Layout, order: [Device]) -> Layout? {
   if start.mounted.all((id, _) => packed.mounted.has(id)) { packed } else { none }
 }
 
-pub fn Search.best_plan(self) -> Plan { @best.plan }
+pub fn Search.best_plan(self) -> read Plan { @best.plan }
 
 pub fn Search.has_improved(self) -> Bool { @best.cost < @start.cost }
 

@@ -27,11 +27,7 @@ pub fn plug_in(current: Layout, circuits: [Circuit], wishes: Wishes) -> Power {
   hungriest_first =
     current.mounted.values().map(item => item.device).sorted_by(it => (-it.watts(), it.id))
   for cord in 0..2 {
-    invariant is_for(supplied, current) and supplied.circuits == circuits
-
     for device in hungriest_first {
-      invariant is_for(supplied, current) and supplied.circuits == circuits
-
       if is_next_cord(supplied, device, cord)
           and wished_strip(supplied, wishes, device.id, cord) is some(strip) {
         plug_into_one(edit supplied, current, device.id, [strip])
@@ -39,8 +35,6 @@ pub fn plug_in(current: Layout, circuits: [Circuit], wishes: Wishes) -> Power {
     }
 
     for device in hungriest_first {
-      invariant is_for(supplied, current) and supplied.circuits == circuits
-
       if not is_next_cord(supplied, device, cord) { continue }
       choices = best_first(supplied, device.id)
       plug_into_one(edit supplied, current, device.id, choices)

@@ -26,3 +26,6 @@
 
 .adding { flex-direction: row; align-items: end; max-width: none; padding: 1rem; border-radius: var(--radius); background: var(--muted) }
 .adding > button { align-self: end }
+
+.button-pair { display: inline-flex; gap: 0.25rem; vertical-align: middle }
+.button-pair > button { margin-inline: 0 }

@@ -10,7 +10,7 @@ main :global([role="tabpanel"]) { margin: 0; padding: 0 }
 
 @media (max-width: 1000px) {
   header { column-gap: 0.5rem }
-  header :global([role="tablist"]) { order: 1; width: 100%; overflow-x: auto }
+  header :global([role="tablist"]) { order: 1; width: 100%; flex-wrap: wrap; row-gap: 0 }
 }
 
 @media print {

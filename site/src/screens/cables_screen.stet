@@ -73,22 +73,24 @@ pub view CablesScreen() {
 view Counter(bundle: Bundle) {
   name = wording.bundle(bundle, store.system)
 
-  <button
-    class="ghost icon small"
-    aria-label="One fewer {name}"
-    data-tip="One fewer"
-    on.click={store.change(:remove_cable(bundle.id))}
-  >
-    <Icon name={icons.minus}/>
-  </button>
-  <button
-    class="ghost icon small"
-    aria-label="One more {name}"
-    data-tip="One more"
-    on.click={store.change(:add_cables(Bundle { ..bundle, count: 1 }))}
-  >
-    <Icon name={icons.plus}/>
-  </button>
+  <span class="button-pair">
+    <button
+      class="ghost icon small"
+      aria-label="One fewer {name}"
+      data-tip="One fewer"
+      on.click={store.change(:remove_cable(bundle.id))}
+    >
+      <Icon name={icons.minus}/>
+    </button>
+    <button
+      class="ghost icon small"
+      aria-label="One more {name}"
+      data-tip="One more"
+      on.click={store.change(:add_cables(Bundle { ..bundle, count: 1 }))}
+    >
+      <Icon name={icons.plus}/>
+    </button>
+  </span>
 }
 
 view NewCables() {

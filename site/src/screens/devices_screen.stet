@@ -87,8 +87,10 @@ view Cell(device: Device, field: Str) {
 }
 
 pub view DeviceButtons(device: Device) {
-  <EditButton subject={device.name} on.press={dialogs.open(:device(device))}/>
-  <RemoveButton subject={device.name} on.press={store.change(:remove_device(device.id))}/>
+  <span class="button-pair">
+    <EditButton subject={device.name} on.press={dialogs.open(:device(device))}/>
+    <RemoveButton subject={device.name} on.press={store.change(:remove_device(device.id))}/>
+  </span>
 }
 
 pub view AddMenu(title: Str, choices: [Preset]) {

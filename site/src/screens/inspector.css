@@ -4,7 +4,8 @@ header { display: flex; align-items: center; gap: 0.25rem; margin: 0 }
 h2 { flex: 1; margin: 0; font-size: 1.1rem }
 .facts { margin: -0.4rem 0 0; font-size: 0.8rem }
 .controls { --gap: 0.4rem }
-.plug { display: grid; grid-template-columns: auto minmax(0, 1fr); align-items: center; gap: 0.75rem }
+.plug { display: flex; align-items: center; gap: 0.75rem; white-space: nowrap }
+.plug select { flex: 1; min-width: 0 }
 
 .cable-row {
   display: flex;

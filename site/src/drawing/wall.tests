@@ -1,5 +1,5 @@
 import test_tabs { BrowserTab, css }
-import ../browsing { open_with, piece }
+import ../browsing { choose, open_with, piece }
 import ../rules/fixtures { small }
 
 with test_tabs
@@ -61,4 +61,12 @@ test "a strip that's mounted behind a device doesn't hide its plugs" {
   saved.rack.clearance = 0
   saved.placements[3].spot.unit = 4
   expect plugged_into(open_with(saved), "rear", "D1") == [1]
+}
+
+test "choosing a device fades the cables that aren't its own" {
+  tab = open_with(small())
+  choose(tab, 1)
+  expect tab.attribute(css("#view-rear .faded"), "data-cable") == "cable-P3"
+  tab.press("escape")
+  expect tab.count(css(".faded")) == 0
 }

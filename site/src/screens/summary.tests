@@ -1,0 +1,16 @@
+import test_tabs { css }
+import ../browsing { open_with }
+import ../rules/fixtures { small }
+
+test "each circuit's bar is as full as the circuit, and has the color of its cords" with test_tabs {
+  var saved = small()
+  saved.cables[1].count = 3  // A cord that has to be bought would be amber.
+  tab = open_with(saved)
+  meters = [".circuit:nth-of-type(1)", ".circuit:nth-of-type(2)"]
+  fills = meters.map(meter => tab.attribute(css("{meter} .fill"), "style") else "")
+  expect fills[0].contains(" 30%") and fills[1].contains(" 70%")
+
+  bars = meters.map(meter => tab.attribute(css("{meter} .track"), "style"))
+  cords = [1, 2, 3].map(n => tab.attribute(css("#view-rear [data-cable='cable-P{n}']"), "style"))
+  expect bars[0] != bars[1] and cords == [bars[0], bars[1], bars[1]]
+}

@@ -1,0 +1,14 @@
+import test_tabs { open_tab }
+import ./browsing { choose, open_with, piece }
+import ./rules/fixtures { small }
+
+test "two tabs build on each other's changes, and neither can undo the other's" with test_tabs {
+  (first, second) = (open_with(small()), open_tab("/"))
+  choose(first, 1)
+  choose(second, 2)
+  first.click("Move up")
+  expect not first.is_disabled("Undo")
+  second.click("Move up")
+  expect piece(first, 1) == "Server, U4–5 front" and piece(first, 2) == "Switch, U9 front"
+  expect first.is_disabled("Undo")
+}

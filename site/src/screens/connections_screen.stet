@@ -39,8 +39,13 @@ fn rows_for(links: [Link], take entries: List<Entry>) -> List<Row> {
 pub view ConnectionsScreen() {
   live rows = rows_for(store.saved.links, store.entries)
   live columns = [
-    column("from", "From"), column("to", "To"), column("kind", "Kind"), column("needed", "Needs", width: 100),
-    column("cable", "Cable", width: 270), column("code", "Label", width: 80), data_table.actions_column("Actions"),
+    column("from", "From"),
+    column("to", "To"),
+    column("kind", "Kind"),
+    column("needed", "Needs", width: 100),
+    column("cable", "Cable", width: 270),
+    column("code", "Label", width: 80),
+    data_table.actions_column("Actions"),
   ]
   live table = data_table.table(@rows, row => "{row.id}", @columns, is_paged: false)
 

@@ -24,8 +24,13 @@
 .sheet hgroup h2 { font-size: 1.35rem }
 .sheet hgroup p { max-width: 42rem; color: var(--muted-foreground) }
 
+/* Columns take the width of what they hold, and a long name breaks, so a row's buttons stay in view.
+   A data table that isn't paged would otherwise set least widths, and scroll sideways. */
+.sheet table { table-layout: auto; min-width: 0 !important }
+.sheet .wrap { overflow-wrap: anywhere }
+
 .adding { flex-direction: row; align-items: end; max-width: none; padding: 1rem; border-radius: var(--radius); background: var(--muted) }
 .adding > button { align-self: end }
 
 .button-pair { display: inline-flex; gap: 0.25rem; vertical-align: middle }
-.button-pair > button { margin-inline: 0 }
+.button-pair > button, .sheet td > button { margin-inline: 0 }

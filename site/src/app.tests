@@ -1,9 +1,10 @@
-import test_tabs { css, open_tab }
+import test_tabs { BrowserTab, css, open_tab }
 import ./browsing { go_to, open_with }
 import ./rules/audit
 import ./rules/changes
 import ./rules/fixtures { small }
 import ./rules/project
+import ./rules/sample
 
 with test_tabs
 
@@ -13,6 +14,35 @@ test "every screen fits a phone" {
   for screen in Screen.all {
     go_to(tab, screen.title)
     expect not tab.overflows_horizontally(css("html"))
+  }
+}
+
+// Whether any of the `parts` reaches past the left or the right edge of the `frame`.
+fn sticks_out(tab: BrowserTab, parts: Str, frame: Str) -> Bool {
+  outer = tab.bounding_box(css(frame))
+  tab.bounding_boxes(css(parts))
+    .any(box => box.x < outer.x or box.x + box.width > outer.x + outer.width)
+}
+
+// A table scrolls inside its own box, so the page can fit the window while its buttons are hidden.
+fn hides_something(tab: BrowserTab, screen: Screen) -> Bool {
+  go_to(tab, screen.title)
+  if sticks_out(tab, "button, select, main input", "html") { return true }
+  tab.is_visible(css("table"))
+    and (sticks_out(tab, "tbody :is(th, td, button)", "div:has(> table)")
+      or tab.overflows_horizontally(css("tbody :is(th, td)")))
+}
+
+// 769 px is the narrowest window in which a table's rows don't become cards.
+test "every control and every cell is in view, with no scrolling to the side" {
+  set_time_limit(120s)
+  var saved = sample.basement()
+  saved.devices[4].name = each("VM host", "PowerEdge_R730xd_proxmox_node_02 (the loud one)")
+  tab = open_with(saved)
+  for width in [390, 769, 1024, 1280, 1400, 1920] {
+    tab.resize(width, 900)
+    hiding = Screen.all.filter(screen => hides_something(tab, screen))
+    expect hiding.map(screen => "{screen.title} at {width} px") == []
   }
 }
 

@@ -39,12 +39,12 @@ fn rows_for(links: [Link], take entries: List<Entry>) -> List<Row> {
 pub view ConnectionsScreen() {
   live rows = rows_for(store.saved.links, store.entries)
   live columns = [
-    column("from", "From"),
-    column("to", "To"),
+    column("from", "From", cell_class: "wrap"),
+    column("to", "To", cell_class: "wrap"),
     column("kind", "Kind"),
-    column("needed", "Needs", width: 100),
-    column("cable", "Cable", width: 270),
-    column("code", "Label", width: 80),
+    column("needed", "Needs"),
+    column("cable", "Cable", cell_class: "wrap"),
+    column("code", "Label"),
     data_table.actions_column("Actions"),
   ]
   live table = data_table.table(@rows, row => "{row.id}", @columns, is_paged: false)

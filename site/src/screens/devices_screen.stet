@@ -39,7 +39,7 @@ pub view DevicesScreen() {
   live rack = store.saved.rack
   live rows = store.saved.devices.map(device => row_for(device))
   live columns = [
-    column("name", "Device", width: 280),
+    column("name", "Device", cell_class: "wrap"),
     column("place", "Place"),
     column("height", "Height"),
     column("depth", "Depth"),

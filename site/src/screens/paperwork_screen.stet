@@ -115,7 +115,7 @@ view MountingOrder() {
     .map(item => step_for(item))
   live columns = [
     column("place", "Place", sortable: false),
-    column("name", "Device", sortable: false),
+    column("name", "Device", sortable: false, cell_class: "wrap"),
     column("note", "Note", sortable: false),
     column("weight", "Weight", sortable: false, numeric: true),
   ]

@@ -10,6 +10,10 @@ pub fn open_with(saved: Project) -> BrowserTab {
   tab
 }
 
+pub fn saved_in(tab: BrowserTab) -> Project {
+  project.from_json(tab.stored(:local, "rack") else "") else panic("no rack is saved")
+}
+
 // What the rear view, which has every device, says about one of them.
 pub fn piece(tab: BrowserTab, id: Int) -> Text {
   tab.attribute(css("#view-rear [data-device='{id}']"), "aria-label") else ""

@@ -1,6 +1,5 @@
 // Runs the search a slice at a time, so that the person can watch it and stop it.
 import widgets/toasts
-import ./rules/project { Project }
 import ./rules/search { Search }
 import ./store
 
@@ -20,7 +19,7 @@ pub action propose() {
   while not search.is_done() and not @is_stopping {
     advance(edit search)
     @percent_done = search.steps_taken * 100 / search.steps
-    store.show(Project { ..start, placements: search.best_plan().placements() })
+    store.show(start.with_placements(search.best_plan().placements()))
     _ = await Window.next_frame()
 
     // What it has found is for a rack that no longer exists.

@@ -1,6 +1,6 @@
 import test_tabs { css, open_tab, wait }
-import ./browsing { open_with, piece }
-import ./rules/fixtures { small }
+import ./browsing { open_with, piece, saved_in }
+import ./rules/fixtures { double_bolted, small }
 
 with test_tabs
 
@@ -42,4 +42,19 @@ test "a search doesn't overwrite what another tab saves meanwhile" {
   wait(3s)
   expect tab.is_visible("The search stopped, because the rack was changed.")
   expect piece(tab, 1) == "Server, U3–4 front" and tab.is_disabled("Undo")
+}
+
+test "a proposal, or a change on top of one, keeps the bolts of a device that doesn't fit" {
+  tab = open_with(double_bolted())
+  tab.set_frame_rate(4)
+  tab.click("Propose a layout")
+  if each(false, true) {
+    tab.click("More")
+    expect tab.is_visible("Stop searching")
+    tab.click("Feet and pounds")
+  }
+
+  wait(10s)
+  expect piece(tab, 3) == "Box 3, U1 front"
+  expect saved_in(tab).placements.get(2) == double_bolted().placements[2]
 }

@@ -31,7 +31,7 @@ const gone = Refused { reason: "That device is no longer in the rack." }
 
 pub fn apply(before: Project, change: Change) -> Project fails Refused {
   // A plan chooses strips where the project names none, and a change mustn't reshuffle those.
-  var after = Project { ..before, placements: Plan.of(before).placements() }
+  var after = before.with_placements(Plan.of(before).placements())
   match change {
     :set_rack(rack) => after.rack = rack
     :set_system(system) => after.system = system
@@ -53,34 +53,42 @@ pub fn apply(before: Project, change: Change) -> Project fails Refused {
       after.placements[id].is_bolted = is_bolted
     }
     :replug(id, cord, strip) => replug(edit after, id, cord, strip)
-    :arrange(placements) => after.placements = placements
+    :arrange(placements) => arrange(edit after, placements)
   }
 
   if after.flaw() is some(reason) { fail Refused { reason } }
-  settle(after)
+  settled = settle(after)
+  check_bolts(plan.layout_of(before), settled)
+  settled
+}
+
+fn must_unbolt(device: Device) -> Refused {
+  Refused { reason: "{device.name} would have to move, and it's bolted down. Unbolt it first." }
+}
+
+// Refuses a project in which a device that was in the rack is bolted where it no longer fits.
+fn check_bolts(before: Layout, after: Project) fails Refused {
+  current = plan.layout_of(after)
+  for id, item in before.mounted {
+    if after.is_bolted(id) and not current.mounted.has(id) { fail must_unbolt(item.device) }
+  }
 }
 
 // Finds room for the devices that have none, and records the plan that results. A loose device
 // that has lost its spot takes the nearest one that's free, but a bolted one is never moved.
-pub fn settle(take saved: Project) -> Project fails Refused {
+pub fn settle(saved: Project) -> Project {
   planned = Plan.of(saved)
+  loose = saved.loose_devices()
   var current = planned.layout
-  for device in saved.devices {
+  for device in loose {
     placement = saved.placements.get(device.id) else continue
     if current.mounted.has(device.id) { continue }
-    if placement.is_bolted {
-      fail Refused {
-        reason: "{device.name} would have to move, and it's bolted down. Unbolt it first.",
-      }
-    }
-
     spot = moves.nearest_free(current, device, placement.spot) else continue
     _ = current.mount(Mounted { device, spot })
   }
 
-  moves.mount_low(edit current, saved.devices)
-  saved.placements = Plan.around(saved, current, planned.wishes()).placements()
-  saved
+  moves.mount_low(edit current, loose)
+  saved.with_placements(Plan.around(saved, current, planned.wishes()).placements())
 }
 
 fn put<T: Copy + Owned>(edit items: List<T>, item: T, id_of: fn(T) -> Id) {
@@ -112,7 +120,19 @@ fn rearrange(edit saved: Project, id: Id, move: fn(Layout) -> Layout fails moves
     fail Refused { reason: explain(item.device.name, refusal) }
   }
 
-  saved.placements = Plan.around(saved, moved, planned.wishes()).placements()
+  saved = saved.with_placements(Plan.around(saved, moved, planned.wishes()).placements())
+}
+
+fn arrange(edit saved: Project, placements: Map<Id, Placement>) fails Refused {
+  for device in saved.devices {
+    held = saved.placements.get(device.id) else continue
+    wanted = placements.get(device.id) else continue
+    if held.is_bolted and not (wanted.is_bolted and wanted.spot == held.spot) {
+      fail must_unbolt(device)
+    }
+  }
+
+  saved = saved.with_placements(placements)
 }
 
 fn explain(name: Str, refusal: moves.Refusal) -> Text {

@@ -1,5 +1,5 @@
 import json
-import ./fixtures { at, box, placed, small }
+import ./fixtures { at, box, double_bolted, placed, small }
 import ./project
 
 fn unit_of(saved: Project, id: Id) -> Int? { saved.placements.get(id).map(it => Int(it.spot.unit)) }
@@ -50,4 +50,36 @@ test "a project reads back from its file, unless its records disagree" {
   saved.devices.push(box(1))
   expect project.from_json(json.encode(saved)) is none
   expect project.from_json("\{}") is none
+}
+
+test "two devices that were saved bolted in one spot stay so when a third is moved" {
+  saved = apply(double_bolted(), :move(3, Spot { unit: 8 }))
+  expect [1, 2, 3].map(id => unit_of(saved, id) else 0) == [3, 3, 8]
+  expect saved.is_bolted(1) and saved.is_bolted(2)
+}
+
+test "of two devices that are bolted in one spot, the one that's unbolted steps aside" {
+  (freed, other) = each((1, 2), (2, 1))
+  saved = apply(double_bolted(), :bolt(freed, false))
+  expect unit_of(saved, freed) == 2 and not saved.is_bolted(freed)
+  expect Plan.of(saved).layout.mounted.get(other) == at(box(other), 3, is_bolted: true)
+}
+
+test "an edit is refused if it would give one bolted device's place to another" {
+  items = [at(box(1), 3), at(box(2, height: 2), 3), at(box(3), 4)]
+  saved = placed(items.map(item => Mounted { ..item, is_bolted: true }))
+  expect apply(saved, :remove_device(1)) fails Refused {
+    reason: "Box 3 would have to move, and it's bolted down. Unbolt it first.",
+  }
+}
+
+test "an arrangement can't move or unbolt a bolted device" {
+  saved = placed([at(box(1), 3, is_bolted: true)])
+  wanted = placed([each(at(box(1), 5, is_bolted: true), at(box(1), 3))])
+  expect apply(saved, :arrange(wanted.placements)) fails Refused { .. }
+}
+
+test "a new device doesn't inherit the bolts of one that a file no longer lists" {
+  saved = Project { ..placed([at(box(1), 3, is_bolted: true)]), devices: [] }
+  expect apply(saved, :put_device(box(1))).placements[1] == Placement { spot: Spot { unit: 1 } }
 }

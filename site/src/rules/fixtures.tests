@@ -83,3 +83,9 @@ pub fn small() -> Project {
     ],
   }
 }
+
+// Only a file that was written by hand has this: boxes 1 and 2 are both bolted at U3.
+pub fn double_bolted() -> Project {
+  heavy = Device { ..box(3), weight: 9000 }
+  placed([at(box(1), 3, is_bolted: true), at(box(2), 3, is_bolted: true), at(heavy, 6)])
+}

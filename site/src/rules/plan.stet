@@ -22,12 +22,8 @@ spec fn is_in(current: Layout, need: Need) -> Bool {
     and current.mounted.get(need.to.item.device.id) == need.to.item
 }
 
-// The plan that a project was saved with. A device whose spot breaks a rule is left on the floor.
-pub fn Plan.of(saved: Project) -> Plan {
-  claim result.layout.rack == saved.rack
-  claim result.power.circuits == saved.circuits and result.wiring.stock == saved.cables
-  claim every _, item in result.layout.mounted { saved.devices.has(item.device) }
-
+// Where a project has its devices. One whose spot breaks a rule is left on the floor.
+pub fn layout_of(saved: Project) -> Layout {
   var current = Layout(saved.rack)
   for is_bolted in [true, false] {
     for device in saved.devices {
@@ -37,7 +33,17 @@ pub fn Plan.of(saved: Project) -> Plan {
     }
   }
 
-  Plan.around(saved, current, Map.of_pairs(saved.placements.map((id, it) => (id, it.strips))))
+  current
+}
+
+// The plan that a project was saved with.
+pub fn Plan.of(saved: Project) -> Plan {
+  claim result.layout.rack == saved.rack
+  claim result.power.circuits == saved.circuits and result.wiring.stock == saved.cables
+  claim every _, item in result.layout.mounted { saved.devices.has(item.device) }
+
+  wishes = Map.of_pairs(saved.placements.map((id, it) => (id, it.strips)))
+  Plan.around(saved, layout_of(saved), wishes)
 }
 
 // Powers and cables a layout from what the project owns.

@@ -26,6 +26,21 @@ pub fn Project.circuit(self, id: Id) -> Circuit? {
 
 pub fn Project.is_bolted(self, id: Id) -> Bool { @placements.get(id)?.is_bolted else false }
 
+pub fn Project.loose_devices(self) -> List<Device> {
+  @devices.filter(device => not @is_bolted(device.id))
+}
+
+// A bolted device that `placements` leaves out keeps the one that it has. A plan leaves such a device
+// out if a file has it bolted where it doesn't fit, and that mustn't unbolt it.
+pub fn Project.with_placements(self, take placements: Map<Id, Placement>) -> Project {
+  for device in @devices {
+    held = @placements.get(device.id) else continue
+    if held.is_bolted and not placements.has(device.id) { placements[device.id] = held }
+  }
+
+  Project { ..self, placements }
+}
+
 // This leaves room to count on from any id in a file that was written by hand.
 const highest_id = 1_000_000_000_000
 

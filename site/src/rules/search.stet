@@ -33,7 +33,13 @@ spec fn respects(before: Layout, after: Layout) -> Bool {
 }
 
 pub fn Search.new(take saved: Project, seed: Int, steps: Size) -> Search {
-  start = scored(saved, Plan.of(saved))
+  planned = Plan.of(saved)
+
+  // A device that's bolted where it doesn't fit isn't the search's to place.
+  saved.devices =
+    saved.devices.filter(it => planned.layout.mounted.has(it.id) or not saved.is_bolted(it.id))
+
+  start = scored(saved, planned)
   var best = start
   densest_first = saved.devices.sorted_by(device => -device.weight / device.height)
   hardest_first = saved.devices.sorted_by(device => (-device.height, -device.depth))

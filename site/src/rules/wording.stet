@@ -5,6 +5,7 @@ import ./measure { System }
 import ./paperwork { Entry, Purchase }
 import ./plan { Plan }
 import ./plugging
+import ./project { Project }
 import ./route
 import ./score
 
@@ -43,11 +44,15 @@ pub fn purchase(wanted: Purchase, system: System) -> Text {
 }
 
 // What a plan leaves undone, and what's unwise about it, with the worst first.
-pub fn warnings(planned: Plan, devices: [Device]) -> List<Text> {
+pub fn warnings(planned: Plan, saved: Project) -> List<Text> {
   rack = planned.layout.rack
-  homeless = score.on_floor(devices, planned.layout).map(device => {
+  homeless = score.on_floor(saved.devices, planned.layout).map(device => {
     if device.depth > rack.depth { return "{device.name} is deeper than the rack." }
     if device.height > rack.units { return "{device.name} is taller than the rack." }
+    if saved.is_bolted(device.id) {
+      return "{device.name} is bolted where it doesn't fit. Unbolt it under Devices."
+    }
+
     "There's no room for {device.name}."
   })
 
@@ -55,7 +60,7 @@ pub fn warnings(planned: Plan, devices: [Device]) -> List<Text> {
     "{upper.device.name} sits right on {lower.device.name}, and both run hot."
   })
 
-  homeless + devices.filter_map(device => power_warning(planned, device)) + stuffy
+  homeless + saved.devices.filter_map(device => power_warning(planned, device)) + stuffy
 }
 
 pub fn power_warning(planned: Plan, device: Device) -> Text? {

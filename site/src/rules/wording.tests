@@ -1,7 +1,7 @@
 import ./fixtures { at, box, circuit, drawing, placed, small, strip }
 import ./project { Project }
 
-fn warned(saved: Project) -> List<Text> { warnings(Plan.of(saved), saved.devices) }
+fn warned(saved: Project) -> List<Text> { warnings(Plan.of(saved), saved) }
 
 expect warned(small()) == []
 

@@ -76,13 +76,30 @@ view Cell(device: Device, field: Str) {
       if store.saved.is_bolted(device.id) { " " <span class="badge warning">"bolted"</span> }
       if device.slides { " " <span class="badge">"slides"</span> }
     }
-    "place" => "{store.planned.layout.mounted.get(device.id).map(item => wording.position(item)) else "No room"}"
+    "place" => <Place device={device}/>
     "height" => "{device.height}U"
     "depth" => "{store.system.show(:size, device.depth)}"
     "weight" => "{store.system.show(:weight, device.weight)}"
     "draw" => "{device.watts()} W"
     "heat" => "{device.heat} W"
     else => <DeviceButtons device={device}/>
+  }
+}
+
+// A device that isn't in the rack can't be chosen in the drawing, so it's unbolted here.
+view Place(device: Device) {
+  if store.planned.layout.mounted.get(device.id) is some(item) {
+    "{wording.position(item)}"
+  } else if store.saved.is_bolted(device.id) {
+    <button
+      class="small"
+      aria-label="Unbolt {device.name}"
+      on.click={store.change(:bolt(device.id, false))}
+    >
+      "Unbolt"
+    </button>
+  } else {
+    "No room"
   }
 }
 

@@ -1,6 +1,6 @@
 import test_tabs { css }
 import ../browsing { cells, go_to, open_with, piece }
-import ../rules/fixtures { placed, small }
+import ../rules/fixtures { double_bolted, placed, small }
 
 with test_tabs
 
@@ -47,4 +47,17 @@ test "a second switch is given a name of its own, and can't take the first one's
   tab.type("Name", "Switch")
   tab.click("Save")
   expect tab.has_text(css("dialog .alert"), "Two devices would be called Switch")
+}
+
+test "a device that's bolted where it doesn't fit is named, and waits until it's unbolted" {
+  tab = open_with(double_bolted())
+  warning = "Box 2 is bolted where it doesn't fit. Unbolt it under Devices."
+  browsing.choose(tab, 3)
+  tab.click("Move up")
+  expect piece(tab, 3) == "Box 3, U7 front" and tab.is_visible(warning)
+  go_to(tab, "Devices")
+  tab.click("Unbolt Box 2")
+  go_to(tab, "Layout")
+  expect piece(tab, 1) == "Box 1, U3 front, bolted" and piece(tab, 2) == "Box 2, U2 front"
+  expect not tab.is_visible(warning)
 }

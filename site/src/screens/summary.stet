@@ -52,7 +52,7 @@ pub view CircuitMeter(circuit: Circuit) {
 }
 
 pub view Warnings() {
-  for at, warning in wording.warnings(store.planned, store.saved.devices) key at {
+  for at, warning in wording.warnings(store.planned, store.saved) key at {
     <p class="alert warning">{warning}</p>
   }
 }

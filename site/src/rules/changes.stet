@@ -4,7 +4,7 @@ import ./layout { Layout, Mounted, Spot }
 import ./measure { System }
 import ./moves
 import ./plan { Plan }
-import ./project { Placement, Project }
+import ./project { Placement, Project, stays_put }
 
 // A `put` replaces the record that has the same id, or else adds one.
 pub type Change =
@@ -29,9 +29,56 @@ pub data Refused { reason: Text }
 
 const gone = Refused { reason: "That device is no longer in the rack." }
 
+// Whether the person asked for this very device to be unbolted or taken out.
+spec fn frees(change: Change, id: Id) -> Bool {
+  match change {
+    :remove_device(device) | :bolt(device, false) => device == id
+    else => false
+  }
+}
+
 pub fn apply(before: Project, change: Change) -> Project fails Refused {
+  // A bolted device stays put in what's saved, even if it doesn't fit there.
+  claim if succeeds {
+    every device in before.devices {
+      frees(change, device.id) or stays_put(before.placements, result.placements, device.id)
+    }
+  }
+
+  // And one that the page showed is still shown, in the same place.
+  claim if succeeds {
+    every id, was in plan.layout_of(before).mounted {
+      if was.is_bolted and not frees(change, id) {
+        plan.layout_of(result).mounted.get(id) is some(now)
+          and now.is_bolted
+          and now.spot == was.spot
+      }
+    }
+  }
+
   // A plan chooses strips where the project names none, and a change mustn't reshuffle those.
-  var after = before.with_placements(Plan.of(before).placements())
+  planned = Plan.of(before)
+  var after = recorded(before, planned)
+  make(edit after, change)
+  if after.flaw() is some(reason) { fail Refused { reason } }
+  settled = settle(after)
+  check_bolts(planned.layout, settled)
+  settled
+}
+
+fn make(edit after: Project, change: Change) fails Refused {
+  claim if succeeds {
+    every device in old after.devices {
+      frees(change, device.id) or stays_put(old after.placements, after.placements, device.id)
+    }
+  }
+
+  claim if succeeds {
+    every device in old after.devices {
+      frees(change, device.id) or any kept in after.devices { kept.id == device.id }
+    }
+  }
+
   match change {
     :set_rack(rack) => after.rack = rack
     :set_system(system) => after.system = system
@@ -55,11 +102,6 @@ pub fn apply(before: Project, change: Change) -> Project fails Refused {
     :replug(id, cord, strip) => replug(edit after, id, cord, strip)
     :arrange(placements) => arrange(edit after, placements)
   }
-
-  if after.flaw() is some(reason) { fail Refused { reason } }
-  settled = settle(after)
-  check_bolts(plan.layout_of(before), settled)
-  settled
 }
 
 fn must_unbolt(device: Device) -> Refused {
@@ -68,6 +110,10 @@ fn must_unbolt(device: Device) -> Refused {
 
 // Refuses a project in which a device that was in the rack is bolted where it no longer fits.
 fn check_bolts(before: Layout, after: Project) fails Refused {
+  claim succeeds == every id, _ in before.mounted {
+    not after.is_bolted(id) or plan.layout_of(after).mounted.has(id)
+  }
+
   current = plan.layout_of(after)
   for id, item in before.mounted {
     if after.is_bolted(id) and not current.mounted.has(id) { fail must_unbolt(item.device) }
@@ -77,10 +123,19 @@ fn check_bolts(before: Layout, after: Project) fails Refused {
 // Finds room for the devices that have none, and records the plan that results. A loose device
 // that has lost its spot takes the nearest one that's free, but a bolted one is never moved.
 pub fn settle(saved: Project) -> Project {
+  claim identical(result, Project { ..saved, placements: result.placements })
+  claim every device in saved.devices { stays_put(saved.placements, result.placements, device.id) }
+
+  // Nor does a loose device move if it has its spot.
+  claim every id, item in plan.layout_of(saved).mounted { plan.is_at(result.placements, id, item) }
+
   planned = Plan.of(saved)
   loose = saved.loose_devices()
   var current = planned.layout
   for device in loose {
+    invariant every id, item in planned.layout.mounted { current.mounted.get(id) == item }
+    invariant honors_bolts(saved, current)
+
     placement = saved.placements.get(device.id) else continue
     if current.mounted.has(device.id) { continue }
     spot = moves.nearest_free(current, device, placement.spot) else continue
@@ -88,7 +143,23 @@ pub fn settle(saved: Project) -> Project {
   }
 
   moves.mount_low(edit current, loose)
-  saved.with_placements(Plan.around(saved, current, planned.wishes()).placements())
+  recorded(saved, Plan.around(saved, current, planned.wishes()))
+}
+
+// Whether each bolted device that a layout has is where the project says.
+spec fn honors_bolts(saved: Project, current: Layout) -> Bool {
+  every id, item in current.mounted {
+    not saved.is_bolted(id) or plan.is_at(saved.placements, id, item)
+  }
+}
+
+fn recorded(saved: Project, planned: Plan) -> Project {
+  proved require honors_bolts(saved, planned.layout)
+  claim identical(result, Project { ..saved, placements: result.placements })
+  claim every device in saved.devices { stays_put(saved.placements, result.placements, device.id) }
+  claim every id, item in planned.layout.mounted { plan.is_at(result.placements, id, item) }
+
+  saved.with_placements(planned.placements())
 }
 
 fn put<T: Copy + Owned>(edit items: List<T>, item: T, id_of: fn(T) -> Id) {
@@ -120,10 +191,15 @@ fn rearrange(edit saved: Project, id: Id, move: fn(Layout) -> Layout fails moves
     fail Refused { reason: explain(item.device.name, refusal) }
   }
 
-  saved = saved.with_placements(Plan.around(saved, moved, planned.wishes()).placements())
+  saved = recorded(saved, Plan.around(saved, moved, planned.wishes()))
 }
 
 fn arrange(edit saved: Project, placements: Map<Id, Placement>) fails Refused {
+  claim identical(saved.devices, old saved.devices)
+  claim every device in saved.devices {
+    stays_put(old saved.placements, saved.placements, device.id)
+  }
+
   for device in saved.devices {
     held = saved.placements.get(device.id) else continue
     wanted = placements.get(device.id) else continue

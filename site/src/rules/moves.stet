@@ -24,12 +24,20 @@ pub fn nearest_free(current: Layout, device: Device, wish: Spot, toward: Units =
 // Mounts each device that isn't in the rack yet as low as it will go, if there's room for it.
 pub fn mount_low(edit current: Layout, devices: [Device]) {
   claim every id, item in old current.mounted { current.mounted.get(id) == item }
+  claim every id, _ in current.mounted {
+    (old current.mounted).has(id) or any device in devices { device.id == id }
+  }
 
   for device in devices {
     if current.mounted.has(device.id) { continue }
     spot = nearest_free(current, device, Spot { unit: 1 }) else continue
     _ = current.mount(Mounted { device, spot })
   }
+}
+
+pub spec fn has_same_devices(before: Layout, after: Layout) -> Bool {
+  (every id, _ in before.mounted { after.mounted.has(id) })
+    and (every id, _ in after.mounted { before.mounted.has(id) })
 }
 
 pub fn move(current: Layout, id: Id, spot: Spot) -> Layout fails Refusal {
@@ -39,9 +47,7 @@ pub fn move(current: Layout, id: Id, spot: Spot) -> Layout fails Refusal {
   }
 
   claim if succeeds { keeps_bolts(current, result) }
-  claim if succeeds {
-    every other, _ in current.mounted { result.mounted.has(other) }
-  }
+  claim if succeeds { has_same_devices(current, result) }
 
   lifted = current.mounted[id]
   if lifted.is_bolted { fail Refusal.bolted }
@@ -64,7 +70,9 @@ pub fn move(current: Layout, id: Id, spot: Spot) -> Layout fails Refusal {
 // Moves a device to the next place up or down where it can go.
 pub fn nudge(current: Layout, id: Id, is_up: Bool) -> Layout fails Refusal {
   require current.mounted.has(id)
-  claim if succeeds { keeps_bolts(current, result) }
+  claim if succeeds {
+    keeps_bolts(current, result) and has_same_devices(current, result)
+  }
 
   lifted = current.mounted[id]
   if lifted.is_bolted { fail Refusal.bolted }
@@ -94,6 +102,12 @@ fn refill(fixed: Layout, items: [Mounted], toward: Units) -> Layout? {
 
   claim if result is some(filled) {
     every item in items { filled.mounted.has(item.device.id) }
+  }
+
+  claim if result is some(filled) {
+    every id, _ in filled.mounted {
+      fixed.mounted.has(id) or any item in items { item.device.id == id }
+    }
   }
 
   var filled = fixed

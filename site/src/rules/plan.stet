@@ -22,8 +22,17 @@ spec fn is_in(current: Layout, need: Need) -> Bool {
     and current.mounted.get(need.to.item.device.id) == need.to.item
 }
 
+pub spec fn is_at(placements: Map<Id, Placement>, id: Id, item: Mounted) -> Bool {
+  placements.get(id) is some(it) and it.spot == item.spot and it.is_bolted == item.is_bolted
+}
+
 // Where a project has its devices. One whose spot breaks a rule is left on the floor.
 pub fn layout_of(saved: Project) -> Layout {
+  claim result.rack == saved.rack
+  claim every id, item in result.mounted {
+    saved.devices.has(item.device) and is_at(saved.placements, id, item)
+  }
+
   var current = Layout(saved.rack)
   for is_bolted in [true, false] {
     for device in saved.devices {
@@ -38,6 +47,7 @@ pub fn layout_of(saved: Project) -> Layout {
 
 // The plan that a project was saved with.
 pub fn Plan.of(saved: Project) -> Plan {
+  claim identical(result.layout, layout_of(saved))
   claim result.layout.rack == saved.rack
   claim result.power.circuits == saved.circuits and result.wiring.stock == saved.cables
   claim every _, item in result.layout.mounted { saved.devices.has(item.device) }
@@ -95,6 +105,9 @@ pub fn Plan.wishes(self) -> Wishes {
 
 // What to save so that `Plan.of` gives this plan again.
 pub fn Plan.placements(self) -> Map<Id, Placement> {
+  claim every id, item in @layout.mounted { is_at(result, id, item) }
+  claim every id, _ in result { @layout.mounted.has(id) }
+
   plugged = @wishes()
   Map.of_pairs(@layout.mounted.map((id, item) => {
     (id, Placement { spot: item.spot, is_bolted: item.is_bolted, strips: plugged.get(id) else [] })

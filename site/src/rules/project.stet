@@ -30,15 +30,32 @@ pub fn Project.loose_devices(self) -> List<Device> {
   @devices.filter(device => not @is_bolted(device.id))
 }
 
-// A bolted device that `placements` leaves out keeps the one that it has. A plan leaves such a device
-// out if a file has it bolted where it doesn't fit, and that mustn't unbolt it.
-pub fn Project.with_placements(self, take placements: Map<Id, Placement>) -> Project {
-  for device in @devices {
-    held = @placements.get(device.id) else continue
-    if held.is_bolted and not placements.has(device.id) { placements[device.id] = held }
+// If the device was bolted down before, it still is, and in the same spot.
+pub spec fn stays_put(before: Map<Id, Placement>, after: Map<Id, Placement>, id: Id) -> Bool {
+  was = before.get(id) else return true
+  not was.is_bolted or (after.get(id) is some(now) and now.is_bolted and now.spot == was.spot)
+}
+
+// A bolted device that `placements` leaves out keeps the one that it has. A plan leaves such a
+// device out if a file has it bolted where it doesn't fit, and that mustn't unbolt it.
+pub fn Project.with_placements(self, placements: Map<Id, Placement>) -> Project {
+  claim identical(result, Project { ..self, placements: result.placements })
+  claim every id, placement in placements { result.placements.get(id) == placement }
+  claim every device in @devices {
+    placements.has(device.id) or stays_put(@placements, result.placements, device.id)
   }
 
-  Project { ..self, placements }
+  var merged = placements
+  for at, device in @devices {
+    invariant every id, placement in placements { merged.get(id) == placement }
+    invariant every id, _ in merged { placements.has(id) or stays_put(@placements, merged, id) }
+    invariant every done in @devices[..at] { merged.has(done.id) or not @is_bolted(done.id) }
+
+    held = @placements.get(device.id) else continue
+    if held.is_bolted and not merged.has(device.id) { merged[device.id] = held }
+  }
+
+  Project { ..copy self, placements: merged }
 }
 
 // This leaves room to count on from any id in a file that was written by hand.

@@ -2,7 +2,7 @@
 import ./gear { Id, Link }
 import ./layout { Layout, Mounted }
 import ./plugging { Wishes }
-import ./power { Power }
+import ./power { Feed, Power }
 import ./project { Placement, Project }
 import ./route { End }
 import ./wiring { Need, Wiring }
@@ -12,10 +12,47 @@ pub type Plan {
   pub readonly layout: Layout,
   pub readonly power: Power,
   pub readonly wiring: Wiring,
+  pub readonly links: List<Link>,
 }
   claim plugging.is_for(@power, @layout)
   claim @wiring.rack == @layout.rack
   claim every run in @wiring.runs { is_in(@layout, run.need) }
+  // Each connection between mounted devices has exactly one run, and so has each cord that's
+  // plugged in. There are no other runs.
+  claim every need: Need {
+    @wiring.runs.count(run => run.need == need)
+      == links_along(@layout, @links, need) + cords_along(@layout, @power, need)
+  }
+
+// A connection goes from the panel that has one device's ports to the one that has the other's.
+spec fn links_along(current: Layout, links: [Link], need: Need) -> Int {
+  links.count(link => {
+    need.kind == link.kind
+      and is_ports(current, link.from, need.from)
+      and is_ports(current, link.to, need.to)
+  })
+}
+
+spec fn cords_along(current: Layout, supplied: Power, need: Need) -> Int {
+  supplied.feeds.entry_list().sum(fed => own_cords_along(current, fed.key, fed.value, need))
+}
+
+spec fn own_cords_along(current: Layout, device: Id, feed: Feed, need: Need) -> Int {
+  Int(is_cord(current, device, feed.first.id, need))
+    + Int(feed.second is some(strip) and is_cord(current, device, strip.id, need))
+}
+
+// A cord goes from a device's back to the panel that has its strip's outlets.
+spec fn is_cord(current: Layout, device: Id, strip: Id, need: Need) -> Bool {
+  need.kind == :power
+    and current.mounted.get(device) == need.from.item
+    and need.from.panel == :back
+    and is_ports(current, strip, need.to)
+}
+
+spec fn is_ports(current: Layout, device: Id, end: End) -> Bool {
+  current.mounted.get(device) == end.item and end.panel == end.item.device.ports
+}
 
 spec fn is_in(current: Layout, need: Need) -> Bool {
   current.mounted.get(need.from.item.device.id) == need.from.item
@@ -50,6 +87,7 @@ pub fn Plan.of(saved: Project) -> Plan {
   claim identical(result.layout, layout_of(saved))
   claim result.layout.rack == saved.rack
   claim result.power.circuits == saved.circuits and result.wiring.stock == saved.cables
+  claim result.links == saved.links
   claim every _, item in result.layout.mounted { saved.devices.has(item.device) }
 
   wishes = Map.of_pairs(saved.placements.map((id, it) => (id, it.strips)))
@@ -60,10 +98,16 @@ pub fn Plan.of(saved: Project) -> Plan {
 pub fn Plan.around(saved: Project, take current: Layout, wishes: Wishes) -> Plan {
   claim identical(result.layout, current)
   claim result.power.circuits == saved.circuits and result.wiring.stock == saved.cables
+  claim result.links == saved.links
 
   supplied = plugging.plug_in(current, saved.circuits, wishes)
   needs = data_needs(current, saved.links) + power_needs(current, supplied)
-  Plan { wiring: Wiring(current.rack, saved.cables, needs), power: supplied, layout: current }
+  Plan {
+    wiring: Wiring(current.rack, saved.cables, needs),
+    power: supplied,
+    layout: current,
+    links: saved.links,
+  }
 }
 
 fn ports_of(current: Layout, id: Id) -> End? {
@@ -72,6 +116,10 @@ fn ports_of(current: Layout, id: Id) -> End? {
 }
 
 fn data_needs(current: Layout, links: [Link]) -> List<Need> {
+  claim every need: Need {
+    result.count(it => it == need) == links_along(current, links, need)
+  }
+
   claim every need in result { is_in(current, need) }
 
   links.filter_map(link => Need {
@@ -82,21 +130,25 @@ fn data_needs(current: Layout, links: [Link]) -> List<Need> {
 }
 
 fn power_needs(current: Layout, supplied: Power) -> List<Need> {
+  proved require plugging.is_for(supplied, current)
+  claim every need: Need {
+    result.count(it => it == need) == cords_along(current, supplied, need)
+  }
+
   claim every need in result { is_in(current, need) }
 
   var needs = List<Need>()
   for id, feed in supplied.feeds {
-    for strip in feed.strips() {
-      outlets = ports_of(current, strip.id) else panic("only strips in the rack are used")
-      needs.push(Need {
-        kind: :power,
-        from: End { item: current.mounted[id], panel: :back },
-        to: outlets,
-      })
-    }
+    needs.push(cord(current, id, feed.first.id))
+    if feed.second is some(strip) { needs.push(cord(current, id, strip.id)) }
   }
 
   needs
+}
+
+fn cord(current: Layout, device: Id, strip: Id) -> Need {
+  outlets = ports_of(current, strip) else panic("only strips in the rack are used")
+  Need { kind: :power, from: End { item: current.mounted[device], panel: :back }, to: outlets }
 }
 
 pub fn Plan.wishes(self) -> Wishes {

@@ -52,11 +52,17 @@ pub type Wiring {
 pub fn Wiring.new(rack: Rack, take stock: List<Bundle>, needs: [Need]) -> Wiring {
   claim result.rack == rack and result.stock == stock
   claim is_permutation(result.runs.map(run => run.need), needs)
+  claim every need: Need {
+    result.runs.count(run => run.need == need) == needs.count(it => it == need)
+  }
 
   var wiring = Wiring { rack, used: List.filled(stock.size, 0), stock, runs: [] }
   longest_first = needs.sorted_by(need => -need.length(rack))
   for at, need in longest_first {
     invariant wiring.runs.map(run => run.need) == longest_first[..at]
+    invariant every other: Need {
+      wiring.runs.count(run => run.need == other) == longest_first[..at].count(it => it == other)
+    }
 
     wiring.connect(need)
   }

@@ -2,11 +2,18 @@
 import ./gear { Bundle, CableKind, Id, Link }
 import ./measure { System }
 import ./plan { Plan }
-import ./wiring { Need }
+import ./wiring { Cable, Need, Run }
 
 // One cable of the plan. `code` is what its labels say, such as D3 for data or P1 for power.
-// `length` is that of the `owned` cable, or else that of the one to buy.
-pub data Entry { key code: Text, need: Need, needed: Int, owned: Bundle?, length: Int }
+// `owned` is the bundle that its `cable` comes from. With none, `length` is that of the one to buy.
+pub data Entry {
+  key code: Text,
+  need: Need,
+  needed: Int,
+  cable: Cable?,
+  owned: Bundle?,
+  length: Int,
+}
 
 pub fn Entry.touches(self, device: Id) -> Bool {
   @need.from.item.device.id == device or @need.to.item.device.id == device
@@ -17,26 +24,62 @@ pub fn Entry.serves(self, link: Link) -> Bool {
     == (link.from, link.to, link.kind)
 }
 
+// Whether an entry describes the very cable that its run was given, or else one to buy.
+spec fn names_its_cable(stock: [Bundle], entry: Entry) -> Bool {
+  cable = entry.cable else return entry.owned is none
+  bundle = stock.get(cable.bundle) else return false
+  entry.owned == bundle and entry.length == bundle.length and entry.need.kind == bundle.kind
+}
+
 // The codes go by the devices and not by their places, so moving one doesn't renumber its cables.
 pub fn entries(planned: Plan, system: System) -> List<Entry> {
   claim result.size == planned.wiring.runs.size
   claim every entry in result { entry.length >= entry.need.length(planned.layout.rack) }
 
+  // Each run has one entry, with that run's ends and that run's cable.
+  claim is_permutation(result.map(entry => run_of(entry)), planned.wiring.runs)
+  claim every entry in result { names_its_cable(planned.wiring.stock, entry) }
+  claim result.all_distinct(entry => entry.code)
+
+  // Nobody is sent to the cable box for more of a cable than it has.
+  claim every at, bundle in planned.wiring.stock {
+    result.count(entry => entry.cable?.bundle == at) <= bundle.count
+  }
+
+  claim result.count(entry => entry.owned is none) == planned.wiring.missing()
+
   runs = planned.wiring.runs.sorted_by(run => order_of(run.need))
   data_count = runs.count(run => run.need.kind != :power)
   var listed = List<Entry>()
   for at, run in runs {
+    invariant listed.size == at
+    invariant listed.map(entry => run_of(entry)) == runs[..at]
+    invariant every i, entry in listed { entry.code == code_at(i, data_count) }
+    invariant every bundle: Int {
+      listed.count(it => it.cable?.bundle == bundle)
+        == runs[..at].count(it => it.cable?.bundle == bundle)
+    }
+
     owned = planned.wiring.bundle_for(run)
     listed.push(Entry {
       code: if at < data_count { "D{at + 1}" } else { "P{at + 1 - data_count}" },
       need: run.need,
       needed: run.length,
+      cable: run.cable,
       length: if owned is some(bundle) { bundle.length } else { system.length_to_buy(run.length) },
       owned,
     })
   }
 
   listed
+}
+
+spec fn run_of(entry: Entry) -> Run {
+  Run { need: entry.need, length: entry.needed, cable: entry.cable }
+}
+
+spec fn code_at(at: Int, data_count: Int) -> Str {
+  if at < data_count { "D{at + 1}" } else { "P{at + 1 - data_count}" }
 }
 
 fn order_of(need: Need) -> (Bool, Id, Id, Int) {
@@ -46,14 +89,53 @@ fn order_of(need: Need) -> (Bool, Id, Id, Int) {
 // There's one cable to buy for each of the `codes`.
 pub data Purchase { kind: CableKind, length: Int, codes: List<Text> }
 
+spec fn is_bought_by(entry: Entry, purchase: Purchase) -> Bool {
+  entry.owned is none and entry.need.kind == purchase.kind and entry.length == purchase.length
+}
+
 pub fn shopping_list(listed: [Entry]) -> List<Purchase> {
-  listed
-    .filter(entry => entry.owned is none)
-    .group_by(entry => (entry.need.kind, entry.length))
-    .map((sort, alike) => Purchase {
-      kind: sort.0,
-      length: sort.1,
-      codes: alike.map(it => it.code),
-    })
-    .sorted_by(purchase => (Int(purchase.kind), purchase.length))
+  // Each cable to buy is on exactly one line, and a line has just the codes of its kind and length.
+  claim every entry in listed {
+    if entry.owned is none {
+      any purchase in result { is_bought_by(entry, purchase) }
+    }
+  }
+
+  claim result.all_distinct(purchase => (purchase.kind, purchase.length))
+  claim every purchase in result {
+    purchase.codes.size > 0
+      and purchase.codes == listed.filter(entry => is_bought_by(entry, purchase)).map(it => it.code)
+  }
+
+  // Nobody comes home with a cable too many, or one too few.
+  claim result.sum(purchase => purchase.codes.size) == listed.count(entry => entry.owned is none)
+
+  wanted = listed.filter(entry => entry.owned is none)
+  groups = wanted.group_by(entry => (entry.need.kind, entry.length))
+  purchases = groups.map((sort, alike) => Purchase {
+    kind: sort.0,
+    length: sort.1,
+    codes: alike.map(it => it.code),
+  })
+
+  prove every purchase in purchases {
+    purchase.codes == listed.filter(entry => is_bought_by(entry, purchase)).map(it => it.code)
+  } by {
+    group_is_bought_by(listed, purchase)
+  }
+
+  proof sum_by_groups(wanted, entry => (entry.need.kind, entry.length), groups, _ => 1)
+  prove purchases.sum(it => it.codes.size) == groups.entry_list().sum(group => group.value.size)
+  proof sum_same(groups.entry_list(), group => group.value.size, group => group.value.sum(_ => 1))
+  prove purchases.sum(it => it.codes.size) == wanted.size
+  purchases.sorted_by(purchase => (Int(purchase.kind), purchase.length))
+}
+
+proof fn group_is_bought_by(listed: [Entry], purchase: Purchase) {
+  claim identical(
+    listed
+      .filter(entry => entry.owned is none)
+      .filter(entry => (entry.need.kind, entry.length) == (purchase.kind, purchase.length)),
+    listed.filter(entry => is_bought_by(entry, purchase)),
+  )
 }

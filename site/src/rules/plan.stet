@@ -7,6 +7,8 @@ import ./project { Placement, Project }
 import ./route { End }
 import ./wiring { Need, Wiring }
 
+part loads
+
 // Each part keeps its own rule. These claims say that the three are about the same rack.
 pub type Plan {
   pub readonly layout: Layout,
@@ -130,7 +132,6 @@ fn data_needs(current: Layout, links: [Link]) -> List<Need> {
 }
 
 fn power_needs(current: Layout, supplied: Power) -> List<Need> {
-  proved require plugging.is_for(supplied, current)
   claim every need: Need {
     result.count(it => it == need) == cords_along(current, supplied, need)
   }

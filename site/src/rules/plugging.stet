@@ -6,11 +6,13 @@ import ./power { Power, Strip }
 // For each device, the strips that it would like its cords to go to.
 pub type Wishes = Map<Id, List<Id>>
 
-// Whether the loads and the strips are those of the devices that are really in the rack.
+// Whether the loads, cords and strips are those of the devices that are really in the rack.
 pub spec fn is_for(supplied: Power, current: Layout) -> Bool {
   (every strip in supplied.strips { is_racked(current, strip) })
     and (every id, feed in supplied.feeds {
-      current.mounted.has(id) and current.mounted[id].device.watts() == feed.watts
+      current.mounted.has(id)
+        and current.mounted[id].device.watts() == feed.watts
+        and (if feed.second is none { 1 } else { 2 }) <= current.mounted[id].device.cords()
     })
 }
 
@@ -51,6 +53,8 @@ fn is_next_cord(supplied: Power, device: Device, cord: Int) -> Bool {
 // Plugs a cord into the first of the strips that can take it, if any can.
 fn plug_into_one(edit supplied: Power, current: Layout, device: Id, choices: [Strip]) {
   proved require is_for(supplied, current)
+  proved require cords_plugged(supplied, device)
+    < (current.mounted.get(device)?.device.cords() else 0)
   claim is_for(supplied, current) and supplied.circuits == old supplied.circuits
 
   watts = current.mounted[device].device.watts()

@@ -71,6 +71,10 @@ pub fn Power.plug(edit self, device: Id, watts: Watts, strip: Strip) -> Bool {
     @feeds.get(device) is some(fed) and fed.watts == watts and (fed.second else fed.first) == strip
   }
 
+  claim if result {
+    (@feeds[device].second is none) == not (old @feeds).has(device)
+  }
+
   claim every id: Id { id == device or @feeds.get(id) == (old @feeds).get(id) }
 
   var feed = Feed { watts, first: strip }

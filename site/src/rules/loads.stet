@@ -1,0 +1,72 @@
+// The rule on loads, in terms of what a person entered for each device. On purpose, it counts cords
+// and watts without any of the functions that the code counts them with.
+part of plan
+
+spec fn entered_watts(current: Layout, device: Id) -> Int {
+  if current.mounted.get(device)?.device.role is some(:draws(draw)) { draw.watts } else { 0 }
+}
+
+spec fn entered_circuit(current: Layout, strip: Id) -> Id? {
+  if current.mounted.get(strip)?.device.role is some(:supplies(supply)) {
+    supply.circuit
+  } else {
+    none
+  }
+}
+
+spec fn draw_on_strip(current: Layout, device: Id, feed: Feed, strip: Id) -> Int {
+  is_on = feed.first.id == strip or (feed.second is some(second) and second.id == strip)
+  if is_on { entered_watts(current, device) } else { 0 }
+}
+
+spec fn draw_on_circuit(current: Layout, device: Id, feed: Feed, circuit: Id) -> Int {
+  is_on = entered_circuit(current, feed.first.id) == circuit
+    or (feed.second is some(second) and entered_circuit(current, second.id) == circuit)
+  if is_on { entered_watts(current, device) } else { 0 }
+}
+
+pub proof fn every_cord_has_an_outlet(planned: Plan, strip: Id, supply: gear.Supply) {
+  require planned.layout.mounted.get(strip)?.device.role == gear.Role.supplies(supply)
+
+  spec feeds = planned.power.feeds.values()
+  claim feeds.count(it => it.first.id == strip) + feeds.count(it => it.second?.id == strip)
+    <= supply.outlets
+}
+
+// This holds even if every device with a cord in the strip draws all its power there.
+pub proof fn no_strip_is_overloaded(planned: Plan, strip: Id, supply: gear.Supply) {
+  require planned.layout.mounted.get(strip)?.device.role == gear.Role.supplies(supply)
+
+  spec fed = planned.power.feeds.entry_list()
+  spec load = fed.sum(it => draw_on_strip(planned.layout, it.key, it.value, strip))
+  claim load <= supply.rating
+
+  prove every it in fed { entered_watts(planned.layout, it.key) == it.value.watts }
+  if planned.power.strips.first_where(it => it.id == strip) is some(listed) {
+    prove listed.supply == supply
+    prove load == power.strip_load(planned.power.feeds, strip)
+  } else {
+    prove every it in fed { draw_on_strip(planned.layout, it.key, it.value, strip) == 0 }
+  }
+}
+
+pub proof fn no_circuit_is_overloaded(planned: Plan, circuit: gear.Circuit) {
+  require planned.power.circuits.has(circuit)
+
+  spec fed = planned.power.feeds.entry_list()
+  spec load = fed.sum(it => draw_on_circuit(planned.layout, it.key, it.value, circuit.id))
+  claim load <= circuit.limit
+
+  prove every it in fed { entered_watts(planned.layout, it.key) == it.value.watts }
+  prove every it in fed {
+    entered_circuit(planned.layout, it.value.first.id) == it.value.first.supply.circuit
+  }
+
+  prove every it in fed {
+    if it.value.second is some(strip) {
+      entered_circuit(planned.layout, strip.id) == strip.supply.circuit
+    }
+  }
+
+  prove load == power.circuit_load(planned.power.feeds, circuit.id)
+}

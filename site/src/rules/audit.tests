@@ -1,11 +1,12 @@
 // Checks a project against the specification's three rules, slowly and plainly. On purpose, it
 // shares no arithmetic with the code that it checks.
+import ./fixtures { at, box, circuit, drawing, placed }
 import ./gear { Device, Id }
 import ./plan { Plan }
 import ./project { Project }
 
 pub fn faults(saved: Project) -> List<Text> {
-  crowded_units(saved) + overloads(saved) + cable_faults(saved)
+  crowded_units(saved) + overloads(saved) + strip_faults(saved) + cable_faults(saved)
 }
 
 fn crowded_units(saved: Project) -> List<Text> {
@@ -41,6 +42,31 @@ fn overloads(saved: Project) -> List<Text> {
       none
     }
   })
+}
+
+fn strip_faults(saved: Project) -> List<Text> {
+  var found = List<Text>()
+  for strip in saved.devices {
+    :supplies(supply) = strip.role else continue
+    var cords = 0, watts = 0
+    for device in saved.devices {
+      here = (saved.placements.get(device.id)?.strips else []).count(id => id == strip.id)
+      cords += here
+      if here > 0 and device.role is :draws(draw) { watts += draw.watts }
+    }
+
+    if cords > supply.outlets { found.push("{strip.name} has too few outlets") }
+    if watts > supply.rating { found.push("{strip.name} is over its rating") }
+    if cords > 0 and not saved.placements.has(strip.id) { found.push("{strip.name} isn't mounted") }
+  }
+
+  for device in saved.devices {
+    plugged = saved.placements.get(device.id)?.strips.size else 0
+    cords = if device.role is :draws(draw) { Int(draw.cords) } else { 0 }
+    if plugged > cords { found.push("{device.name} has too few cords") }
+  }
+
+  found
 }
 
 fn cable_faults(saved: Project) -> List<Text> {
@@ -106,4 +132,23 @@ fn microns_needed(saved: Project, from: Id, to: Id, is_cord: Bool) -> Int {
   }
 
   total
+}
+
+test "the audit passes a strip that's just full, and notices each way to overfill it" {
+  pdu = fixtures.strip(3, 1, outlets: 3)
+  items = [at(drawing(1, 1500, cords: 2), 1), at(drawing(2, 500), 2), at(pdu, 3), at(box(4), 4)]
+  var saved = placed(items, circuits: [circuit(1, 5000)])
+  saved.placements[1].strips = [3, 3]
+  saved.placements[2].strips = [3]
+  expect faults(saved) == []
+
+  saved.devices[1] = drawing(2, 501)
+  saved.placements[4].strips = [3]
+  _ = saved.placements.swap_remove(3)
+  expect strip_faults(saved) == [
+    "Box 3 has too few outlets",
+    "Box 3 is over its rating",
+    "Box 3 isn't mounted",
+    "Box 4 has too few cords",
+  ]
 }

@@ -33,7 +33,8 @@ type Step =
   | bolt(Pick)
   | resize(Pick, Small, Small)
   | draw(Pick, Small, Cords)
-  | replug(Pick, Pick)
+  | replug(Pick, Cords, Pick)
+  | weaken_strip(Pick, Small, Small)
   | limit(Cords, Small)
   | rack(Small, Small)
   | lose_cable(Pick)
@@ -48,7 +49,12 @@ fn change_for(saved: Project, step: Step) -> Change {
       :put_device(Device { ..saved.devices[id], height: 1 + height % 5, depth: depth * 45 })
     :draw(id, watts, cords) =>
       :put_device(Device { ..saved.devices[id], role: draws(watts * 50, cords: cords) })
-    :replug(id, strip) => :replug(id, 0, strip)
+    :replug(id, cord, strip) => :replug(id, cord - 1, strip)
+    :weaken_strip(pick, outlets, watts) => {
+      id = Int([Gear.ups, :pdu, :post][pick % 3])
+      supply = Supply { circuit: 1 + pick % 2, outlets, rating: watts * 40 }
+      :put_device(Device { ..saved.devices[id], role: :supplies(supply) })
+    }
     :limit(id, watts) => :put_circuit(Circuit { id, name: "Changed", limit: watts * 70 })
     :rack(units, depth) => :set_rack(Rack { units: 18 + units, depth: 450 + depth * 30 })
     :lose_cable(id) => :remove_cable(id)

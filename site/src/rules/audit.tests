@@ -9,7 +9,7 @@ pub fn faults(saved: Project) -> List<Text> {
   crowded_units(saved) + overloads(saved) + strip_faults(saved) + cable_faults(saved)
 }
 
-fn crowded_units(saved: Project) -> List<Text> {
+pub fn crowded_units(saved: Project) -> List<Text> {
   var found = List<Text>()
   for unit in 1..=120 {
     here = saved.devices.filter(device => {
@@ -29,7 +29,7 @@ fn crowded_units(saved: Project) -> List<Text> {
   found
 }
 
-fn overloads(saved: Project) -> List<Text> {
+pub fn overloads(saved: Project) -> List<Text> {
   saved.circuits.filter_map(circuit => {
     fed = saved.devices.filter(device => {
       strips = saved.placements.get(device.id)?.strips else return false
@@ -44,7 +44,7 @@ fn overloads(saved: Project) -> List<Text> {
   })
 }
 
-fn strip_faults(saved: Project) -> List<Text> {
+pub fn strip_faults(saved: Project) -> List<Text> {
   var found = List<Text>()
   for strip in saved.devices {
     :supplies(supply) = strip.role else continue

@@ -1,0 +1,126 @@
+// Small, crowded projects such as a file could hold, with devices that overlap or stick out. The
+// claims would allow code that refused every edit or plugged in nothing, and these tests don't.
+import ./audit
+import ./changes { Change }
+import ./fixtures { at, box, circuit, drawing, placed }
+import ./gear { Bundle, Cords, Device, Face, Link, Rack, Supply }
+import ./layout { Spot }
+import ./measure { System }
+import ./paperwork
+import ./plan { Plan }
+import ./project { Placement, Project }
+import ./search { Search }
+
+type Few = Int where 1 <= it <= 3
+type Unit = Int where 1 <= it <= 7
+type Sort = load(hundreds: Few, cords: Cords) | strip(circuit: Cords, outlets: Few)
+data Sketch { sort: Sort, height: Cords, depth: Few, unit: Unit, is_rear: Bool, is_bolted: Bool }
+type Sketches = List<Sketch> where it.size <= 8
+
+fn device_for(id: Int, sketch: Sketch) -> Device {
+  role: gear.Role = match sketch.sort {
+    :load(hundreds, cords) => drawing(id, hundreds * 100, cords: cords).role
+    :strip(wall, outlets) => :supplies(Supply { circuit: wall, outlets, rating: 400 })
+  }
+
+  Device { ..box(id, height: sketch.height, depth: sketch.depth * 175), role }
+}
+
+fn odd_rack(sketches: [Sketch]) -> Project {
+  items = List.filled_by(sketches.size, id => {
+    it = sketches[id]
+    at(
+      device_for(id, it),
+      it.unit,
+      face: if it.is_rear { :rear } else { :front },
+      is_bolted: it.is_bolted,
+    )
+  })
+
+  var saved = placed(items, circuits: [circuit(1, 600), circuit(2, 300)])
+  saved.rack = Rack { units: 6 }
+  saved.cables = [Bundle { id: 1, kind: :power, length: 1000, count: 2 }]
+  for id in 1..items.size {
+    saved.links.push(Link { id, from: id, to: id / 2, kind: :usb })
+  }
+
+  saved
+}
+
+// What the page shows of a project, which leaves out a device that's bolted where it doesn't fit.
+fn shown(saved: Project) -> Project { Project { ..saved, placements: Plan.of(saved).placements() } }
+
+test "an edit that needs no bolted device to move is never refused" (sketches: Sketches) {
+  saved = odd_rack(sketches)
+  var search = Search(saved, 1, 10)
+  while not search.is_done() { search.step() }
+
+  var edits: List<Change> = [
+    :set_system(:imperial),
+    :put_device(box(99)),
+    :put_circuit(circuit(1, 100)),
+    :remove_cable(1),
+    :arrange(search.best_plan().placements()),
+  ]
+
+  mounted = shown(saved).placements
+  for id, placement in saved.placements {
+    if not placement.is_bolted { edits.push(:remove_device(id)) }
+    if placement.is_bolted != mounted.has(id) { edits.push(:bolt(id, not placement.is_bolted)) }
+  }
+
+  for change in edits {
+    expect audit.faults(shown(changes.apply(saved, change))) == []
+  }
+}
+
+test "a loose device can be moved to any free spot, and is on the floor only if none is" (
+  sketches: Sketches,
+) {
+  saved = changes.settle(odd_rack(sketches))
+  before = shown(saved)
+  for device in saved.loose_devices() {
+    for unit in 1..=6 {
+      for face in [Face.front, :rear] {
+        var tried = copy before
+        tried.placements[device.id] = Placement { spot: Spot { unit, face } }
+        if not audit.crowded_units(tried).is_empty() { continue }
+
+        expect before.placements.has(device.id)
+        after = shown(changes.apply(saved, :move(device.id, Spot { unit, face })))
+        expect tried.placements.all((id, it) => after.placements.get(id)?.spot == it.spot)
+      }
+    }
+  }
+}
+
+test "a cord is left unplugged only if no strip could take it" (sketches: Sketches) {
+  saved = shown(changes.settle(odd_rack(sketches)))
+  strips = saved.devices.filter(it => it.role is :supplies(_))
+  for id, _ in saved.placements {
+    for strip in strips {
+      var tried = copy saved
+      tried.placements[id].strips.push(strip.id)
+      expect audit.overloads(tried) + audit.strip_faults(tried) != []
+    }
+  }
+}
+
+test "buying what's on the shopping list leaves nothing to buy" (
+  sketches: Sketches,
+  system: System,
+) {
+  var saved = changes.settle(odd_rack(sketches))
+  for line in paperwork.shopping_list(paperwork.entries(Plan.of(saved), system)) {
+    bought = Bundle {
+      id: saved.unused_id(),
+      kind: line.kind,
+      length: line.length,
+      count: line.codes.size,
+    }
+
+    saved = changes.apply(saved, :add_cables(bought))
+  }
+
+  expect Plan.of(saved).wiring.missing() == 0 and audit.faults(shown(saved)) == []
+}

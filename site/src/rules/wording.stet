@@ -25,7 +25,7 @@ pub fn bundle(owned: Bundle, system: System) -> Text {
 
 pub fn cable(entry: Entry, system: System) -> Text {
   if entry.owned is some(owned) { return bundle(owned, system) }
-  "Buy {system.show(:cable, entry.length)} {entry.need.kind.noun}"
+  "Buy {system.show(:cable, entry.length, rounds_up: true)} {entry.need.kind.noun}"
 }
 
 // Says how long a cable has to be, and where that length goes.
@@ -40,7 +40,7 @@ pub fn path(entry: Entry, rack: Rack, system: System) -> Text {
 }
 
 pub fn purchase(wanted: Purchase, system: System) -> Text {
-  "{wanted.codes.size} × {system.show(:cable, wanted.length)} {wanted.kind.noun}"
+  "{wanted.codes.size} × {system.show(:cable, wanted.length, rounds_up: true)} {wanted.kind.noun}"
 }
 
 // What a plan leaves undone, and what's unwise about it, with the worst first.

@@ -56,8 +56,9 @@ pub fn apply(before: Project, change: Change) -> Project fails Refused {
     }
   }
 
-  // A plan chooses strips where the project names none, and a change mustn't reshuffle those.
   planned = Plan.of(before)
+
+  // A plan chooses strips where the project names none, and a change mustn't reshuffle those.
   var after = recorded(before, planned)
   make(edit after, change)
   if after.flaw() is some(reason) { fail Refused { reason } }

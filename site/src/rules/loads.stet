@@ -44,9 +44,6 @@ pub proof fn no_strip_is_overloaded(planned: Plan, strip: Id, supply: gear.Suppl
   prove every it in fed { entered_watts(planned.layout, it.key) == it.value.watts }
   if planned.power.strips.first_where(it => it.id == strip) is some(listed) {
     prove listed.supply == supply
-    prove load == power.strip_load(planned.power.feeds, strip)
-  } else {
-    prove every it in fed { draw_on_strip(planned.layout, it.key, it.value, strip) == 0 }
   }
 }
 

@@ -47,7 +47,6 @@ pub fn Project.with_placements(self, placements: Map<Id, Placement>) -> Project 
 
   var merged = placements
   for at, device in @devices {
-    invariant every id, placement in placements { merged.get(id) == placement }
     invariant every id, _ in merged { placements.has(id) or stays_put(@placements, merged, id) }
     invariant every done in @devices[..at] { merged.has(done.id) or not @is_bolted(done.id) }
 

@@ -21,21 +21,30 @@ It opens on a badly stacked sample. Press **Propose a layout** to see what it do
 Every position, cable and load that the page shows comes from a `Plan` (site/src/rules/plan.stet). These are proved of every plan, whether it was proposed, dragged together or read from a file.
 
 - **No two devices share a rack unit,** unless one is on the front rails and one on the rear, and their depths and your clearance fit in the rack. Nothing is mounted above the top, or is deeper than the rack.
+- **Each connection between mounted devices gets exactly one cable, and so does each cord that's plugged in.** There are no others. A connection runs between the panels that have its devices' ports, and a cord from its device's back to its strip's outlets.
 - **Each cable that you own is used at most once, is of the right kind, and is long enough for its routed path,** however far either end is slid out on its rails. The length that's chosen for a cable to buy is long enough too, and none is bought while a spare one would do.
-- **No circuit carries more than its limit,** even if devices with two cords lose one. No strip is given more than its rating or its outlets.
-
-It's also proved that moving a device, and the search for a layout, leave bolted devices where they are, and that neither a drag nor the search takes a device out of the rack.
+- **No circuit carries more than its limit,** even if devices with two cords lose one. No strip is given more than its rating or its outlets. The claims in site/src/rules/loads.stet count these from what you entered, without the code's own counting.
 
 A device that can't be mounted or powered within the rules is left out or left unplugged, and the page says so.
 
+These are proved too.
+
+- **The labels' list matches the plan.** Each cable has one entry, with a code of its own, its two ends, and the very cable of yours that it was given. So the entries never ask for more of a cable than you own.
+- **The shopping list has each cable to buy exactly once,** on the line for its kind and length, and has nothing else.
+- **A bolted device stays bolted, and in its spot, through every edit,** until you unbolt or remove it. That includes saving a move or a proposal, and holds even if a file has it bolted where it doesn't fit. Whether a bolted device that was in the rack still fits there is checked on every edit, which is refused if it doesn't. Undo, Redo, opening a file and starting afresh replace the whole rack, bolts and all.
+- **The layout that a move or the search arrives at** has every device that was in the rack, and the bolted ones where they were.
+
 ## What's only tested
 
-- That a device is mounted and powered when it can be, and that every connection and cord between mounted devices gets a cable, from the right panel to the right panel.
+The proofs cover site/src/rules, and stop at the values that it gives to the page. An audit that shares no arithmetic with the code checks units, cables, circuits and strips again, after random changes to the sample and to small, crowded racks.
+
+- That fair edits are accepted, that a loose device is mounted if there's a free spot, and that a cord is plugged in if a strip could take it.
+- That a saved move or proposal comes back with its loose devices and cords as they were, and that an edit made during a search keeps the bolts.
 - That the matching leaves the fewest cables to buy for a layout. Small cases are compared with trying every matching.
-- Which neighbors count as joined directly, a cord's reach along an upright strip, and how a strip's cords and watts are counted.
-- That bolted devices stay put through other edits, and when a move or a proposal is saved. An audit that shares no arithmetic with the code checks the three rules again after random changes.
+- Which neighbors count as joined directly, and a cord's reach along an upright strip.
 - That proposals are good. The search is random, and isn't sure to find the best layout, or even one that fits everything when there is one. Another press may do better.
-- The forms, the conversion of units, saving, and what the page shows, including the figures, the drawings, the labels and the grouping of the shopping list. How it looks on paper isn't tested.
+- The forms, the conversion of units, saving, and what the page shows, including the figures, the warnings, the drawings, and the words on the labels and the shopping list. How it looks on paper isn't tested.
+- That no screen of the sample has a control or a table's cell out of sight to the side, at six widths from 390 to 1920 px. That test doesn't open dialogs, menus or a device's details.
 
 ## What was decided where the brief is silent
 
@@ -45,6 +54,7 @@ A device that can't be mounted or powered within the rules is left out or left u
 - **A device with two cords** counts in full on each circuit that it's plugged into.
 - **A proposal** cares most that everything is mounted and powered, and then about second cords and the devices that asked for a UPS. After that it trades cables to buy against low weight, an even load, and gaps between devices of 150 W of heat or more. One cable is worth lifting 100 kg by one unit, and site/src/rules/score.stet has the other prices. It may move any cord to another strip, even a bolted device's.
 - **An edit that would move a bolted device is refused,** and so are two devices with one name.
+- **A file may have a device bolted where it doesn't fit,** such as on top of another bolted one. It's left out of the plan with a warning, and keeps its bolts until you press **Unbolt** under Devices. The rest of the rack can be edited meanwhile, and it's mounted if an edit makes it fit.
 - **Cables are matched afresh after each change,** so print the labels last. Undo lasts until the page is reloaded or another tab saves.
 
 ## The code

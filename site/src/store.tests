@@ -12,3 +12,12 @@ test "two tabs build on each other's changes, and neither can undo the other's" 
   expect piece(first, 1) == "Server, U4–5 front" and piece(first, 2) == "Switch, U9 front"
   expect first.is_disabled("Undo")
 }
+
+// A test can't kill its browser, but `:unsent` is the one area that's put back after a crash.
+test "a change is saved where it outlasts a killed browser" with test_tabs {
+  tab = open_with(small())
+  choose(tab, 1)
+  tab.click("Move up")
+  kept = project.from_json(tab.stored(:unsent, "rack") else "")
+  expect kept.map(it => Int(it.placements[1].spot.unit)) == 4
+}

@@ -61,7 +61,7 @@ view Page() {
     <main>
       if store.is_unreadable {
         <p class="alert danger">
-          "The rack that was saved in this browser can't be read, so this is the sample."
+          "The rack that was last saved in this browser can't be read, and isn't the one shown here."
         </p>
       }
       <tabs.Panel id="screens">

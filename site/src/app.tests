@@ -51,6 +51,6 @@ test "random use of any screen breaks neither the page nor the rules" {
   tab = open_with(changes.settle(small()))
   go_to(tab, Screen.all[each(0..6)].title)
   tab.run_random_steps(40)
-  expect project.from_json(tab.stored(:local, "rack") else "").map(saved => audit.faults(saved))
+  expect project.from_json(tab.stored(:unsent, "rack") else "").map(saved => audit.faults(saved))
     == []
 }

@@ -5,13 +5,13 @@ import ./rules/project { Project }
 
 pub fn open_with(saved: Project) -> BrowserTab {
   tab = open_tab("/")
-  tab.store(:local, "rack", json.encode(saved))
+  tab.store(:unsent, "rack", json.encode(saved))
   tab.reload()
   tab
 }
 
 pub fn saved_in(tab: BrowserTab) -> Project {
-  project.from_json(tab.stored(:local, "rack") else "") else panic("no rack is saved")
+  project.from_json(tab.stored(:unsent, "rack") else "") else panic("no rack is saved")
 }
 
 // What the rear view, which has every device, says about one of them.

@@ -13,12 +13,21 @@ var history = undo.History<Project>.new(max_steps: 200)
 // A drag or a search shows its work here. That's saved only if a change is made on top of it.
 var preview: Project? = none
 
-live slot =
-  storage.slot("rack", sample.basement(), from_text: project.from_json, on.outside_change: forget())
+// Earlier versions saved the rack here. It's only read, and stands in until `slot` has one.
+live older_slot = storage.slot("rack", sample.basement(), from_text: project.from_json)
+
+// A browser that's killed can lose a minute of saves in any area but `:unsent`.
+live slot = storage.slot(
+  "rack",
+  @older_slot.value,
+  from_text: project.from_json,
+  area: :unsent,
+  on.outside_change: forget(),
+)
 
 pub live saved = @slot.value
 pub live is_sample = @saved.devices == sample.basement().devices
-pub live is_unreadable = @slot.is_unreadable
+pub live is_unreadable = @slot.is_unreadable or (@slot.found is none and @older_slot.is_unreadable)
 pub live system = @saved.system
 pub live planned = Plan.of(@preview else @saved)
 pub live entries = paperwork.entries(@planned, @system)

@@ -1,3 +1,4 @@
+import json
 import test_tabs { open_tab }
 import ./browsing { choose, open_with, piece }
 import ./rules/fixtures { small }
@@ -20,4 +21,14 @@ test "a change is saved where it outlasts a killed browser" with test_tabs {
   tab.click("Move up")
   kept = project.from_json(tab.stored(:unsent, "rack") else "")
   expect kept.map(it => Int(it.placements[1].spot.unit)) == 4
+}
+
+test "a rack that an earlier version saved opens, and changes to it are kept" with test_tabs {
+  tab = open_tab("/")
+  tab.store(:local, "rack", json.encode(small()))
+  tab.reload()
+  choose(tab, 1)
+  tab.click("Move up")
+  tab.reload()
+  expect piece(tab, 1) == "Server, U4–5 front"
 }

@@ -58,5 +58,5 @@ test "saving a form in other units doesn't round what wasn't touched" {
   expect tab.value("Depth (in)") == "27.6" and tab.value("Weight (lb)") == "44.1"
   tab.click("Save")
   expect not tab.is_visible("Cancel")
-  expect project.from_json(tab.stored(:local, "rack") else "")?.devices == small().devices
+  expect project.from_json(tab.stored(:unsent, "rack") else "")?.devices == small().devices
 }

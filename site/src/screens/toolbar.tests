@@ -50,7 +50,7 @@ test "in feet and pounds, the shopping list has lengths that are sold by the foo
 
 test "saved text that can't be read is owned up to" {
   tab = open_tab("/")
-  tab.store(:local, "rack", "nonsense")
+  tab.store(each(:unsent, :local), "rack", "nonsense")
   tab.reload()
   expect tab.has_text(css(".alert.danger"), "can't be read")
 }

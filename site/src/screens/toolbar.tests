@@ -54,3 +54,11 @@ test "saved text that can't be read is owned up to" {
   tab.reload()
   expect tab.has_text(css(".alert.danger"), "can't be read")
 }
+
+test "saved text that can't be read can be rescued before a change replaces it" {
+  tab = open_tab("/")
+  tab.store(each(:unsent, :local), "rack", "a rack from a newer version")
+  tab.reload()
+  tab.click("Save that one to a file")
+  expect tab.downloads().map(file => file.text()) == ["a rack from a newer version"]
+}

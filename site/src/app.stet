@@ -14,7 +14,7 @@ import ./screens/dialogs { OpenDialog }
 import ./screens/layout_screen { LayoutScreen }
 import ./screens/paperwork_screen { PaperworkScreen }
 import ./screens/power_screen { PowerScreen }
-import ./screens/toolbar { Toolbar }
+import ./screens/toolbar { Toolbar, UnreadableNotice }
 import ./store
 
 table Screen  | title: Str {
@@ -59,11 +59,7 @@ view Page() {
       <div class="tools"><Toolbar/></div>
     </header>
     <main>
-      if store.is_unreadable {
-        <p class="alert danger">
-          "The rack that was last saved in this browser can't be read, and isn't the one shown here."
-        </p>
-      }
+      if store.is_unreadable { <UnreadableNotice/> }
       <tabs.Panel id="screens">
         match @screen {
           :layout => <LayoutScreen/>

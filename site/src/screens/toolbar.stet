@@ -64,6 +64,16 @@ view MoreMenu() {
   </menus.Menu>
 }
 
+pub view UnreadableNotice() {
+  <p class="alert danger">
+    "The rack that was last saved in this browser can't be read, and isn't the one shown here. "
+    "Any change will replace it. "
+    <button on.click={Files.download(File([store.stored_text() else return], "rack.json"))}>
+      "Save that one to a file"
+    </button>
+  </p>
+}
+
 pub action start_from(other: Project) {
   skip if running
 

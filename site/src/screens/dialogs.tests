@@ -1,7 +1,11 @@
 // Forms that stay open while another tab changes the rack.
-import test_tabs { open_tab }
+import json
+import test_tabs { BrowserTab, css, open_tab }
 import ../browsing { go_to, open_with, saved_in }
-import ../rules/fixtures { small }
+import ../rules/changes { Change }
+import ../rules/fixtures { box, circuit, small }
+import ../rules/gear { Device, Rack }
+import ../rules/project { Project }
 
 with test_tabs
 
@@ -17,4 +21,48 @@ test "a device's form doesn't put back the draw that another tab has raised" {
   first.type("Name", "Big box")
   first.press("enter")
   expect saved_in(first).devices[0].watts() == 450
+}
+
+table Form | screen: Str | button: Str {
+  device   | "Devices"   | "Edit Switch"
+  circuit  | "Power"     | "Edit Circuit 7"
+  rack     | "Devices"   | "Change the rack"
+}
+
+fn before() -> Project { changed(small(), :put_circuit(circuit(7, 100))) }
+
+fn changed(saved: Project, change: Change) -> Project {
+  changes.apply(saved, change) catch _ { panic("a test's change was refused") }
+}
+
+fn open_form(form: Form) -> BrowserTab {
+  tab = open_with(before())
+  go_to(tab, form.screen)
+  tab.click(form.button)
+  tab
+}
+
+// Each of these is something that another tab does, and the form whose record that touches.
+fn meanwhile() -> List<(Change, Form?)> {
+  [
+    (:put_device(Device { ..small().devices[1], weight: 5000 }), :device),
+    (:put_device(box(2)), :device),
+    (:remove_device(2), :device),
+    (:put_circuit(circuit(7, 50)), :circuit),
+    (:remove_circuit(7), :circuit),
+    (:set_rack(Rack { units: 20 }), :rack),
+    (:nudge(2, true), none),
+  ]
+}
+
+test "no form writes over another tab's change, and a change to something else doesn't stop it" {
+  form = Form.all[each(0..3)]
+  (change, touched) = meanwhile()[each(0..7)]
+  tab = open_form(form)
+  theirs = changed(before(), change)
+  tab.store(:unsent, "rack", json.encode(theirs))
+  tab.press_in(css("dialog .fields:first-of-type > label:first-child input"), "enter")
+  expect saved_in(tab) == theirs
+  expect tab.texts(css("dialog .alert")).any(it => it.contains("another tab")) == (touched == form)
+  expect tab.is_visible("Cancel") == (touched == form)
 }

@@ -23,6 +23,7 @@ pub view CircuitForm(start: Circuit?, on.close) {
   <FormDialog
     title={start.map(it => "Change {it.name}") else "New circuit"}
     problem={@problem}
+    is_outdated={start is some(circuit) and store.saved.circuit(circuit.id) != circuit}
     on.save={save()}
     on.close={on.close()}
   >

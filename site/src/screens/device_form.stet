@@ -87,6 +87,7 @@ pub view DeviceForm(start: Device, is_new: Bool, on.close) {
   <FormDialog
     title={if is_new { "New device" } else { "Change {start.name}" }}
     problem={@problem}
+    is_outdated={not is_new and store.saved.device(start.id) != start}
     on.save={save()}
     on.close={on.close()}
   >

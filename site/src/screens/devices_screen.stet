@@ -58,7 +58,9 @@ pub view DevicesScreen() {
           "Everything that goes in your {@rack.units}U rack, which is {store.system.show(:size, @rack.depth)} deep."
         </p>
       </hgroup>
-      <button on.click={dialogs.open(:rack)}><Icon name={icons.ruler}/>"Change the rack"</button>
+      <button on.click={dialogs.open(:rack(@rack))}>
+        <Icon name={icons.ruler}/>"Change the rack"
+      </button>
       <AddMenu title="Add a device" choices={Preset.all}/>
     </header>
     <data_table.Table table={@table} label="Your devices" empty="There are no devices yet.">

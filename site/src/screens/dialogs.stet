@@ -1,10 +1,10 @@
 // The one form that's open, whichever screen asked for it.
-import ../rules/gear { Circuit, Device }
+import ../rules/gear { Circuit, Device, Rack }
 import ./circuit_form { CircuitForm }
 import ./device_form { DeviceForm }
 import ./rack_form { RackForm }
 
-pub type Subject = new_device(Device) | device(Device) | rack | circuit(Circuit?)
+pub type Subject = new_device(Device) | device(Device) | rack(Rack) | circuit(Circuit?)
 
 var subject: Subject? = none
 
@@ -15,7 +15,7 @@ pub view OpenDialog() {
 
   match shown {
     :circuit(circuit) => <CircuitForm start={circuit} key={circuit?.id} on.close={@subject = none}/>
-    :rack => <RackForm on.close={@subject = none}/>
+    :rack(rack) => <RackForm start={rack} on.close={@subject = none}/>
     :new_device(preset) => <DeviceForm
       start={preset}
       key={preset.name}

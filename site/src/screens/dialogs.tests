@@ -1,6 +1,6 @@
 // Forms that stay open while another tab changes the rack.
 import json
-import test_tabs { BrowserTab, css, open_tab }
+import test_tabs { css, open_tab }
 import ../browsing { go_to, open_with, saved_in }
 import ../rules/changes { Change }
 import ../rules/fixtures { box, circuit, small }
@@ -35,13 +35,6 @@ fn changed(saved: Project, change: Change) -> Project {
   changes.apply(saved, change) catch _ { panic("a test's change was refused") }
 }
 
-fn open_form(form: Form) -> BrowserTab {
-  tab = open_with(before())
-  go_to(tab, form.screen)
-  tab.click(form.button)
-  tab
-}
-
 // Each of these is something that another tab does, and the form whose record that touches.
 fn meanwhile() -> List<(Change, Form?)> {
   [
@@ -56,13 +49,20 @@ fn meanwhile() -> List<(Change, Form?)> {
 }
 
 test "no form writes over another tab's change, and a change to something else doesn't stop it" {
+  set_time_limit(120s)
   form = Form.all[each(0..3)]
-  (change, touched) = meanwhile()[each(0..7)]
-  tab = open_form(form)
-  theirs = changed(before(), change)
-  tab.store(:unsent, "rack", json.encode(theirs))
-  tab.press_in(css("dialog .fields:first-of-type > label:first-child input"), "enter")
-  expect saved_in(tab) == theirs
-  expect tab.texts(css("dialog .alert")).any(it => it.contains("another tab")) == (touched == form)
-  expect tab.is_visible("Cancel") == (touched == form)
+  tab = open_tab("/")
+  go_to(tab, form.screen)
+  for (change, touched) in meanwhile() {
+    tab.store(:unsent, "rack", json.encode(before()))
+    tab.click(form.button)
+    theirs = changed(before(), change)
+    tab.store(:unsent, "rack", json.encode(theirs))
+    tab.press_in(css("dialog .fields:first-of-type > label:first-child input"), "enter")
+    expect saved_in(tab) == theirs
+    expect tab.texts(css("dialog .alert")).any(it => it.contains("another tab"))
+      == (touched == form)
+    expect tab.is_visible("Cancel") == (touched == form)
+    if touched == form { tab.click("Cancel") }
+  }
 }

@@ -42,16 +42,30 @@ pub view MeasureField(
   </label>
 }
 
-// A click outside doesn't close it, since that would lose a form that's half filled.
-pub view FormDialog(title: Str, problem: Text?, children: view(), on.save, on.close) {
+// A click outside doesn't close it, since that would lose a form that's half filled. It
+// `is_outdated` once its record isn't as it was when it opened, and saving would undo that change.
+pub view FormDialog(
+  title: Str,
+  problem: Text?,
+  is_outdated: Bool,
+  children: view(),
+  on.save,
+  on.close,
+) {
   <dialog.AlertDialog class="form-dialog" aria-label={title} on.close={on.close()}>
     <form on.submit={on.save()}>
       <h2>{title}</h2>
       children()
-      if problem is some(reason) { <p class="alert danger" role="alert">{reason}</p> }
+      if is_outdated {
+        <p class="alert danger" role="alert">
+          "This has been changed in another tab. Cancel, and start from what's there now."
+        </p>
+      } else if problem is some(reason) {
+        <p class="alert danger" role="alert">{reason}</p>
+      }
       <footer>
         <button type="button" on.click={on.close()}>"Cancel"</button>
-        <button class="primary">"Save"</button>
+        <button class="primary" disabled={is_outdated}>"Save"</button>
       </footer>
     </form>
   </dialog.AlertDialog>

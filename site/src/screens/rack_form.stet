@@ -2,11 +2,11 @@ import ../rules/gear { Rack, Units, most_depth }
 import ../store
 import ./inputs { FormDialog, MeasureField }
 
-pub view RackForm(on.close) {
-  var units: Units? = store.saved.rack.units
-  var depth: Int? = store.saved.rack.depth
-  var clearance: Int? = store.saved.rack.clearance
-  var spare: Int? = store.saved.rack.spare
+pub view RackForm(start: Rack, on.close) {
+  var units: Units? = start.units
+  var depth: Int? = start.depth
+  var clearance: Int? = start.clearance
+  var spare: Int? = start.spare
   var problem: Text? = none
 
   fn entered() -> Rack? {
@@ -18,7 +18,13 @@ pub view RackForm(on.close) {
     if @problem is none { on.close() }
   }
 
-  <FormDialog title="The rack" problem={@problem} on.save={save()} on.close={on.close()}>
+  <FormDialog
+    title="The rack"
+    problem={@problem}
+    is_outdated={store.saved.rack != start}
+    on.save={save()}
+    on.close={on.close()}
+  >
     <div class="fields">
       <label>"Height (U)" <input inputmode="numeric" required value={edit @units}/></label>
       <MeasureField

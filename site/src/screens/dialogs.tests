@@ -66,3 +66,11 @@ test "no form writes over another tab's change, and a change to something else d
     if touched == form { tab.click("Cancel") }
   }
 }
+
+test "70 cm doesn't become 70 inches when another tab switches units" {
+  tab = open_with(small())
+  go_to(tab, "Devices")
+  tab.click("Edit Server")
+  tab.store(:unsent, "rack", json.encode(Project { ..small(), system: :imperial }))
+  expect not tab.is_visible("Depth (in)") and tab.value("Depth (cm)") == "70"
+}

@@ -5,6 +5,7 @@ import ../browsing { go_to, open_with, saved_in }
 import ../rules/changes { Change }
 import ../rules/fixtures { box, circuit, small }
 import ../rules/gear { Device, Rack }
+import ../rules/measure { System }
 import ../rules/project { Project }
 
 with test_tabs
@@ -73,4 +74,18 @@ test "70 cm doesn't become 70 inches when another tab switches units" {
   tab.click("Edit Server")
   tab.store(:unsent, "rack", json.encode(Project { ..small(), system: :imperial }))
   expect not tab.is_visible("Depth (in)") and tab.value("Depth (cm)") == "70"
+}
+
+test "a switch of units in another tab changes nothing that an open form says" {
+  form = Form.all[each(0..3)]
+  tab = open_tab("/")
+  go_to(tab, form.screen)
+  for (from, to) in [(System.metric, System.imperial), (:imperial, :metric)] {
+    tab.store(:unsent, "rack", json.encode(changed(before(), :set_system(from))))
+    tab.click(form.button)
+    said = tab.texts(css("dialog label"))
+    tab.store(:unsent, "rack", json.encode(changed(before(), :set_system(to))))
+    expect not said.is_empty() and tab.texts(css("dialog label")) == said
+    tab.click("Cancel")
+  }
 }

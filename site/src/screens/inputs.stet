@@ -15,7 +15,8 @@ pub view MeasureField(
   most: Int,
   hint: Str = "",
 ) {
-  live unit = measure.unit_for(store.system, quantity)
+  // What's typed is in this unit, so it stays even if another tab switches to others.
+  var unit = measure.unit_for(store.system, quantity)
   var typed: F64? = @value.map(base => @unit.number(base))?.to_float()
 
   fn convert() -> Int? {

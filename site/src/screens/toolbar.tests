@@ -62,3 +62,12 @@ test "saved text that can't be read can be rescued before a change replaces it" 
   tab.click("Save that one to a file")
   expect tab.downloads().map(file => file.text()) == ["a rack from a newer version"]
 }
+
+test "someone who has chosen feet and pounds starts their own rack in them" {
+  tab = open_tab("/")
+  tab.click("More")
+  tab.click("Feet and pounds")
+  tab.click("Start your own")
+  tab.click("Replace")
+  expect tab.texts(css("#weight dd")) == ["–", "0 lb in all"]
+}

@@ -1,5 +1,5 @@
 import test_tabs { css, open_tab }
-import ../browsing { go_to, open_with, piece }
+import ../browsing { go_to, open_with, piece, saved_in }
 import ../rules/fixtures { small }
 
 with test_tabs
@@ -70,4 +70,14 @@ test "someone who has chosen feet and pounds starts their own rack in them" {
   tab.click("Start your own")
   tab.click("Replace")
   expect tab.texts(css("#weight dd")) == ["–", "0 lb in all"]
+}
+
+test "no way of starting afresh changes the units" {
+  system = each(System.metric, System.imperial)
+  tab = open_with(Project { ..small(), system })
+  for steps in [["More", "Load the sample rack"], ["More", "Start an empty rack"]] {
+    for step in steps { tab.click(step) }
+    if tab.is_visible("Replace") { tab.click("Replace") }
+    expect saved_in(tab).system == system and saved_in(tab).devices != small().devices
+  }
 }

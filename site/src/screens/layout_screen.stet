@@ -47,7 +47,7 @@ view Guide() {
   if store.is_sample {
     <p class="invitation">
       "This is a sample rack."
-      <button on.click={toolbar.start_from(sample.blank())}>"Start your own"</button>
+      <button on.click={toolbar.start_afresh(sample.blank())}>"Start your own"</button>
     </p>
   } else if store.saved.devices.is_empty() {
     <div class="invitation">

@@ -50,8 +50,10 @@ view MoreMenu() {
     <menus.MenuItem on.click={Files.download(File([json.encode(store.saved)], "rack.json"))}>
       "Save to a file"
     </menus.MenuItem>
-    <menus.MenuItem on.click={start_from(sample.blank())}>"Start an empty rack"</menus.MenuItem>
-    <menus.MenuItem on.click={start_from(sample.basement())}>"Load the sample rack"</menus.MenuItem>
+    <menus.MenuItem on.click={start_afresh(sample.blank())}>"Start an empty rack"</menus.MenuItem>
+    <menus.MenuItem on.click={start_afresh(sample.basement())}>
+      "Load the sample rack"
+    </menus.MenuItem>
     <hr/>
     for system in System.all {
       <menus.RadioItem
@@ -74,7 +76,9 @@ pub view UnreadableNotice() {
   </p>
 }
 
-pub action start_from(other: Project) {
+pub fn start_afresh(fresh: Project) { start_from(Project { ..fresh, system: store.system }) }
+
+action start_from(other: Project) {
   skip if running
 
   has_work = store.saved != sample.basement() and store.saved != sample.blank()

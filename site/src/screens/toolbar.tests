@@ -81,3 +81,11 @@ test "no way of starting afresh changes the units" {
     expect saved_in(tab).system == system and saved_in(tab).devices != small().devices
   }
 }
+
+test "a device that a file lists without a place is mounted" {
+  tab = open_tab("/")
+  text = `{"rack": {}, "devices": [{"id": 1, "name": "Router"}]}`
+  tab.add_file("typed.json", "application/json", text.bytes)
+  tab.type(css("input[type=file]"), "typed.json")
+  expect tab.texts(css(".alert")) == [] and piece(tab, 1) == "Router, U1 front"
+}

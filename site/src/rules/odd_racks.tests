@@ -11,11 +11,11 @@ import ./plan { Plan }
 import ./project { Placement, Project }
 import ./search { Search }
 
-type Few = Int where 1 <= it <= 3
-type Unit = Int where 1 <= it <= 7
-type Sort = load(hundreds: Few, cords: Cords) | strip(circuit: Cords, outlets: Few)
-data Sketch { sort: Sort, height: Cords, depth: Few, unit: Unit, is_rear: Bool, is_bolted: Bool }
-type Sketches = List<Sketch> where it.size <= 8
+pub type Few = Int where 1 <= it <= 3
+pub type Unit = Int where 1 <= it <= 7
+pub type Sort = load(hundreds: Few, cords: Cords) | strip(circuit: Cords, outlets: Few)
+pub data Sketch { sort: Sort, height: Cords, depth: Few, unit: Unit, is_rear: Bool, is_bolted: Bool }
+pub type Sketches = List<Sketch> where it.size <= 8
 
 fn device_for(id: Int, sketch: Sketch) -> Device {
   role: gear.Role = match sketch.sort {
@@ -26,7 +26,7 @@ fn device_for(id: Int, sketch: Sketch) -> Device {
   Device { ..box(id, height: sketch.height, depth: sketch.depth * 175), role }
 }
 
-fn odd_rack(sketches: [Sketch]) -> Project {
+pub fn odd_rack(sketches: [Sketch]) -> Project {
   items = List.filled_by(sketches.size, id => {
     it = sketches[id]
     at(
@@ -49,6 +49,23 @@ fn odd_rack(sketches: [Sketch]) -> Project {
 
 // What the page shows of a project, which leaves out a device that's bolted where it doesn't fit.
 fn shown(saved: Project) -> Project { Project { ..saved, placements: Plan.of(saved).placements() } }
+
+// The loose devices that are left out of a project's plan, though the audit finds a spot for them.
+pub fn left_out_needlessly(saved: Project) -> Set<Text> {
+  before = shown(saved)
+  var names = Set<Text>()
+  for device in saved.loose_devices().filter(it => not before.placements.has(it.id)) {
+    for unit in 1..=6 {
+      for face in [Face.front, :rear] {
+        var tried = copy before
+        tried.placements[device.id] = Placement { spot: Spot { unit, face } }
+        if audit.crowded_units(tried).is_empty() { names.add(device.name) }
+      }
+    }
+  }
+
+  names
+}
 
 test "an edit that needs no bolted device to move is never refused" (sketches: Sketches) {
   saved = odd_rack(sketches)

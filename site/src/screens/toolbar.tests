@@ -1,6 +1,7 @@
 import test_tabs { css, open_tab }
 import ../browsing { go_to, open_with, piece, saved_in }
 import ../rules/fixtures { small }
+import ../rules/odd_racks { Sketches, left_out_needlessly, odd_rack }
 
 with test_tabs
 
@@ -88,4 +89,15 @@ test "a device that a file lists without a place is mounted" {
   tab.add_file("typed.json", "application/json", text.bytes)
   tab.type(css("input[type=file]"), "typed.json")
   expect tab.texts(css(".alert")) == [] and piece(tab, 1) == "Router, U1 front"
+}
+
+test "whatever a file holds, it opens with every loose device mounted that can be" (
+  sketches: Sketches,
+) {
+  set_time_limit(120s)
+  tab = open_tab("/")
+  tab.add_file("odd.json", "application/json", json.encode(odd_rack(sketches)).bytes)
+  tab.type(css("input[type=file]"), "odd.json")
+  expect saved_in(tab).devices == odd_rack(sketches).devices
+  expect left_out_needlessly(saved_in(tab)).is_empty()
 }

@@ -7,6 +7,7 @@ import widgets/dialog
 import widgets/menus
 import widgets/toasts
 import ../handling
+import ../rules/changes
 import ../rules/measure { System }
 import ../rules/project { Project }
 import ../rules/sample
@@ -99,5 +100,5 @@ action open_file(file: File) {
   text = await Files.read_text(file) else ""
   opened = project.from_json(text)
     else return toasts.show("That isn't a rack that this page saved.", kind: :error)
-  start_from(opened)
+  start_from(changes.settle(opened))
 }

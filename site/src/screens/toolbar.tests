@@ -83,9 +83,10 @@ test "no way of starting afresh changes the units" {
   }
 }
 
-test "a device that a file lists without a place is mounted" {
+test "a device that a file lists without a place, or above the top, is mounted" {
   tab = open_tab("/")
-  text = `{"rack": {}, "devices": [{"id": 1, "name": "Router"}]}`
+  start = `{"rack": {"units": 1}, "devices": [{"id": 1, "name": "Router"}], "placements": `
+  text = start + each(`[]}`, `[[1, {"spot": {"unit": 7}}]]}`)
   tab.add_file("typed.json", "application/json", text.bytes)
   tab.type(css("input[type=file]"), "typed.json")
   expect tab.texts(css(".alert")) == [] and piece(tab, 1) == "Router, U1 front"

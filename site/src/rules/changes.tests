@@ -1,5 +1,5 @@
 import json
-import ./fixtures { at, box, double_bolted, placed, small }
+import ./fixtures { at, box, circuit, double_bolted, drawing, placed, small, strip }
 import ./project
 
 fn unit_of(saved: Project, id: Id) -> Int? { saved.placements.get(id).map(it => Int(it.spot.unit)) }
@@ -42,6 +42,19 @@ test "a cord moves to another strip only if that can take it as things are" {
   expect saved.placements[2].strips == [3]
   saved = apply(saved, :put_circuit(Circuit { id: 2, name: "Weak", limit: 349 }))
   expect apply(saved, :replug(2, 0, 4)) fails Refused { .. }
+}
+
+test "a cord can be moved to make way for a device that has no power" {
+  loads = [at(drawing(1, 200), 1), at(drawing(2, 150, cords: 2), 2), at(drawing(3, 300), 3)]
+  strips = [at(strip(8, 1), 8), at(strip(9, 2), 9)]
+  var saved = placed(loads[..] + strips, circuits: [circuit(1, 400), circuit(2, 400)])
+  saved.placements[1].strips = [8]
+  saved.placements[2].strips = [9, 8]
+  expect Plan.of(saved).wishes().get(3) is none
+
+  // Box 3 then takes the power that was kept for box 2's second cord.
+  after = apply(saved, :replug(1, 0, 9))
+  expect [1, 2, 3].map(id => after.placements[id].strips) == [[9], [9], [8]]
 }
 
 test "a project reads back from its file, unless its records disagree" {

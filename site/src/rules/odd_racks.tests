@@ -14,7 +14,16 @@ import ./search { Search }
 pub type Few = Int where 1 <= it <= 3
 pub type Unit = Int where 1 <= it <= 7
 pub type Sort = load(hundreds: Few, cords: Cords) | strip(circuit: Cords, outlets: Few)
-pub data Sketch { sort: Sort, height: Cords, depth: Few, unit: Unit, is_rear: Bool, is_bolted: Bool }
+
+pub data Sketch {
+  sort: Sort,
+  height: Cords,
+  depth: Few,
+  unit: Unit,
+  is_rear: Bool,
+  is_bolted: Bool,
+}
+
 pub type Sketches = List<Sketch> where it.size <= 8
 
 fn device_for(id: Int, sketch: Sketch) -> Device {
@@ -119,6 +128,41 @@ test "a cord is left unplugged only if no strip could take it" (sketches: Sketch
       var tried = copy saved
       tried.placements[id].strips.push(strip.id)
       expect audit.overloads(tried) + audit.strip_faults(tried) != []
+    }
+  }
+}
+
+data Load { hundreds: Few, cords: Cords, first: Cords, second: Cords }
+
+// Four devices on two small strips, whose ids are 1 and 2. Most such racks are short of power.
+fn short_of_power(loads: [Load; 4], outlets: Few) -> Project {
+  strips = [1, 2].map(id => at(fixtures.strip(id, id, outlets: outlets + 1), id))
+  fed = List.filled_by(
+    4,
+    i => at(drawing(3 + i, loads[i].hundreds * 100, cords: loads[i].cords), 3 + i),
+  )
+  var saved = placed(strips[..] + fed, circuits: [circuit(1, 400), circuit(2, 500)])
+  for i, load in loads { saved.placements[3 + i].strips = [load.first, load.second] }
+  changes.settle(saved)
+}
+
+test "a cord is moved if the strip can take it, and nothing loses its power" (
+  loads: [Load; 4],
+  outlets: Few,
+) {
+  saved = short_of_power(loads, outlets)
+  for id, placement in saved.placements {
+    for cord, strip in placement.strips {
+      var tried = copy saved
+      tried.placements[id].strips[cord] = 3 - strip
+      moved = some(changes.apply(saved, :replug(id, cord, 3 - strip))) catch _ { none }
+      expect (moved is not none) == (audit.overloads(tried) + audit.strip_faults(tried) == [])
+
+      after = moved else continue
+      expect audit.faults(after) == [] and after.placements[id].strips.get(cord) == 3 - strip
+      expect tried.placements.all(
+        (other, it) => after.placements[other].strips.starts_with(it.strips.first_items(1))
+      )
     }
   }
 }

@@ -4,6 +4,7 @@ import ./layout { Layout, Mounted, Spot }
 import ./measure { System }
 import ./moves
 import ./plan { Plan }
+import ./plugging
 import ./project { Placement, Project, stays_put }
 
 // A `put` replaces the record that has the same id, or else adds one.
@@ -221,17 +222,18 @@ fn explain(name: Str, refusal: moves.Refusal) -> Text {
   }
 }
 
-// Moves one cord, but only if no other cord has to give way.
+// Moves one cord, if its new strip can take it as things are. That may leave room for a device that
+// had no power, which then comes before any second cord.
 fn replug(edit saved: Project, id: Id, cord: Size, strip: Id) fails Refused {
   planned = Plan.of(saved)
   var wanted = planned.wishes()
   if cord >= (wanted.get(id)?.size else 0) { fail gone }
   wanted[id][cord] = strip
-  saved.placements[id].strips = wanted[id]
-  granted = Plan.of(saved).wishes()
-  if wanted.any((device, strips) => not (granted.get(device) else []).starts_with(strips)) {
+  if not plugging.can_grant(planned.layout, saved.circuits, wanted) {
     fail Refused {
       reason: "That strip has no free outlet, or it or its circuit would be overloaded.",
     }
   }
+
+  saved.placements[id].strips = wanted[id]
 }

@@ -52,9 +52,9 @@ test "a cord can be moved to make way for a device that has no power" {
   saved.placements[2].strips = [9, 8]
   expect Plan.of(saved).wishes().get(3) is none
 
-  // Box 3 then takes the power that was kept for box 2's second cord.
+  // Box 3 then takes the power that was kept for box 2's second cord, which joins its first.
   after = apply(saved, :replug(1, 0, 9))
-  expect [1, 2, 3].map(id => after.placements[id].strips) == [[9], [9], [8]]
+  expect [1, 2, 3].map(id => after.placements[id].strips) == [[9], [9, 9], [8]]
 }
 
 test "a project reads back from its file, unless its records disagree" {

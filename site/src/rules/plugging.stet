@@ -46,6 +46,20 @@ pub fn plug_in(current: Layout, circuits: [Circuit], wishes: Wishes) -> Power {
   supplied
 }
 
+// Whether all of these cords can go where they wish at once, with no others plugged in.
+pub fn can_grant(current: Layout, circuits: [Circuit], wishes: Wishes) -> Bool {
+  var supplied = Power(circuits, strips_of(current))
+  for id, strips in wishes {
+    item = current.mounted.get(id) else return false
+    for cord in 0..strips.size {
+      strip = wished_strip(supplied, wishes, id, cord) else return false
+      if not supplied.plug(id, item.device.watts(), strip) { return false }
+    }
+  }
+
+  true
+}
+
 fn is_next_cord(supplied: Power, device: Device, cord: Int) -> Bool {
   cord < device.cords() and cords_plugged(supplied, device.id) == cord
 }

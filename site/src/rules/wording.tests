@@ -23,3 +23,11 @@ test "missing power and missing backups are named" {
     "The second cord of Box 3 is unplugged",
   ]
 }
+
+test "a hot device at the rear doesn't sit on a shallow one at the front" {
+  (lower, upper) =
+    (Device { ..box(1, depth: 250), heat: 200 }, Device { ..box(2, depth: 250), heat: 200 })
+  expect warned(placed([at(lower, 1), at(upper, 2)]))
+    == ["Box 2 sits right on Box 1, and both run hot."]
+  expect warned(placed([at(lower, 1), at(upper, 2, face: :rear)])) == []
+}

@@ -61,7 +61,9 @@ pub fn replace_with(other: Project) {
 }
 
 // What's in the browser's storage, whether or not it can be read.
-pub fn stored_text() -> Text? { Storage.get(:unsent, "rack") else Storage.get(:local, "rack") }
+pub fn stored_text() -> Text? {
+  Storage.get(:unsent, "rack") else Storage.get(:local, "rack")
+}
 
 pub fn show(unsaved: Project?) { @preview = unsaved }
 

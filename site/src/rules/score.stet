@@ -46,8 +46,34 @@ pub fn center_of_weight(current: Layout) -> F64? {
   if grams == 0 { none } else { moment(current) * 1000.0 / F64(grams) }
 }
 
+// The stretch of the rack's depth that a device on the rails takes, measured from the front.
+spec fn stretch(rack: gear.Rack, item: Mounted) -> (Int, Int) {
+  from = if item.spot.face == :front { 0 } else { rack.depth - item.device.depth }
+  (from, from + item.device.depth)
+}
+
+// Whether some of the upper one is directly over the lower one, with no unit between them.
+spec fn rests_on(rack: gear.Rack, upper: Mounted, lower: Mounted) -> Bool {
+  (a, b) = (stretch(rack, upper), stretch(rack, lower))
+  upper.spot.unit == lower.spot.unit + lower.device.height
+    and (upper.spot.face == :post) == (lower.spot.face == :post)
+    and max(a.0, b.0) < min(a.1, b.1)
+}
+
 // The pairs of hot devices that touch, each with the lower one first.
 pub fn hot_neighbors(current: Layout) -> List<(Mounted, Mounted)> {
+  claim every pair in result {
+    min(pair.0.device.heat, pair.1.device.heat) >= hot and rests_on(current.rack, pair.1, pair.0)
+  }
+
+  claim every _, lower in current.mounted {
+    every _, upper in current.mounted {
+      if min(lower.device.heat, upper.device.heat) >= hot and rests_on(current.rack, upper, lower) {
+        result.has((lower, upper))
+      }
+    }
+  }
+
   items = current.mounted.values().filter(item => item.device.heat >= hot)
   var pairs = List<(Mounted, Mounted)>()
   for lower in items {

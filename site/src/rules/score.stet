@@ -75,14 +75,18 @@ pub fn hot_neighbors(current: Layout) -> List<(Mounted, Mounted)> {
   }
 
   items = current.mounted.values().filter(item => item.device.heat >= hot)
-  var pairs = List<(Mounted, Mounted)>()
-  for lower in items {
-    for upper in items {
-      if lower.top() + 1 == upper.spot.unit { pairs.push((lower, upper)) }
-    }
-  }
+  items.flat_map(lower => {
+    items
+      .filter(
+        upper => lower.top() + 1 == upper.spot.unit and overlap_in_depth(current.rack, lower, upper)
+      )
+      .map(upper => (lower, upper))
+  })
+}
 
-  pairs
+fn overlap_in_depth(rack: gear.Rack, a: Mounted, b: Mounted) -> Bool {
+  if a.spot.face == b.spot.face { return true }
+  a.spot.face != :post and b.spot.face != :post and a.device.depth + b.device.depth > rack.depth
 }
 
 // Whether a device that should be on a UPS is plugged in without one.

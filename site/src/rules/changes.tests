@@ -96,3 +96,9 @@ test "a new device doesn't inherit the bolts of one that a file no longer lists"
   saved = Project { ..placed([at(box(1), 3, is_bolted: true)]), devices: [] }
   expect apply(saved, :put_device(box(1))).placements[1] == Placement { spot: Spot { unit: 1 } }
 }
+
+test "a device can be added to a file that has the highest id that's allowed" {
+  saved = placed([at(box(1_000_000_000_000), 1)])
+  expect project.from_json(json.encode(saved)) == saved
+  expect apply(saved, :put_device(box(saved.unused_id()))).devices.size == 2
+}

@@ -69,7 +69,11 @@ fn Project.id_lists(self) -> List<List<Id>> {
   ]
 }
 
-pub fn Project.unused_id(self) -> Id { (@id_lists().flatten().max() else 0) + 1 }
+pub fn Project.unused_id(self) -> Id {
+  claim result <= highest_id and every ids in @id_lists() { not ids.has(result) }
+
+  (@id_lists().flatten().max() else 0) + 1
+}
 
 pub fn Project.unused_name(self, stem: Str) -> Text {
   var name: Text = stem, number = 1

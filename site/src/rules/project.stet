@@ -57,7 +57,7 @@ pub fn Project.with_placements(self, placements: Map<Id, Placement>) -> Project 
   Project { ..copy self, placements: merged }
 }
 
-// This leaves room to count on from any id in a file that was written by hand.
+// Only a file that was written by hand gets near this.
 const highest_id = 1_000_000_000_000
 
 fn Project.id_lists(self) -> List<List<Id>> {
@@ -72,7 +72,10 @@ fn Project.id_lists(self) -> List<List<Id>> {
 pub fn Project.unused_id(self) -> Id {
   claim result <= highest_id and every ids in @id_lists() { not ids.has(result) }
 
-  (@id_lists().flatten().max() else 0) + 1
+  used = @id_lists().flatten()
+  var id = min(used.max() else 0, highest_id - 1) + 1
+  while used.has(id) { id -= 1 }
+  id
 }
 
 pub fn Project.unused_name(self, stem: Str) -> Text {

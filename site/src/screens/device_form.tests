@@ -60,3 +60,12 @@ test "saving a form in other units doesn't round what wasn't touched" {
   expect not tab.is_visible("Cancel")
   expect project.from_json(tab.stored(:unsent, "rack") else "")?.devices == small().devices
 }
+
+test "a name that would print just like another device's is refused" {
+  var saved = small()
+  saved.devices[1].name = "B\u{fc}ro 1"
+  tab = editing_server(saved)
+  tab.type("Name", each("B\u{fc}ro  1", "Bu\u{308}ro 1"))
+  tab.click("Save")
+  expect tab.texts(css("dialog .alert")).any(it => it.starts_with("Two devices would be called"))
+}

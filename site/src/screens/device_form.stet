@@ -18,6 +18,9 @@ fn powering_of(role: Role) -> Powering {
   }
 }
 
+// Spacing, and how an accent was typed, don't show on a label, so they mustn't tell names apart.
+fn as_printed(name: Str) -> Text { unicode.nfc(unicode.trim(name)).words().list().join(" ") }
+
 // For a device that `is_new`, `start` is only a suggestion, and it gets its id when it's saved.
 pub view DeviceForm(start: Device, is_new: Bool, on.close) {
   var name: Text = if is_new { store.saved.unused_name(start.name) } else { start.name }
@@ -60,7 +63,7 @@ pub view DeviceForm(start: Device, is_new: Bool, on.close) {
   fn entered() -> Device? {
     device = Device {
       id: if is_new { store.saved.unused_id() } else { start.id },
-      name: unicode.trim(@name),
+      name: as_printed(@name),
       look: @look,
       height: try @height,
       depth: try @depth,

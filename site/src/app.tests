@@ -46,6 +46,20 @@ test "every control and every cell is in view, with no scrolling to the side" {
   }
 }
 
+const long_name = "APC_AP7900B_switched_rack_PDU_left_hand_side_01"
+
+test "a refusal that has a long name in it can be read on a phone" {
+  var saved = small()
+  saved.devices[1].name = long_name
+  tab = open_with(saved)
+  tab.resize(390, 800)
+  go_to(tab, "Devices")
+  tab.click("Edit Server")
+  tab.type("Name", long_name)
+  tab.click("Save")
+  expect not tab.overflows_horizontally(css("dialog .alert"))
+}
+
 test "random use of any screen breaks neither the page nor the rules" {
   set_time_limit(5m)
   tab = open_with(changes.settle(small()))

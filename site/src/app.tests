@@ -60,6 +60,45 @@ test "a refusal that has a long name in it can be read on a phone" {
   expect not tab.overflows_horizontally(css("dialog .alert"))
 }
 
+// Whether something that has popped up is past the side of the window, or scrolls to the side.
+fn spills(tab: BrowserTab, popup: Str) -> Bool {
+  tab.overflows_horizontally(css(popup)) or sticks_out(tab, popup, "html")
+}
+
+test "each dialog, menu and notice, and a device's details, fit the window" {
+  set_time_limit(120s)
+  var saved = small()
+  saved.devices[0].name = "{long_name}_server"
+  saved.devices[2].name = long_name
+  saved.circuits[0].name = "{long_name}_circuit"
+  tab = open_with(saved)
+  tab.resize(each(390, 769, 1400), 900)
+  browsing.choose(tab, 1)
+  expect not spills(tab, ".inspector")
+
+  var spilled = List<Text>()
+  for (screen, button, popup) in [
+    ("Devices", "More", "[role=menu]"),
+    ("Devices", "Add a device", "[role=menu]"),
+    ("Devices", "Change the rack", "dialog"),
+    ("Devices", "Edit {long_name}", "dialog"),
+    ("Power", "Edit {long_name}_circuit", "dialog"),
+    ("Power", "Remove {long_name}_circuit", ".toast"),
+  ] {
+    go_to(tab, screen)
+    tab.click(button)
+    if button == "Edit {long_name}" {
+      tab.type("Name", "{long_name}_server")
+      tab.click("Save")
+    }
+
+    if spills(tab, popup) { spilled.push(button) }
+    tab.press("escape")
+  }
+
+  expect spilled == []
+}
+
 test "random use of any screen breaks neither the page nor the rules" {
   set_time_limit(5m)
   tab = open_with(changes.settle(small()))

@@ -9,7 +9,9 @@
 }
 
 .form-dialog { width: min(34rem, 100vw - 2rem); max-width: none }
-.form-dialog h2 { overflow-wrap: anywhere }
+
+/* These may quote a name that's too long for a line. */
+.form-dialog :is(h2, .alert), .toast { overflow-wrap: anywhere }
 
 /* Fields side by side, which wrap when there's no room. */
 .fields { display: flex; flex-wrap: wrap; align-items: start; gap: 0.75rem }

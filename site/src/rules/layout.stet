@@ -85,3 +85,20 @@ pub proof fn sharing_a_unit_needs_the_depth(layout: Layout, unit: Int) {
     }
   }
 }
+
+// The rule above lets off what's on the post, so nothing may be put there that belongs on the
+// rails.
+pub proof fn each_is_mounted_as_entered(layout: Layout) {
+  claim every _, item in layout.mounted {
+    match item.spot.face {
+      :front => item.device.mounting is :front | :either
+      :rear => item.device.mounting is :rear | :either
+      :post => item.device.mounting == :post
+    }
+  }
+
+  claim every _, item in layout.mounted {
+    item.spot.unit + item.device.height - 1 <= layout.rack.units
+      and item.device.depth <= layout.rack.depth
+  }
+}

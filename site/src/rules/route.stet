@@ -97,3 +97,26 @@ pub proof fn covers_the_rise_and_the_width(rack: Rack, from: End, to: End) {
     path.across == 450
   }
 }
+
+// Two devices that stay put on the same rails, one right on the other, with both plugs on that
+// face.
+spec fn are_side_by_side(from: End, to: End) -> Bool {
+  (a, b) = (from.item, to.item)
+  (a.spot.face, b.spot.face) is (:front, :front) | (:rear, :rear)
+    and (from.panel, to.panel, a.device.slides, b.device.slides)
+      is (:faceplate, :faceplate, false, false)
+    and (a.spot.unit + a.device.height == b.spot.unit
+      or b.spot.unit + b.device.height == a.spot.unit)
+}
+
+// From the middle of a panel to the side of the rack, or of an upright strip to its farthest
+// outlet.
+spec fn microns_to_side(end: End) -> Int {
+  if end.item.spot.face == :post { end.item.device.height * 44_450 / 2 } else { 225_000 }
+}
+
+// Unlike the claims above, this doesn't take `is_direct` on trust, or leave out upright strips.
+pub proof fn only_neighbors_skip_the_sides(rack: Rack, from: End, to: End) {
+  claim are_side_by_side(from, to)
+    or between(rack, from, to).across * 1000 >= microns_to_side(from) + microns_to_side(to)
+}

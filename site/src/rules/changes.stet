@@ -7,6 +7,8 @@ import ./plan { Plan }
 import ./plugging
 import ./project { Placement, Project, stays_put }
 
+part keeping
+
 // A `put` replaces the record that has the same id, or else adds one.
 pub type Change =
   | set_rack(Rack)
@@ -39,6 +41,15 @@ spec fn frees(change: Change, id: Id) -> Bool {
 }
 
 pub fn apply(before: Project, change: Change) -> Project fails Refused {
+  claim if succeeds {
+    loses_nothing(before, result, change) and is_carried_out(result, change)
+  }
+
+  claim if succeeds { counts_cables(before.cables, result.cables, change) }
+
+  // A project with a flaw would be turned down whole when the page next opened.
+  claim if succeeds { result.flaw() is none }
+
   // A bolted device stays put in what's saved, even if it doesn't fit there.
   claim if succeeds {
     every device in before.devices {
@@ -69,6 +80,11 @@ pub fn apply(before: Project, change: Change) -> Project fails Refused {
 }
 
 fn make(edit after: Project, change: Change) fails Refused {
+  claim if succeeds {
+    loses_nothing(old after, after, change) and is_carried_out(after, change)
+  }
+
+  claim if succeeds { counts_cables(old after.cables, after.cables, change) }
   claim if succeeds {
     every device in old after.devices {
       frees(change, device.id) or stays_put(old after.placements, after.placements, device.id)

@@ -1,3 +1,4 @@
+import json
 import ./audit
 import ./changes { Change }
 import ./plan { Plan }
@@ -72,6 +73,7 @@ test "whatever is done to the sample, the rules hold and what's bolted stays" (s
       (id, it) => not it.is_bolted or after.placements.get(id)?.spot == it.spot
     )
     expect Plan.of(after).placements() == after.placements
+    expect project.from_json(json.encode(after)) == after
     saved = after
   }
 }

@@ -1,0 +1,60 @@
+// What an edit may do to the things that a person has listed.
+part of changes
+
+// Whether every record is still there, apart from those that the change itself is about.
+spec fn loses_nothing(before: Project, after: Project, change: Change) -> Bool {
+  (every device in before.devices {
+    after.devices.has(device)
+      or change == :remove_device(device.id)
+      or (change is :put_device(put) and put.id == device.id)
+  })
+    and (every link in before.links {
+      after.links.has(link)
+        or change == :remove_link(link.id)
+        or (change is :remove_device(id) and (id == link.from or id == link.to))
+    })
+    and (every circuit in before.circuits {
+      after.circuits.has(circuit)
+        or change == :remove_circuit(circuit.id)
+        or (change is :put_circuit(put) and put.id == circuit.id)
+    })
+    and (after.rack == before.rack or change is :set_rack(_))
+}
+
+// What was entered is saved just as it was entered, and what was removed has gone.
+spec fn is_carried_out(after: Project, change: Change) -> Bool {
+  match change {
+    :set_rack(rack) => after.rack == rack
+    :put_device(device) => after.devices.has(device)
+    :add_link(link) => after.links.has(link)
+    :put_circuit(circuit) => after.circuits.has(circuit)
+    :remove_device(id) => every device in after.devices { device.id != id }
+    :remove_link(id) => every link in after.links { link.id != id }
+    :remove_circuit(id) => every circuit in after.circuits { circuit.id != id }
+    else => true
+  }
+}
+
+// How many cables of one kind, length and color there are.
+spec fn owned(cables: [Bundle], like: Bundle) -> Int { cables.sum(it => count_if_alike(it, like)) }
+
+spec fn count_if_alike(bundle: Bundle, like: Bundle) -> Int {
+  is_alike =
+    bundle.kind == like.kind and bundle.length == like.length and bundle.color == like.color
+  if is_alike { bundle.count } else { 0 }
+}
+
+// The cable box gains just the cables that are added, and loses just the one that's taken away.
+spec fn counts_cables(before: [Bundle], after: [Bundle], change: Change) -> Bool {
+  match change {
+    :add_cables(added) => every like: Bundle {
+      owned(after, like) == owned(before, like) + count_if_alike(added, like)
+    }
+    :remove_cable(id) => every like: Bundle {
+      owned(after, like)
+          + min(1, before.first_where(it => it.id == id).map(it => count_if_alike(it, like)) else 0)
+        == owned(before, like)
+    }
+    else => after == before
+  }
+}

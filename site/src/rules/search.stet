@@ -33,6 +33,8 @@ spec fn respects(before: Layout, after: Layout) -> Bool {
 }
 
 pub fn Search.new(take saved: Project, seed: Int, steps: Size) -> Search {
+  claim identical(result.start.plan.layout, plan.layout_of(old saved))
+
   planned = Plan.of(saved)
 
   // A device that's bolted where it doesn't fit isn't the search's to place.
@@ -67,13 +69,19 @@ fn repack(start: Layout, order: [Device]) -> Layout? {
   if start.mounted.all((id, _) => packed.mounted.has(id)) { packed } else { none }
 }
 
-pub fn Search.best_plan(self) -> read Plan { @best.plan }
+pub fn Search.best_plan(self) -> read Plan {
+  claim respects(@start.plan.layout, result.layout)
+
+  @best.plan
+}
 
 pub fn Search.has_improved(self) -> Bool { @best.cost < @start.cost }
 
 pub fn Search.is_done(self) -> Bool { @steps_taken >= @steps }
 
 pub fn Search.step(edit self) {
+  claim identical(@start, old @start)
+
   if @is_done() { return }
   progress = F64(@steps_taken) / F64(@steps)
   temperature = first_temperature * (last_temperature / first_temperature).pow(progress)

@@ -120,6 +120,16 @@ test "a loose device can be moved to any free spot, and is on the floor only if 
   }
 }
 
+test "a proposal comes back from being saved just as it was shown" (sketches: Sketches, seed: u8) {
+  saved = odd_rack(sketches)
+  var search = Search(saved, seed, 30)
+  while not search.is_done() { search.step() }
+
+  best = search.best_plan()
+  after = Plan.of(changes.apply(saved, :arrange(best.placements())))
+  expect best.placements().all((id, it) => after.placements().get(id) == it)
+}
+
 test "a cord is left unplugged only if no strip could take it" (sketches: Sketches) {
   saved = shown(changes.settle(odd_rack(sketches)))
   strips = saved.devices.filter(it => it.role is :supplies(_))

@@ -51,6 +51,27 @@ fn least_to_buy(needed: [Int], lengths: [Int]) -> (Int, Int) {
   best
 }
 
+test "with bundles of two kinds, no other matching buys fewer" (
+  rises: List<(Rise, Bool)>,
+  bundles: List<(Rise, Bool, Bool)>,
+) {
+  needs = rises.first_items(6)
+    .map(((rise, is_usb)) => rising(rise, kind: if is_usb { :usb } else { :ethernet }))
+  stock = bundles.first_items(3).map(((rise, is_usb, is_pair)) => Bundle {
+    ..ethernet(600 + 45 * rise, count: if is_pair { 2 } else { 1 }),
+    kind: if is_usb { :usb } else { :ethernet },
+  })
+
+  fewest = [CableKind.usb, :ethernet].sum(
+    kind => least_to_buy(
+      needs.filter(it => it.kind == kind).map(it => it.length(Rack {})),
+      stock.filter(it => it.kind == kind).flat_map(it => List.filled(it.count, Int(it.length))),
+    ).0
+  )
+
+  expect Wiring(Rack {}, stock, needs).missing() == fewest
+}
+
 test "no other matching buys fewer cables, or less cable" (rises: List<Rise>, cables: List<Rise>) {
   needs = rises.first_items(5).map(rise => rising(rise))
   lengths = cables.first_items(5).map(rise => 600 + 45 * rise)

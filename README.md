@@ -55,7 +55,7 @@ The proofs cover site/src/rules, and stop at the values that it gives to the pag
 - **A proposal** cares most that everything is mounted and powered, and then about second cords and the devices that asked for a UPS. After that it trades cables to buy against low weight, an even load, and gaps between devices of 150 W of heat or more. One cable is worth lifting 100 kg by one unit, and site/src/rules/score.stet has the other prices. It may move any cord to another strip, even a bolted device's.
 - **An edit that would move a bolted device is refused,** and so are two devices with one name.
 - **A file may have a device bolted where it doesn't fit,** such as on top of another bolted one. It's left out of the plan with a warning, and keeps its bolts until you press **Unbolt** under Devices. The rest of the rack can be edited meanwhile, and it's mounted if an edit makes it fit.
-- **Cables are matched afresh after each change,** so print the labels last. Undo lasts until the page is reloaded or another tab saves.
+- **Cables are matched afresh after each change,** so print the labels last. Undo goes back 200 steps, and lasts until the page is reloaded or another tab saves.
 
 ## The code
 

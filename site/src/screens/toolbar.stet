@@ -84,7 +84,7 @@ action start_from(other: Project) {
 
   has_work = store.saved != sample.basement() and store.saved != sample.blank()
   detail =
-    "Undo brings it back until you leave the page. To keep it for longer, save it to a file first."
+    "Undo can bring it back, but only for a while. To be sure of it, save it to a file first."
   if has_work
       and not await dialog.confirm("Replace this rack?", detail: detail, accept: "Replace") {
     return

@@ -50,10 +50,10 @@ pub fn plug_in(current: Layout, circuits: [Circuit], wishes: Wishes) -> Power {
 pub fn can_grant(current: Layout, circuits: [Circuit], wishes: Wishes) -> Bool {
   var supplied = Power(circuits, strips_of(current))
   for id, strips in wishes {
-    item = current.mounted.get(id) else return false
+    watts = current.mounted[id].device.watts()
     for cord in 0..strips.size {
       strip = wished_strip(supplied, wishes, id, cord) else return false
-      if not supplied.plug(id, item.device.watts(), strip) { return false }
+      if not supplied.plug(id, watts, strip) { return false }
     }
   }
 

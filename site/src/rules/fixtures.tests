@@ -30,6 +30,12 @@ pub fn strip(id: Id, circuit: Id, outlets: Count = 8) -> Device {
   Device { ..box(id), look: :strip, role: :supplies(Supply { circuit, outlets, rating: 2000 }) }
 }
 
+// It gives off 45 W.
+pub fn ups(id: Id, circuit: Id, rating: Watts, outlets: Count = 8) -> Device {
+  supply = Supply { circuit, outlets, rating, has_battery: true }
+  Device { ..box(id), name: "UPS {id}", look: :battery, heat: 45, role: :supplies(supply) }
+}
+
 pub fn circuit(id: Id, limit: Watts) -> Circuit { Circuit { id, name: "Circuit {id}", limit } }
 
 pub fn placed(items: [Mounted], circuits: List<Circuit> = []) -> Project {
@@ -42,6 +48,11 @@ pub fn placed(items: [Mounted], circuits: List<Circuit> = []) -> Project {
       it => (it.device.id, Placement { spot: it.spot, is_bolted: it.is_bolted }),
     ),
   }
+}
+
+// The devices go up the front rails in order, on one circuit whose id is 1.
+pub fn stacked(devices: [Device], limit: Watts) -> Project {
+  placed(List.filled_by(devices.size, i => at(devices[i], i + 1)), circuits: [circuit(1, limit)])
 }
 
 // A rack that's small enough to work out by hand. Its cables need these lengths, rounded up, in mm:

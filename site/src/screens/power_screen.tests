@@ -1,6 +1,6 @@
 import test_tabs { BrowserTab, css, wait }
 import ../browsing { go_to, open_with }
-import ../rules/fixtures { small }
+import ../rules/fixtures { drawing, small, stacked, ups }
 
 with test_tabs
 
@@ -65,4 +65,26 @@ test "a device that should be on a UPS is warned of, until a proposal puts it on
   wait(2s)
   expect tab.texts(css(".load")) == ["350 of 350 W", "300 of 500 W"]
     and tab.count(css(".alert")) == 0
+}
+
+// Changes one field of a device, and comes back to Power.
+fn set_field(tab: BrowserTab, device: Str, field: Str, text: Str) {
+  go_to(tab, "Devices")
+  tab.click("Edit {device}")
+  tab.type(field, text)
+  tab.click("Save")
+  go_to(tab, "Power")
+}
+
+// The first sentence of each warning.
+fn warned(tab: BrowserTab) -> List<Text> { tab.texts(css(".alert")).map(it => Text(it.cut('.').0)) }
+
+test "what a UPS uses itself counts on its circuit, but not against its rating" {
+  tab = open_with(stacked([ups(1, 1, 1500), drawing(2, 1000)], 1000))
+  go_to(tab, "Power")
+  expect tab.texts(css(".load")) == ["45 of 1,000 W"] and warned(tab) == ["Box 2 has no power"]
+
+  set_field(tab, "Box 2", "Peak draw (W)", "955")
+  expect tab.texts(css(".load")) == ["1,000 of 1,000 W"] and warned(tab) == []
+  expect tab.texts(css(".usage")) == ["1 of 8 outlets · 955 of 1,500 W"]
 }

@@ -29,6 +29,24 @@ pub fn crowded_units(saved: Project) -> List<Text> {
   found
 }
 
+fn own_draw(device: Device) -> Int {
+  if device.role is :supplies(supply) and supply.has_battery { device.heat } else { 0 }
+}
+
+// The strips and UPSes that have power. Each is taken in the order that it was entered.
+pub fn live_strips(saved: Project) -> List<Device> {
+  var found = List<Device>()
+  for device in saved.devices.filter(it => saved.placements.has(it.id)) {
+    :supplies(supply) = device.role else continue
+    taken = found.filter(it => it.supply()?.circuit == supply.circuit).sum(own_draw)
+    if saved.circuit(supply.circuit) is some(wall) and taken + own_draw(device) <= wall.limit {
+      found.push(device)
+    }
+  }
+
+  found
+}
+
 pub fn overloads(saved: Project) -> List<Text> {
   saved.circuits.filter_map(circuit => {
     fed = saved.devices.filter(device => {
@@ -36,7 +54,8 @@ pub fn overloads(saved: Project) -> List<Text> {
       strips.any(id => saved.device(id)?.supply()?.circuit == circuit.id)
     })
 
-    if fed.sum(device => Int(device.watts())) > circuit.limit {
+    idle = live_strips(saved).filter(it => it.supply()?.circuit == circuit.id).sum(own_draw)
+    if idle + fed.sum(device => Int(device.watts())) > circuit.limit {
       some("{circuit.name} is overloaded")
     } else {
       none
@@ -57,7 +76,11 @@ pub fn strip_faults(saved: Project) -> List<Text> {
 
     if cords > supply.outlets { found.push("{strip.name} has too few outlets") }
     if watts > supply.rating { found.push("{strip.name} is over its rating") }
-    if cords > 0 and not saved.placements.has(strip.id) { found.push("{strip.name} isn't mounted") }
+    if cords > 0 and not saved.placements.has(strip.id) {
+      found.push("{strip.name} isn't mounted")
+    } else if cords > 0 and not live_strips(saved).has(strip) {
+      found.push("{strip.name} has no power")
+    }
   }
 
   for device in saved.devices {

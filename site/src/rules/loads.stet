@@ -14,6 +14,12 @@ spec fn entered_circuit(current: Layout, strip: Id) -> Id? {
   }
 }
 
+spec fn entered_own_draw(current: Layout, strip: Id, circuit: Id) -> Int {
+  device = current.mounted.get(strip)?.device else return 0
+  :supplies(supply) = device.role else return 0
+  if supply.has_battery and supply.circuit == circuit { device.heat } else { 0 }
+}
+
 spec fn draw_on_strip(current: Layout, device: Id, feed: Feed, strip: Id) -> Int {
   is_on = feed.first.id == strip or (feed.second is some(second) and second.id == strip)
   if is_on { entered_watts(current, device) } else { 0 }
@@ -52,7 +58,8 @@ pub proof fn no_circuit_is_overloaded(planned: Plan, circuit: gear.Circuit) {
 
   spec fed = planned.power.feeds.entry_list()
   spec load = fed.sum(it => draw_on_circuit(planned.layout, it.key, it.value, circuit.id))
-  claim load <= circuit.limit
+  spec own = planned.power.strips.sum(it => entered_own_draw(planned.layout, it.id, circuit.id))
+  claim own + load <= circuit.limit
 
   prove every it in fed { entered_watts(planned.layout, it.key) == it.value.watts }
   prove every it in fed {

@@ -13,7 +13,11 @@ import ./search { Search }
 
 pub type Few = Int where 1 <= it <= 3
 pub type Unit = Int where 1 <= it <= 7
-pub type Sort = load(hundreds: Few, cords: Cords) | strip(circuit: Cords, outlets: Few)
+
+pub type Sort =
+  | load(hundreds: Few, cords: Cords)
+  | strip(circuit: Cords, outlets: Few)
+  | ups(circuit: Cords, outlets: Few)
 
 pub data Sketch {
   sort: Sort,
@@ -30,9 +34,11 @@ fn device_for(id: Int, sketch: Sketch) -> Device {
   role: gear.Role = match sketch.sort {
     :load(hundreds, cords) => drawing(id, hundreds * 100, cords: cords).role
     :strip(wall, outlets) => :supplies(Supply { circuit: wall, outlets, rating: 400 })
+    :ups(wall, outlets) => fixtures.ups(id, wall, 400, outlets: outlets).role
   }
 
-  Device { ..box(id, height: sketch.height, depth: sketch.depth * 175), role }
+  heat = sketch.depth * 150
+  Device { ..box(id, height: sketch.height, depth: sketch.depth * 175), heat, role }
 }
 
 pub fn odd_rack(sketches: [Sketch]) -> Project {

@@ -245,7 +245,7 @@ fn replug(edit saved: Project, id: Id, cord: Size, strip: Id) fails Refused {
   var wanted = planned.wishes()
   if cord >= (wanted.get(id)?.size else 0) { fail gone }
   wanted[id][cord] = strip
-  if not plugging.can_grant(planned.layout, saved.circuits, wanted) {
+  if not plugging.can_grant(saved, planned.layout, wanted) {
     fail Refused {
       reason: "That strip has no free outlet, or it or its circuit would be overloaded.",
     }

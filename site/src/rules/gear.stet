@@ -101,6 +101,13 @@ pub fn Device.supply(self) -> Supply? {
   if @role is :supplies(supply) { supply } else { none }
 }
 
+pub fn Device.is_ups(self) -> Bool { @supply()?.has_battery else false }
+
+// What a UPS takes from its circuit for itself, even when it feeds nothing.
+pub fn Device.own_draw(self) -> Watts {
+  if @is_ups() { @heat } else { 0 }
+}
+
 pub table CableKind | label: Str | noun: Str {
   ethernet          | "Ethernet" | "Ethernet cable"
   dac               | "SFP+ DAC" | "DAC cable"

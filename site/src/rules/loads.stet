@@ -72,5 +72,5 @@ pub proof fn no_circuit_is_overloaded(planned: Plan, circuit: gear.Circuit) {
     }
   }
 
-  prove load == power.circuit_load(planned.power.feeds, circuit.id)
+  prove own + load == planned.power.circuit_load(circuit.id)
 }

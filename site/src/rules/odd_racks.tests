@@ -148,6 +148,12 @@ test "a cord is left unplugged only if no strip could take it" (sketches: Sketch
   }
 }
 
+test "a strip has power just when the audit finds that it should" (sketches: Sketches) {
+  saved = changes.settle(odd_rack(sketches))
+  expect Plan.of(saved).power.strips.map(it => it.id)
+    == audit.live_strips(shown(saved)).map(it => it.id).sorted()
+}
+
 data Load { hundreds: Few, cords: Cords, first: Cords, second: Cords }
 
 // Four devices on two small strips, whose ids are 1 and 2. Most such racks are short of power.

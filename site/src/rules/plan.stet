@@ -102,7 +102,7 @@ pub fn Plan.around(saved: Project, take current: Layout, wishes: Wishes) -> Plan
   claim result.power.circuits == saved.circuits and result.wiring.stock == saved.cables
   claim result.links == saved.links
 
-  supplied = plugging.plug_in(current, saved.circuits, wishes)
+  supplied = plugging.plug_in(saved, current, wishes)
   needs = data_needs(current, saved.links) + power_needs(current, supplied)
   Plan {
     wiring: Wiring(current.rack, saved.cables, needs),

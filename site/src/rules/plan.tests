@@ -1,7 +1,7 @@
-import ./fixtures { at, box, circuit, drawing, placed, small, strip }
+import ./fixtures { at, box, circuit, drawing, placed, small, stacked, strip, ups }
 
 fn loads(planned: Plan) -> List<Int> {
-  planned.power.circuits.map(it => power.circuit_load(planned.power.feeds, it.id))
+  planned.power.circuits.map(it => planned.power.circuit_load(it.id))
 }
 
 test "every link and cord of a small rack has the run that was worked out by hand" {
@@ -46,4 +46,16 @@ test "a device on the floor gets no cable, and a strip there feeds nothing" {
   planned = Plan.of(saved)
   expect planned.wiring.runs.map(run => run.need.to.item.device.id) == [3, 3]
   expect loads(planned) == [300, 0]
+}
+
+test "UPSes are plugged in as they were entered, whatever their ids, places and bolts" {
+  heats = [(9, 60), (5, 41), (7, 40)]
+  var saved = stacked(heats.map(((id, heat)) => gear.Device { ..ups(id, 1, 1000), heat }), 100)
+  saved.placements[9].spot.unit = 12
+  saved.placements[5].is_bolted = true
+  expect Plan.of(saved).power.strips.map(it => it.id) == [7, 9] and loads(Plan.of(saved)) == [100]
+
+  // One that isn't mounted takes nothing.
+  _ = saved.placements.swap_remove(9)
+  expect Plan.of(saved).power.strips.map(it => it.id) == [5, 7] and loads(Plan.of(saved)) == [81]
 }

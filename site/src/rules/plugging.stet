@@ -1,7 +1,8 @@
 // Choosing a strip for each power cord. Power turns down any choice that would break a limit.
-import ./gear { Circuit, Device, Id }
+import ./gear { Device, Id }
 import ./layout { Layout }
 import ./power { Power, Strip }
+import ./project { Project }
 
 // For each device, the strips that it would like its cords to go to.
 pub type Wishes = Map<Id, List<Id>>
@@ -17,15 +18,17 @@ pub spec fn is_for(supplied: Power, current: Layout) -> Bool {
 }
 
 spec fn is_racked(current: Layout, strip: Strip) -> Bool {
-  current.mounted.has(strip.id) and current.mounted[strip.id].device.supply() == strip.supply
+  current.mounted.has(strip.id)
+    and current.mounted[strip.id].device.supply() == strip.supply
+    and current.mounted[strip.id].device.own_draw() == strip.own_draw
 }
 
 // Every device gets its first cord before any gets a second, so that a backup never takes the only
 // outlet that another device could have had.
-pub fn plug_in(current: Layout, circuits: [Circuit], wishes: Wishes) -> Power {
-  claim result.circuits == circuits and is_for(result, current)
+pub fn plug_in(saved: Project, current: Layout, wishes: Wishes) -> Power {
+  claim result.circuits == saved.circuits and is_for(result, current)
 
-  var supplied = Power(circuits, strips_of(current))
+  var supplied = Power(saved.circuits, strips_of(saved, current))
   hungriest_first =
     current.mounted.values().map(item => item.device).sorted_by(it => (-it.watts(), it.id))
   for cord in 0..2 {
@@ -47,8 +50,8 @@ pub fn plug_in(current: Layout, circuits: [Circuit], wishes: Wishes) -> Power {
 }
 
 // Whether all of these cords can go where they wish at once, with no others plugged in.
-pub fn can_grant(current: Layout, circuits: [Circuit], wishes: Wishes) -> Bool {
-  var supplied = Power(circuits, strips_of(current))
+pub fn can_grant(saved: Project, current: Layout, wishes: Wishes) -> Bool {
+  var supplied = Power(saved.circuits, strips_of(saved, current))
   for id, strips in wishes {
     watts = current.mounted[id].device.watts()
     for cord in 0..strips.size {
@@ -84,20 +87,22 @@ pub fn cords_plugged(supplied: Power, device: Id) -> Int {
   if feed.second is none { 1 } else { 2 }
 }
 
-fn strips_of(current: Layout) -> List<Strip> {
+// The mounted strips, in the order that they were entered.
+fn strips_of(saved: Project, current: Layout) -> List<Strip> {
   claim every strip in result { is_racked(current, strip) }
 
   var strips = List<Strip>()
-  for id, item in current.mounted {
-    if item.device.supply() is some(supply) { strips.push(Strip { id, supply }) }
+  for entered in saved.devices {
+    item = current.mounted.get(entered.id) else continue
+    supply = item.device.supply() else continue
+    strips.push(Strip { id: entered.id, supply, own_draw: item.device.own_draw() })
   }
 
-  strips.sorted_by(strip => strip.id)
+  strips
 }
 
 fn wished_strip(supplied: Power, wishes: Wishes, device: Id, cord: Int) -> Strip? {
-  wished = try (try wishes.get(device)).get(cord)
-  supplied.strips.first_where(strip => strip.id == wished)
+  supplied.strip(try (try wishes.get(device)).get(cord))
 }
 
 // A second cord is best on another circuit. After that, the emptiest circuit comes first.

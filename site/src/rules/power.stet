@@ -1,7 +1,7 @@
 // Which strip each device is plugged into, and the rule that nothing is overloaded.
 import ./gear { Circuit, Id, Supply, Watts }
 
-pub data Strip { id: Id, supply: Supply }
+pub data Strip { id: Id, supply: Supply, own_draw: Watts = 0 }
 
 // A device's draw, and the strips that its one or two cords go to. Either cord may have to carry
 // all of it, so the whole draw counts once on each strip and on each circuit that it touches.
@@ -28,7 +28,11 @@ fn Feed.watts_on_strip(self, strip: Id) -> Int {
 // Whether one tripped breaker would cut both of its cords.
 pub fn Feed.doubles_up(self) -> Bool { @second?.supply.circuit == @first.supply.circuit }
 
-pub fn circuit_load(feeds: Map<Id, Feed>, circuit: Id) -> Int {
+fn own_draws(strips: [Strip], circuit: Id) -> Int {
+  strips.sum(strip => if strip.supply.circuit == circuit { strip.own_draw } else { 0 })
+}
+
+fn fed_load(feeds: Map<Id, Feed>, circuit: Id) -> Int {
   feeds.values().sum(feed => feed.watts_on_circuit(circuit))
 }
 
@@ -40,27 +44,49 @@ pub fn outlets_used(feeds: Map<Id, Feed>, strip: Id) -> Int {
   feeds.values().sum(feed => feed.cords_in(strip))
 }
 
-// `feeds` is keyed by the id of the device that's fed.
+// `strips` has just those that are plugged in. `feeds` is keyed by the id of the device that's fed.
 pub type Power {
   pub readonly circuits: List<Circuit>,
   pub readonly strips: List<Strip>,
   pub readonly feeds: Map<Id, Feed>,
 }
-  claim every circuit in @circuits { circuit_load(@feeds, circuit.id) <= circuit.limit }
+  claim every circuit in @circuits {
+    own_draws(@strips, circuit.id) + fed_load(@feeds, circuit.id) <= circuit.limit
+  }
   claim every strip in @strips { strip_load(@feeds, strip.id) <= strip.supply.rating }
   claim every strip in @strips { outlets_used(@feeds, strip.id) <= strip.supply.outlets }
   // No load escapes those limits by being on a strip or a circuit that isn't listed.
-  claim every _, feed in @feeds { is_listed(@circuits, @strips, feed.first) }
+  claim every strip in @strips { @circuits.any(circuit => circuit.id == strip.supply.circuit) }
+  claim every _, feed in @feeds { @strips.has(feed.first) }
   claim every _, feed in @feeds {
-    if feed.second is some(second) { is_listed(@circuits, @strips, second) }
+    if feed.second is some(second) { @strips.has(second) }
   }
 
-fn is_listed(circuits: [Circuit], strips: [Strip], strip: Strip) -> Bool {
-  strips.has(strip) and circuits.any(circuit => circuit.id == strip.supply.circuit)
+// Plugs in the strips in the order given, apart from any that its circuit can't carry.
+pub fn Power.new(take circuits: List<Circuit>, offered: [Strip]) -> Power {
+  claim result.circuits == circuits and result.feeds.is_empty()
+  claim every strip in result.strips { offered.has(strip) }
+
+  var strips = List<Strip>()
+  for strip in offered {
+    load = own_draws(strips, strip.supply.circuit) + strip.own_draw
+    if circuits.any(it => it.id == strip.supply.circuit)
+        and can_carry(circuits, strip.supply.circuit, load) {
+      strips.push(strip)
+    }
+  }
+
+  Power { circuits, strips: strips.sorted_by(strip => strip.id), feeds: Map() }
 }
 
-pub fn Power.new(take circuits: List<Circuit>, take strips: List<Strip>) -> Power {
-  Power { circuits, strips, feeds: Map() }
+fn can_carry(circuits: [Circuit], circuit: Id, load: Int) -> Bool {
+  circuits.all(it => it.id != circuit or load <= it.limit)
+}
+
+pub fn Power.strip(self, id: Id) -> Strip? { @strips.first_where(strip => strip.id == id) }
+
+pub fn Power.circuit_load(self, circuit: Id) -> Int {
+  own_draws(@strips, circuit) + fed_load(@feeds, circuit)
 }
 
 // Plugs in a device's next cord. Returns false, and changes nothing, if that would break a limit.
@@ -92,12 +118,12 @@ pub fn Power.plug(edit self, device: Id, watts: Watts, strip: Strip) -> Bool {
 }
 
 fn Power.can_take(self, strip: Strip, added_to_strip: Int, added_to_circuit: Int) -> Bool {
-  on_circuit = circuit_load(@feeds, strip.supply.circuit) + added_to_circuit
+  on_circuit = @circuit_load(strip.supply.circuit) + added_to_circuit
   on_strip = strip_load(@feeds, strip.id) + added_to_strip
   cords = outlets_used(@feeds, strip.id) + 1
 
-  is_listed(@circuits, @strips, strip)
-    and @circuits.all(it => it.id != strip.supply.circuit or on_circuit <= it.limit)
+  @strips.has(strip)
+    and can_carry(@circuits, strip.supply.circuit, on_circuit)
     and @strips.all(
       it => it.id != strip.id or (on_strip <= it.supply.rating and cords <= it.supply.outlets)
     )
@@ -106,7 +132,7 @@ fn Power.can_take(self, strip: Strip, added_to_strip: Int, added_to_circuit: Int
 // How full a circuit is, as a whole percentage that's rounded up.
 pub fn Power.percent_used(self, circuit: Circuit) -> Int {
   if circuit.limit == 0 { return 0 }
-  (circuit_load(@feeds, circuit.id) * 100).ceil_div(circuit.limit)
+  (@circuit_load(circuit.id) * 100).ceil_div(circuit.limit)
 }
 
 // The draw that a circuit really has when the devices in `on_second` are running on their second
@@ -119,5 +145,7 @@ spec fn real_draw(feed: Feed, circuit: Id, on_second: [Feed]) -> Int {
 // Whichever cords fail, the load that moves to the others trips no breaker.
 pub proof fn failing_over_trips_nothing(supplied: Power, circuit: Circuit, on_second: [Feed]) {
   require supplied.circuits.has(circuit)
-  claim supplied.feeds.values().sum(feed => real_draw(feed, circuit.id, on_second)) <= circuit.limit
+  claim own_draws(supplied.strips, circuit.id)
+      + supplied.feeds.values().sum(feed => real_draw(feed, circuit.id, on_second))
+    <= circuit.limit
 }

@@ -30,13 +30,13 @@ test "a device with two cords counts in full on both circuits" {
   var power = basement()
   expect power.plug(1, 301, left) and not power.plug(1, 301, right)
   expect power.plug(2, 100, left) and power.plug(2, 100, right)
-  expect (circuit_load(power.feeds, 1), circuit_load(power.feeds, 2)) == (401, 100)
+  expect (power.circuit_load(1), power.circuit_load(2)) == (401, 100)
   expect not power.feeds[2].doubles_up()
 }
 
 test "two cords on one circuit count once, and there's no third" {
   var power = basement()
   expect power.plug(1, 400, left) and power.plug(1, 400, left) and not power.plug(1, 400, left)
-  expect circuit_load(power.feeds, 1) == 400 and outlets_used(power.feeds, left.id) == 2
+  expect power.circuit_load(1) == 400 and outlets_used(power.feeds, left.id) == 2
   expect power.feeds[1].doubles_up()
 }

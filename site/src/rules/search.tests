@@ -1,6 +1,5 @@
 import ./fixtures { at, box, circuit, drawing, placed, strip }
 import ./gear { Bundle, Link, Rack }
-import ./power
 
 fn proposed(saved: Project) -> Plan {
   var search = Search(saved, 1, 600)
@@ -46,8 +45,8 @@ test "loads that only fit one way are all powered" {
   ])
   expect Plan.of(saved).power.feeds.size == 4
 
-  feeds = proposed(saved).power.feeds
-  expect [1, 2].map(id => power.circuit_load(feeds, id)) == [600, 600]
+  supplied = proposed(saved).power
+  expect [1, 2].map(id => supplied.circuit_load(id)) == [600, 600]
 }
 
 test "room is made for a device on the floor by mounting others back to back" {

@@ -64,7 +64,12 @@ pub fn warnings(planned: Plan, saved: Project) -> List<Text> {
 }
 
 pub fn power_warning(planned: Plan, device: Device) -> Text? {
-  if device.cords() == 0 or not planned.layout.mounted.has(device.id) { return none }
+  if not planned.layout.mounted.has(device.id) { return none }
+  if device.is_ups() and planned.power.strip(device.id) is none {
+    return "{device.name} is unplugged, and feeds nothing. Its circuit can't carry its own draw."
+  }
+
+  if device.cords() == 0 { return none }
 
   why = "No strip has both an outlet and the watts to spare."
   feed = planned.power.feeds.get(device.id) else return "{device.name} has no power. {why}"

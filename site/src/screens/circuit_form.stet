@@ -33,7 +33,7 @@ pub view CircuitForm(start: Circuit?, on.close) {
     </div>
     <p class="muted">
       "The limit is what the rack may draw, so leave room for whatever else is on the "
-      "circuit, and for what a UPS uses itself. "
+      "circuit. "
       "At 80% of its breaker, 15 A at 120 V is 1,440 W, and 16 A at 230 V is 2,944 W."
     </p>
   </FormDialog>

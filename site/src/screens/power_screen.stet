@@ -61,13 +61,18 @@ view StripLine(strip: Device, supply: Supply) {
     <div>
       <strong>{strip.name}</strong>
       <p class="usage muted">
-        if store.planned.layout.mounted.has(strip.id) {
+        if store.planned.power.strip(strip.id) is not none {
           "{cords.size} of {supply.outlets.with_noun("outlet", "outlets")} · "
           "{power.strip_load(feeds, strip.id).with_commas()} of {supply.rating.with_commas()} W"
+        } else if store.planned.layout.mounted.has(strip.id) {
+          "It's unplugged, so it feeds nothing."
         } else {
           "It isn't in the rack, so it feeds nothing."
         }
       </p>
+      if supply.has_battery {
+        <p class="own-draw muted">"Own draw: {strip.own_draw().with_commas()} W"</p>
+      }
       for cord in cords {
         <span class="badge">
           "{cord.need.from.item.device.name}, {cord.need.from.item.device.watts()} W"

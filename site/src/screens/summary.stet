@@ -1,7 +1,6 @@
 // The figures by which a plan is judged.
 import ../drawing/colors
 import ../rules/gear { Circuit }
-import ../rules/power
 import ../rules/score
 import ../rules/wording
 import ../store
@@ -40,7 +39,7 @@ pub view Figures() {
 }
 
 pub view CircuitMeter(circuit: Circuit) {
-  load = power.circuit_load(store.planned.power.feeds, circuit.id)
+  load = store.planned.power.circuit_load(circuit.id)
 
   <div class="circuit">
     <strong>{circuit.name}</strong>

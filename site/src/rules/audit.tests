@@ -30,7 +30,8 @@ pub fn crowded_units(saved: Project) -> List<Text> {
 }
 
 fn own_draw(device: Device) -> Int {
-  if device.role is :supplies(supply) and supply.has_battery { device.heat } else { 0 }
+  :supplies(supply) = device.role else return 0
+  if supply.has_battery { supply.own_draw else device.heat } else { 0 }
 }
 
 // The strips and UPSes that have power. Each is taken in the order that it was entered.

@@ -31,8 +31,8 @@ pub fn strip(id: Id, circuit: Id, outlets: Count = 8) -> Device {
 }
 
 // It gives off 45 W.
-pub fn ups(id: Id, circuit: Id, rating: Watts, outlets: Count = 8) -> Device {
-  supply = Supply { circuit, outlets, rating, has_battery: true }
+pub fn ups(id: Id, circuit: Id, rating: Watts, outlets: Count = 8, own_draw: Watts? = none) -> Device {
+  supply = Supply { circuit, outlets, rating, has_battery: true, own_draw }
   Device { ..box(id), name: "UPS {id}", look: :battery, heat: 45, role: :supplies(supply) }
 }
 

@@ -68,7 +68,15 @@ pub table Look | label: Str {
 pub Look is Json
 
 pub data Draw is Json { watts: Watts, cords: Cords = 1, wants_battery: Bool = false }
-pub data Supply is Json { circuit: Id, outlets: Count, rating: Watts, has_battery: Bool = false }
+
+pub data Supply is Json {
+  circuit: Id,
+  outlets: Count,
+  rating: Watts,
+  has_battery: Bool = false,
+  // This only counts for a UPS. Left empty, it's the device's heat.
+  own_draw: Watts? = none,
+}
 
 // A power strip or a UPS is a device that supplies power. The code calls both of them strips.
 pub type Role = passive | draws(Draw) | supplies(Supply)
@@ -105,7 +113,7 @@ pub fn Device.is_ups(self) -> Bool { @supply()?.has_battery else false }
 
 // What a UPS takes from its circuit for itself, even when it feeds nothing.
 pub fn Device.own_draw(self) -> Watts {
-  if @is_ups() { @heat } else { 0 }
+  if @is_ups() { @supply()?.own_draw else @heat } else { 0 }
 }
 
 pub table CableKind | label: Str | noun: Str {

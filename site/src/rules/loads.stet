@@ -17,7 +17,7 @@ spec fn entered_circuit(current: Layout, strip: Id) -> Id? {
 spec fn entered_own_draw(current: Layout, strip: Id, circuit: Id) -> Int {
   device = current.mounted.get(strip)?.device else return 0
   :supplies(supply) = device.role else return 0
-  if supply.has_battery and supply.circuit == circuit { device.heat } else { 0 }
+  if supply.has_battery and supply.circuit == circuit { supply.own_draw else device.heat } else { 0 }
 }
 
 spec fn draw_on_strip(current: Layout, device: Id, feed: Feed, strip: Id) -> Int {

@@ -17,7 +17,7 @@ pub type Unit = Int where 1 <= it <= 7
 pub type Sort =
   | load(hundreds: Few, cords: Cords)
   | strip(circuit: Cords, outlets: Few)
-  | ups(circuit: Cords, outlets: Few)
+  | ups(circuit: Cords, outlets: Few, own_hundreds: Few?)
 
 pub data Sketch {
   sort: Sort,
@@ -34,7 +34,8 @@ fn device_for(id: Int, sketch: Sketch) -> Device {
   role: gear.Role = match sketch.sort {
     :load(hundreds, cords) => drawing(id, hundreds * 100, cords: cords).role
     :strip(wall, outlets) => :supplies(Supply { circuit: wall, outlets, rating: 400 })
-    :ups(wall, outlets) => fixtures.ups(id, wall, 400, outlets: outlets).role
+    :ups(wall, outlets, own) =>
+      fixtures.ups(id, wall, 400, outlets: outlets, own_draw: own.map(it => it * 100)).role
   }
 
   heat = sketch.depth * 150

@@ -10,7 +10,7 @@ pub table Preset | title: Str | look: Look | height: gear.Units | depth: gear.De
   router      | "Router"        | :network | 1 | 280 | 3500   | 30
   patch       | "Patch panel"   | :patch   | 1 | 90  | 900    | 0
   shelf       | "Shelf"         | :shelf   | 2 | 300 | 3000   | 20
-  ups         | "UPS"           | :battery | 2 | 480 | 25_000 | 0
+  ups         | "UPS"           | :battery | 2 | 480 | 25_000 | 45
   pdu         | "Rack PDU"      | :strip   | 1 | 110 | 1800   | 0
   upright     | "Upright strip" | :strip   | 8 | 50  | 1000   | 0
 }

@@ -1,5 +1,6 @@
 import unicode
 import ../rules/gear { Count, Device, Draw, Id, Look, Mounting, Panel, Role, Supply, Units, Watts }
+import ../rules/presets { Preset }
 import ../store
 import ./inputs { FormDialog, MeasureField }
 
@@ -43,8 +44,14 @@ pub view DeviceForm(start: Device, is_new: Bool, on.close) {
   var outlets: Count? = start.supply()?.outlets else 8
   var rating: Watts? = start.supply()?.rating else 1800
   var has_battery = start.supply()?.has_battery else false
+  var own_draw: Watts? = start.supply()?.own_draw
   var wants_battery = start.role is :draws(draw) and draw.wants_battery
   var problem: Text? = none
+
+  // A new UPS with no heat would seem to draw nothing, whichever preset it started from.
+  fn suggest_heat() {
+    if is_new and @has_battery and @heat is none { @heat = Preset.ups.watts }
+  }
 
   fn role() -> Role? {
     match @powering {
@@ -56,6 +63,7 @@ pub view DeviceForm(start: Device, is_new: Bool, on.close) {
         outlets: try @outlets,
         rating: try @rating,
         has_battery: @has_battery,
+        own_draw: @own_draw,
       })
     }
   }
@@ -126,12 +134,25 @@ pub view DeviceForm(start: Device, is_new: Bool, on.close) {
         <label>"Peak draw (W)" <input inputmode="numeric" required value={edit @watts}/></label>
       }
       <label>
-        "Heat (W)" <input inputmode="numeric" placeholder="Same as its draw" value={edit @heat}/>
+        "Heat (W)"
+        <input
+          inputmode="numeric"
+          placeholder={if @powering == :supplies { "0" } else { "Same as its draw" }}
+          value={edit @heat}
+        />
       </label>
     </div>
     if @powering == :supplies {
       <SupplyFields circuit={edit @circuit} outlets={edit @outlets} rating={edit @rating}/>
-      <label><input type="checkbox" checked={edit @has_battery}/>"It's a UPS"</label>
+      <label>
+        <input type="checkbox" checked={edit @has_battery} on.change={suggest_heat()}/>"It's a UPS"
+      </label>
+      if @has_battery {
+        <label>
+          "Own draw (W)"
+          <input inputmode="numeric" placeholder="Same as its heat" value={edit @own_draw}/>
+        </label>
+      }
     } else if @powering != :passive {
       <label>
         <input type="checkbox" checked={edit @wants_battery}/>"Proposals should put it on a UPS"

@@ -1,6 +1,6 @@
 import test_tabs { BrowserTab, css, wait }
 import ../browsing { go_to, open_with }
-import ../rules/fixtures { drawing, small, stacked, ups }
+import ../rules/fixtures { drawing, small, stacked, strip, ups }
 
 with test_tabs
 
@@ -87,4 +87,46 @@ test "what a UPS uses itself counts on its circuit, but not against its rating" 
   set_field(tab, "Box 2", "Peak draw (W)", "955")
   expect tab.texts(css(".load")) == ["1,000 of 1,000 W"] and warned(tab) == []
   expect tab.texts(css(".usage")) == ["1 of 8 outlets · 955 of 1,500 W"]
+  expect tab.texts(css(".own-draw")) == ["Own draw: 45 W"]
+
+  set_field(tab, "UPS 1", "Own draw (W)", "0")
+  expect tab.texts(css(".load")) == ["955 of 1,000 W"]
+  expect tab.texts(css(".own-draw")) == ["Own draw: 0 W"]
+
+  set_field(tab, "UPS 1", "Heat (W)", "30")
+  expect tab.texts(css(".load")) == ["955 of 1,000 W"]
+  set_field(tab, "UPS 1", "Own draw (W)", "")
+  expect tab.texts(css(".load")) == ["985 of 1,000 W"]
+}
+
+test "a new UPS draws its 45 W of heat, until it's no longer a UPS" {
+  tab = open_with(stacked([], 1000))
+  go_to(tab, "Power")
+  tab.click("Add a strip")
+  if each(false, true) {
+    tab.click("UPS…")
+  } else {
+    tab.click("Rack PDU…")
+    tab.type("Name", "UPS")
+    tab.click("It's a UPS")
+  }
+
+  expect tab.value("Heat (W)") == "45" and tab.value("Own draw (W)") == ""
+  tab.click("Save")
+  expect tab.texts(css(".load")) == ["45 of 1,000 W"]
+
+  tab.click("Edit UPS")
+  tab.type("Own draw (W)", "60")
+  tab.click("It's a UPS")
+  tab.click("Save")
+  expect tab.texts(css(".load")) == ["0 of 1,000 W"] and tab.count(css(".own-draw")) == 0
+}
+
+test "a UPS that its circuit can't carry is unplugged, and feeds nothing" {
+  tab = open_with(stacked([ups(1, 1, 1000, own_draw: 120), strip(2, 1), drawing(3, 60)], 100))
+  go_to(tab, "Power")
+  expect warned(tab) == ["UPS 1 is unplugged, and feeds nothing"]
+  expect tab.texts(css(".load")) == ["60 of 100 W"]
+  expect tab.texts(css(".usage"))
+    == ["It's unplugged, so it feeds nothing.", "1 of 8 outlets · 60 of 2,000 W"]
 }

@@ -1,6 +1,7 @@
 import test_tabs { BrowserTab, css, wait }
 import ../browsing { go_to, open_with }
-import ../rules/fixtures { drawing, small, stacked, strip, ups }
+import ../rules/fixtures { box, drawing, small, stacked, strip, ups }
+import ../rules/gear { Device, Draw }
 
 with test_tabs
 
@@ -129,4 +130,25 @@ test "a UPS that its circuit can't carry is unplugged, and feeds nothing" {
   expect tab.texts(css(".load")) == ["60 of 100 W"]
   expect tab.texts(css(".usage"))
     == ["It's unplugged, so it feeds nothing.", "1 of 8 outlets · 60 of 2,000 W"]
+}
+
+test "what's on a strip behind a UPS is on that UPS, and is held to its rating" {
+  wanting = Device { ..box(3), role: :draws(Draw { watts: 700, wants_battery: true }) }
+  battery = ups(1, 1, 1000, outlets: 1, own_draw: 45)
+  tab = open_with(stacked([battery, strip(2, 1), wanting, drawing(4, 400)], 1800))
+  set_field(tab, "Box 2", "Plugged into", "UPS 1")
+  expect warned(tab) == ["Box 4 has no power"] and tab.texts(css(".load")) == ["745 of 1,800 W"]
+  expect tab.texts(css(".usage"))
+    == ["1 of 1 outlet · 700 of 1,000 W", "1 of 8 outlets · 700 of 2,000 W"]
+
+  set_field(tab, "Box 4", "Peak draw (W)", "300")
+  for _ in ["as edited", "as proposed"] {
+    expect warned(tab) == [] and tab.texts(css(".load")) == ["1,045 of 1,800 W"]
+    expect tab.texts(css(".usage"))
+      == ["1 of 1 outlet · 1,000 of 1,000 W", "2 of 8 outlets · 1,000 of 2,000 W"]
+    go_to(tab, "Layout")
+    tab.click("Propose a layout")
+    wait(2s)
+    go_to(tab, "Power")
+  }
 }

@@ -34,25 +34,33 @@ fn own_draw(device: Device) -> Int {
   if supply.has_battery { supply.own_draw else device.heat } else { 0 }
 }
 
+fn ups_of(saved: Project, strip: Id) -> Id? { saved.device(strip)?.supply()?.ups }
+
 // The strips and UPSes that have power. Each is taken in the order that it was entered.
 pub fn live_strips(saved: Project) -> List<Device> {
+  mounted = saved.devices.filter(it => saved.placements.has(it.id))
   var found = List<Device>()
-  for device in saved.devices.filter(it => saved.placements.has(it.id)) {
+  for device in mounted {
     :supplies(supply) = device.role else continue
-    taken = found.filter(it => it.supply()?.circuit == supply.circuit).sum(own_draw)
-    if saved.circuit(supply.circuit) is some(wall) and taken + own_draw(device) <= wall.limit {
-      found.push(device)
-    }
+    if supply.ups is not none { continue }
+    wall = saved.circuits.first_where(it => it.id == supply.circuit) else continue
+    taken = found.filter(it => it.supply()?.circuit == wall.id).sum(own_draw)
+    if taken + own_draw(device) <= wall.limit { found.push(device) }
   }
 
-  found
+  found + found.flat_map(ups => {
+    mounted
+      .filter(it => it.supply()?.ups == ups.id)
+      .first_items(ups.supply()?.outlets else 0)
+      .list()
+  })
 }
 
 pub fn overloads(saved: Project) -> List<Text> {
   saved.circuits.filter_map(circuit => {
     fed = saved.devices.filter(device => {
       strips = saved.placements.get(device.id)?.strips else return false
-      strips.any(id => saved.device(id)?.supply()?.circuit == circuit.id)
+      strips.any(id => saved.device(ups_of(saved, id) else id)?.supply()?.circuit == circuit.id)
     })
 
     idle = live_strips(saved).filter(it => it.supply()?.circuit == circuit.id).sum(own_draw)
@@ -68,11 +76,12 @@ pub fn strip_faults(saved: Project) -> List<Text> {
   var found = List<Text>()
   for strip in saved.devices {
     :supplies(supply) = strip.role else continue
-    var cords = 0, watts = 0
+    var cords: Int = live_strips(saved).count(it => it.supply()?.ups == strip.id), watts = 0
     for device in saved.devices {
-      here = (saved.placements.get(device.id)?.strips else []).count(id => id == strip.id)
-      cords += here
-      if here > 0 and device.role is :draws(draw) { watts += draw.watts }
+      outlets = saved.placements.get(device.id)?.strips else []
+      cords += outlets.count(id => id == strip.id)
+      is_through = outlets.any(id => id == strip.id or ups_of(saved, id) == strip.id)
+      if is_through and device.role is :draws(draw) { watts += draw.watts }
     }
 
     if cords > supply.outlets { found.push("{strip.name} has too few outlets") }

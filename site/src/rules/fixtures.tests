@@ -30,6 +30,10 @@ pub fn strip(id: Id, circuit: Id, outlets: Count = 8) -> Device {
   Device { ..box(id), look: :strip, role: :supplies(Supply { circuit, outlets, rating: 2000 }) }
 }
 
+pub fn chained(id: Id, behind: Id, outlets: Count = 8, rating: Watts = 1800) -> Device {
+  Device { ..box(id), look: :strip, role: :supplies(Supply { circuit: 1, ups: behind, outlets, rating }) }
+}
+
 // It gives off 45 W.
 pub fn ups(id: Id, circuit: Id, rating: Watts, outlets: Count = 8, own_draw: Watts? = none) -> Device {
   supply = Supply { circuit, outlets, rating, has_battery: true, own_draw }

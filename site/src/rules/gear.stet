@@ -71,6 +71,7 @@ pub data Draw is Json { watts: Watts, cords: Cords = 1, wants_battery: Bool = fa
 
 pub data Supply is Json {
   circuit: Id,
+  ups: Id? = none,
   outlets: Count,
   rating: Watts,
   has_battery: Bool = false,

@@ -6,12 +6,15 @@ spec fn entered_watts(current: Layout, device: Id) -> Int {
   if current.mounted.get(device)?.device.role is some(:draws(draw)) { draw.watts } else { 0 }
 }
 
+spec fn entered_supply(current: Layout, strip: Id) -> gear.Supply? {
+  if current.mounted.get(strip)?.device.role is some(:supplies(supply)) { supply } else { none }
+}
+
+spec fn entered_ups(current: Layout, strip: Id) -> Id? { entered_supply(current, strip)?.ups }
+
+// The circuit that a strip is on, whether directly or through its UPS.
 spec fn entered_circuit(current: Layout, strip: Id) -> Id? {
-  if current.mounted.get(strip)?.device.role is some(:supplies(supply)) {
-    supply.circuit
-  } else {
-    none
-  }
+  entered_supply(current, entered_ups(current, strip) else strip)?.circuit
 }
 
 spec fn entered_own_draw(current: Layout, strip: Id, circuit: Id) -> Int {
@@ -20,8 +23,14 @@ spec fn entered_own_draw(current: Layout, strip: Id, circuit: Id) -> Int {
   if supply.has_battery and supply.circuit == circuit { supply.own_draw else device.heat } else { 0 }
 }
 
+// Whether the power for a cord in `outlet` flows through `strip`.
+spec fn flows_through(current: Layout, outlet: Id, strip: Id) -> Bool {
+  outlet == strip or entered_ups(current, outlet) == strip
+}
+
 spec fn draw_on_strip(current: Layout, device: Id, feed: Feed, strip: Id) -> Int {
-  is_on = feed.first.id == strip or (feed.second is some(second) and second.id == strip)
+  is_on = flows_through(current, feed.first.id, strip)
+    or (feed.second is some(second) and flows_through(current, second.id, strip))
   if is_on { entered_watts(current, device) } else { 0 }
 }
 
@@ -31,15 +40,44 @@ spec fn draw_on_circuit(current: Layout, device: Id, feed: Feed, circuit: Id) ->
   if is_on { entered_watts(current, device) } else { 0 }
 }
 
+spec fn is_plugged_in(planned: Plan, strip: Id) -> Bool {
+  any it in planned.power.strips { it.id == strip }
+}
+
+spec fn is_on_the_wall(planned: Plan, strip: Id) -> Bool {
+  supply = entered_supply(planned.layout, strip) else return false
+  supply.ups is none and any circuit in planned.power.circuits { supply.circuit == circuit.id }
+}
+
+// Each cord is in a strip that's plugged in. Each of those is mounted, and is either on a circuit,
+// or else isn't a UPS and is on one that's mounted, plugged in and on a circuit.
+pub proof fn all_power_comes_from_a_circuit(planned: Plan) {
+  claim every _, feed in planned.power.feeds {
+    is_plugged_in(planned, feed.first.id) and is_plugged_in(planned, (feed.second else feed.first).id)
+  }
+
+  claim every strip in planned.power.strips {
+    if entered_ups(planned.layout, strip.id) is some(ups) {
+      entered_supply(planned.layout, strip.id)?.has_battery == false
+        and entered_supply(planned.layout, ups)?.has_battery == true
+        and is_plugged_in(planned, ups)
+        and is_on_the_wall(planned, ups)
+    } else {
+      is_on_the_wall(planned, strip.id)
+    }
+  }
+}
+
 pub proof fn every_cord_has_an_outlet(planned: Plan, strip: Id, supply: gear.Supply) {
   require planned.layout.mounted.get(strip)?.device.role == gear.Role.supplies(supply)
 
   spec feeds = planned.power.feeds.values()
-  claim feeds.count(it => it.first.id == strip) + feeds.count(it => it.second?.id == strip)
+  spec chained = planned.power.strips.count(it => entered_ups(planned.layout, it.id) == strip)
+  claim chained + feeds.count(it => it.first.id == strip) + feeds.count(it => it.second?.id == strip)
     <= supply.outlets
 }
 
-// This holds even if every device with a cord in the strip draws all its power there.
+// This holds even if every device whose cords reach the strip or UPS draws all its power there.
 pub proof fn no_strip_is_overloaded(planned: Plan, strip: Id, supply: gear.Supply) {
   require planned.layout.mounted.get(strip)?.device.role == gear.Role.supplies(supply)
 

@@ -1,5 +1,6 @@
 import ../rules/gear { Circuit, Color, Id }
 import ../rules/paperwork { Entry }
+import ../rules/power { Power }
 
 // Black is lightened so that it shows against the dark rack.
 pub table of_jacket(color: Color) -> Literal {
@@ -22,8 +23,8 @@ pub fn of_circuit(circuits: [Circuit], id: Id?) -> Literal {
 }
 
 // Power cords are mostly black, so they take their circuit's color instead.
-pub fn of_cable(entry: Entry, circuits: [Circuit]) -> Literal {
+pub fn of_cable(entry: Entry, supplied: Power) -> Literal {
   bundle = entry.owned else return "#fbbf24"
   if bundle.kind != :power { return of_jacket(bundle.color) }
-  of_circuit(circuits, entry.need.to.item.device.supply()?.circuit)
+  of_circuit(supplied.circuits, supplied.strip(entry.need.to.item.device.id)?.circuit)
 }

@@ -32,7 +32,7 @@ pub view Elevation(planned: Plan, entries: List<Entry>, side: Side) {
       <Piece current={planned.layout} side={side} item={item}/>
     }
     for line in paths.lines(planned.layout, side, entries) key line.entry.code {
-      <Cable line={line} color={colors.of_cable(line.entry, planned.power.circuits)}/>
+      <Cable line={line} color={colors.of_cable(line.entry, planned.power)}/>
     }
     if handling.drag is some(drag)
         and drag.is_refused

@@ -247,7 +247,7 @@ fn replug(edit saved: Project, id: Id, cord: Size, strip: Id) fails Refused {
   wanted[id][cord] = strip
   if not plugging.can_grant(saved, planned.layout, wanted) {
     fail Refused {
-      reason: "That strip has no free outlet, or it or its circuit would be overloaded.",
+      reason: "That strip has no free outlet, or it or what feeds it would be overloaded.",
     }
   }
 

@@ -1,5 +1,7 @@
 import json
-import ./fixtures { at, box, circuit, double_bolted, drawing, placed, small, strip }
+import ./fixtures {
+  at, box, chained, circuit, double_bolted, drawing, placed, small, stacked, strip, ups,
+}
 import ./project
 
 fn unit_of(saved: Project, id: Id) -> Int? { saved.placements.get(id).map(it => Int(it.spot.unit)) }
@@ -101,4 +103,20 @@ test "a device can be added to a file that has the highest id that's allowed" {
   saved = placed([at(box(1_000_000_000_000), 1)])
   expect project.from_json(json.encode(saved)) == saved
   expect apply(saved, :put_device(box(saved.unused_id()))).devices.size == 2
+}
+
+test "a file is turned down if it has any chain but a strip behind a UPS" {
+  text = json.encode(stacked([ups(1, 1, 1000), chained(2, 1), strip(3, 1), box(4)], 1000))
+  expect project.from_json(text) is not none
+
+  (right, wrong) = each(
+    (`"ups":1`, `"ups":2`),
+    (`"ups":1`, `"ups":3`),
+    (`"ups":1`, `"ups":4`),
+    (`"ups":1`, `"ups":5`),
+    (`"ups":1`, `"ups":1,"circuit":1`),
+    (`"ups":1,`, ""),
+    (`"rating":1800,"has_battery":false`, `"rating":1800,"has_battery":true`),
+  )
+  expect project.from_json(text.replace(right, wrong)) is none
 }

@@ -31,11 +31,17 @@ pub fn strip(id: Id, circuit: Id, outlets: Count = 8) -> Device {
 }
 
 pub fn chained(id: Id, behind: Id, outlets: Count = 8, rating: Watts = 1800) -> Device {
-  Device { ..box(id), look: :strip, role: :supplies(Supply { circuit: 1, ups: behind, outlets, rating }) }
+  Device { ..box(id), look: :strip, role: :supplies(Supply { ups: behind, outlets, rating }) }
 }
 
 // It gives off 45 W.
-pub fn ups(id: Id, circuit: Id, rating: Watts, outlets: Count = 8, own_draw: Watts? = none) -> Device {
+pub fn ups(
+  id: Id,
+  circuit: Id,
+  rating: Watts,
+  outlets: Count = 8,
+  own_draw: Watts? = none,
+) -> Device {
   supply = Supply { circuit, outlets, rating, has_battery: true, own_draw }
   Device { ..box(id), name: "UPS {id}", look: :battery, heat: 45, role: :supplies(supply) }
 }

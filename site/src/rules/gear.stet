@@ -69,15 +69,16 @@ pub Look is Json
 
 pub data Draw is Json { watts: Watts, cords: Cords = 1, wants_battery: Bool = false }
 
+// It's plugged into a `circuit`, or else into the device `ups`.
 pub data Supply is Json {
-  circuit: Id,
+  circuit: Id? = none,
   ups: Id? = none,
   outlets: Count,
   rating: Watts,
   has_battery: Bool = false,
   // This only counts for a UPS. Left empty, it's the device's heat.
   own_draw: Watts? = none,
-}
+} where (circuit is none) != (ups is none)
 
 // A power strip or a UPS is a device that supplies power. The code calls both of them strips.
 pub type Role = passive | draws(Draw) | supplies(Supply)

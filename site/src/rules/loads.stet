@@ -20,7 +20,11 @@ spec fn entered_circuit(current: Layout, strip: Id) -> Id? {
 spec fn entered_own_draw(current: Layout, strip: Id, circuit: Id) -> Int {
   device = current.mounted.get(strip)?.device else return 0
   :supplies(supply) = device.role else return 0
-  if supply.has_battery and supply.circuit == circuit { supply.own_draw else device.heat } else { 0 }
+  if supply.has_battery and supply.circuit == circuit {
+    supply.own_draw else device.heat
+  } else {
+    0
+  }
 }
 
 // Whether the power for a cord in `outlet` flows through `strip`.
@@ -53,7 +57,8 @@ spec fn is_on_the_wall(planned: Plan, strip: Id) -> Bool {
 // or else isn't a UPS and is on one that's mounted, plugged in and on a circuit.
 pub proof fn all_power_comes_from_a_circuit(planned: Plan) {
   claim every _, feed in planned.power.feeds {
-    is_plugged_in(planned, feed.first.id) and is_plugged_in(planned, (feed.second else feed.first).id)
+    is_plugged_in(planned, feed.first.id)
+      and is_plugged_in(planned, (feed.second else feed.first).id)
   }
 
   claim every strip in planned.power.strips {
@@ -73,8 +78,19 @@ pub proof fn every_cord_has_an_outlet(planned: Plan, strip: Id, supply: gear.Sup
 
   spec feeds = planned.power.feeds.values()
   spec chained = planned.power.strips.count(it => entered_ups(planned.layout, it.id) == strip)
-  claim chained + feeds.count(it => it.first.id == strip) + feeds.count(it => it.second?.id == strip)
+  claim chained
+      + feeds.count(it => it.first.id == strip)
+      + feeds.count(it => it.second?.id == strip)
     <= supply.outlets
+
+  prove every it in planned.power.strips { entered_ups(planned.layout, it.id) == it.supply.ups }
+  prove chained == planned.power.strips.count(it => it.supply.ups == strip)
+  if planned.power.strips.first_where(it => it.id == strip) is some(listed) {
+    prove listed.supply == supply
+  } else {
+    prove every it in planned.power.strips { it.supply.ups != strip }
+    prove every it in feeds { it.first.id != strip and it.second?.id != strip }
+  }
 }
 
 // This holds even if every device whose cords reach the strip or UPS draws all its power there.
@@ -86,6 +102,8 @@ pub proof fn no_strip_is_overloaded(planned: Plan, strip: Id, supply: gear.Suppl
   claim load <= supply.rating
 
   prove every it in fed { entered_watts(planned.layout, it.key) == it.value.watts }
+  prove every it in planned.power.strips { entered_ups(planned.layout, it.id) == it.supply.ups }
+  prove load == power.strip_load(planned.power.feeds, strip)
   if planned.power.strips.first_where(it => it.id == strip) is some(listed) {
     prove listed.supply == supply
   }
@@ -101,14 +119,18 @@ pub proof fn no_circuit_is_overloaded(planned: Plan, circuit: gear.Circuit) {
 
   prove every it in fed { entered_watts(planned.layout, it.key) == it.value.watts }
   prove every it in fed {
-    entered_circuit(planned.layout, it.value.first.id) == it.value.first.supply.circuit
+    entered_circuit(planned.layout, it.value.first.id) == it.value.first.circuit
   }
 
   prove every it in fed {
-    if it.value.second is some(strip) {
-      entered_circuit(planned.layout, strip.id) == strip.supply.circuit
-    }
+    if it.value.second is some(strip) { entered_circuit(planned.layout, strip.id) == strip.circuit }
   }
 
-  prove own + load == planned.power.circuit_load(circuit.id)
+  prove every it in planned.power.strips {
+    entered_own_draw(planned.layout, it.id, circuit.id)
+      == if it.circuit == circuit.id { it.own_draw } else { 0 }
+  }
+
+  prove own == planned.power.strips.sum(it => it.own_draw_on(circuit.id))
+  prove load == planned.power.feeds.values().sum(it => it.watts_on_circuit(circuit.id))
 }

@@ -87,7 +87,7 @@ pub fn cords_plugged(supplied: Power, device: Id) -> Int {
   if feed.second is none { 1 } else { 2 }
 }
 
-// The mounted strips, in the order that they were entered.
+// The mounted strips in the order that they were entered, apart from any whose UPS is left out.
 fn strips_of(saved: Project, current: Layout) -> List<Strip> {
   claim every strip in result { is_racked(current, strip) }
 
@@ -95,7 +95,14 @@ fn strips_of(saved: Project, current: Layout) -> List<Strip> {
   for entered in saved.devices {
     item = current.mounted.get(entered.id) else continue
     supply = item.device.supply() else continue
-    strips.push(Strip { id: entered.id, supply, own_draw: item.device.own_draw() })
+    on_the_wall = if supply.ups is some(ups) {
+      current.mounted.get(ups)?.device.supply()
+    } else {
+      supply
+    }
+
+    circuit = on_the_wall?.circuit else continue
+    strips.push(Strip { id: entered.id, supply, circuit, own_draw: item.device.own_draw() })
   }
 
   strips
@@ -107,9 +114,9 @@ fn wished_strip(supplied: Power, wishes: Wishes, device: Id, cord: Int) -> Strip
 
 // A second cord is best on another circuit. After that, the emptiest circuit comes first.
 fn best_first(supplied: Power, device: Id) -> List<Strip> {
-  taken = supplied.feeds.get(device)?.first.supply.circuit
+  taken = supplied.feeds.get(device)?.first.circuit
   supplied.strips.sorted_by(strip => {
-    circuit = supplied.circuits.first_where(it => it.id == strip.supply.circuit)
-    (taken == strip.supply.circuit, circuit.map(it => supplied.percent_used(it)) else 100)
+    circuit = supplied.circuits.first_where(it => it.id == strip.circuit)
+    (taken == strip.circuit, circuit.map(it => supplied.percent_used(it)) else 100)
   })
 }

@@ -1,20 +1,30 @@
 // Which strip each device is plugged into, and the rule that nothing is overloaded.
 import ./gear { Circuit, Id, Supply, Watts }
 
-pub data Strip { id: Id, supply: Supply, own_draw: Watts = 0 }
+// `circuit` is the one that it's on, whether directly or through its UPS.
+pub data Strip { id: Id, supply: Supply, circuit: Id, own_draw: Watts = 0 }
+
+// Whether what's plugged into it loads the strip `id`, which may be itself or its UPS.
+fn Strip.draws_through(self, id: Id) -> Bool { @id == id or @supply.ups == id }
+
+pub fn Strip.own_draw_on(self, circuit: Id) -> Int {
+  if @circuit == circuit { @own_draw } else { 0 }
+}
+
+pub fn Strip.is_on_battery(self) -> Bool { @supply.has_battery or @supply.ups is not none }
 
 // A device's draw, and the strips that its one or two cords go to. Either cord may have to carry
-// all of it, so the whole draw counts once on each strip and on each circuit that it touches.
+// all of it, so the whole draw counts once on each strip, UPS and circuit that it reaches.
 pub data Feed { watts: Watts, first: Strip, second: Strip? = none }
 
 pub fn Feed.strips(self) -> List<Strip> {
   if @second is some(second) { [@first, second] } else { [@first] }
 }
 
-fn Feed.watts_on_circuit(self, circuit: Id) -> Int {
-  claim every strip in @strips() { strip.supply.circuit != circuit or result == @watts }
+pub fn Feed.watts_on_circuit(self, circuit: Id) -> Int {
+  claim every strip in @strips() { strip.circuit != circuit or result == @watts }
 
-  if @first.supply.circuit == circuit or @second?.supply.circuit == circuit { @watts } else { 0 }
+  if @first.circuit == circuit or @second?.circuit == circuit { @watts } else { 0 }
 }
 
 fn Feed.cords_in(self, strip: Id) -> Int {
@@ -22,26 +32,22 @@ fn Feed.cords_in(self, strip: Id) -> Int {
 }
 
 fn Feed.watts_on_strip(self, strip: Id) -> Int {
-  if @cords_in(strip) > 0 { @watts } else { 0 }
+  is_through =
+    @first.draws_through(strip) or (@second is some(second) and second.draws_through(strip))
+  if is_through { @watts } else { 0 }
 }
 
 // Whether one tripped breaker would cut both of its cords.
-pub fn Feed.doubles_up(self) -> Bool { @second?.supply.circuit == @first.supply.circuit }
-
-fn own_draws(strips: [Strip], circuit: Id) -> Int {
-  strips.sum(strip => if strip.supply.circuit == circuit { strip.own_draw } else { 0 })
-}
-
-fn fed_load(feeds: Map<Id, Feed>, circuit: Id) -> Int {
-  feeds.values().sum(feed => feed.watts_on_circuit(circuit))
-}
+pub fn Feed.doubles_up(self) -> Bool { @second?.circuit == @first.circuit }
 
 pub fn strip_load(feeds: Map<Id, Feed>, strip: Id) -> Int {
   feeds.values().sum(feed => feed.watts_on_strip(strip))
 }
 
-pub fn outlets_used(feeds: Map<Id, Feed>, strip: Id) -> Int {
-  feeds.values().sum(feed => feed.cords_in(strip))
+fn strips_behind(strips: [Strip], ups: Id) -> Int { strips.count(strip => strip.supply.ups == ups) }
+
+fn outlets_used(strips: [Strip], feeds: Map<Id, Feed>, strip: Id) -> Int {
+  strips_behind(strips, strip) + feeds.values().sum(feed => feed.cords_in(strip))
 }
 
 // `strips` has just those that are plugged in. `feeds` is keyed by the id of the device that's fed.
@@ -51,32 +57,56 @@ pub type Power {
   pub readonly feeds: Map<Id, Feed>,
 }
   claim every circuit in @circuits {
-    own_draws(@strips, circuit.id) + fed_load(@feeds, circuit.id) <= circuit.limit
+    @strips.sum(ups => ups.own_draw_on(circuit.id))
+        + @feeds.values().sum(feed => feed.watts_on_circuit(circuit.id))
+      <= circuit.limit
   }
   claim every strip in @strips { strip_load(@feeds, strip.id) <= strip.supply.rating }
-  claim every strip in @strips { outlets_used(@feeds, strip.id) <= strip.supply.outlets }
+  claim every strip in @strips {
+    outlets_used(@strips, @feeds, strip.id) <= strip.supply.outlets
+  }
   // No load escapes those limits by being on a strip or a circuit that isn't listed.
-  claim every strip in @strips { @circuits.any(circuit => circuit.id == strip.supply.circuit) }
+  claim every strip in @strips { has_source(@circuits, @strips, strip) }
   claim every _, feed in @feeds { @strips.has(feed.first) }
   claim every _, feed in @feeds {
     if feed.second is some(second) { @strips.has(second) }
   }
 
-// Plugs in the strips in the order given, apart from any that its circuit can't carry.
+// A strip is on a circuit, or else isn't a UPS and is behind one of `strips` that's on a circuit.
+fn has_source(circuits: [Circuit], strips: [Strip], strip: Strip) -> Bool {
+  if not circuits.any(circuit => circuit.id == strip.circuit) { return false }
+  ups = strip.supply.ups else return strip.supply.circuit == strip.circuit
+  not strip.supply.has_battery
+    and strips.any(
+      it => it.id == ups and it.supply.has_battery and it.supply.circuit == strip.circuit
+    )
+}
+
+// Plugs in each strip that can be, in the order given, except that those behind a UPS come last.
 pub fn Power.new(take circuits: List<Circuit>, offered: [Strip]) -> Power {
   claim result.circuits == circuits and result.feeds.is_empty()
   claim every strip in result.strips { offered.has(strip) }
 
   var strips = List<Strip>()
-  for strip in offered {
-    load = own_draws(strips, strip.supply.circuit) + strip.own_draw
-    if circuits.any(it => it.id == strip.supply.circuit)
-        and can_carry(circuits, strip.supply.circuit, load) {
-      strips.push(strip)
-    }
+  for strip in offered.sorted_by(it => it.supply.ups is not none) {
+    invariant every it in strips { offered.has(it) and has_source(circuits, strips, it) }
+    invariant every it in strips { strips_behind(strips, it.id) <= it.supply.outlets }
+    invariant every it in circuits { strips.sum(ups => ups.own_draw_on(it.id)) <= it.limit }
+
+    if can_join(circuits, strips, strip) { strips.push(strip) }
   }
 
   Power { circuits, strips: strips.sorted_by(strip => strip.id), feeds: Map() }
+}
+
+fn can_join(circuits: [Circuit], strips: [Strip], strip: Strip) -> Bool {
+  own_draws = strips.sum(ups => ups.own_draw_on(strip.circuit)) + strip.own_draw
+  has_source(circuits, strips, strip)
+    and can_carry(circuits, strip.circuit, own_draws)
+    and strips.all(it => it.id != strip.id)
+    and strips.all(
+      it => it.id != strip.supply.ups or strips_behind(strips, it.id) < it.supply.outlets
+    )
 }
 
 fn can_carry(circuits: [Circuit], circuit: Id, load: Int) -> Bool {
@@ -86,8 +116,11 @@ fn can_carry(circuits: [Circuit], circuit: Id, load: Int) -> Bool {
 pub fn Power.strip(self, id: Id) -> Strip? { @strips.first_where(strip => strip.id == id) }
 
 pub fn Power.circuit_load(self, circuit: Id) -> Int {
-  own_draws(@strips, circuit) + fed_load(@feeds, circuit)
+  @strips.sum(ups => ups.own_draw_on(circuit))
+    + @feeds.values().sum(feed => feed.watts_on_circuit(circuit))
 }
+
+pub fn Power.outlets_used(self, strip: Id) -> Int { outlets_used(@strips, @feeds, strip) }
 
 // Plugs in a device's next cord. Returns false, and changes nothing, if that would break a limit.
 pub fn Power.plug(edit self, device: Id, watts: Watts, strip: Strip) -> Bool {
@@ -104,29 +137,28 @@ pub fn Power.plug(edit self, device: Id, watts: Watts, strip: Strip) -> Bool {
   claim every id: Id { id == device or @feeds.get(id) == (old @feeds).get(id) }
 
   var feed = Feed { watts, first: strip }
-  var added_to_circuit: Int = watts, added_to_strip: Int = watts
-  if @feeds.get(device) is some(before) {
-    if before.second is not none or before.watts != watts { return false }
-    feed = Feed { ..before, second: strip }
-    added_to_circuit -= before.watts_on_circuit(strip.supply.circuit)
-    added_to_strip -= before.watts_on_strip(strip.id)
+  before = @feeds.get(device)
+  if before is some(fed) {
+    if fed.second is not none or fed.watts != watts { return false }
+    feed = Feed { ..fed, second: strip }
   }
 
-  if not @can_take(strip, added_to_strip, added_to_circuit) { return false }
+  if not @can_take(strip, watts, before) { return false }
   @feeds[device] = feed
   true
 }
 
-fn Power.can_take(self, strip: Strip, added_to_strip: Int, added_to_circuit: Int) -> Bool {
-  on_circuit = @circuit_load(strip.supply.circuit) + added_to_circuit
-  on_strip = strip_load(@feeds, strip.id) + added_to_strip
-  cords = outlets_used(@feeds, strip.id) + 1
-
+// A second cord adds nothing wherever the first, which is in `before`, is counted already.
+fn Power.can_take(self, strip: Strip, watts: Watts, before: Feed?) -> Bool {
+  added = watts - (before?.watts_on_circuit(strip.circuit) else 0)
   @strips.has(strip)
-    and can_carry(@circuits, strip.supply.circuit, on_circuit)
-    and @strips.all(
-      it => it.id != strip.id or (on_strip <= it.supply.rating and cords <= it.supply.outlets)
-    )
+    and can_carry(@circuits, strip.circuit, @circuit_load(strip.circuit) + added)
+    and @strips.all(it => it.id != strip.id or @outlets_used(it.id) < it.supply.outlets)
+    and @strips.all(it => {
+      not strip.draws_through(it.id)
+        or strip_load(@feeds, it.id) + watts - (before?.watts_on_strip(it.id) else 0)
+          <= it.supply.rating
+    })
 }
 
 // How full a circuit is, as a whole percentage that's rounded up.
@@ -139,13 +171,13 @@ pub fn Power.percent_used(self, circuit: Circuit) -> Int {
 // cords, and the rest on their first.
 spec fn real_draw(feed: Feed, circuit: Id, on_second: [Feed]) -> Int {
   strip = if on_second.has(feed) { feed.second else feed.first } else { feed.first }
-  if strip.supply.circuit == circuit { feed.watts } else { 0 }
+  if strip.circuit == circuit { feed.watts } else { 0 }
 }
 
 // Whichever cords fail, the load that moves to the others trips no breaker.
 pub proof fn failing_over_trips_nothing(supplied: Power, circuit: Circuit, on_second: [Feed]) {
   require supplied.circuits.has(circuit)
-  claim own_draws(supplied.strips, circuit.id)
+  claim supplied.strips.sum(ups => ups.own_draw_on(circuit.id))
       + supplied.feeds.values().sum(feed => real_draw(feed, circuit.id, on_second))
     <= circuit.limit
 }

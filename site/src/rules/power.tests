@@ -1,7 +1,11 @@
-const left = Strip { id: 10, supply: Supply { circuit: 1, outlets: 3, rating: 1000 } }
-const also_left = Strip { id: 11, supply: Supply { circuit: 1, outlets: 3, rating: 100 } }
-const right = Strip { id: 12, supply: Supply { circuit: 2, outlets: 3, rating: 1000 } }
-const unwired = Strip { id: 13, supply: Supply { circuit: 9, outlets: 3, rating: 1000 } }
+fn on_circuit(id: Id, circuit: Id, rating: Watts) -> Strip {
+  Strip { id, circuit, supply: Supply { circuit, outlets: 3, rating } }
+}
+
+const left = on_circuit(10, 1, 1000)
+const also_left = on_circuit(11, 1, 100)
+const right = on_circuit(12, 2, 1000)
+const unwired = on_circuit(13, 9, 1000)
 
 fn basement() -> Power {
   Power(
@@ -37,6 +41,6 @@ test "a device with two cords counts in full on both circuits" {
 test "two cords on one circuit count once, and there's no third" {
   var power = basement()
   expect power.plug(1, 400, left) and power.plug(1, 400, left) and not power.plug(1, 400, left)
-  expect power.circuit_load(1) == 400 and outlets_used(power.feeds, left.id) == 2
+  expect power.circuit_load(1) == 400 and power.outlets_used(left.id) == 2
   expect power.feeds[1].doubles_up()
 }

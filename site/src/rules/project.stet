@@ -118,8 +118,15 @@ pub fn Project.flaw(self) -> Text? {
       return "Only a power strip can stand on the post."
     }
 
-    if device.supply() is some(supply) and @circuit(supply.circuit) is none {
+    supply = device.supply() else continue
+    if supply.circuit is some(circuit) and @circuit(circuit) is none {
       return "{device.name} would have no circuit. Plug it into another one first."
+    }
+
+    ups = supply.ups else continue
+    if supply.has_battery { return "A UPS has to be plugged straight into a circuit." }
+    if @device(ups)?.is_ups() != true {
+      return "{device.name} would have no UPS. Plug it into something else first."
     }
   }
 

@@ -94,13 +94,12 @@ pub fn lacks_battery(supplied: Power, device: Device) -> Bool {
   feed = supplied.feeds.get(device.id) else return false
   device.role is :draws(draw)
     and draw.wants_battery
-    and not feed.strips().any(strip => strip.supply.has_battery)
+    and not feed.strips().any(strip => strip.is_on_battery())
 }
 
 fn imbalance(supplied: Power) -> Int {
-  wired = supplied.circuits.filter(
-    circuit => supplied.strips.any(strip => strip.supply.circuit == circuit.id)
-  )
+  wired =
+    supplied.circuits.filter(circuit => supplied.strips.any(strip => strip.circuit == circuit.id))
   shares = wired.map(circuit => supplied.percent_used(circuit))
   (shares.max() else 0) - (shares.min() else 0)
 }

@@ -1,5 +1,5 @@
 // How a plan is put into words.
-import ./gear { Bundle, Device, Rack }
+import ./gear { Bundle, Device, Rack, Supply }
 import ./layout { Mounted }
 import ./measure { System }
 import ./paperwork { Entry, Purchase }
@@ -65,8 +65,8 @@ pub fn warnings(planned: Plan, saved: Project) -> List<Text> {
 
 pub fn power_warning(planned: Plan, device: Device) -> Text? {
   if not planned.layout.mounted.has(device.id) { return none }
-  if device.is_ups() and planned.power.strip(device.id) is none {
-    return "{device.name} is unplugged, and feeds nothing. Its circuit can't carry its own draw."
+  if device.supply() is some(supply) and planned.power.strip(device.id) is none {
+    return "{device.name} is unplugged, and feeds nothing. {why_unplugged(planned, supply)}"
   }
 
   if device.cords() == 0 { return none }
@@ -79,4 +79,14 @@ pub fn power_warning(planned: Plan, device: Device) -> Text? {
 
   if score.lacks_battery(planned.power, device) { return "{device.name} isn't on a UPS." }
   if feed.doubles_up() { "Both cords of {device.name} are on one circuit." } else { none }
+}
+
+fn why_unplugged(planned: Plan, supply: Supply) -> Str {
+  ups = supply.ups else return "Its circuit can't carry its own draw."
+  if not planned.layout.mounted.has(ups) { return "Its UPS isn't in the rack." }
+  if planned.power.strip(ups) is none {
+    "Its UPS has no power."
+  } else {
+    "Its UPS is out of outlets."
+  }
 }

@@ -1,4 +1,4 @@
-import ./fixtures { at, box, circuit, drawing, placed, small, strip }
+import ./fixtures { at, box, chained, circuit, drawing, placed, small, stacked, strip, ups }
 import ./project { Project }
 
 fn warned(saved: Project) -> List<Text> { warnings(Plan.of(saved), saved) }
@@ -30,4 +30,18 @@ test "a hot device at the rear doesn't sit on a shallow one at the front" {
   expect warned(placed([at(lower, 1), at(upper, 2)]))
     == ["Box 2 sits right on Box 1, and both run hot."]
   expect warned(placed([at(lower, 1), at(upper, 2, face: :rear)])) == []
+}
+
+test "a strip whose UPS is left out, or has no power, says which" {
+  var saved = stacked([chained(1, 2), ups(2, 1, 1000)], 44)
+  expect warned(saved) == [
+    "Box 1 is unplugged, and feeds nothing. Its UPS has no power.",
+    "UPS 2 is unplugged, and feeds nothing. Its circuit can't carry its own draw.",
+  ]
+
+  saved.devices[1].depth = 801
+  expect warned(saved) == [
+    "UPS 2 is deeper than the rack.",
+    "Box 1 is unplugged, and feeds nothing. Its UPS isn't in the rack.",
+  ]
 }

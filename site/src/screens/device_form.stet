@@ -41,12 +41,18 @@ pub view DeviceForm(start: Device, is_new: Bool, on.close) {
     store.saved.circuits.first()?.id
   }
 
+  var ups: Id? = start.supply()?.ups
   var outlets: Count? = start.supply()?.outlets else 8
   var rating: Watts? = start.supply()?.rating else 1800
   var has_battery = start.supply()?.has_battery else false
   var own_draw: Watts? = start.supply()?.own_draw
   var wants_battery = start.role is :draws(draw) and draw.wants_battery
   var problem: Text? = none
+
+  // A UPS is offered no other. One that's chosen already stays, so that Save can say what's wrong.
+  live ups_choices = store.saved.devices.filter(it => {
+    it.is_ups() and (is_new or it.id != start.id) and (not @has_battery or it.id == @ups)
+  })
 
   // A new UPS with no heat would seem to draw nothing, whichever preset it started from.
   fn suggest_heat() {
@@ -58,8 +64,10 @@ pub view DeviceForm(start: Device, is_new: Bool, on.close) {
       :passive => :passive
       :one_cord => :draws(Draw { watts: try @watts, wants_battery: @wants_battery })
       :two_cords => :draws(Draw { watts: try @watts, cords: 2, wants_battery: @wants_battery })
+      :supplies if @circuit is none and @ups is none => none
       :supplies => :supplies(Supply {
-        circuit: try @circuit,
+        circuit: @circuit,
+        ups: @ups,
         outlets: try @outlets,
         rating: try @rating,
         has_battery: @has_battery,
@@ -143,7 +151,11 @@ pub view DeviceForm(start: Device, is_new: Bool, on.close) {
       </label>
     </div>
     if @powering == :supplies {
-      <SupplyFields circuit={edit @circuit} outlets={edit @outlets} rating={edit @rating}/>
+      <div class="fields">
+        <SourceField circuit={edit @circuit} ups={edit @ups} choices={@ups_choices}/>
+        <label>"Outlets" <input inputmode="numeric" required value={edit @outlets}/></label>
+        <label>"Rated for (W)" <input inputmode="numeric" required value={edit @rating}/></label>
+      </div>
       <label>
         <input type="checkbox" checked={edit @has_battery} on.change={suggest_heat()}/>"It's a UPS"
       </label>
@@ -179,16 +191,27 @@ view MountingFields(edit mounting: Mounting, edit ports: Panel, edit slides: Boo
   <label><input type="checkbox" checked={edit @slides}/>"It slides out on rails"</label>
 }
 
-view SupplyFields(edit circuit: Id?, edit outlets: Count?, edit rating: Watts?) {
-  <div class="fields">
-    <label>
-      "Circuit"
-      <select required value={edit @circuit}>
-        if store.saved.circuits.is_empty() { <option value="">"Add one under Power"</option> }
+view SourceField(edit circuit: Id?, edit ups: Id?, choices: List<Device>) {
+  // A circuit and a device may have the same id, so a UPS's option is marked.
+  live chosen: Text = @ups.map(id => "ups {id}") else @circuit.map(id => "{id}") else ""
+
+  fn choose(option: Str) {
+    @circuit = option.to_int()
+    @ups = option.strip_prefix("ups ")?.to_int()
+  }
+
+  <label>
+    "Plugged into"
+    <select required value={@chosen} on.change={choose(value)}>
+      if store.saved.circuits.is_empty() { <option value="">"Add a circuit under Power"</option> }
+      <optgroup label="Circuits">
         for it in store.saved.circuits { <option value="{it.id}">{it.name}</option> }
-      </select>
-    </label>
-    <label>"Outlets" <input inputmode="numeric" required value={edit @outlets}/></label>
-    <label>"Rated for (W)" <input inputmode="numeric" required value={edit @rating}/></label>
-  </div>
+      </optgroup>
+      if not choices.is_empty() {
+        <optgroup label="UPSes">
+          for it in choices { <option value="ups {it.id}">{it.name}</option> }
+        </optgroup>
+      }
+    </select>
+  </label>
 }

@@ -80,7 +80,7 @@ view Plugs(device: Device) {
       <select value={strip.id} on.change={store.change(:replug(device.id, cord, value))}>
         for choice in store.planned.power.strips key choice.id {
           <option value="{choice.id}">
-            "{store.saved.device(choice.id)?.name else ""} ({store.saved.circuit(choice.supply.circuit)?.name else ""})"
+            "{store.saved.device(choice.id)?.name else ""} ({store.saved.circuit(choice.circuit)?.name else ""})"
           </option>
         }
       </select>
@@ -98,7 +98,7 @@ view CableRow(entry: Entry, device: Device) {
   <div
     class="cable-row"
     class.to-buy={entry.owned is none}
-    style.border-color={colors.of_cable(entry, store.saved.circuits)}
+    style.border-color={colors.of_cable(entry, store.planned.power)}
   >
     <strong>"{entry.code} to {far_end.item.device.name}"</strong>
     <span>{wording.cable(entry, store.system)}</span>

@@ -83,7 +83,7 @@ view Labels() {
 }
 
 view Flag(entry: Entry, near: Mounted, far: Mounted) {
-  <div class="flag" style.border-top-color={colors.of_cable(entry, store.saved.circuits)}>
+  <div class="flag" style.border-top-color={colors.of_cable(entry, store.planned.power)}>
     <strong><span class="code">{entry.code}</span>" {near.device.name}"</strong>
     <span class="here">{wording.position(near)}</span>
     <span class="there">"to {far.device.name}, {wording.position(far)}"</span>

@@ -1,5 +1,5 @@
 import icons { Icon }
-import ../rules/gear { Circuit, Device, Supply }
+import ../rules/gear { Circuit, Device }
 import ../rules/power
 import ../rules/presets { Preset }
 import ../rules/wording
@@ -48,21 +48,28 @@ view CircuitCard(circuit: Circuit) {
       <p class="muted">"No strip is plugged into this circuit."</p>
     }
     for strip in @strips {
-      if strip.supply() is some(supply) { <StripLine strip={strip} supply={supply}/> }
+      <StripLine strip={strip}/>
+      for chained in store.saved.devices {
+        if chained.supply()?.ups == strip.id { <StripLine strip={chained}/> }
+      }
     }
   </section>
 }
 
-view StripLine(strip: Device, supply: Supply) {
+view StripLine(strip: Device) {
+  supply = strip.supply() else return
   feeds = store.planned.power.feeds
   cords = store.entries.filter(entry => entry.need.kind == :power and entry.touches(strip.id))
 
-  <div class="line strip">
+  <div class="line strip" class.chained={supply.ups is not none}>
     <div>
       <strong>{strip.name}</strong>
+      if supply.ups is some(id) and store.saved.device(id) is some(ups) {
+        <span class="muted">" on {ups.name}"</span>
+      }
       <p class="usage muted">
         if store.planned.power.strip(strip.id) is not none {
-          "{cords.size} of {supply.outlets.with_noun("outlet", "outlets")} · "
+          "{store.planned.power.outlets_used(strip.id)} of {supply.outlets.with_noun("outlet", "outlets")} · "
           "{power.strip_load(feeds, strip.id).with_commas()} of {supply.rating.with_commas()} W"
         } else if store.planned.layout.mounted.has(strip.id) {
           "It's unplugged, so it feeds nothing."

@@ -1,6 +1,7 @@
 import test_tabs { css }
 import ../browsing { open_with }
-import ../rules/fixtures { small }
+import ../rules/fixtures { chained, circuit, drawing, small, stacked, ups }
+import ../rules/gear { Bundle }
 
 test "each circuit's bar is as full as the circuit, and has the color of its cords" with test_tabs {
   var saved = small()
@@ -13,4 +14,13 @@ test "each circuit's bar is as full as the circuit, and has the color of its cor
   bars = meters.map(meter => tab.attribute(css("{meter} .track"), "style"))
   cords = [1, 2, 3].map(n => tab.attribute(css("#view-rear [data-cable='cable-P{n}']"), "style"))
   expect bars[0] != bars[1] and cords == [bars[0], bars[1], bars[1]]
+}
+
+test "a cord in a strip that's behind a UPS has the color of that UPS's circuit" with test_tabs {
+  var saved = stacked([ups(1, 2, 1000, outlets: 1), chained(2, 1), drawing(3, 60)], 1000)
+  saved.circuits.push(circuit(2, 500))
+  saved.cables.push(Bundle { id: 1, kind: :power, length: 3000 })
+  tab = open_with(saved)
+  expect tab.attribute(css("#view-rear [data-cable='cable-P1']"), "style")
+    == tab.attribute(css(".circuit:nth-of-type(2) .track"), "style")
 }

@@ -1,6 +1,7 @@
 import test_tabs { BrowserTab, css }
-import ../browsing { choose, open_with, piece }
-import ../rules/fixtures { small }
+import ../browsing { choose, go_to, open_with, piece }
+import ../rules/fixtures { at, box, placed, small }
+import ../rules/gear { Bundle, Device, Link }
 import ../rules/project { Project }
 
 with test_tabs
@@ -68,4 +69,29 @@ test "a name that would print just like another device's is refused" {
   tab.type("Name", each("B\u{fc}ro  1", "Bu\u{308}ro 1"))
   tab.click("Save")
   expect tab.texts(css("dialog .alert")).any(it => it.starts_with("Two devices would be called"))
+}
+
+test "a cable's slack is how far the rails travel, or else the device's depth" {
+  server = Device { ..box(1, depth: 400), name: "Server", slides: true }
+  tab = open_with(Project {
+    ..placed([at(server, 1), at(box(2, depth: 400), 3)]),
+    links: [Link { id: 1, from: 1, to: 2, kind: :ethernet }],
+    cables: [Bundle { id: 1, kind: :ethernet, length: 1200 }],
+  })
+
+  for (travel, needed, slack, to_buy) in [
+    ("70", "1.39 m", "70 cm", "1 × 1.5 m Ethernet cable"),
+    ("", "1.09 m", "40 cm", ""),
+    ("20", "0.89 m", "20 cm", ""),
+  ] {
+    go_to(tab, "Layout")
+    choose(tab, 1)
+    tab.click("Edit Server")
+    tab.type("Rail travel (cm)", travel)
+    tab.click("Save")
+    expect tab.texts(css(".cable-row small"))
+      == ["Needs {needed}: 45 cm across, 8.9 cm vertical, {slack} to slide out, 15 cm spare"]
+    go_to(tab, "Labels and shopping")
+    expect tab.texts(css(".purchases strong")).join(", ") == to_buy
+  }
 }

@@ -94,6 +94,8 @@ pub data Device is Json {
   heat: Watts = 0,
   mounting: Mounting = :front,
   slides: Bool = false,
+  // How far it comes out, if it slides. Left empty, that's its depth.
+  travel: Depth? = none,
   // Where its data ports and outlets are. Its own power cords always go in at the back.
   ports: Panel = :back,
   role: Role = :passive,

@@ -65,7 +65,7 @@ pub fn between(rack: Rack, from: End, to: End) -> Route {
 }
 
 spec fn can_slide(end: End, pulled: Int) -> Bool {
-  pulled == 0 or (end.item.device.slides and 0 <= pulled <= end.item.device.depth)
+  pulled == 0 or (end.item.device.slides and 0 <= pulled <= (end.item.device.travel else end.item.device.depth))
 }
 
 // Where a plug is once its device has been pulled out, worked out without `setback`.

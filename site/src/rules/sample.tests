@@ -33,6 +33,7 @@ type Step =
   | nudge(Pick, Bool)
   | bolt(Pick)
   | resize(Pick, Small, Small)
+  | travel(Pick, Small)
   | draw(Pick, Small, Cords)
   | replug(Pick, Cords, Pick)
   | weaken_strip(Pick, Small, Small)
@@ -48,6 +49,8 @@ fn change_for(saved: Project, step: Step) -> Change {
     :bolt(id) => :bolt(id, true)
     :resize(id, height, depth) =>
       :put_device(Device { ..saved.devices[id], height: 1 + height % 5, depth: depth * 45 })
+    :travel(id, tenths) =>
+      :put_device(Device { ..saved.devices[id], slides: true, travel: tenths * 100 })
     :draw(id, watts, cords) =>
       :put_device(Device { ..saved.devices[id], role: draws(watts * 50, cords: cords) })
     :replug(id, cord, strip) => :replug(id, cord - 1, strip)

@@ -4,6 +4,9 @@ import widgets/dialog
 import ../rules/measure { Quantity }
 import ../store
 
+// The browser won't send a form that has a field with this pattern, and shows that field's title.
+const matches_nothing = "(?!)"
+
 // A length or a weight, which is typed in the person's units. `value` is in millimeters or grams,
 // and is none while the text isn't a number from `least` to `most`. A field that's left alone keeps
 // its exact value, though it shows a rounded one.
@@ -18,6 +21,8 @@ pub view MeasureField(
   // What's typed is in this unit, so it stays even if another tab switches to others.
   var unit = measure.unit_for(store.system, quantity)
   var typed: F64? = @value.map(base => @unit.number(base))?.to_float()
+  live is_out_of_range = @typed is not none and @value is none
+  live range = "{@unit.number(least, rounds_up: true)} to {@unit.number(most)}"
 
   fn convert() -> Int? {
     base = try @unit.to_base(try @typed)
@@ -31,13 +36,8 @@ pub view MeasureField(
       required
       value={edit @typed}
       on.input={@value = convert()}
-      form-problem={
-        if @typed is not none and @value is none {
-          "Enter a number from {@unit.number(least, rounds_up: true)} to {@unit.number(most)}."
-        } else {
-          ""
-        }
-      }
+      pattern={if @is_out_of_range { matches_nothing } else { none }}
+      title={if @is_out_of_range { "Enter a number from {@range}." } else { none }}
     />
     if not hint.is_empty() { <small>{hint}</small> }
   </label>

@@ -69,4 +69,11 @@ test "an older rack opens as it was, but for the server that overloaded its circ
   go_to(tab, "Power")
   expect [1, 2].map(n => tab.texts(css(".card:nth-child({n}) strong")))
     == [["Wall", "UPS"], ["Lamp", "PDU"]]
+
+  go_to(tab, "Devices")
+  for (device, field) in [("UPS", "Own draw (W)"), ("Server", "Rail travel (cm)")] {
+    tab.click("Edit {device}")
+    expect tab.value(field) == ""
+    tab.click("Cancel")
+  }
 }

@@ -30,9 +30,8 @@ pub fn End.setback(self, rack: Rack) -> Int {
   }
 }
 
-// A device on sliding rails comes out by its own depth.
 fn End.travel(self) -> Int {
-  if @item.device.slides { @item.device.depth } else { 0 }
+  if @item.device.slides { @item.device.travel else @item.device.depth } else { 0 }
 }
 
 // An upright strip is at the side already, but its outlets run half its length from its middle.

@@ -32,6 +32,7 @@ pub view DeviceForm(start: Device, is_new: Bool, on.close) {
   var mounting = start.mounting
   var ports = start.ports
   var slides = start.slides
+  var travel: Int? = start.travel
   var powering = powering_of(start.role)
   var watts: Watts? = start.watts()
   var heat: Watts? = if start.heat == start.watts() { none } else { start.heat }
@@ -86,6 +87,7 @@ pub view DeviceForm(start: Device, is_new: Bool, on.close) {
       weight: try @weight,
       mounting: @mounting,
       slides: @slides,
+      travel: @travel,
       ports: @ports,
       role: try role(),
     }
@@ -131,6 +133,15 @@ pub view DeviceForm(start: Device, is_new: Bool, on.close) {
       />
     </div>
     <MountingFields mounting={edit @mounting} ports={edit @ports} slides={edit @slides}/>
+    if @slides {
+      <MeasureField
+        label="Rail travel"
+        quantity={:size}
+        value={edit @travel}
+        most={gear.most_depth}
+        if_empty="Same as its depth"
+      />
+    }
     <div class="fields">
       <label>
         "Power supply"

@@ -1,5 +1,5 @@
 import test_tabs { BrowserTab, css }
-import ../browsing { choose, go_to, open_with, piece }
+import ../browsing { choose, go_to, open_with, piece, saved_in }
 import ../rules/fixtures { at, box, placed, small }
 import ../rules/gear { Bundle, Device, Link }
 import ../rules/project { Project }
@@ -35,6 +35,9 @@ test "a bad entry keeps the form open, and Cancel changes nothing" {
     ("Height (U)", "0"),
     ("Depth (cm)", "deep"),
     ("Depth (cm)", "201"),
+    ("Rail travel (cm)", "0"),
+    ("Rail travel (cm)", "201"),
+    ("Rail travel (cm)", "far"),
     ("Weight (kg)", "-1"),
     ("Peak draw (W)", ""),
     ("Heat (W)", "warm"),
@@ -94,4 +97,19 @@ test "a cable's slack is how far the rails travel, or else the device's depth" {
     go_to(tab, "Labels and shopping")
     expect tab.texts(css(".purchases strong")).join(", ") == to_buy
   }
+}
+
+test "a travel is typed in the person's units, and adds nothing to a device that's fixed" {
+  tab = editing_server(Project { ..small(), system: :imperial })
+  tab.type("Rail travel (in)", "30")
+  tab.click("Save")
+  expect saved_in(tab).devices[0].travel == 762
+  expect tab.texts(css(".cable-row small"))[0].contains("30 in to slide out")
+
+  tab.click("Edit Server")
+  expect tab.value("Rail travel (in)") == "30"
+  tab.click("It slides out on rails")
+  expect not tab.is_visible("Rail travel (in)")
+  tab.click("Save")
+  expect not tab.texts(css(".cable-row small"))[0].contains("to slide out")
 }

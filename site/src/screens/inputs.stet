@@ -9,7 +9,8 @@ const matches_nothing = "(?!)"
 
 // A length or a weight, which is typed in the person's units. `value` is in millimeters or grams,
 // and is none while the text isn't a number from `least` to `most`. A field that's left alone keeps
-// its exact value, though it shows a rounded one.
+// its exact value, though it shows a rounded one. It may be left empty if `if_empty` says what that
+// means.
 pub view MeasureField(
   label: Str,
   quantity: Quantity,
@@ -17,6 +18,7 @@ pub view MeasureField(
   least: Int = 1,
   most: Int,
   hint: Str = "",
+  if_empty: Str? = none,
 ) {
   // What's typed is in this unit, so it stays even if another tab switches to others.
   var unit = measure.unit_for(store.system, quantity)
@@ -33,7 +35,8 @@ pub view MeasureField(
     "{label} ({@unit.symbol()})"
     <input
       inputmode="decimal"
-      required
+      required={if_empty is none}
+      placeholder={if_empty}
       value={edit @typed}
       on.input={@value = convert()}
       pattern={if @is_out_of_range { matches_nothing } else { none }}

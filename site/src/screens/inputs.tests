@@ -8,6 +8,7 @@ test "every length and weight that's out of range stops its form, and gives the 
   set_time_limit(120s)
   (screen, button, field, range) = each(
     ("Devices", "Edit Server", "Depth (cm)", "0.1 to 200"),
+    ("Devices", "Edit Server", "Rail travel (cm)", "0.1 to 200"),
     ("Devices", "Edit Server", "Weight (kg)", "0 to 500"),
     (
       "Devices",

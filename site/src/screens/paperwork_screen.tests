@@ -1,6 +1,7 @@
 import test_tabs { css }
-import ../browsing { cells, go_to, open_with }
-import ../rules/fixtures { small }
+import ../browsing { cells, choose, go_to, open_with }
+import ../rules/fixtures { at, circuit, drawing, placed, small, strip }
+import ../rules/gear { Bundle, Device }
 import ../rules/project { Project }
 
 with test_tabs
@@ -31,4 +32,25 @@ test "an empty shopping list doesn't hide a device that has no power" {
   go_to(tab, "Labels and shopping")
   expect tab.is_disabled("Copy the list") and tab.is_visible("There are no cables to label yet.")
   expect tab.has_text(css(".alert.warning"), "Server has no power.")
+}
+
+fn beside_the_post() -> Project {
+  upright = Device { ..strip(1, 1), height: 8, depth: 50, mounting: :post }
+  server = Device { ..drawing(2, 300), height: 2, depth: 700 }
+  Project {
+    ..placed([at(upright, 1, face: :post), at(server, 4)], circuits: [circuit(1, 1000)]),
+    cables: [Bundle { id: 1, kind: :power, length: 700 }],
+  }
+}
+
+test "a cord to an upright strip crosses the whole rack" {
+  tab = open_with(beside_the_post())
+  go_to(tab, "Labels and shopping")
+  expect tab.texts(css(".purchases strong")) == ["1 × 1 m power cord"]
+  expect tab.texts(css("hgroup p")).any(it => it.contains("down whichever side is shorter"))
+
+  go_to(tab, "Layout")
+  choose(tab, 2)
+  expect tab.texts(css(".cable-row small"))
+    == ["Needs 0.88 m: 45 cm across, 17.8 cm along the strip, 10 cm front to back, 15 cm spare"]
 }

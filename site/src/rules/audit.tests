@@ -159,10 +159,10 @@ fn microns_needed(saved: Project, from: Id, to: Id, is_cord: Bool) -> Int {
     and [a, b].all(end => end.face != :post and not end.is_on_back and not end.device.slides)
   for end in [a, b] {
     if end.device.slides { total += (end.device.travel else end.device.depth) * 1000 }
-    if not is_direct {
-      total += if end.face == :post { end.device.height * 22_225 } else { 225_000 }
-    }
+    if end.face == :post { total += end.device.height * 22_225 }
   }
+
+  if not is_direct and [a, b].any(end => end.face != :post) { total += 450_000 }
 
   total
 }

@@ -119,3 +119,28 @@ pub proof fn only_neighbors_skip_the_sides(rack: Rack, from: End, to: End) {
   claim are_side_by_side(from, to)
     or between(rack, from, to).across * 1000 >= microns_to_side(from) + microns_to_side(to)
 }
+
+// Where a socket really is: `aside` millimeters from the post's side of the rack, `up` microns
+// above the floor, and `pulled` millimeters out on its rails.
+pub data Socket { end: End, aside: Int, up: Int, pulled: Int }
+
+// A port may be anywhere across its panel, and an outlet anywhere along an upright strip.
+spec fn is_possible(socket: Socket) -> Bool {
+  item = socket.end.item
+  (bottom, top) = ((item.spot.unit - 1) * 44_450, (item.spot.unit - 1 + item.device.height) * 44_450)
+  can_slide(socket.end, socket.pulled) and if item.spot.face == :post {
+    socket.aside == 0 and bottom <= socket.up <= top
+  } else {
+    0 <= socket.aside <= 450 and 2 * socket.up == bottom + top
+  }
+}
+
+// Wherever its sockets are, a cable that's run down the better side has all its spare left over.
+pub proof fn reaches_every_socket(rack: Rack, a: Socket, b: Socket) {
+  require is_possible(a) and is_possible(b) and not are_side_by_side(a.end, b.end)
+
+  spec sideways = min(a.aside + b.aside, (450 - a.aside) + (450 - b.aside))
+  spec apart = plug_position(rack, a.end, a.pulled) - plug_position(rack, b.end, b.pulled)
+  claim between(rack, a.end, b.end).length() * 1000
+    >= (sideways + max(apart, -apart) + rack.spare) * 1000 + max(a.up - b.up, b.up - a.up)
+}

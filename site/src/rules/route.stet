@@ -1,21 +1,31 @@
 // The path that a cable takes, and how long it has to be.
 //
-// A cable leaves the middle of a panel, runs across to the side of the rack, up or down and forward
-// or back along that side, and across again to the other panel.
+// A cable leaves its port, runs across to a side of the rack, up or down and forward or back along
+// that side, and across again to the other port.
 import ./gear { Panel, Rack }
 import ./layout { Mounted }
 
-// Half of the opening between the rails of a 19-inch rack.
-const half_width = 225
+// The opening between the rails of a 19-inch rack. It's enough for any two ports by the better
+// side, and for any one port and the post.
+const width = 450
 
 // A rack unit is 44.45 mm high.
 const half_unit_in_microns = 22_225
 
 pub data End { item: Mounted, panel: Panel }
 
-pub data Route { across: Int, vertical: Int, lengthwise: Int, slide: Int, spare: Int }
+pub data Route {
+  across: Int,
+  along_strip: Int = 0,
+  vertical: Int,
+  lengthwise: Int,
+  slide: Int,
+  spare: Int,
+}
 
-pub fn Route.length(self) -> Int { @across + @vertical + @lengthwise + @slide + @spare }
+pub fn Route.length(self) -> Int {
+  @across + @along_strip + @vertical + @lengthwise + @slide + @spare
+}
 
 // How far the middle of a device is above the bottom of the rack, in halves of a unit.
 pub fn middle(item: Mounted) -> Int { 2 * (item.spot.unit - 1) + item.device.height }
@@ -34,9 +44,9 @@ fn End.travel(self) -> Int {
   if @item.device.slides { @item.device.travel else @item.device.depth } else { 0 }
 }
 
-// An upright strip is at the side already, but its outlets run half its length from its middle.
-fn End.reach(self) -> Int {
-  if @item.spot.face == :post { millimeters(@item.device.height) } else { half_width }
+// An upright strip's outlets run half its length from its middle.
+fn End.along_strip(self) -> Int {
+  if @item.spot.face == :post { millimeters(@item.device.height) } else { 0 }
 }
 
 fn millimeters(half_units: Int) -> Int { (half_units * half_unit_in_microns).ceil_div(1000) }
@@ -54,8 +64,10 @@ pub fn is_direct(from: End, to: End) -> Bool {
 }
 
 pub fn between(rack: Rack, from: End, to: End) -> Route {
+  stays_on_post = from.item.spot.face == :post and to.item.spot.face == :post
   Route {
-    across: if is_direct(from, to) { 0 } else { from.reach() + to.reach() },
+    across: if stays_on_post or is_direct(from, to) { 0 } else { width },
+    along_strip: from.along_strip() + to.along_strip(),
     vertical: millimeters((middle(from.item) - middle(to.item)).abs()),
     lengthwise: (from.setback(rack) - to.setback(rack)).abs(),
     slide: from.travel() + to.travel(),
@@ -64,7 +76,9 @@ pub fn between(rack: Rack, from: End, to: End) -> Route {
 }
 
 spec fn can_slide(end: End, pulled: Int) -> Bool {
-  pulled == 0 or (end.item.device.slides and 0 <= pulled <= (end.item.device.travel else end.item.device.depth))
+  pulled == 0
+    or (end.item.device.slides
+      and 0 <= pulled <= (end.item.device.travel else end.item.device.depth))
 }
 
 // Where a plug is once its device has been pulled out, worked out without `setback`.
@@ -84,7 +98,8 @@ pub proof fn sliding_pulls_no_plug(rack: Rack, from: End, to: End, from_out: Int
 
   spec path = between(rack, from, to)
   spec apart = plug_position(rack, from, from_out) - plug_position(rack, to, to_out)
-  claim path.length() >= path.across + path.vertical + max(apart, -apart) + rack.spare
+  claim path.length()
+    >= path.across + path.along_strip + path.vertical + max(apart, -apart) + rack.spare
 }
 
 // The rest of the path, against the real sizes of a rack: 44.45 mm a unit, and 450 mm wide inside.
@@ -92,7 +107,8 @@ pub proof fn covers_the_rise_and_the_width(rack: Rack, from: End, to: End) {
   spec path = between(rack, from, to)
   spec rise = (from.item.spot.unit + from.item.top()) - (to.item.spot.unit + to.item.top())
   claim path.vertical * 200 >= max(rise, -rise) * 4445
-  claim if from.item.spot.face != :post and to.item.spot.face != :post and not is_direct(from, to) {
+  claim if (from.item.spot.face != :post or to.item.spot.face != :post)
+      and not is_direct(from, to) {
     path.across == 450
   }
 }
@@ -116,8 +132,9 @@ spec fn microns_to_side(end: End) -> Int {
 
 // Unlike the claims above, this doesn't take `is_direct` on trust, or leave out upright strips.
 pub proof fn only_neighbors_skip_the_sides(rack: Rack, from: End, to: End) {
+  spec path = between(rack, from, to)
   claim are_side_by_side(from, to)
-    or between(rack, from, to).across * 1000 >= microns_to_side(from) + microns_to_side(to)
+    or (path.across + path.along_strip) * 1000 >= microns_to_side(from) + microns_to_side(to)
 }
 
 // Where a socket really is: `aside` millimeters from the post's side of the rack, `up` microns
@@ -127,12 +144,14 @@ pub data Socket { end: End, aside: Int, up: Int, pulled: Int }
 // A port may be anywhere across its panel, and an outlet anywhere along an upright strip.
 spec fn is_possible(socket: Socket) -> Bool {
   item = socket.end.item
-  (bottom, top) = ((item.spot.unit - 1) * 44_450, (item.spot.unit - 1 + item.device.height) * 44_450)
-  can_slide(socket.end, socket.pulled) and if item.spot.face == :post {
-    socket.aside == 0 and bottom <= socket.up <= top
-  } else {
-    0 <= socket.aside <= 450 and 2 * socket.up == bottom + top
-  }
+  (bottom, top) =
+    ((item.spot.unit - 1) * 44_450, (item.spot.unit - 1 + item.device.height) * 44_450)
+  can_slide(socket.end, socket.pulled)
+    and if item.spot.face == :post {
+      socket.aside == 0 and bottom <= socket.up <= top
+    } else {
+      0 <= socket.aside <= 450 and 2 * socket.up == bottom + top
+    }
 }
 
 // Wherever its sockets are, a cable that's run down the better side has all its spare left over.

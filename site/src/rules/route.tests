@@ -32,7 +32,14 @@ test "only fixed neighbors with their ports side by side are joined directly" {
 test "a cord reaches any outlet of an upright strip" {
   strip = at(Device { ..box(2, height: 20, depth: 50), mounting: :post }, 1, face: :post)
   path = between(Rack { units: 24 }, back(at(box(1, height: 2), 10)), face(strip))
-  expect path == Route { across: 225 + 445, vertical: 0, lengthwise: 200, slide: 0, spare: 150 }
+  expect path
+    == Route { across: 450, along_strip: 445, vertical: 0, lengthwise: 200, slide: 0, spare: 150 }
+}
+
+test "a cable between two upright strips doesn't cross the rack" {
+  upright = Device { ..box(1, height: 4, depth: 50), mounting: :post }
+  path = between(Rack {}, face(at(upright, 1, face: :post)), face(at(upright, 5, face: :post)))
+  expect path.across == 0 and path.length() == 89 + 89 + 178 + 150
 }
 
 test "a route is the same both ways" (rack: Rack, from: End, to: End) {

@@ -32,8 +32,8 @@ pub fn cable(entry: Entry, system: System) -> Text {
 pub fn path(entry: Entry, rack: Rack, system: System) -> Text {
   taken = route.between(rack, entry.need.from, entry.need.to)
   legs = [
-    (taken.across, "across"), (taken.vertical, "vertical"), (taken.lengthwise, "front to back"),
-    (taken.slide, "to slide out"), (taken.spare, "spare"),
+    (taken.across, "across"), (taken.along_strip, "along the strip"), (taken.vertical, "vertical"),
+    (taken.lengthwise, "front to back"), (taken.slide, "to slide out"), (taken.spare, "spare"),
   ]
   parts = legs.filter(leg => leg.0 > 0).map(leg => "{system.show(:size, leg.0)} {leg.1}")
   "Needs {system.show(:cable, entry.needed, rounds_up: true)}: {parts.join(", ")}"

@@ -63,7 +63,8 @@ view Labels() {
       <hgroup>
         <h2>"Cable labels"</h2>
         <p>
-          "Cut each pair apart, and put one on each end. It says where that end plugs in, and where the other goes."
+          "Cut each pair apart, and put one on each end. It says where that end plugs in, and where the other goes. "
+          "Run each cable down whichever side is shorter."
         </p>
       </hgroup>
     </header>

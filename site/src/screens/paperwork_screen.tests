@@ -1,4 +1,4 @@
-import test_tabs { css }
+import test_tabs { BrowserTab, css, open_tab }
 import ../browsing { cells, choose, go_to, open_with }
 import ../rules/fixtures { at, circuit, drawing, placed, small, strip }
 import ../rules/gear { Bundle, Device }
@@ -53,4 +53,40 @@ test "a cord to an upright strip crosses the whole rack" {
   choose(tab, 2)
   expect tab.texts(css(".cable-row small"))
     == ["Needs 0.88 m: 45 cm across, 17.8 cm along the strip, 10 cm front to back, 15 cm spare"]
+}
+
+// The places that the labels give for one device's ends of its data cables or its cords, on its own
+// labels and then on those of the other ends.
+fn labeled(tab: BrowserTab, device: Str, letter: Str) -> List<Text> {
+  go_to(tab, "Labels and shopping")
+  (names, here, there) =
+    (tab.texts(css(".flag strong")), tab.texts(css(".here")), tab.texts(css(".there")))
+  var own = List<Text>(), others = List<Text>()
+  for i, name in names {
+    if not name.starts_with(letter) { continue }
+    if name.ends_with(" {device}") { own.push(here[i]) }
+    if there[i].strip_prefix("to {device}, ") is some(place) { others.push(place) }
+  }
+
+  own + others
+}
+
+test "a label gives the side of the rack that its socket faces" {
+  tab = open_tab("/")
+  expect labeled(tab, "VM host", "P") == List.filled(4, "U9–10, plug at rear")
+  expect labeled(tab, "Router", "D") == List.filled(4, "U4, plug at front")
+  expect labeled(tab, "Router", "P") == List.filled(2, "U4, plug at rear")
+  expect cells(tab, "Devices to mount").contains("U9–10 front | VM host")
+
+  go_to(tab, "Layout")
+  choose(tab, 1)
+  tab.click("To rear")
+  expect labeled(tab, "Router", "D") == List.filled(4, "U4, plug at rear")
+  expect labeled(tab, "Router", "P") == List.filled(2, "U4, plug at front")
+}
+
+test "an upright strip's end is labeled with the post" {
+  tab = open_with(beside_the_post())
+  expect labeled(tab, "Box 1", "P") == List.filled(2, "U1–8 post")
+  expect labeled(tab, "Box 2", "P") == List.filled(2, "U4–5, plug at rear")
 }

@@ -1,7 +1,7 @@
 import test_tabs { BrowserTab, css, open_tab }
 import ../browsing { cells, choose, go_to, open_with }
 import ../rules/fixtures { at, circuit, drawing, placed, small, strip }
-import ../rules/gear { Bundle, Device }
+import ../rules/gear { Bundle, Device, Face, Link, Panel }
 import ../rules/project { Project }
 
 with test_tabs
@@ -89,4 +89,26 @@ test "an upright strip's end is labeled with the post" {
   tab = open_with(beside_the_post())
   expect labeled(tab, "Box 1", "P") == List.filled(2, "U1–8 post")
   expect labeled(tab, "Box 2", "P") == List.filled(2, "U4–5, plug at rear")
+}
+
+test "however a device is mounted, each label names the side that's nearer to its socket" {
+  (face, ports) = (each(Face.front, Face.rear), each(Panel.faceplate, Panel.back))
+  (load, pdu) = (Device { ..drawing(1, 50), ports }, Device { ..strip(2, 1), ports })
+  tab = open_with(Project {
+    ..placed([at(load, 1, face: face), at(pdu, 5, face: face)], circuits: [circuit(1, 1000)]),
+    links: [Link { id: 1, from: 1, to: 2, kind: :usb }],
+  })
+
+  // Each is 60 cm deep in a rack of 80, and these are its panels' distances from the front rails.
+  (faceplate, back) = if face == :front { (0, 60) } else { (80, 20) }
+  outlets = if ports == :back { back } else { faceplate }
+  for (id, letter, unit, setback) in [
+    (1, "D", 1, outlets),
+    (2, "D", 5, outlets),
+    (1, "P", 1, back),
+    (2, "P", 5, outlets),
+  ] {
+    side = if setback < 40 { "front" } else { "rear" }
+    expect labeled(tab, "Box {id}", letter) == List.filled(2, "U{unit}, plug at {side}")
+  }
 }

@@ -34,10 +34,7 @@ pub fn lines(current: Layout, side: Side, entries: [Entry]) -> List<Line> {
   drawn
 }
 
-fn faces(end: End, side: Side) -> Bool {
-  if end.item.spot.face == :post { return side == :rear }
-  (end.item.spot.face == side.face) == (end.panel == :faceplate)
-}
+fn faces(end: End, side: Side) -> Bool { end.facing() == side.face }
 
 // The cables that run along one side of the rack. `outward` is 1 on the right and -1 on the left.
 type Channel { current: read Layout, side: Side, bundle: List<Entry>, outward: F64 }

@@ -2,7 +2,7 @@
 //
 // A cable leaves its port, runs across to a side of the rack, up or down and forward or back along
 // that side, and across again to the other port.
-import ./gear { Panel, Rack }
+import ./gear { Face, Panel, Rack }
 import ./layout { Mounted }
 
 // The opening between the rails of a 19-inch rack. It's enough for any two ports by the better
@@ -37,6 +37,14 @@ pub fn End.setback(self, rack: Rack) -> Int {
     :front => behind_faceplate
     :rear => rack.depth - behind_faceplate
     :post => rack.depth
+  }
+}
+
+// The side of the rack that a socket faces. An upright strip's are reached from the rear.
+pub fn End.facing(self) -> Face {
+  match (@item.spot.face, @panel) {
+    (:front, :faceplate) | (:rear, :back) => :front
+    else => :rear
   }
 }
 

@@ -6,17 +6,20 @@ import ./paperwork { Entry, Purchase }
 import ./plan { Plan }
 import ./plugging
 import ./project { Project }
-import ./route
+import ./route { End }
 import ./score
 
-pub fn position(item: Mounted) -> Text {
-  units = if item.device.height == 1 {
-    "U{item.spot.unit}"
-  } else {
-    "U{item.spot.unit}–{item.top()}"
-  }
+fn units(item: Mounted) -> Text {
+  if item.device.height == 1 { "U{item.spot.unit}" } else { "U{item.spot.unit}–{item.top()}" }
+}
 
-  "{units} {item.spot.face.name}"
+// Where a device is mounted.
+pub fn position(item: Mounted) -> Text { "{units(item)} {item.spot.face.name}" }
+
+// Where one end of a cable is plugged in.
+pub fn socket(end: End) -> Text {
+  if end.item.spot.face == :post { return position(end.item) }
+  "{units(end.item)}, plug at {end.facing().name}"
 }
 
 pub fn bundle(owned: Bundle, system: System) -> Text {

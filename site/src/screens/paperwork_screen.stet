@@ -6,6 +6,7 @@ import widgets/toasts
 import ../drawing/colors
 import ../rules/layout { Mounted }
 import ../rules/paperwork { Entry }
+import ../rules/route { End }
 import ../rules/wording
 import ../store
 import ./summary { Warnings }
@@ -75,19 +76,19 @@ view Labels() {
           <figcaption class.warning={entry.owned is none}>
             {wording.cable(entry, store.system)}
           </figcaption>
-          <Flag entry={entry} near={entry.need.from.item} far={entry.need.to.item}/>
-          <Flag entry={entry} near={entry.need.to.item} far={entry.need.from.item}/>
+          <Flag entry={entry} near={entry.need.from} far={entry.need.to}/>
+          <Flag entry={entry} near={entry.need.to} far={entry.need.from}/>
         </figure>
       }
     </div>
   </section>
 }
 
-view Flag(entry: Entry, near: Mounted, far: Mounted) {
+view Flag(entry: Entry, near: End, far: End) {
   <div class="flag" style.border-top-color={colors.of_cable(entry, store.planned.power)}>
-    <strong><span class="code">{entry.code}</span>" {near.device.name}"</strong>
-    <span class="here">{wording.position(near)}</span>
-    <span class="there">"to {far.device.name}, {wording.position(far)}"</span>
+    <strong><span class="code">{entry.code}</span>" {near.item.device.name}"</strong>
+    <span class="here">{wording.socket(near)}</span>
+    <span class="there">"to {far.item.device.name}, {wording.socket(far)}"</span>
   </div>
 }
 

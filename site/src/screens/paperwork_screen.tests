@@ -20,8 +20,9 @@ test "each end of each cable has a label, and devices are mounted from the floor
   go_to(tab, "Labels and shopping")
   expect tab.texts(css(".flag strong")).join(", ")
     == "D1 Server, D1 Switch, P1 Server, P1 Strip A, P2 Server, P2 Strip B, P3 Switch, P3 Strip B"
-  expect tab.texts(css(".here"))[..2] == ["U3–4 front", "U8 front"]
-  expect tab.texts(css(".there"))[..2] == ["to Switch, U8 front", "to Server, U3–4 front"]
+  expect tab.texts(css(".here"))[..2] == ["U3–4, plug at rear", "U8, plug at front"]
+  expect tab.texts(css(".there"))[..2]
+    == ["to Switch, U8, plug at front", "to Server, U3–4, plug at rear"]
   expect cells(tab, "Devices to mount")
     == "U1 rear | Strip A | 1 kg | U3–4 front | Server | Fit its rails first | 20 kg | "
       + "U8 front | Switch | 3 kg | U8 rear | Strip B | 1 kg"

@@ -7,17 +7,13 @@ A web page that orders the gear in a home server rack, so that heavy things sit 
     stet test           # runs the tests, some of them in Chromium
     stet release        # writes the site to site/dist
 
-## Open questions for the owner
+## Limits
 
-The brief is silent on these. The first four can leave a real circuit overloaded, or a real cable short, with every proof true, so settle them before a release.
-
-1. **Should what a UPS uses itself count against its circuit?** It doesn't, though the circuit's form says to leave room. A UPS that gives off 45 W of heat and feeds 1,000 W passes on a 1,000 W circuit, with no warning. Its heat could be counted as a draw, or it could have a field for that.
-2. **Can a strip be plugged into a UPS?** Each goes straight to a circuit. Someone who chains them gets no check of the UPS's rating against the strip's load. A strip could name another as its source.
-3. **Should a path reach the farthest port?** It ends at the middle of a panel. A port at the far edge needs up to 22.5 cm more at each end, and the spare is 15 cm for the whole cable. Reaching any port would add up to 45 cm to a cable, and lengthen the shopping list.
-4. **Do rails travel farther than their device is deep?** The slack is the device's depth, so a 40 cm server on rails that come out 70 cm is 30 cm short. Each device could have a field for its travel.
-5. **Is there more than one post?** Upright strips share one, so two of 8U don't both fit a 12U rack. A second post would take one for each circuit.
-6. **May an edit to one device cost another its place or its power?** Raising a draw can unplug a smaller device, and growing a device can leave a loose neighbor out, each with a warning. The edited device could give way instead.
-7. **Should cables keep their labels once they're printed?** Any change matches and numbers them afresh. The person could pin a cable, as they bolt a device.
+- **There's one post.** Upright strips share it, so two of 8U don't both fit a 12U rack.
+- **An edit may cost another device its place or its power,** with a warning. Raising a draw can unplug a smaller device, and growing a device can leave a loose neighbor out.
+- **Cables are matched and numbered afresh after each change,** so print the labels last.
+- **Direct neighbors' ports are taken to line up.** Fixed neighbors with their ports on their faceplates, such as a switch and a patch panel, are joined directly, with only the spare for any sideways run.
+- **Two tabs that save at the same instant can lose a change.**
 
 ## Using it
 
@@ -34,8 +30,9 @@ Every position, cable and load that the page shows comes from a `Plan` (site/src
 
 - **No two devices share a rack unit,** unless one is on the front rails and one on the rear, and their depths and your clearance fit in the rack. Nothing is mounted above the top, or is deeper than the rack, and each device is on the rails or the post that you chose for it.
 - **Each connection between mounted devices gets exactly one cable, and so does each cord that's plugged in.** There are no others. A connection runs between the panels that have its devices' ports, and a cord from its device's back to its strip's outlets.
-- **Each cable that you own is used at most once, is of the right kind, and is long enough for its routed path,** with either end slid out by as much as its own depth. The path skips the sides of the rack only between fixed neighbors, and reaches any outlet of an upright strip. The length that's chosen for a cable to buy is long enough too, and none is bought while a spare one would do.
-- **The draws that you entered never put a circuit over its limit,** even if devices with two cords lose one. No strip is given more than its rating or its outlets. The claims in site/src/rules/loads.stet count these from what you entered, without the code's own counting.
+- **Each cable that you own is used at most once, is of the right kind, and is long enough for its routed path,** with either device pulled out as far as its rails travel. Run down the shorter side, it reaches a port anywhere across a panel, and any outlet of an upright strip. It skips the sides only between fixed neighbors. The length that's chosen for a cable to buy is long enough too, and none is bought while a spare one would do.
+- **The draws that you entered never put a circuit, a UPS or a strip over its limit,** even if devices with two cords lose one. A circuit's load includes the own draw of each UPS that's plugged into it, and a UPS's includes what's on the strips behind it. No strip or UPS is given more plugs than it has outlets. The claims in site/src/rules/loads.stet count these from what you entered, without the code's own counting.
+- **Whatever has power has an unbroken chain to a circuit.** Each cord is in a mounted strip or UPS that's on a circuit, or in a mounted strip on a mounted UPS that is.
 
 A device that can't be mounted or powered within the rules is left out or left unplugged, and the page says so.
 
@@ -50,9 +47,10 @@ These are proved too.
 
 ## What's only tested
 
-The proofs cover site/src/rules, and stop at the values that it gives to the page. An audit that shares no arithmetic with the code checks units, cables, circuits and strips again, after random changes to the sample and to small, crowded racks.
+The proofs cover site/src/rules, and stop at the values that it gives to the page. An audit that shares no arithmetic with the code checks units, cables, circuits and strips again, after random changes to the sample, to small, crowded racks, and to racks with strips behind UPSes.
 
 - That fair edits are accepted, including a cord's move, that a loose device is mounted if there's a free spot, and that a cord is plugged in if a strip could take it.
+- That UPSes, and then the strips behind them, are plugged in whenever they can be, in the order that they were entered, and that a UPS can't be removed or changed while a strip names it.
 - That a saved move or proposal comes back with its loose devices and cords as they were, and that an edit made during a search keeps the bolts.
 - That the matching leaves the fewest cables to buy for a layout. Small cases are compared with trying every matching.
 - That proposals are good. The search is random, and isn't sure to find the best layout, or even one that fits everything when there is one. Another press may do better.
@@ -61,18 +59,20 @@ The proofs cover site/src/rules, and stop at the values that it gives to the pag
 
 ## What was decided where the brief is silent
 
-- **A cable's path** runs from the middle of a panel across to the side of the rack, up or down and forward or back, and across again. Each end that slides adds its device's depth. Every cable also gets some spare, which is 15 cm unless you change it, so allow more if your ports are far off center. Fixed neighbors with their ports on their faceplates, such as a switch and a patch panel, are joined directly.
+- **A cable's path** crosses 45 cm, and runs up or down between the middles of its devices' heights, and forward or back. Half the length of an upright strip is added, and one between two upright strips doesn't cross. Each end that slides adds its rail travel, or its depth if that's left empty. Every cable also gets some spare, which is 15 cm unless you change it.
+- **A label** gives each end's units and the side of the rack that its socket faces, or else the post. The mounting order gives the rails that a device is on.
 - **Cables match by kind and length alone.** The page doesn't know about plug shapes, speeds or how many ports a device has. Cables that leave the rack, such as a strip's own cord, aren't planned. Lengths are kept to the nearest millimeter.
-- **A strip or a UPS** is a device that's plugged straight into one circuit. Chains of strips aren't modeled, and nor is what a UPS uses itself, so leave room for that in the circuit's limit. An upright strip stands on the rear post and takes no rack unit.
-- **A device with two cords** counts in full on each circuit that it's plugged into.
-- **A proposal** cares most that everything is mounted and powered, and then about second cords and the devices that asked for a UPS. After that it trades cables to buy against low weight, an even load, and gaps between devices of 150 W of heat or more. One cable is worth lifting 100 kg by one unit, and site/src/rules/score.stet has the other prices. It may move any cord to another strip, even a bolted device's.
+- **A UPS** is plugged straight into a circuit. Its own draw counts there before any device does, even if it's idle, but not against its rating. Left empty, that's its heat, which starts at 45 W for a new UPS. One that was saved with no heat draws nothing until you give it either. Mounted UPSes are taken in the order that they were entered, and one that its circuit can't carry is left unplugged, though a smaller one after it may still be plugged in.
+- **A strip** is plugged into a circuit or a UPS, and there are no other chains. Mounted strips take a UPS's outlets before any device does, in the order that they were entered, and their devices count as being on a UPS. A strip whose UPS is left out, unplugged or out of outlets feeds nothing. A UPS can't be removed, or made anything else, while a strip names it. An upright strip stands on the rear post and takes no rack unit.
+- **A device with two cords** counts in full, and once, on each strip, UPS and circuit that it reaches.
+- **A proposal** cares most that everything is mounted and powered, and then about second cords and the devices that asked for a UPS. After that it trades cables to buy against low weight, an even load, and gaps between devices of 150 W of heat or more. One cable is worth lifting 100 kg by one unit, and site/src/rules/score.stet has the other prices. It may move any cord to another strip, even a bolted device's, but never changes what a strip is plugged into.
 - **An edit that would move a bolted device is refused,** and so are two devices with one name. A name that's typed is saved with single spaces.
 - **A cord can be moved to any strip that can take it as things are.** If that leaves room for a device that had no power, it comes before any second cord.
 - **A form can't be saved once another tab has changed its record,** and says so.
 - **Starting afresh keeps your units.** A file brings its own, and its loose devices are mounted as it opens, wherever there's room.
 - **A saved rack that can't be read** is offered as a file until the next change replaces it.
 - **A file may have a device bolted where it doesn't fit,** such as on top of another bolted one. It's left out of the plan with a warning, and keeps its bolts until you press **Unbolt** under Devices. The rest of the rack can be edited meanwhile, and it's mounted if an edit makes it fit.
-- **Cables are matched afresh after each change,** so print the labels last. Undo goes back 200 steps, and lasts until the page is reloaded or another tab saves.
+- **Undo** goes back 200 steps, and lasts until the page is reloaded or another tab saves.
 
 ## The code
 

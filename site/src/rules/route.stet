@@ -147,7 +147,7 @@ pub proof fn only_neighbors_skip_the_sides(rack: Rack, from: End, to: End) {
 
 // Where a socket really is: `aside` millimeters from the post's side of the rack, `up` microns
 // above the floor, and `pulled` millimeters out on its rails.
-pub data Socket { end: End, aside: Int, up: Int, pulled: Int }
+pub spec data Socket { end: End, aside: Int, up: Int, pulled: Int }
 
 // A port may be anywhere across its panel, and an outlet anywhere along an upright strip.
 spec fn is_possible(socket: Socket) -> Bool {

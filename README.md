@@ -11,7 +11,8 @@ A web page that orders the gear in a home server rack, so that heavy things sit 
 
 - **There's one post.** Upright strips share it, so two of 8U don't both fit a 12U rack.
 - **An edit may cost another device its place or its power,** with a warning. Raising a draw can unplug a smaller device, and growing a device can leave a loose neighbor out.
-- **Cables are matched and numbered afresh after each change,** so print the labels last.
+- **Work is marked all at once.** There's no way to tick off some of the steps, so finish them before you mark the rack as built.
+- **Strips' own cords aren't in the list** of work, so remember them when you move a strip or a UPS.
 - **Direct neighbors' ports are taken to line up.** Fixed neighbors with their ports on their faceplates, such as a switch and a patch panel, are joined directly, with only the spare for any sideways run.
 - **Two tabs that save at the same instant can lose a change.**
 
@@ -23,6 +24,21 @@ It opens on a badly stacked sample. Press **Propose a layout** to see what it do
 2. **Propose a layout**, and look at it from the front, the rear and the side. A dashed cable is one to buy, and a power cord that you own has its circuit's color.
 3. Click a device to see where each cable's length goes, or to **bolt it down**. Drag the others or move them with the arrow keys, or propose again around the bolted ones. On a touch screen, tap a device before you drag it.
 4. Print **Labels and shopping**, which has the shopping list, a label for each end of each cable, and the order to mount things in.
+5. When the rack matches the plan, press **Mark as built** there. From then on the page lists only the work that's left.
+
+## Once it's built
+
+**Mark as built** records the plan's places, cables, codes and labels as installed, in place of any earlier record. The cables on the shopping list become yours, in black. **Forget what's built** drops the record, and both can be undone. The record is saved with the rack, in files too. Without one, cables are matched and numbered afresh after each change.
+
+- **Cables stay.** An installed cable stays on its connection, or between its device and strip, while it's owned and long enough, even if a swap would save a purchase. If you own fewer than are installed, the lowest codes keep theirs. The rest are matched from spare and freed cables.
+- **Codes stay,** even if a cable is replaced. A cord in another strip is new, and so is a connection that's removed and entered again. New ones are numbered after the highest D or P code that was ever marked.
+- **Work to do** takes the place of the mounting order, and compares the plan with the record. A device moves if its units or rails differ.
+  1. Unplug, by code, each installed cable that's no longer needed or is replaced, or whose device at either end moves.
+  2. Take out, from the top down, each built device that moves, was removed or is left out.
+  3. Mount each moved or new device, from the floor up.
+  4. Run, by code, each of the plan's cables that isn't then in place.
+- **Labels** are shown and printed only if they're new, or their words or cable changed. **All labels** shows the rest too.
+- **Disturb as little as possible** is offered with a proposal, and starts out ticked. Mounting, power, second cords and UPSes still come first. Next the proposal moves the fewest kilograms of built devices from their marked places, counting each as at least 1 kg, and then takes the fewest installed cords from their strips. Its other aims come last.
 
 ## The rules, and what's proved
 

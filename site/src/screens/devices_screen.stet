@@ -22,6 +22,9 @@ data Row {
 
 Row is fields.Fields
 
+// A UPS draws power for itself, though it has no cord in the plan.
+fn draw_of(device: Device) -> Int { device.watts() + device.own_draw() }
+
 fn row_for(device: Device) -> Row {
   Row {
     id: device.id,
@@ -30,7 +33,7 @@ fn row_for(device: Device) -> Row {
     height: device.height,
     depth: device.depth,
     weight: device.weight,
-    draw: device.watts(),
+    draw: draw_of(device),
     heat: device.heat,
   }
 }
@@ -82,7 +85,7 @@ view Cell(device: Device, field: Str) {
     "height" => "{device.height}U"
     "depth" => "{store.system.show(:size, device.depth)}"
     "weight" => "{store.system.show(:weight, device.weight)}"
-    "draw" => "{device.watts()} W"
+    "draw" => "{draw_of(device)} W"
     "heat" => "{device.heat} W"
     else => <DeviceButtons device={device}/>
   }

@@ -1,6 +1,6 @@
-import test_tabs { css }
+import test_tabs { css, open_tab }
 import ../browsing { cells, go_to, open_with, piece }
-import ../rules/fixtures { double_bolted, placed, small }
+import ../rules/fixtures { double_bolted, drawing, placed, small, stacked, ups }
 
 with test_tabs
 
@@ -60,4 +60,20 @@ test "a device that's bolted where it doesn't fit is named, and waits until it's
   go_to(tab, "Layout")
   expect piece(tab, 1) == "Box 1, U3 front, bolted" and piece(tab, 2) == "Box 2, U2 front"
   expect not tab.is_visible(warning)
+}
+
+test "the sample's UPS shows its own draw" {
+  tab = open_tab("/")
+  go_to(tab, "Devices")
+  expect cells(tab, "Your devices")
+    .starts_with("UPS bolted | U1–2 front | 2U | 48 cm | 28 kg | 45 W | 45 W | ")
+}
+
+test "an own draw that's entered is shown in place of the heat, and is sorted by" {
+  tab = open_with(stacked([ups(1, 1, 1000, own_draw: 70), drawing(2, 60)], 1000))
+  go_to(tab, "Devices")
+  tab.click(css("th button", text: "Draw"))
+  expect cells(tab, "Your devices")
+    == "Box 2 | U2 front | 1U | 60 cm | 0 kg | 60 W | 0 W | "
+      + "UPS 1 | U1 front | 1U | 60 cm | 0 kg | 70 W | 45 W"
 }

@@ -1,13 +1,16 @@
 // Every way in which a person can change a project.
+import ./built { Built, Installed }
 import ./gear { Bundle, Circuit, Count, Device, Id, Link, Rack }
 import ./layout { Layout, Mounted, Spot }
 import ./measure { System }
 import ./moves
+import ./paperwork { Entry }
 import ./plan { Plan }
 import ./plugging
 import ./project { Placement, Project, stays_put }
 
 part keeping
+part marking
 
 // A `put` replaces the record that has the same id, or else adds one.
 pub type Change =
@@ -26,6 +29,8 @@ pub type Change =
   | bolt(device: Id, is_bolted: Bool)
   | replug(device: Id, cord: Size, strip: Id)
   | arrange(Map<Id, Placement>)
+  | mark_built
+  | forget_built
 
 // `reason` is a sentence for the person to read.
 pub data Refused { reason: Text }
@@ -72,14 +77,15 @@ pub fn apply(before: Project, change: Change) -> Project fails Refused {
 
   // A plan chooses strips where the project names none, and a change mustn't reshuffle those.
   var after = recorded(before, planned)
-  make(edit after, change)
+  make(edit after, change, planned)
   if after.flaw() is some(reason) { fail Refused { reason } }
   settled = settle(after)
   check_bolts(planned.layout, settled)
   settled
 }
 
-fn make(edit after: Project, change: Change) fails Refused {
+// `planned` is the plan that the person was looking at.
+fn make(edit after: Project, change: Change, planned: Plan) fails Refused {
   claim if succeeds {
     loses_nothing(old after, after, change) and is_carried_out(after, change)
   }
@@ -119,6 +125,8 @@ fn make(edit after: Project, change: Change) fails Refused {
     }
     :replug(id, cord, strip) => replug(edit after, id, cord, strip)
     :arrange(placements) => arrange(edit after, placements)
+    :mark_built => mark_built(edit after, planned)
+    :forget_built => after.built = none
   }
 }
 

@@ -1,4 +1,5 @@
 // Short ways to write gear in the rules' tests.
+import ./changes { Change }
 import ./gear {
   Bundle, Circuit, Cords, Count, Depth, Device, Draw, Face, Id, Link, Rack, Supply, Units, Watts,
 }
@@ -109,4 +110,56 @@ pub fn small() -> Project {
 pub fn double_bolted() -> Project {
   heavy = Device { ..box(3), weight: 9000 }
   placed([at(box(1), 3, is_bolted: true), at(box(2), 3, is_bolted: true), at(heavy, 6)])
+}
+
+// A device that's 40 cm deep and is fixed on the front rails.
+pub fn fixed(
+  id: Id,
+  name: Text,
+  kilograms: Int,
+  height: Units = 1,
+  watts: Watts? = none,
+) -> Device {
+  device = Device { id, name, height, depth: 400, weight: kilograms * 1000 }
+  Device { ..device, role: :draws(Draw { watts: watts else return device }) }
+}
+
+pub fn pdu(id: Id, name: Text) -> Device {
+  Device { ..fixed(id, name, 2), role: :supplies(Supply { circuit: 1, outlets: 8, rating: 1800 }) }
+}
+
+// Its cables need these lengths, and it owns all but the one for D2:
+//
+//     D1 Server to Switch 756    D2 NAS to Switch 689
+//     P1 Server 667    P2 NAS 734    P3 Switch 823
+pub fn homelab() -> Project {
+  items = [
+    at(pdu(1, "PDU"), 1),
+    at(fixed(2, "Server", 20, height: 2, watts: 100), 2),
+    at(fixed(3, "NAS", 10, watts: 50), 4),
+    at(fixed(4, "Switch", 3, watts: 20), 6),
+  ]
+
+  Project {
+    ..placed(items, circuits: [circuit(1, 1440)]),
+    links: [
+      Link { id: 5, from: 2, to: 4, kind: :ethernet },
+      Link { id: 6, from: 3, to: 4, kind: :ethernet },
+    ],
+    cables: [
+      Bundle { id: 1, kind: :ethernet, length: 800, color: :red },
+      Bundle { id: 2, kind: :power, length: 1500, count: 3 },
+    ],
+  }
+}
+
+pub fn built_homelab() -> Project { edited(homelab(), [:mark_built]) }
+
+pub fn edited(start: Project, edits: [Change]) -> Project {
+  var saved = copy start
+  for change in edits {
+    saved = changes.apply(saved, change) catch refused { panic("{refused.reason}") }
+  }
+
+  saved
 }

@@ -19,6 +19,7 @@ spec fn loses_nothing(before: Project, after: Project, change: Change) -> Bool {
         or (change is :put_circuit(put) and put.id == circuit.id)
     })
     and (after.rack == before.rack or change is :set_rack(_))
+    and (identical(after.built, before.built) or change is :mark_built | :forget_built)
 }
 
 // What was entered is saved just as it was entered, and what was removed has gone.
@@ -31,6 +32,8 @@ spec fn is_carried_out(after: Project, change: Change) -> Bool {
     :remove_device(id) => every device in after.devices { device.id != id }
     :remove_link(id) => every link in after.links { link.id != id }
     :remove_circuit(id) => every circuit in after.circuits { circuit.id != id }
+    :mark_built => after.built is not none
+    :forget_built => after.built is none
     else => true
   }
 }
@@ -55,6 +58,8 @@ spec fn counts_cables(before: [Bundle], after: [Bundle], change: Change) -> Bool
           + min(1, before.first_where(it => it.id == id).map(it => count_if_alike(it, like)) else 0)
         == owned(before, like)
     }
+    // `mark_built` says which cables these are.
+    :mark_built => every like: Bundle { owned(after, like) >= owned(before, like) }
     else => after == before
   }
 }

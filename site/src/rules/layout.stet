@@ -5,7 +5,7 @@ import ./gear { Device, Face, Id, Rack, Units }
 // `unit` is the lowest unit that a device takes. Units count from 1 at the floor.
 pub data Spot is Json { unit: Units, face: Face = :front }
 
-pub data Mounted { device: Device, spot: Spot, is_bolted: Bool = false }
+pub data Mounted is Json { device: Device, spot: Spot, is_bolted: Bool = false }
 
 pub fn Mounted.top(self) -> Int { @spot.unit + @device.height - 1 }
 

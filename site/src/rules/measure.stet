@@ -54,6 +54,16 @@ pub fn System.show(self, quantity: Quantity, base: Int, rounds_up: Bool = false)
   "{unit.number(base, rounds_up: rounds_up)} {unit.symbol()}"
 }
 
+// A length to buy as it would be saved if it were typed in from the shopping list.
+pub fn System.as_listed(self, length: Int) -> Int {
+  claim length < 0 or result >= length
+
+  unit = unit_for(self, :cable)
+  scale = Int(10).pow(unit.places)
+  steps = (length * 1000 * scale).ceil_div(unit.thousandths)
+  (steps * unit.thousandths + 500 * scale) / (1000 * scale)
+}
+
 const metric_lengths = [250, 500, 1000, 1500, 2000, 3000, 5000, 7500, 10_000]
 
 // These are 1, 2, 3, 5, 7, 10, 15, 25 and 50 feet.

@@ -1,13 +1,16 @@
 // The lists that a plan ends with: its cables, their labels and what to buy.
+import ./built
 import ./gear { Bundle, CableKind, Id, Link }
 import ./measure { System }
 import ./plan { Plan }
 import ./wiring { Cable, Need, Run }
 
-// One cable of the plan. `code` is what its labels say, such as D3 for data or P1 for power.
-// `owned` is the bundle that its `cable` comes from. With none, `length` is that of the one to buy.
+// One cable of the plan. `code` is what its labels say, such as D3 for data or P1 for power,
+// and `number` is the number in it. `owned` is the bundle that its `cable` comes from. With none,
+// `length` is that of the one to buy.
 pub data Entry {
   key code: Text,
+  number: Int,
   need: Need,
   needed: Int,
   cable: Cable?,
@@ -61,8 +64,10 @@ pub fn entries(planned: Plan, system: System) -> List<Entry> {
     }
 
     owned = planned.wiring.bundle_for(run)
+    number = if at < data_count { at + 1 } else { at + 1 - data_count }
     listed.push(Entry {
-      code: if at < data_count { "D{at + 1}" } else { "P{at + 1 - data_count}" },
+      code: built.code(run.need.kind, number),
+      number,
       need: run.need,
       needed: run.length,
       cable: run.cable,

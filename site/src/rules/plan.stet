@@ -30,6 +30,7 @@ pub type Plan {
 spec fn links_along(current: Layout, links: [Link], need: Need) -> Int {
   links.count(link => {
     need.kind == link.kind
+      and need.which == link.id
       and is_ports(current, link.from, need.from)
       and is_ports(current, link.to, need.to)
   })
@@ -40,8 +41,11 @@ spec fn cords_along(current: Layout, supplied: Power, need: Need) -> Int {
 }
 
 spec fn own_cords_along(current: Layout, device: Id, feed: Feed, need: Need) -> Int {
-  Int(is_cord(current, device, feed.first.id, need))
-    + Int(feed.second is some(strip) and is_cord(current, device, strip.id, need))
+  Int(is_cord(current, device, feed.first.id, need) and need.which == 0) + Int(
+    feed.second is some(strip)
+      and is_cord(current, device, strip.id, need)
+      and need.which == Int(strip.id == feed.first.id)
+  )
 }
 
 // A cord goes from a device's back to the panel that has its strip's outlets.
@@ -128,6 +132,7 @@ fn data_needs(current: Layout, links: [Link]) -> List<Need> {
     kind: link.kind,
     from: try ports_of(current, link.from),
     to: try ports_of(current, link.to),
+    which: link.id,
   })
 }
 
@@ -140,16 +145,23 @@ fn power_needs(current: Layout, supplied: Power) -> List<Need> {
 
   var needs = List<Need>()
   for id, feed in supplied.feeds {
-    needs.push(cord(current, id, feed.first.id))
-    if feed.second is some(strip) { needs.push(cord(current, id, strip.id)) }
+    needs.push(cord(current, id, feed.first.id, 0))
+    if feed.second is some(strip) {
+      needs.push(cord(current, id, strip.id, Int(strip.id == feed.first.id)))
+    }
   }
 
   needs
 }
 
-fn cord(current: Layout, device: Id, strip: Id) -> Need {
+fn cord(current: Layout, device: Id, strip: Id, which: Int) -> Need {
   outlets = ports_of(current, strip) else panic("only strips in the rack are used")
-  Need { kind: :power, from: End { item: current.mounted[device], panel: :back }, to: outlets }
+  Need {
+    kind: :power,
+    from: End { item: current.mounted[device], panel: :back },
+    to: outlets,
+    which,
+  }
 }
 
 pub fn Plan.wishes(self) -> Wishes {

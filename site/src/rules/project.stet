@@ -1,5 +1,6 @@
-// All that's saved: the gear, and where it was last put.
+// All that's saved: the gear, where it was last put, and what has been built.
 import json { Json }
+import ./built { Built }
 import ./gear { Bundle, Circuit, Device, Id, Link, Rack }
 import ./layout { Spot }
 import ./measure { System }
@@ -16,6 +17,7 @@ pub data Project is Json {
   circuits: List<Circuit> = [],
   placements: Map<Id, Placement> = Map(),
   system: System = :metric,
+  built: Built? = none,
 }
 
 pub fn Project.device(self, id: Id) -> Device? { @devices.first_where(device => device.id == id) }
@@ -69,10 +71,12 @@ fn Project.id_lists(self) -> List<List<Id>> {
   ]
 }
 
+// What's built keeps its id after it's removed, or the next thing entered would be taken for it.
 pub fn Project.unused_id(self) -> Id {
   claim result <= highest_id and every ids in @id_lists() { not ids.has(result) }
+  claim if @built is some(record) { not record.ids().has(result) }
 
-  used = @id_lists().flatten()
+  used = @id_lists().flatten() + (@built?.ids() else [])
   var id = min(used.max() else 0, highest_id - 1) + 1
   while used.has(id) { id -= 1 }
   id
@@ -94,6 +98,10 @@ pub fn Project.flaw(self) -> Text? {
     if Set.of(ids).size < ids.size or ids.any(id => id > highest_id) {
       return "An id is repeated or too large."
     }
+  }
+
+  if @built is some(record) and max(record.highest_data, record.highest_power) > highest_id {
+    return "A cable's code is too large."
   }
 
   for link in @links {

@@ -1,9 +1,14 @@
 // Matching the cables that a person owns to the connections that need one.
+import ./built { Tie }
 import ./gear { Bundle, CableKind, Rack }
 import ./route { End }
 
-// A power cord goes `from` a device `to` its strip.
-pub data Need { kind: CableKind, from: End, to: End }
+// A power cord goes `from` a device `to` its strip. `which` is as in a Tie.
+pub data Need { kind: CableKind, from: End, to: End, which: Int = 0 }
+
+pub fn Need.tie(self) -> Tie {
+  Tie { kind: @kind, from: @from.item.device.id, to: @to.item.device.id, which: @which }
+}
 
 pub fn Need.length(self, rack: Rack) -> Int { route.between(rack, @from, @to).length() }
 

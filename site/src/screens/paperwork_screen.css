@@ -38,6 +38,6 @@ figcaption { grid-column: 1 / -1; margin: 0; font-size: 0.8rem }
 }
 
 @media print {
-  button { display: none }
+  button, .marking { display: none }
   .order { break-inside: avoid }
 }

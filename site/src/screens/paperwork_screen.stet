@@ -12,9 +12,34 @@ import ../store
 import ./summary { Warnings }
 
 pub view PaperworkScreen() {
+  <Marking/>
   <ShoppingList/>
   <Labels/>
   <MountingOrder/>
+}
+
+view Marking() {
+  <section class="sheet marking">
+    <header>
+      <hgroup>
+        <h2>"What's built"</h2>
+        <p>
+          if store.saved.built is none {
+            "Once the rack matches this plan, mark it, and only later changes will be listed. "
+          } else {
+            "Your rack is on record. Mark it again once all the work below is done. "
+          }
+          "Marking adds the shopping list to your cables, in black."
+        </p>
+      </hgroup>
+      <button disabled={store.saved.built is none} on.click={store.change(:forget_built)}>
+        "Forget what's built"
+      </button>
+      <button on.click={store.change(:mark_built)}>
+        <Icon name={icons.check}/>"Mark as built"
+      </button>
+    </header>
+  </section>
 }
 
 view ShoppingList() {

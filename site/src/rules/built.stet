@@ -1,0 +1,59 @@
+// The record of what's really in the rack, from when a person last marked a plan as built.
+import json { Json }
+import ./gear { CableKind, CableLength, Color, Id }
+import ./layout { Layout, Mounted }
+
+// What makes a connection or a cord the same one from plan to plan, wherever its devices are.
+// `which` is a connection's id. For a cord it's 0, or 1 for a device's second in the same strip.
+pub data Tie is Json { kind: CableKind, from: Id, to: Id, which: Int }
+
+// `number` is that of its code. It names no bundle, since cables that are alike can stand in for
+// each other, and one that's taken off the list and entered again is in a new bundle.
+pub data Installed is Json { number: Int, length: CableLength, color: Color }
+
+// The highest numbers are those of any record so far, so they may be of cables that have gone.
+pub type Built {
+  pub readonly mounted: Map<Id, Mounted> = Map(),
+  pub readonly cables: Map<Tie, Installed> = Map(),
+  pub readonly highest_data: Int = 0,
+  pub readonly highest_power: Int = 0,
+}
+  claim every id, item in @mounted { item.device.id == id }
+  claim every tie, _ in @cables { @mounted.has(tie.from) and @mounted.has(tie.to) }
+  claim @highest_data >= 0 and @highest_power >= 0
+  claim every tie, cable in @cables {
+    1 <= cable.number <= if tie.kind == :power { @highest_power } else { @highest_data }
+  }
+  // No two cables have one code.
+  // allow(slow-guard): a full rack has a few hundred cables.
+  claim every a, first in @cables {
+    every b, second in @cables {
+      a == b or (a.kind == :power) != (b.kind == :power) or first.number != second.number
+    }
+  }
+
+pub Built is Json
+
+// Takes the place of the `earlier` record, of which only the highest numbers are kept.
+pub fn Built.new(current: Layout, take cables: Map<Tie, Installed>, earlier: Built?) -> Built {
+  var highest_data = earlier?.highest_data else 0, highest_power = earlier?.highest_power else 0
+  for tie, cable in cables {
+    if tie.kind == :power {
+      highest_power = max(highest_power, cable.number)
+    } else {
+      highest_data = max(highest_data, cable.number)
+    }
+  }
+
+  Built { mounted: current.mounted, cables, highest_data, highest_power }
+}
+
+// What a cable's labels call it, such as D3 for data or P1 for power.
+pub fn code(kind: CableKind, number: Int) -> Text {
+  if kind == :power { "P{number}" } else { "D{number}" }
+}
+
+// The ids of the devices and connections that it knows, some of which may have been removed since.
+pub fn Built.ids(self) -> List<Id> {
+  @mounted.keys() + @cables.keys().filter(tie => tie.kind != :power).map(tie => tie.which)
+}

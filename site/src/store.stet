@@ -30,7 +30,7 @@ pub live is_sample = @saved.devices == sample.basement().devices
 pub live is_unreadable = @slot.is_unreadable or (@slot.found is none and @older_slot.is_unreadable)
 pub live system = @saved.system
 pub live planned = Plan.of(@preview else @saved)
-pub live entries = paperwork.entries(@planned, @system)
+pub live entries = paperwork.entries(@planned, @system, @saved.built)
 pub live can_undo = @history.can_undo()
 pub live can_redo = @history.can_redo()
 

@@ -48,6 +48,12 @@ pub fn Built.new(current: Layout, take cables: Map<Tie, Installed>, earlier: Bui
   Built { mounted: current.mounted, cables, highest_data, highest_power }
 }
 
+pub fn Built.nothing() -> Built { Built {} }
+
+pub fn Built.highest(self, kind: CableKind) -> Int {
+  if kind == :power { @highest_power } else { @highest_data }
+}
+
 // What a cable's labels call it, such as D3 for data or P1 for power.
 pub fn code(kind: CableKind, number: Int) -> Text {
   if kind == :power { "P{number}" } else { "D{number}" }

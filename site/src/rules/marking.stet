@@ -3,7 +3,7 @@ part of changes
 
 // The cables on the shopping list become owned, and each is recorded where it was listed.
 fn mark_built(edit saved: Project, planned: Plan) fails Refused {
-  listed = paperwork.entries(planned, saved.system)
+  listed = paperwork.entries(planned, saved.system, saved.built)
   for entry in listed {
     if entry.owned is not none { continue }
     cable = installed(entry, saved.system)

@@ -195,7 +195,7 @@ test "buying what's on the shopping list leaves nothing to buy" (
   system: System,
 ) {
   var saved = changes.settle(odd_rack(sketches))
-  for line in paperwork.shopping_list(paperwork.entries(Plan.of(saved), system)) {
+  for line in paperwork.shopping_list(paperwork.entries(Plan.of(saved), system, none)) {
     bought = Bundle {
       id: saved.unused_id(),
       kind: line.kind,

@@ -1,5 +1,5 @@
 // The lists that a plan ends with: its cables, their labels and what to buy.
-import ./built
+import ./built { Built, Installed, Tie }
 import ./gear { Bundle, CableKind, Id, Link }
 import ./measure { System }
 import ./plan { Plan }
@@ -23,8 +23,7 @@ pub fn Entry.touches(self, device: Id) -> Bool {
 }
 
 pub fn Entry.serves(self, link: Link) -> Bool {
-  (@need.from.item.device.id, @need.to.item.device.id, @need.kind)
-    == (link.from, link.to, link.kind)
+  @need.tie() == Tie { kind: link.kind, from: link.from, to: link.to, which: link.id }
 }
 
 // Whether an entry describes the very cable that its run was given, or else one to buy.
@@ -35,7 +34,8 @@ spec fn names_its_cable(stock: [Bundle], entry: Entry) -> Bool {
 }
 
 // The codes go by the devices and not by their places, so moving one doesn't renumber its cables.
-pub fn entries(planned: Plan, system: System) -> List<Entry> {
+// Those in the `record` keep their codes, and the rest are numbered after its highest.
+pub fn entries(planned: Plan, system: System, record: Built?) -> List<Entry> {
   claim result.size == planned.wiring.runs.size
   claim every entry in result { entry.length >= entry.need.length(planned.layout.rack) }
 
@@ -51,20 +51,19 @@ pub fn entries(planned: Plan, system: System) -> List<Entry> {
 
   claim result.count(entry => entry.owned is none) == planned.wiring.missing()
 
-  runs = planned.wiring.runs.sorted_by(run => order_of(run.need))
-  data_count = runs.count(run => run.need.kind != :power)
-  var listed = List<Entry>()
+  marked = record else Built.nothing()
+  runs = planned.wiring.runs.sorted_by(run => order_of(run.need, marked))
+  var listed = List<Entry>(), numbering = Numbering(marked)
   for at, run in runs {
     invariant listed.size == at
     invariant listed.map(entry => run_of(entry)) == runs[..at]
-    invariant every i, entry in listed { entry.code == code_at(i, data_count) }
     invariant every bundle: Int {
       listed.count(it => it.cable?.bundle == bundle)
         == runs[..at].count(it => it.cable?.bundle == bundle)
     }
 
     owned = planned.wiring.bundle_for(run)
-    number = if at < data_count { at + 1 } else { at + 1 - data_count }
+    number = numbering.next(run.need.tie())
     listed.push(Entry {
       code: built.code(run.need.kind, number),
       number,
@@ -83,12 +82,29 @@ spec fn run_of(entry: Entry) -> Run {
   Run { need: entry.need, length: entry.needed, cable: entry.cable }
 }
 
-spec fn code_at(at: Int, data_count: Int) -> Str {
-  if at < data_count { "D{at + 1}" } else { "P{at + 1 - data_count}" }
+// Those that are marked come in the order of their codes, and ahead of the new ones.
+fn order_of(need: Need, marked: Built) -> (Bool, Int, Id, Id, Int) {
+  tie = need.tie()
+  number = marked.cables.get(tie)?.number else marked.highest(tie.kind) + 1
+  (tie.kind == :power, number, tie.from, tie.to, Int(tie.kind))
 }
 
-fn order_of(need: Need) -> (Bool, Id, Id, Int) {
-  (need.kind == :power, need.from.item.device.id, need.to.item.device.id, Int(need.kind))
+// Hands out the numbers for codes, and none of them twice.
+type Numbering { unused: Map<Tie, Installed>, last_data: Int, last_power: Int }
+
+fn Numbering.new(marked: Built) -> Numbering {
+  Numbering {
+    unused: marked.cables,
+    last_data: marked.highest_data,
+    last_power: marked.highest_power,
+  }
+}
+
+fn Numbering.next(edit self, tie: Tie) -> Int {
+  if @unused.swap_remove(tie) is some(cable) { return cable.number }
+  edit last = if tie.kind == :power { @last_power } else { @last_data }
+  last += 1
+  last
 }
 
 // There's one cable to buy for each of the `codes`.

@@ -19,10 +19,9 @@ data Row {
 
 Row is fields.Fields
 
-fn rows_for(links: [Link], take entries: List<Entry>) -> List<Row> {
+fn rows_for(links: [Link], entries: [Entry]) -> List<Row> {
   links.map(link => {
-    // Each entry is taken off the list, so that links that are alike get different ones.
-    entry = entries.find_where(it => it.serves(link)).map(at => entries.remove(at))
+    entry = entries.first_where(it => it.serves(link))
     Row {
       id: link.id,
       code: entry?.code else "",

@@ -1,6 +1,6 @@
 // The record of what's really in the rack, from when a person last marked a plan as built.
 import json { Json }
-import ./gear { CableKind, CableLength, Color, Id }
+import ./gear { Bundle, CableKind, CableLength, Color, Id }
 import ./layout { Layout, Mounted }
 
 // What makes a connection or a cord the same one from plan to plan, wherever its devices are.
@@ -10,6 +10,11 @@ pub data Tie is Json { kind: CableKind, from: Id, to: Id, which: Int }
 // `number` is that of its code. It names no bundle, since cables that are alike can stand in for
 // each other, and one that's taken off the list and entered again is in a new bundle.
 pub data Installed is Json { number: Int, length: CableLength, color: Color }
+
+// Its kind is in its Tie, and isn't compared.
+pub fn Installed.is_like(self, bundle: Bundle) -> Bool {
+  @length == bundle.length and @color == bundle.color
+}
 
 // The highest numbers are those of any record so far, so they may be of cables that have gone.
 pub type Built {
@@ -62,4 +67,19 @@ pub fn code(kind: CableKind, number: Int) -> Text {
 // The ids of the devices and connections that it knows, some of which may have been removed since.
 pub fn Built.ids(self) -> List<Id> {
   @mounted.keys() + @cables.keys().filter(tie => tie.kind != :power).map(tie => tie.which)
+}
+
+// How many of each bundle are in the rack, whether or not the plan still wants them there.
+pub fn Built.installed_from(self, stock: [Bundle]) -> List<Int> {
+  var counts = List.filled(stock.size, 0)
+  for tie, cable in @cables {
+    for at, bundle in stock {
+      if bundle.kind == tie.kind and cable.is_like(bundle) and counts[at] < bundle.count {
+        counts[at] += 1
+        break
+      }
+    }
+  }
+
+  counts
 }

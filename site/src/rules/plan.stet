@@ -109,7 +109,7 @@ pub fn Plan.around(saved: Project, take current: Layout, wishes: Wishes) -> Plan
   supplied = plugging.plug_in(saved, current, wishes)
   needs = data_needs(current, saved.links) + power_needs(current, supplied)
   Plan {
-    wiring: Wiring(current.rack, saved.cables, needs),
+    wiring: Wiring(current.rack, saved.cables, needs, saved.built?.cables else Map()),
     power: supplied,
     layout: current,
     links: saved.links,

@@ -1,5 +1,5 @@
 // Matching the cables that a person owns to the connections that need one.
-import ./built { Tie }
+import ./built { Installed, Tie }
 import ./gear { Bundle, CableKind, Rack }
 import ./route { End }
 
@@ -52,9 +52,15 @@ pub type Wiring {
     }
   }
 
-// The longest connections choose first, and each takes the shortest cable that will do. That
-// leaves the fewest to buy, and makes them the short, cheap ones.
-pub fn Wiring.new(rack: Rack, take stock: List<Bundle>, needs: [Need]) -> Wiring {
+// The `installed` cables stay where they are, with the lowest codes first if there aren't enough.
+// Of the other connections, the longest choose first, and each takes the shortest cable that will
+// do. That leaves the fewest to buy, and makes them the short, cheap ones.
+pub fn Wiring.new(
+  rack: Rack,
+  take stock: List<Bundle>,
+  needs: [Need],
+  installed: Map<Tie, Installed> = Map(),
+) -> Wiring {
   claim result.rack == rack and result.stock == stock
   claim is_permutation(result.runs.map(run => run.need), needs)
   claim every need: Need {
@@ -62,28 +68,41 @@ pub fn Wiring.new(rack: Rack, take stock: List<Bundle>, needs: [Need]) -> Wiring
   }
 
   var wiring = Wiring { rack, used: List.filled(stock.size, 0), stock, runs: [] }
-  longest_first = needs.sorted_by(need => -need.length(rack))
-  for at, need in longest_first {
-    invariant wiring.runs.map(run => run.need) == longest_first[..at]
-    invariant every other: Need {
-      wiring.runs.count(run => run.need == other) == longest_first[..at].count(it => it == other)
+  var rest = List<Need>()
+  for need in needs.sorted_by(need => installed.get(need.tie())?.number else 0) {
+    if wiring.installed_bundle(need, installed) is some(bundle) {
+      wiring.connect(need, bundle)
+    } else {
+      rest.push(need)
     }
+  }
 
-    wiring.connect(need)
+  for need in rest.sorted_by(need => -need.length(rack)) {
+    wiring.connect(need, wiring.shortest_spare(need.kind, need.length(rack)))
   }
 
   wiring
 }
 
-fn Wiring.connect(edit self, need: Need) {
-  length = need.length(@rack)
+fn Wiring.connect(edit self, need: Need, source: Size?) {
   var cable: Cable? = none
-  if @shortest_spare(need.kind, length) is some(bundle) {
+  if source is some(bundle) {
     cable = Cable { bundle, number: @used[bundle] }
     @used[bundle] += 1
   }
 
-  @runs.push(Run { need, length, cable })
+  @runs.push(Run { need, length: need.length(@rack), cable })
+}
+
+// The bundle that a connection's installed cable is from, if one is left and it's long enough.
+fn Wiring.installed_bundle(self, need: Need, installed: Map<Tie, Installed>) -> Size? {
+  cable = try installed.get(need.tie())
+  length = need.length(@rack)
+  for bundle in 0..@stock.size {
+    if cable.is_like(@stock[bundle]) and @would_do(bundle, need.kind, length) { return bundle }
+  }
+
+  none
 }
 
 fn Wiring.would_do(self, bundle: Size, kind: CableKind, length: Int) -> Bool {

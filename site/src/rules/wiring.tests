@@ -80,3 +80,42 @@ test "no other matching buys fewer cables, or less cable" (rises: List<Rise>, ca
   expect (wiring.missing(), bought)
     == least_to_buy(needs.map(need => need.length(Rack {})), lengths)
 }
+
+fn black(number: Int, length: CableLength) -> Installed {
+  Installed { number, length, color: :black }
+}
+
+// The length of the cable that each of the `needs` is given, in their order.
+fn given(stock: List<Bundle>, needs: [(Need, Installed?)]) -> List<Int> {
+  told_apart = List.filled_by(needs.size, which => Need { ..needs[which].0, which })
+  installed = Map.of_pairs(told_apart.filter_map(need => (need.tie(), try needs[need.which].1)))
+  wiring = Wiring(Rack {}, stock, told_apart, installed: installed)
+  wiring.runs
+    .sorted_by(run => run.need.which)
+    .map(run => Int(wiring.bundle_for(run)?.length else 0))
+}
+
+test "an installed cable stays, though a swap would save a purchase" {
+  stock = [ethernet(700), ethernet(2000)]
+  expect given(stock, [(rising(2), black(1, 2000)), (rising(20), none)]) == [2000, 0]
+  expect given(stock, [(rising(2), none), (rising(20), none)]) == [700, 2000]
+}
+
+test "an installed cable that's a millimeter short is freed for another connection" {
+  length = each(1488, 1489)
+  expect given([ethernet(length)], [(rising(20), black(1, length)), (rising(2), none)])
+    == if length == 1489 { [1489, 0] } else { [0, 1488] }
+}
+
+test "if fewer are owned than installed, the lowest codes keep theirs, from any bundle that's alike" {
+  needs = [
+    (rising(9), some(black(10, 2000))), (rising(1), black(9, 2000)), (rising(2), black(2, 2000)),
+  ]
+  expect given([ethernet(2000, count: 2)], needs) == [0, 2000, 2000]
+  expect given([ethernet(2000), ethernet(1500), ethernet(2000)], needs) == [1500, 2000, 2000]
+}
+
+test "a cable of another color or kind isn't taken for the installed one" {
+  other = each(Bundle { ..ethernet(2000), color: :red }, Bundle { ..ethernet(2000), kind: :usb })
+  expect given([other, ethernet(700)], [(rising(2), black(1, 2000))]) == [700]
+}

@@ -2,21 +2,33 @@ import fields
 import icons { Icon }
 import extra/data_table { column }
 import ../drawing/colors
+import ../rules/built { Built }
 import ../rules/gear { Bundle, CableKind, Color, Count }
 import ../rules/wording
 import ../store
 import ./inputs { MeasureField }
 
-data Row { id: gear.Id, kind: Text, length: Int, color: Text, count: Int, used: Int, spare: Int }
+data Row {
+  id: gear.Id,
+  kind: Text,
+  length: Int,
+  color: Text,
+  count: Int,
+  installed: Int,
+  used: Int,
+  spare: Int,
+}
+
 Row is fields.Fields
 
-fn row_for(bundle: Bundle, used: Int) -> Row {
+fn row_for(bundle: Bundle, installed: Int, used: Int) -> Row {
   Row {
     id: bundle.id,
     kind: bundle.kind.label,
     length: bundle.length,
     color: bundle.color.name,
     count: bundle.count,
+    installed,
     used,
     spare: bundle.count - used,
   }
@@ -24,16 +36,21 @@ fn row_for(bundle: Bundle, used: Int) -> Row {
 
 pub view CablesScreen() {
   live wiring = store.planned.wiring
-  live rows = List.filled_by(@wiring.stock.size, at => row_for(@wiring.stock[at], @wiring.used[at]))
+  live installed = (store.saved.built else Built.nothing()).installed_from(@wiring.stock)
+  live rows = List.filled_by(
+    @wiring.stock.size,
+    at => row_for(@wiring.stock[at], @installed[at], @wiring.used[at]),
+  )
   live columns = [
     column("kind", "Kind"),
     column("color", "Jacket"),
     column("length", "Length"),
     column("count", "Owned"),
+    column("installed", "Installed"),
     column("used", "In use"),
     column("spare", "Spare"),
     data_table.actions_column("Actions", width: 96),
-  ]
+  ].filter(it => it.field != "installed" or store.saved.built is not none)
   live table = data_table.table(
     @rows,
     row => "{row.id}",

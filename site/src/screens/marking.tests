@@ -24,3 +24,54 @@ test "marking leaves nothing to buy, and it and forgetting can both be undone" {
   expect to_buy(tab) == ["1 × 1 m Ethernet cable for D2"] and saved_in(tab).built is none
   expect cells(tab, "Devices to mount").starts_with("U1 front | PDU | 2 kg | U2–3 front | Server")
 }
+
+fn add_blue_cable(tab: BrowserTab) {
+  go_to(tab, "Cables")
+  tab.type("Length (m)", "0.7")
+  tab.type("Color", "blue")
+  tab.click("Add cables")
+}
+
+fn connect(tab: BrowserTab, from: Str, to: Str) {
+  go_to(tab, "Connections")
+  tab.type("From device", from)
+  tab.type("To device", to)
+  tab.click("Connect")
+}
+
+fn connections(tab: BrowserTab) -> Text {
+  go_to(tab, "Connections")
+  cells(tab, "Your connections").replace(" | Ethernet | ", ", ").replace(" Ethernet cable | ", " ")
+}
+
+fn cables(tab: BrowserTab) -> Text {
+  go_to(tab, "Cables")
+  cells(tab, "Your cables")
+}
+
+test "Cables counts those that are installed, which are never more than are owned" {
+  tab = open_with(built_homelab())
+  add_blue_cable(tab)
+  tab.click("One more 0.8 m red Ethernet cable")
+  tab.click("One fewer 1.5 m black power cord")
+  expect tab.texts(css("thead th"))[3..7] == ["Owned", "Installed", "In use", "Spare"]
+  expect cables(tab)
+    == "Ethernet | blue | 0.7 m | 1 | 0 | 0 | 1 | Ethernet | red | 0.8 m | 2 | 1 | 1 | 1 | "
+      + "Ethernet | black | 1 m | 1 | 1 | 1 | 0 | Power | black | 1.5 m | 2 | 2 | 2 | 0"
+}
+
+test "an installed cable isn't swapped to save a purchase, until the record is forgotten" {
+  tab = open_with(built_homelab())
+  add_blue_cable(tab)
+  connect(tab, "PDU", "Switch")
+  expect connections(tab)
+    == "Server | Switch, 0.76 m | 0.8 m red D1 | NAS | Switch, 0.69 m | 1 m black D2 | "
+      + "PDU | Switch, 0.83 m | Buy 1 m D3"
+  expect to_buy(tab) == ["1 × 1 m Ethernet cable for D3"]
+
+  tab.click("Forget what's built")
+  expect to_buy(tab) == []
+  expect connections(tab)
+    == "Server | Switch, 0.76 m | 0.8 m red D2 | NAS | Switch, 0.69 m | 0.7 m blue D3 | "
+      + "PDU | Switch, 0.83 m | 1 m black D1"
+}

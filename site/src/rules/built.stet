@@ -2,6 +2,7 @@
 import json { Json }
 import ./gear { Bundle, CableKind, CableLength, Color, Id }
 import ./layout { Layout, Mounted }
+import ./route { End }
 
 // What makes a connection or a cord the same one from plan to plan, wherever its devices are.
 // `which` is a connection's id. For a cord it's 0, or 1 for a device's second in the same strip.
@@ -82,4 +83,20 @@ pub fn Built.installed_from(self, stock: [Bundle]) -> List<Int> {
   }
 
   counts
+}
+
+// Whether a device is built, and has the same units and rails in a layout.
+pub fn Built.stays(self, id: Id, current: Layout) -> Bool {
+  was = @mounted.get(id) else return false
+  now = current.mounted.get(id) else return false
+  was.spot == now.spot and was.device.height == now.device.height
+}
+
+// The two ends of an installed cable, as they were marked.
+pub fn Built.ends(self, tie: Tie) -> (End, End) {
+  require @cables.has(tie)
+
+  (from, to) = (@mounted[tie.from], @mounted[tie.to])
+  panel = if tie.kind == :power { gear.Panel.back } else { from.device.ports }
+  (End { item: from, panel }, End { item: to, panel: to.device.ports })
 }

@@ -26,6 +26,12 @@ pub fn Entry.serves(self, link: Link) -> Bool {
   @need.tie() == Tie { kind: link.kind, from: link.from, to: link.to, which: link.id }
 }
 
+// Whether it has the cable that was installed for it.
+pub fn Entry.keeps_its_cable(self, record: Built) -> Bool {
+  cable = record.cables.get(@need.tie()) else return false
+  @owned is some(bundle) and cable.is_like(bundle)
+}
+
 // Whether an entry describes the very cable that its run was given, or else one to buy.
 spec fn names_its_cable(stock: [Bundle], entry: Entry) -> Bool {
   cable = entry.cable else return entry.owned is none

@@ -1,4 +1,5 @@
 // How a plan is put into words.
+import ./built { Built, Tie }
 import ./gear { Bundle, Device, Rack, Supply }
 import ./layout { Mounted }
 import ./measure { System }
@@ -8,6 +9,7 @@ import ./plugging
 import ./project { Project }
 import ./route { End }
 import ./score
+import ./work { Work }
 
 fn units(item: Mounted) -> Text {
   if item.device.height == 1 { "U{item.spot.unit}" } else { "U{item.spot.unit}–{item.top()}" }
@@ -45,6 +47,39 @@ pub fn path(entry: Entry, rack: Rack, system: System) -> Text {
 pub fn purchase(wanted: Purchase, system: System) -> Text {
   "{wanted.codes.size} × {system.show(:cable, wanted.length, rounds_up: true)} {wanted.kind.noun}"
 }
+
+// One step of the work, such as "Mount NAS at U4 front" and "10 kg".
+pub data Step { task: Text, detail: Text }
+
+pub fn steps(left: Work, record: Built, system: System) -> List<Step> {
+  left.unplug.map(tie => unplugging(tie, record, system))
+    + left.take_out.map(item => lifting("Take out {item.device.name} from", item, system))
+    + left.mount.map(item => lifting("Mount {item.device.name} at", item, system))
+    + left.run.map(entry => running(entry, system))
+}
+
+fn lifting(task: Str, item: Mounted, system: System) -> Step {
+  Step { task: "{task} {position(item)}", detail: system.show(:weight, item.device.weight) }
+}
+
+fn unplugging(tie: Tie, record: Built, system: System) -> Step {
+  was = record.cables[tie]
+  (from, to) = record.ends(tie)
+  sort = Bundle { id: 0, kind: tie.kind, length: was.length, color: was.color }
+  Step {
+    task: "Unplug {built.code(tie.kind, was.number)}",
+    detail: "{bundle(sort, system)}, from {plug(from)} to {plug(to)}",
+  }
+}
+
+fn running(entry: Entry, system: System) -> Step {
+  Step {
+    task: "Run {entry.code}",
+    detail: "{cable(entry, system)}, from {plug(entry.need.from)} to {plug(entry.need.to)}",
+  }
+}
+
+fn plug(end: End) -> Text { "{end.item.device.name} ({socket(end)})" }
 
 // What a plan leaves undone, and what's unwise about it, with the worst first.
 pub fn warnings(planned: Plan, saved: Project) -> List<Text> {

@@ -1,6 +1,6 @@
 // The page's side of what's built. These all start from `homelab`.
 import test_tabs { BrowserTab, css, open_tab }
-import ../browsing { cells, go_to, open_with, saved_in }
+import ../browsing { cells, choose, go_to, open_with, saved_in }
 import ../rules/fixtures { built_homelab, homelab }
 
 with test_tabs
@@ -74,4 +74,60 @@ test "an installed cable isn't swapped to save a purchase, until the record is f
   expect connections(tab)
     == "Server | Switch, 0.76 m | 0.8 m red D2 | NAS | Switch, 0.69 m | 0.7 m blue D3 | "
       + "PDU | Switch, 0.83 m | 1 m black D1"
+}
+
+fn tasks(tab: BrowserTab) -> List<Text> {
+  go_to(tab, "Labels and shopping")
+  tab.texts(css(".steps strong"))
+}
+
+fn add_device(tab: BrowserTab, name: Str, units: Int, kilograms: Int, watts: Int? = none) {
+  go_to(tab, "Devices")
+  tab.click("Add a device")
+  tab.click("Switch…")
+  tab.type("Name", name)
+  tab.type("Height (U)", "{units}")
+  tab.type("Depth (cm)", "40")
+  tab.type("Weight (kg)", "{kilograms}")
+  tab.type("Mounting", "Front rails")
+  tab.type("Ports and outlets", "On its back")
+  if watts is some(draw) {
+    tab.type("Peak draw (W)", "{draw}")
+  } else {
+    tab.type("Power supply", "Needs none")
+  }
+
+  tab.click("Save")
+}
+
+test "a device that takes a removed one's place gets its cables, but never its codes" {
+  tab = open_with(built_homelab())
+  go_to(tab, "Devices")
+  tab.click("Remove NAS")
+  add_device(tab, "Mini PC", 1, 2, watts: 60)
+  connect(tab, "Mini PC", "Switch")
+  expect tasks(tab) == [
+    "Unplug D2",
+    "Unplug P2",
+    "Take out NAS from U4 front",
+    "Mount Mini PC at U4 front",
+    "Run D3",
+    "Run P4",
+  ]
+  expect tab.texts(css(".steps span"))[2..] == [
+    "10 kg",
+    "2 kg",
+    "1 m black Ethernet cable, from Mini PC (U4, plug at rear) to Switch (U6, plug at rear)",
+    "1.5 m black power cord, from Mini PC (U4, plug at rear) to PDU (U1, plug at rear)",
+  ]
+  expect tab.is_visible("Work to do") and not tab.is_visible("Mounting order")
+
+  tab.click("Mark as built")
+  expect tab.is_visible("The rack is built as planned.")
+  go_to(tab, "Devices")
+  tab.click("Remove Mini PC")
+  go_to(tab, "Labels and shopping")
+  tab.click("Mark as built")
+  connect(tab, "Server", "Switch")
+  expect tasks(tab) == ["Run D4"]
 }

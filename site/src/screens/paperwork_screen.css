@@ -33,6 +33,10 @@ figcaption { grid-column: 1 / -1; margin: 0; font-size: 0.8rem }
 .code { padding: 0.1rem 0.3rem; border-radius: 3px; background: #14171b; color: #fff }
 .there { color: #4b5563 }
 
+.steps { margin: 0; padding-inline-start: 2.5rem; overflow-wrap: anywhere }
+.steps li { padding: 0.3rem 0; break-inside: avoid }
+.steps span { display: block }
+
 @media screen {
   .purchases li::before { width: 1.5rem; height: 0.3rem; border: 0; border-top: 3px dashed var(--to-buy); box-sizing: content-box }
 }

@@ -4,10 +4,12 @@ import icons { Icon }
 import extra/data_table { column }
 import widgets/toasts
 import ../drawing/colors
+import ../rules/built { Built }
 import ../rules/layout { Mounted }
 import ../rules/paperwork { Entry }
 import ../rules/route { End }
 import ../rules/wording
+import ../rules/work
 import ../store
 import ./summary { Warnings }
 
@@ -15,7 +17,7 @@ pub view PaperworkScreen() {
   <Marking/>
   <ShoppingList/>
   <Labels/>
-  <MountingOrder/>
+  if store.saved.built is some(record) { <WorkToDo record={record}/> } else { <MountingOrder/> }
 }
 
 view Marking() {
@@ -115,6 +117,28 @@ view Flag(entry: Entry, near: End, far: End) {
     <span class="here">{wording.socket(near)}</span>
     <span class="there">"to {far.item.device.name}, {wording.socket(far)}"</span>
   </div>
+}
+
+view WorkToDo(record: Built) {
+  live left = work.left_to_do(record, store.planned.layout, store.entries)
+  live steps = wording.steps(@left, record, store.system)
+
+  <section class="sheet">
+    <header>
+      <hgroup>
+        <h2>"Work to do"</h2><p>"These steps, in order, turn what's built into the plan."</p>
+      </hgroup>
+    </header>
+    if @steps.is_empty() {
+      <p class="alert success">"The rack is built as planned."</p>
+    } else {
+      <ol class="steps">
+        for at, step in @steps key at {
+          <li><strong>{step.task}</strong>" " <span class="muted">{step.detail}</span></li>
+        }
+      </ol>
+    }
+  </section>
 }
 
 data Step { id: Int, place: Text, name: Text, weight: Text, note: Text }

@@ -1,0 +1,90 @@
+import ./changes { Change }
+import ./fixtures { at, box, built_homelab, edited, fixed, homelab, placed, small }
+import ./gear { Bundle, Device, Link, Rack }
+import ./layout { Spot }
+import ./plan { Plan }
+import ./project { Project }
+import ./wording { Step }
+
+fn steps(saved: Project) -> List<Step> {
+  (planned, record) = (Plan.of(saved), saved.built else panic("nothing is built"))
+  listed = paperwork.entries(planned, saved.system, record)
+  wording.steps(left_to_do(record, planned.layout, listed), record, saved.system)
+}
+
+pub fn tasks(saved: Project) -> Text { steps(saved).map(it => it.task).join(", ") }
+
+fn after(edits: [Change]) -> Project { edited(built_homelab(), edits) }
+
+test "the first steps describe things as they were marked, and the last as they're planned" {
+  core = Device { ..homelab().devices[3], name: "Core", weight: 4000, ports: :faceplate }
+  saved = after([:remove_link(6), :put_device(core), :move(4, Spot { unit: 12 })])
+  expect steps(saved).map(it => "{it.task}: {it.detail}") == [
+    "Unplug D1: 0.8 m red Ethernet cable, from Server (U2–3, plug at rear) to Switch (U6, plug at rear)",
+    "Unplug D2: 1 m black Ethernet cable, from NAS (U4, plug at rear) to Switch (U6, plug at rear)",
+    "Unplug P3: 1.5 m black power cord, from Switch (U6, plug at rear) to PDU (U1, plug at rear)",
+    "Take out Switch from U6 front: 3 kg",
+    "Mount Core at U12 front: 4 kg",
+    "Run D1: Buy 1.5 m Ethernet cable, from Server (U2–3, plug at rear) to Core (U12, plug at front)",
+    "Run P3: 1.5 m black power cord, from Core (U12, plug at rear) to PDU (U1, plug at rear)",
+  ]
+}
+
+test "a cord is unplugged from its device's back, wherever the ports are" {
+  saved = edited(small(), [:mark_built, :remove_device(2)])
+  expect steps(saved)[..2].map(it => it.detail) == [
+    "3 m black Ethernet cable, from Server (U3–4, plug at rear) to Switch (U8, plug at front)",
+    "1.5 m black power cord, from Switch (U8, plug at rear) to Strip B (U8, plug at rear)",
+  ]
+}
+
+test "devices come out from the top down, and go in from the floor up" {
+  saved = edited(placed([at(box(1), 5), at(box(2), 1), at(box(3), 9)]), [
+    :mark_built,
+    :move(1, Spot { unit: 12 }),
+    :move(2, Spot { unit: 1, face: :rear }),
+    :move(3, Spot { unit: 3 }),
+  ])
+  expect tasks(saved)
+    == "Take out Box 3 from U9 front, Take out Box 1 from U5 front, Take out Box 2 from U1 front, "
+      + "Mount Box 2 at U1 rear, Mount Box 3 at U3 front, Mount Box 1 at U12 front"
+}
+
+test "a device that grows has moved, and one that's left out isn't mounted again" {
+  switch = homelab().devices[3]
+  expect tasks(after([:put_device(Device { ..switch, height: 2 })]))
+    == "Unplug D1, Unplug D2, Unplug P3, Take out Switch from U6 front, "
+      + "Mount Switch at U6–7 front, Run D1, Run D2, Run P3"
+  expect tasks(after([:set_rack(Rack { units: 4 })]))
+    == "Unplug D1, Unplug D2, Unplug P3, Take out Switch from U6 front"
+}
+
+test "moving a strip unplugs every cord in it" {
+  expect tasks(after([:move(1, Spot { unit: 5 })]))
+    == "Unplug P1, Unplug P2, Unplug P3, Take out PDU from U1 front, Mount PDU at U5 front, "
+      + "Run P1, Run P2, Run P3"
+}
+
+test "codes are in the order of their numbers" {
+  links = List.filled_by(11, id => Link { id, from: 1, to: 2, kind: :usb })
+  saved = Project { ..placed([at(box(1), 1), at(box(2), 2)]), links }
+  expect tasks(edited(saved, [:mark_built, :remove_link(9), :remove_link(1)]))
+    == "Unplug D2, Unplug D10"
+}
+
+test "a change that's reversed leaves no work, and nor does one that moves nothing" {
+  red = Bundle { ..homelab().cables[0], id: 20 }
+  edits: List<Change> = each(
+    [:move(4, Spot { unit: 12 }), :move(4, Spot { unit: 6 })],
+    [:remove_cable(1), :add_cables(red)],
+    [:put_device(fixed(9, "Disks", 30)), :remove_device(9)],
+    [:bolt(2, true), :set_system(:imperial), :add_cables(Bundle { ..red, length: 760 })],
+    [:put_device(Device { ..homelab().devices[2], name: "Vault", depth: 380, weight: 9000 })],
+  )
+  expect tasks(after(edits)) == ""
+}
+
+test "a device that's removed with its cord leaves the other cords alone" {
+  expect tasks(after([:remove_device(2), :remove_cable(2)]))
+    == "Unplug D1, Unplug P1, Take out Server from U2–3 front"
+}

@@ -66,6 +66,9 @@ test "an older rack opens as it was, but for the server that overloaded its circ
   expect tab.texts(css(".load")) == ["45 of 1,000 W", "0 of 100 W"]
   expect tab.has_text(css(".alert"), "Server has no power.")
 
+  go_to(tab, "Labels and shopping")
+  expect tab.is_disabled("Forget what's built") and tab.is_visible("Mounting order")
+
   go_to(tab, "Power")
   expect [1, 2].map(n => tab.texts(css(".card:nth-child({n}) strong")))
     == [["Wall", "UPS"], ["Lamp", "PDU"]]

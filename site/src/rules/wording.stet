@@ -48,6 +48,17 @@ pub fn purchase(wanted: Purchase, system: System) -> Text {
   "{wanted.codes.size} × {system.show(:cable, wanted.length, rounds_up: true)} {wanted.kind.noun}"
 }
 
+// Whether a cable's pair of labels is new, or its words or its cable have changed.
+pub fn needs_labels(entry: Entry, record: Built) -> Bool {
+  if not entry.keeps_its_cable(record) { return true }
+  (from, to) = record.ends(entry.need.tie())
+  not reads_alike(from, entry.need.from) or not reads_alike(to, entry.need.to)
+}
+
+fn reads_alike(a: End, b: End) -> Bool {
+  a.item.device.name == b.item.device.name and socket(a) == socket(b)
+}
+
 // One step of the work, such as "Mount NAS at U4 front" and "10 kg".
 pub data Step { task: Text, detail: Text }
 

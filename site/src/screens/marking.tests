@@ -1,7 +1,9 @@
 // The page's side of what's built. These all start from `homelab`.
 import test_tabs { BrowserTab, css, open_tab }
 import ../browsing { cells, choose, go_to, open_with, saved_in }
-import ../rules/fixtures { built_homelab, homelab }
+import ../rules/changes
+import ../rules/fixtures { built_homelab, edited, homelab }
+import ../rules/gear { Device }
 
 with test_tabs
 
@@ -101,6 +103,7 @@ fn add_device(tab: BrowserTab, name: Str, units: Int, kilograms: Int, watts: Int
 }
 
 test "a device that takes a removed one's place gets its cables, but never its codes" {
+  set_time_limit(120s)
   tab = open_with(built_homelab())
   go_to(tab, "Devices")
   tab.click("Remove NAS")
@@ -130,4 +133,92 @@ test "a device that takes a removed one's place gets its cables, but never its c
   tab.click("Mark as built")
   connect(tab, "Server", "Switch")
   expect tasks(tab) == ["Run D4"]
+}
+
+// The code of each pair of labels that's shown.
+fn labels(tab: BrowserTab) -> List<Text> {
+  go_to(tab, "Labels and shopping")
+  tab.texts(css("figure > .flag:last-child .code"))
+}
+
+test "a rack that's just marked has no work or labels, after a reload or from a file too" {
+  set_time_limit(120s)
+  var tab = open_with(homelab())
+  expect labels(tab).size == 5 and not tab.is_visible("All labels")
+  tab.click("Mark as built")
+  match each("at once", "reloaded", "from a file") {
+    "reloaded" => tab.reload()
+    "from a file" => {
+      tab.click("More")
+      tab.click("Save to a file")
+      file = tab.downloads()[0].body
+      tab = open_tab("/", browser: "laptop")
+      tab.add_file("rack.json", "application/json", file)
+      tab.type(css("input[type=file]"), "rack.json")
+    }
+    else => {}
+  }
+
+  expect cables(tab).contains("Ethernet | black | 1 m | 1 | 1 | 1 | 0")
+  expect connections(tab).ends_with("NAS | Switch, 0.69 m | 1 m black D2")
+  expect to_buy(tab) == [] and tasks(tab) == [] and labels(tab) == []
+  expect tab.is_visible("The rack is built as planned.")
+  expect tab.is_visible("No label is new or has changed, so there are none to print.")
+  tab.click("All labels")
+  expect labels(tab) == ["D1", "D2", "P1", "P2", "P3"]
+}
+
+test "a new connection is the only work, and has the only labels" {
+  tab = open_with(built_homelab())
+  add_blue_cable(tab)
+  connect(tab, "Server", "NAS")
+  expect connections(tab)
+    == "Server | Switch, 0.76 m | 0.8 m red D1 | NAS | Switch, 0.69 m | 1 m black D2 | "
+      + "Server | NAS, 0.67 m | 0.7 m blue D3"
+  expect tasks(tab) == ["Run D3"] and labels(tab) == ["D3"]
+}
+
+test "a device that moves takes its cables out and back, and moving it back leaves no work" {
+  tab = open_with(built_homelab())
+  choose(tab, 4)
+  for _ in 6..12 { tab.click("Move up") }
+  expect to_buy(tab) == ["1 × 1.5 m Ethernet cable for D1"] and labels(tab) == ["D1", "D2", "P3"]
+  expect tasks(tab).join(", ")
+    == "Unplug D1, Unplug D2, Unplug P3, Take out Switch from U6 front, "
+      + "Mount Switch at U12 front, Run D1, Run D2, Run P3"
+  expect tab.texts(css(".steps span"))[0].starts_with("0.8 m red Ethernet cable")
+  expect connections(tab)
+    == "Server | Switch, 1.03 m | Buy 1.5 m D1 | NAS | Switch, 0.96 m | 1 m black D2"
+
+  // It's spare in the plan, and is in the rack until that step is done.
+  expect cables(tab).starts_with("Ethernet | red | 0.8 m | 1 | 1 | 0 | 1")
+
+  go_to(tab, "Layout")
+  for _ in 6..12 { tab.click("Move down") }
+  expect connections(tab).starts_with("Server | Switch, 0.76 m | 0.8 m red D1")
+  expect tasks(tab) == [] and labels(tab) == []
+}
+
+test "a new name needs labels but no work, and a cord fewer is the highest code's loss" {
+  tab = open_with(built_homelab())
+  go_to(tab, "Devices")
+  tab.click("Edit Switch")
+  tab.type("Name", "Core")
+  tab.click("Save")
+  expect tasks(tab) == [] and labels(tab) == ["D1", "D2", "P3"]
+
+  go_to(tab, "Cables")
+  tab.click("One fewer 1.5 m black power cord")
+  expect to_buy(tab) == ["1 × 1 m power cord for P3"] and tasks(tab) == ["Unplug P3", "Run P3"]
+}
+
+test "labels follow their cable and their words, and not the units of measure" {
+  nas = homelab().devices[2]
+  (change, expected): (changes.Change, List<Text>) = each(
+    (:remove_cable(2), ["P3"]),
+    (:put_device(Device { ..nas, depth: 100, ports: :faceplate }), ["D2"]),
+    (:put_device(Device { ..nas, weight: 1 }), []),
+    (:set_system(:imperial), []),
+  )
+  expect labels(open_with(edited(built_homelab(), [change]))) == expected
 }

@@ -42,6 +42,6 @@ figcaption { grid-column: 1 / -1; margin: 0; font-size: 0.8rem }
 }
 
 @media print {
-  button, .marking { display: none }
+  button, label, .marking { display: none }
   .order { break-inside: avoid }
 }

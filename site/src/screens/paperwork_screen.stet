@@ -86,6 +86,13 @@ view ShoppingList() {
 }
 
 view Labels() {
+  var shows_all = false
+  live shown = if store.saved.built is some(record) and not @shows_all {
+    store.entries.filter(entry => wording.needs_labels(entry, record))
+  } else {
+    store.entries
+  }
+
   <section class="sheet">
     <header>
       <hgroup>
@@ -95,10 +102,17 @@ view Labels() {
           "Run each cable down whichever side is shorter."
         </p>
       </hgroup>
+      if store.saved.built is not none {
+        <label><input type="checkbox" checked={edit @shows_all}/>"All labels"</label>
+      }
     </header>
-    if store.entries.is_empty() { <p class="empty">"There are no cables to label yet."</p> }
+    if store.entries.is_empty() {
+      <p class="empty">"There are no cables to label yet."</p>
+    } else if @shown.is_empty() {
+      <p class="empty">"No label is new or has changed, so there are none to print."</p>
+    }
     <div class="labels">
-      for entry in store.entries {
+      for entry in @shown {
         <figure>
           <figcaption class.warning={entry.owned is none}>
             {wording.cable(entry, store.system)}

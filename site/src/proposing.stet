@@ -10,12 +10,20 @@ const time_per_frame = 40ms
 pub var percent_done = 0
 var is_stopping = false
 
+// Whether to disturb what's built as little as possible.
+pub var is_gentle = true
+
 pub action propose() {
   skip if running
 
   (@percent_done, @is_stopping) = (0, false)
   start = store.saved
-  var search = Search(start, Random.below(1 << 30), start.devices.size * steps_per_device)
+  var search = Search(
+    start,
+    Random.below(1 << 30),
+    start.devices.size * steps_per_device,
+    is_gentle: @is_gentle,
+  )
   while not search.is_done() and not @is_stopping {
     advance(edit search)
     @percent_done = search.steps_taken * 100 / search.steps
@@ -30,6 +38,8 @@ pub action propose() {
 
   finish(search)
 }
+
+pub fn set_gentle(is_wanted: Bool) { @is_gentle = is_wanted }
 
 // Ends the search with the best that it has found so far.
 pub fn stop_early() { @is_stopping = true }

@@ -100,3 +100,13 @@ pub fn Built.ends(self, tie: Tie) -> (End, End) {
   panel = if tie.kind == :power { gear.Panel.back } else { from.device.ports }
   (End { item: from, panel }, End { item: to, panel: to.device.ports })
 }
+
+// The strips that each device's cords were marked in.
+pub fn Built.strips(self) -> Map<Id, List<Id>> {
+  var strips = Map<Id, List<Id>>()
+  for tie, _ in @cables {
+    if tie.kind == :power { strips.get_or_insert(tie.from, []).push(tie.to) }
+  }
+
+  strips
+}

@@ -1,5 +1,4 @@
 import json
-import ./changes
 import ./fixtures { built_homelab, edited, homelab, small }
 import ./gear { Bundle }
 import ./measure { System }

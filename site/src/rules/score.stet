@@ -1,4 +1,5 @@
 // What's good and bad about a plan, beyond the rules that every plan keeps.
+import ./built { Built }
 import ./gear { Device, Watts }
 import ./layout { Layout, Mounted }
 import ./plan { Plan }
@@ -104,8 +105,9 @@ fn imbalance(supplied: Power) -> Int {
   (shares.max() else 0) - (shares.min() else 0)
 }
 
-fn power_cost(planned: Plan) -> F64 {
-  var total = F64(imbalance(planned.power)) * Fault.percent_between_circuits.price
+// The faults of mounting, power, second cords and UPSes.
+fn essential_cost(planned: Plan, device_count: Int) -> F64 {
+  var total = F64(device_count - planned.layout.mounted.size) * Fault.device_on_floor.price
   for id, item in planned.layout.mounted {
     if lacks_battery(planned.power, item.device) { total += Fault.off_battery.price }
     plugged = plugging.cords_plugged(planned.power, id)
@@ -122,17 +124,55 @@ fn power_cost(planned: Plan) -> F64 {
   total + F64(doubled) * Fault.cords_on_one_circuit.price
 }
 
-// A lower cost is a better plan.
-pub fn cost(planned: Plan, device_count: Int) -> F64 {
+fn other_cost(planned: Plan) -> F64 {
   turned = planned.layout.mounted.count(
     (_, item) => item.device.mounting == :either and item.spot.face == :rear
   )
   meters = F64(planned.wiring.runs.sum(run => run.length)) / 1000.0
   moment(planned.layout)
-    + power_cost(planned)
-    + F64(device_count - planned.layout.mounted.size) * Fault.device_on_floor.price
+    + F64(imbalance(planned.power)) * Fault.percent_between_circuits.price
     + F64(planned.wiring.missing()) * Fault.cable_to_buy.price
     + F64(hot_neighbors(planned.layout).size) * Fault.hot_neighbors.price
     + F64(turned) * Fault.turned_to_rear.price
     + meters * Fault.meter_of_cable.price
 }
+
+// The weight of the built devices that aren't in their marked places, each of at least 1 kg.
+fn grams_moved(record: Built, devices: [Device], current: Layout) -> Int {
+  devices
+    .filter(device => record.mounted.has(device.id) and not record.stays(device.id, current))
+    .sum(device => max(Int(device.weight), 1000))
+}
+
+fn cords_moved(record: Built, planned: Plan) -> Int {
+  record.cables.count((tie, _) => tie.kind == :power) - planned.wiring.runs.count(
+    run => run.need.kind == :power and record.cables.has(run.need.tie())
+  )
+}
+
+// A lower cost is a better plan. Each part only counts between plans that tie on those before it.
+pub data Cost { essentials: F64 = 0.0, grams_moved: Int = 0, cords_moved: Int = 0, rest: F64 }
+
+// `spared` is the record to disturb as little as possible. Without one, any fault can be traded
+// against any other.
+pub fn cost(planned: Plan, devices: [Device], spared: Built?) -> Cost {
+  (essentials, rest) = (essential_cost(planned, devices.size), other_cost(planned))
+  record = spared else return Cost { rest: essentials + rest }
+  Cost {
+    essentials,
+    grams_moved: grams_moved(record, devices, planned.layout),
+    cords_moved: cords_moved(record, planned),
+    rest,
+  }
+}
+
+// How much worse it is than another, by the first part in which they differ, and so below 0 just if
+// it's better. The prices here only set how readily a search goes through worse plans.
+pub fn Cost.excess_over(self, other: Cost) -> F64 {
+  if @essentials != other.essentials { return @essentials - other.essentials }
+  if @grams_moved != other.grams_moved { return F64(@grams_moved - other.grams_moved) / 100.0 }
+  if @cords_moved != other.cords_moved { return F64(@cords_moved - other.cords_moved) * 30.0 }
+  @rest - other.rest
+}
+
+pub fn Cost.beats(self, other: Cost) -> Bool { @excess_over(other) < 0.0 }

@@ -2,21 +2,23 @@
 // also keeps some that are worse, so as not to get stuck. Each try is a Plan, so none can break a
 // rule. It runs a step at a time, which lets the page draw in between.
 import random
+import ./built { Built }
 import ./gear { Device, Face, Id }
 import ./layout { Layout, Mounted, Spot, keeps_bolts }
 import ./moves
 import ./plan { Plan }
 import ./project { Project }
-import ./score
+import ./score { Cost }
 
-// These are in the units of `score.cost`.
+// These are in the units of `Cost.excess_over`.
 const first_temperature = 120.0
 const last_temperature = 0.5
 
-data Scored { plan: Plan, cost: F64 }
+data Scored { plan: Plan, cost: Cost }
 
 pub type Search {
   saved: Project,
+  spared: Built?,
   start: Scored,
   current: Scored,
   best: Scored,
@@ -32,7 +34,8 @@ spec fn respects(before: Layout, after: Layout) -> Bool {
   keeps_bolts(before, after) and (every id, _ in before.mounted { after.mounted.has(id) })
 }
 
-pub fn Search.new(take saved: Project, seed: Int, steps: Size) -> Search {
+// If it `is_gentle`, it disturbs what's built as little as it can.
+pub fn Search.new(take saved: Project, seed: Int, steps: Size, is_gentle: Bool = false) -> Search {
   claim identical(result.start.plan.layout, plan.layout_of(old saved))
 
   planned = Plan.of(saved)
@@ -41,7 +44,8 @@ pub fn Search.new(take saved: Project, seed: Int, steps: Size) -> Search {
   saved.devices =
     saved.devices.filter(it => planned.layout.mounted.has(it.id) or not saved.is_bolted(it.id))
 
-  start = scored(saved, planned)
+  spared = if is_gentle { saved.built } else { none }
+  start = scored(saved, spared, planned)
   var best = start
   densest_first = saved.devices.sorted_by(device => -device.weight / device.height)
   hardest_first = saved.devices.sorted_by(device => (-device.height, -device.depth))
@@ -49,15 +53,21 @@ pub fn Search.new(take saved: Project, seed: Int, steps: Size) -> Search {
     invariant respects(start.plan.layout, best.plan.layout)
 
     packed = repack(start.plan.layout, order) else continue
-    candidate = scored(saved, Plan.around(saved, packed, Map()))
-    if candidate.cost < best.cost { best = candidate }
+    candidate = scored(saved, spared, Plan.around(saved, packed, Map()))
+    if candidate.cost.beats(best.cost) { best = candidate }
   }
 
-  Search { saved, start, current: best, best, rng: random.new(seed), steps }
+  if spared is some(record) {
+    current = put_back(planned.layout, record, saved.devices, []) else planned.layout
+    candidate = scored(saved, spared, Plan.around(saved, current, record.strips()))
+    if candidate.cost.beats(best.cost) { best = candidate }
+  }
+
+  Search { saved, spared, start, current: best, best, rng: random.new(seed), steps }
 }
 
-fn scored(saved: Project, take planned: Plan) -> Scored {
-  Scored { cost: score.cost(planned, saved.devices.size), plan: planned }
+fn scored(saved: Project, spared: Built?, take planned: Plan) -> Scored {
+  Scored { cost: score.cost(planned, saved.devices, spared), plan: planned }
 }
 
 // Fills the rack from the bottom, around what's bolted. Returns none if that loses a device.
@@ -75,7 +85,7 @@ pub fn Search.best_plan(self) -> read Plan {
   @best.plan
 }
 
-pub fn Search.has_improved(self) -> Bool { @best.cost < @start.cost }
+pub fn Search.has_improved(self) -> Bool { @best.cost.beats(@start.cost) }
 
 pub fn Search.is_done(self) -> Bool { @steps_taken >= @steps }
 
@@ -90,10 +100,17 @@ pub fn Search.step(edit self) {
   // The last quarter polishes the best plan, in case the search has wandered away from it.
   if @steps_taken == @steps * 3 / 4 { @current = @best }
 
-  changed = neighbor(@saved, @current.plan, edit @rng) else return
-  candidate = scored(@saved, changed)
-  if candidate.cost < @best.cost { @best = candidate }
-  if @rng.float() < ((@current.cost - candidate.cost) / temperature).exp() { @current = candidate }
+  tried = if @spared is some(record) and @rng.chance(0.5) {
+    gentle_neighbor(@saved, record, @current.plan, edit @rng)
+  } else {
+    neighbor(@saved, @current.plan, edit @rng)
+  }
+
+  candidate = scored(@saved, @spared, tried else return)
+  if candidate.cost.beats(@best.cost) { @best = candidate }
+  if @rng.float() < (-candidate.cost.excess_over(@current.cost) / temperature).exp() {
+    @current = candidate
+  }
 }
 
 fn neighbor(saved: Project, planned: Plan, edit rng: random.Rng) -> Plan? {
@@ -111,6 +128,71 @@ fn neighbor(saved: Project, planned: Plan, edit rng: random.Rng) -> Plan? {
 
   moves.mount_low(edit moved, saved.devices)
   Plan.around(saved, moved, planned.wishes())
+}
+
+// Random changes would seldom find their way back to what's built, so these head for it.
+fn gentle_neighbor(saved: Project, record: Built, planned: Plan, edit rng: random.Rng) -> Plan? {
+  claim if result is some(changed) { respects(planned.layout, changed.layout) }
+
+  var wishes = planned.wishes()
+  if rng.chance(0.8) {
+    return Plan.around(
+      saved,
+      try with_one_set_down(saved, record, planned.layout, edit rng),
+      wishes,
+    )
+  }
+
+  for id, strips in record.strips() {
+    if rng.chance(0.5) { wishes[id] = strips }
+  }
+
+  Plan.around(saved, planned.layout, wishes)
+}
+
+// Sets down anywhere a device that's new, moved or left out. Most others that are out of place stay
+// where they are, since it may take several moves to make room.
+fn with_one_set_down(
+  saved: Project,
+  record: Built,
+  current: Layout,
+  edit rng: random.Rng,
+) -> Layout? {
+  claim if result is some(moved) { respects(current, moved) }
+
+  strays = saved.loose_devices().filter(it => not record.stays(it.id, current))
+  device = try rng.choice(strays.filter(it => it.height <= current.rack.units))
+  face = try rng.choice(Face.all.filter(it => gear.allows(device.mounting, it)))
+  spot = Spot { unit: rng.between(1, current.rack.units - device.height + 1), face }
+  var first: List<Mounted> = [Mounted { device, spot }]
+  share = rng.float()
+  for stray in strays {
+    if current.mounted.get(stray.id) is some(item) and rng.chance(share) { first.push(item) }
+  }
+
+  put_back(current, record, saved.devices, first)
+}
+
+// Mounts what fits of `first`, then each built device whose marked place is still free, and then
+// the rest as near as can be to where they are. Returns none if that loses a device.
+fn put_back(current: Layout, record: Built, devices: [Device], first: [Mounted]) -> Layout? {
+  claim if result is some(packed) { respects(current, packed) }
+
+  var packed = current.only_bolted()
+  for item in first { _ = packed.mount(item) }
+  for device in devices {
+    was = record.mounted.get(device.id) else continue
+    if was.device.height == device.height { _ = packed.mount(Mounted { device, spot: was.spot }) }
+  }
+
+  for item in current.mounted.values().sorted_by(it => -it.device.height) {
+    if packed.mounted.has(item.device.id) { continue }
+    spot = try moves.nearest_free(packed, item.device, item.spot)
+    _ = packed.mount(Mounted { ..item, spot })
+  }
+
+  moves.mount_low(edit packed, devices)
+  if current.mounted.all((id, _) => packed.mounted.has(id)) { packed } else { none }
 }
 
 // Sends one cord to another strip, or has two cords trade strips.

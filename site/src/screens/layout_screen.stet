@@ -16,6 +16,17 @@ pub view LayoutScreen() {
     <div class="sidebar">
       <section class="verdict card stack" aria-label="Summary">
         <ProposeButton/>
+        if store.saved.built is not none {
+          <label>
+            <input
+              type="checkbox"
+              checked={proposing.is_gentle}
+              disabled={proposing.propose.running}
+              on.change={proposing.set_gentle(checked)}
+            />
+            "Disturb as little as possible"
+          </label>
+        }
         <Figures/>
         for circuit in store.saved.circuits { <CircuitMeter circuit={circuit}/> }
       </section>

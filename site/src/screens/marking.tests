@@ -1,9 +1,9 @@
 // The page's side of what's built. These all start from `homelab`.
-import test_tabs { BrowserTab, css, open_tab }
-import ../browsing { cells, choose, go_to, open_with, saved_in }
+import test_tabs { BrowserTab, css, open_tab, wait }
+import ../browsing { cells, choose, go_to, open_with, piece, saved_in }
 import ../rules/changes
-import ../rules/fixtures { built_homelab, edited, homelab }
-import ../rules/gear { Device }
+import ../rules/fixtures { built_homelab, edited, fixed, homelab, pdu }
+import ../rules/gear { Device, Rack }
 
 with test_tabs
 
@@ -221,4 +221,51 @@ test "labels follow their cable and their words, and not the units of measure" {
     (:set_system(:imperial), []),
   )
   expect labels(open_with(edited(built_homelab(), [change]))) == expected
+}
+
+const gently = "Disturb as little as possible"
+
+fn propose(tab: BrowserTab) {
+  go_to(tab, "Layout")
+  tab.click("Propose a layout")
+  wait(2s)
+  expect tab.is_visible("Propose a layout")
+}
+
+test "a proposal leaves what's built alone, unless it's told that it needn't" {
+  set_time_limit(120s)
+  expect not open_with(homelab()).is_visible(gently)
+  tab = open_with(edited(built_homelab(), [:put_device(fixed(9, "Disks", 30))]))
+  expect tab.is_checked(gently)
+  propose(tab)
+  expect tasks(tab) == ["Mount Disks at U5 front"]
+
+  go_to(tab, "Layout")
+  tab.click(gently)
+  propose(tab)
+  expect piece(tab, 9) == "Disks, U1 front"
+}
+
+test "a proposal makes room by lifting the least" {
+  set_time_limit(120s)
+  shelf = fixed(9, "Shelf", 5, height: 2)
+  tab = open_with(edited(built_homelab(), [:set_rack(Rack { units: 7 }), :put_device(shelf)]))
+  expect tab.is_visible("There's no room for Shelf.")
+  propose(tab)
+  expect tasks(tab).filter(it => it.ends_with("front"))
+    == ["Take out Switch from U6 front", "Mount Switch at U5 front", "Mount Shelf at U6–7 front"]
+}
+
+test "a cord in another strip is new work, and a proposal puts it back" {
+  set_time_limit(120s)
+  tab = open_with(edited(built_homelab(), [:put_device(pdu(9, "PDU B"))]))
+  choose(tab, 3)
+  tab.type("Cord 1", "PDU B (Circuit 1)")
+  expect to_buy(tab) == [] and tasks(tab) == ["Unplug P2", "Mount PDU B at U5 front", "Run P4"]
+  expect tab.texts(css(".steps span"))[2]
+    == "1.5 m black power cord, from NAS (U4, plug at rear) to PDU B (U5, plug at rear)"
+
+  propose(tab)
+  expect tab.texts(css(".cable-row strong")) == ["D2 to Switch", "P2 to PDU"]
+  expect tasks(tab) == ["Mount PDU B at U5 front"]
 }

@@ -40,8 +40,31 @@ pub type Built {
 
 pub Built is Json
 
+spec fn has_distinct_codes(cables: Map<Tie, Installed>) -> Bool {
+  every a, first in cables {
+    every b, second in cables {
+      a == b or (a.kind == :power) != (b.kind == :power) or first.number != second.number
+    }
+  }
+}
+
+// Whether a cable's number is the one that it's marked with, or else one that never was marked.
+pub spec fn Built.allows(self, tie: Tie, number: Int) -> Bool {
+  @cables.get(tie)?.number == number or number > @highest(tie.kind)
+}
+
 // Takes the place of the `earlier` record, of which only the highest numbers are kept.
 pub fn Built.new(current: Layout, take cables: Map<Tie, Installed>, earlier: Built?) -> Built {
+  proved require every tie, cable in cables {
+    cable.number >= 1 and current.mounted.has(tie.from) and current.mounted.has(tie.to)
+  }
+
+  proved require has_distinct_codes(cables)
+  claim identical(result.mounted, current.mounted) and identical(result.cables, old cables)
+  claim if earlier is some(record) {
+    result.highest_data >= record.highest_data and result.highest_power >= record.highest_power
+  }
+
   var highest_data = earlier?.highest_data else 0, highest_power = earlier?.highest_power else 0
   for tie, cable in cables {
     if tie.kind == :power {

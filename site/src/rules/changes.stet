@@ -1,5 +1,5 @@
 // Every way in which a person can change a project.
-import ./built { Built, Installed }
+import ./built { Built, Installed, Tie }
 import ./gear { Bundle, Circuit, Count, Device, Id, Link, Rack }
 import ./layout { Layout, Mounted, Spot }
 import ./measure { System }
@@ -51,6 +51,7 @@ pub fn apply(before: Project, change: Change) -> Project fails Refused {
   }
 
   claim if succeeds { counts_cables(before.cables, result.cables, change) }
+  claim if succeeds { keeps_codes(before.built, result.built, change) }
 
   // A project with a flaw would be turned down whole when the page next opened.
   claim if succeeds { result.flaw() is none }
@@ -91,6 +92,7 @@ fn make(edit after: Project, change: Change, planned: Plan) fails Refused {
   }
 
   claim if succeeds { counts_cables(old after.cables, after.cables, change) }
+  claim if succeeds { keeps_codes(old after.built, after.built, change) }
   claim if succeeds {
     every device in old after.devices {
       frees(change, device.id) or stays_put(old after.placements, after.placements, device.id)

@@ -38,6 +38,16 @@ spec fn is_carried_out(after: Project, change: Change) -> Bool {
   }
 }
 
+// Short of forgetting, a record only gives a code to what had it, or else one that never was
+// marked.
+spec fn keeps_codes(before: Built?, after: Built?, change: Change) -> Bool {
+  was = before else return true
+  now = after else return change == :forget_built
+  now.highest_data >= was.highest_data
+    and now.highest_power >= was.highest_power
+    and every tie, cable in now.cables { was.allows(tie, cable.number) }
+}
+
 // How many cables of one kind, length and color there are.
 spec fn owned(cables: [Bundle], like: Bundle) -> Int { cables.sum(it => count_if_alike(it, like)) }
 

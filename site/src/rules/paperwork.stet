@@ -1,6 +1,7 @@
 // The lists that a plan ends with: its cables, their labels and what to buy.
 import ./built { Built, Installed, Tie }
 import ./gear { Bundle, CableKind, Id, Link }
+import ./layout { Layout }
 import ./measure { System }
 import ./plan { Plan }
 import ./wiring { Cable, Need, Run }
@@ -49,6 +50,21 @@ pub fn entries(planned: Plan, system: System, record: Built?) -> List<Entry> {
   claim is_permutation(result.map(entry => run_of(entry)), planned.wiring.runs)
   claim every entry in result { names_its_cable(planned.wiring.stock, entry) }
   claim result.all_distinct(entry => entry.code)
+  claim every entry in result { entry.can_be_recorded(planned.layout) }
+
+  // A marked code is only ever on its own connection or cord, which keeps it.
+  claim every entry in result {
+    entry.code == built.code(entry.need.kind, entry.number)
+      and (record else Built.nothing()).allows(entry.need.tie(), entry.number)
+  }
+
+  claim every entry in result {
+    if record?.cables.get(entry.need.tie()) is some(cable) {
+      any it in result {
+        it.need.tie() == entry.need.tie() and it.number == cable.number
+      }
+    }
+  }
 
   // Nobody is sent to the cable box for more of a cable than it has.
   claim every at, bundle in planned.wiring.stock {
@@ -63,6 +79,16 @@ pub fn entries(planned: Plan, system: System, record: Built?) -> List<Entry> {
   for at, run in runs {
     invariant listed.size == at
     invariant listed.map(entry => run_of(entry)) == runs[..at]
+    invariant every it in listed { it.code == built.code(it.need.kind, it.number) }
+    invariant every it in listed { it.can_be_recorded(planned.layout) }
+    invariant numbering.follows(marked)
+    invariant every it in listed { numbering.has_given(marked, it.need.tie(), it.number) }
+    invariant listed.all_distinct(it => it.code)
+    invariant every tie, cable in marked.cables {
+      numbering.unused.has(tie)
+        or any it in listed { it.need.tie() == tie and it.number == cable.number }
+    }
+
     invariant every bundle: Int {
       listed.count(it => it.cable?.bundle == bundle)
         == runs[..at].count(it => it.cable?.bundle == bundle)
@@ -82,6 +108,10 @@ pub fn entries(planned: Plan, system: System, record: Built?) -> List<Entry> {
   }
 
   listed
+}
+
+pub spec fn Entry.can_be_recorded(self, current: Layout) -> Bool {
+  @number >= 1 and current.mounted.has(@need.tie().from) and current.mounted.has(@need.tie().to)
 }
 
 spec fn run_of(entry: Entry) -> Run {
@@ -104,6 +134,18 @@ fn Numbering.new(marked: Built) -> Numbering {
     last_data: marked.highest_data,
     last_power: marked.highest_power,
   }
+}
+
+spec fn Numbering.follows(self, marked: Built) -> Bool {
+  @last_data >= marked.highest_data
+    and @last_power >= marked.highest_power
+    and every tie, cable in @unused { marked.cables.get(tie) == cable }
+}
+
+spec fn Numbering.has_given(self, marked: Built, tie: Tie, number: Int) -> Bool {
+  last = if tie.kind == :power { @last_power } else { @last_data }
+  not @unused.has(tie)
+    and (marked.cables.get(tie)?.number == number or marked.highest(tie.kind) < number <= last)
 }
 
 fn Numbering.next(edit self, tie: Tie) -> Int {

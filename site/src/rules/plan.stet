@@ -94,6 +94,7 @@ pub fn Plan.of(saved: Project) -> Plan {
   claim result.layout.rack == saved.rack
   claim result.power.circuits == saved.circuits and result.wiring.stock == saved.cables
   claim result.links == saved.links
+  claim if saved.built is some(record) { result.wiring.leaves_installed(record.cables) }
   claim every _, item in result.layout.mounted { saved.devices.has(item.device) }
 
   wishes = Map.of_pairs(saved.placements.map((id, it) => (id, it.strips)))
@@ -105,6 +106,7 @@ pub fn Plan.around(saved: Project, take current: Layout, wishes: Wishes) -> Plan
   claim identical(result.layout, current)
   claim result.power.circuits == saved.circuits and result.wiring.stock == saved.cables
   claim result.links == saved.links
+  claim if saved.built is some(record) { result.wiring.leaves_installed(record.cables) }
 
   supplied = plugging.plug_in(saved, current, wishes)
   needs = data_needs(current, saved.links) + power_needs(current, supplied)

@@ -67,9 +67,28 @@ pub fn Wiring.new(
     result.runs.count(run => run.need == need) == needs.count(it => it == need)
   }
 
+  claim result.leaves_installed(installed)
+
   var wiring = Wiring { rack, used: List.filled(stock.size, 0), stock, runs: [] }
   var rest = List<Need>()
-  for need in needs.sorted_by(need => installed.get(need.tie())?.number else 0) {
+  by_code = needs.sorted_by(need => number_of(need, installed))
+  for at, need in by_code {
+    invariant wiring.rack == rack and wiring.stock == old stock
+    invariant is_permutation(wiring.runs.map(run => run.need) + rest, by_code[..at])
+    invariant every other: Need {
+      wiring.runs.count(run => run.need == other) + rest.count(it => it == other)
+        == by_code[..at].count(it => it == other)
+    }
+
+    invariant every run in wiring.runs { wiring.has_installed(run, installed) }
+    invariant every run in wiring.runs {
+      every later in at..by_code.size {
+        number_of(run.need, installed) <= number_of(by_code[later], installed)
+      }
+    }
+
+    invariant every it in rest { wiring.cannot_keep(it, installed) }
+
     if wiring.installed_bundle(need, installed) is some(bundle) {
       wiring.connect(need, bundle)
     } else {
@@ -77,14 +96,64 @@ pub fn Wiring.new(
     }
   }
 
-  for need in rest.sorted_by(need => -need.length(rack)) {
+  spec kept = wiring.runs
+  longest_first = rest.sorted_by(need => -need.length(rack))
+  for at, need in longest_first {
+    invariant wiring.rack == rack and wiring.stock == old stock
+    invariant wiring.runs.map(run => run.need) == kept.map(run => run.need) + longest_first[..at]
+    invariant every other: Need {
+      wiring.runs.count(run => run.need == other)
+        == kept.count(run => run.need == other) + longest_first[..at].count(it => it == other)
+    }
+
+    invariant every it in longest_first { wiring.cannot_keep(it, installed) }
+    invariant wiring.leaves_installed(installed)
+
     wiring.connect(need, wiring.shortest_spare(need.kind, need.length(rack)))
   }
 
   wiring
 }
 
+fn number_of(need: Need, installed: Map<Tie, Installed>) -> Int {
+  installed.get(need.tie())?.number else 0
+}
+
+// Each connection has the cable that was installed on it, unless it can't.
+pub spec fn Wiring.leaves_installed(self, installed: Map<Tie, Installed>) -> Bool {
+  every run in @runs {
+    @has_installed(run, installed) or @cannot_keep(run.need, installed)
+  }
+}
+
+spec fn Wiring.has_installed(self, run: Run, installed: Map<Tie, Installed>) -> Bool {
+  was = installed.get(run.need.tie()) else return false
+  now = @stock.get(run.cable?.bundle else -1) else return false
+  now.length == was.length and now.color == was.color
+}
+
+// It had none, or that's too short, or each that's owned like it stays installed under a lower
+// code.
+spec fn Wiring.cannot_keep(self, need: Need, installed: Map<Tie, Installed>) -> Bool {
+  was = installed.get(need.tie()) else return true
+  was.length < need.length(@rack) or every at, bundle in @stock {
+    if (bundle.kind, bundle.length, bundle.color) == (need.kind, was.length, was.color) {
+      @used[at] == bundle.count and every run in @runs {
+        if run.cable?.bundle == at {
+          @has_installed(run, installed) and number_of(run.need, installed) <= was.number
+        }
+      }
+    }
+  }
+}
+
 fn Wiring.connect(edit self, need: Need, source: Size?) {
+  proved require if source is some(bundle) {
+    bundle < @stock.size and @would_do(bundle, need.kind, need.length(@rack))
+  } else {
+    every bundle in 0..@stock.size { not @would_do(bundle, need.kind, need.length(@rack)) }
+  }
+
   var cable: Cable? = none
   if source is some(bundle) {
     cable = Cable { bundle, number: @used[bundle] }

@@ -146,7 +146,14 @@ fn power_needs(current: Layout, supplied: Power) -> List<Need> {
   claim every need in result { is_in(current, need) }
 
   var needs = List<Need>()
-  for id, feed in supplied.feeds {
+  fed = supplied.feeds.entry_list()
+  for at, entry in fed {
+    invariant every need: Need {
+      needs.count(it => it == need)
+        == fed[..at].sum(it => own_cords_along(current, it.key, it.value, need))
+    }
+
+    (id, feed) = (entry.key, entry.value)
     needs.push(cord(current, id, feed.first.id, 0))
     if feed.second is some(strip) {
       needs.push(cord(current, id, strip.id, Int(strip.id == feed.first.id)))

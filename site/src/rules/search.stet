@@ -179,15 +179,9 @@ fn put_back(current: Layout, record: Built, devices: [Device], first: [Mounted])
   claim if result is some(packed) { respects(current, packed) }
 
   var packed = current.only_bolted()
-  for item in first {
-    invariant keeps_bolts(current, packed)
-
-    _ = packed.mount(item)
-  }
+  for item in first { _ = packed.mount(item) }
 
   for device in devices {
-    invariant keeps_bolts(current, packed)
-
     was = record.mounted.get(device.id) else continue
     if was.device.height == device.height { _ = packed.mount(Mounted { device, spot: was.spot }) }
   }

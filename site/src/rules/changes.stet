@@ -149,7 +149,8 @@ fn check_bolts(before: Layout, after: Project) fails Refused {
 }
 
 // Finds room for the devices that have none, and records the plan that results. A loose device
-// that has lost its spot takes the nearest one that's free, but a bolted one is never moved.
+// that has lost its spot takes the nearest one that's free, but a bolted one is never moved. One
+// that's built and was left out goes by its marked place.
 pub fn settle(saved: Project) -> Project {
   claim identical(result, Project { ..saved, placements: result.placements })
   claim every device in saved.devices { stays_put(saved.placements, result.placements, device.id) }
@@ -164,9 +165,10 @@ pub fn settle(saved: Project) -> Project {
     invariant every id, item in planned.layout.mounted { current.mounted.get(id) == item }
     invariant honors_bolts(saved, current)
 
-    placement = saved.placements.get(device.id) else continue
     if current.mounted.has(device.id) { continue }
-    spot = moves.nearest_free(current, device, placement.spot) else continue
+    marked = saved.built?.mounted.get(device.id)?.spot
+    wish = saved.placements.get(device.id)?.spot else marked else continue
+    spot = moves.nearest_free(current, device, wish) else continue
     _ = current.mount(Mounted { device, spot })
   }
 

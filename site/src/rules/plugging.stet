@@ -1,4 +1,5 @@
 // Choosing a strip for each power cord. Power turns down any choice that would break a limit.
+import ./built { Built, Tie }
 import ./gear { Device, Id }
 import ./layout { Layout }
 import ./power { Power, Strip }
@@ -41,7 +42,7 @@ pub fn plug_in(saved: Project, current: Layout, wishes: Wishes) -> Power {
 
     for device in hungriest_first {
       if not is_next_cord(supplied, device, cord) { continue }
-      choices = best_first(supplied, device.id)
+      choices = best_first(supplied, device.id, saved.built)
       plug_into_one(edit supplied, current, device.id, choices)
     }
   }
@@ -112,11 +113,14 @@ fn wished_strip(supplied: Power, wishes: Wishes, device: Id, cord: Int) -> Strip
   supplied.strip(try (try wishes.get(device)).get(cord))
 }
 
-// A second cord is best on another circuit. After that, the emptiest circuit comes first.
-fn best_first(supplied: Power, device: Id) -> List<Strip> {
-  taken = supplied.feeds.get(device)?.first.circuit
+// A cord is best in the strip that it's installed in, and failing that a second cord is best on
+// another circuit. After that, the emptiest circuit comes first.
+fn best_first(supplied: Power, device: Id, record: Built?) -> List<Strip> {
+  first = supplied.feeds.get(device)?.first
   supplied.strips.sorted_by(strip => {
     circuit = supplied.circuits.first_where(it => it.id == strip.circuit)
-    (taken == strip.circuit, circuit.map(it => supplied.percent_used(it)) else 100)
+    tie = Tie { kind: :power, from: device, to: strip.id, which: Int(first?.id == strip.id) }
+    is_new = record?.cables.has(tie) != true
+    (is_new, first?.circuit == strip.circuit, circuit.map(it => supplied.percent_used(it)) else 100)
   })
 }

@@ -1,5 +1,5 @@
 import ./changes { Change }
-import ./fixtures { at, box, built_homelab, edited, fixed, homelab, placed, small }
+import ./fixtures { at, box, built_homelab, drawing, edited, fixed, homelab, pdu, placed, small }
 import ./gear { Bundle, Device, Link, Rack }
 import ./layout { Spot }
 import ./plan { Plan }
@@ -87,4 +87,24 @@ test "a change that's reversed leaves no work, and nor does one that moves nothi
 test "a device that's removed with its cord leaves the other cords alone" {
   expect tasks(after([:remove_device(2), :remove_cable(2)]))
     == "Unplug D1, Unplug P1, Take out Server from U2–3 front"
+}
+
+test "a device that an edit left out goes back to its marked place when that's reversed" {
+  switch = homelab().devices[3]
+  expect tasks(after([:put_device(Device { ..switch, depth: 900 }), :put_device(switch)])) == ""
+  expect tasks(after([:set_rack(Rack { units: 4 }), :set_rack(homelab().rack)])) == ""
+}
+
+test "a cord that an edit unplugged goes back to its marked strip when that's reversed" {
+  nas = fixed(3, "NAS", 10, watts: 50)
+  paired = Device { ..nas, role: drawing(3, 50, cords: 2).role }
+  saved = after([
+    :put_device(pdu(9, "PDU B")),
+    :put_device(paired),
+    :replug(3, each(0, 1), 9),
+    :mark_built,
+  ])
+  harmed = each(fixed(3, "NAS", 10, watts: 5000), nas, Device { ..paired, depth: 900 })
+  expect tasks(edited(saved, [:put_device(harmed)])).contains("Unplug P")
+  expect tasks(edited(saved, [:put_device(harmed), :put_device(paired)])) == ""
 }

@@ -2,7 +2,7 @@ import test_tabs { BrowserTab, css, open_tab }
 import ./browsing { go_to, open_with }
 import ./rules/audit
 import ./rules/changes
-import ./rules/fixtures { small }
+import ./rules/fixtures { built_homelab, edited, small }
 import ./rules/project
 import ./rules/sample
 
@@ -43,6 +43,19 @@ test "every control and every cell is in view, with no scrolling to the side" {
     tab.resize(width, 900)
     hiding = Screen.all.filter(screen => hides_something(tab, screen))
     expect hiding.map(screen => "{screen.title} at {width} px") == []
+  }
+}
+
+test "a rack that's built, and has work left, is all in view too" {
+  set_time_limit(120s)
+  var saved = edited(sample.basement(), [:mark_built, :remove_device(5)])
+  saved.devices[3].name = long_name
+  tab = open_with(edited(saved, [:nudge(3, false)]))
+  for width in [390, 769, 1400] {
+    tab.resize(width, 900)
+    hiding = [Screen.layout, :cables, :paperwork].filter(screen => hides_something(tab, screen))
+    expect hiding.map(screen => "{screen.title} at {width} px") == []
+    expect tab.is_visible("Work to do") and not tab.overflows_horizontally(css("html"))
   }
 }
 
@@ -106,4 +119,12 @@ test "random use of any screen breaks neither the page nor the rules" {
   tab.run_random_steps(40)
   expect project.from_json(tab.stored(:unsent, "rack") else "").map(saved => audit.faults(saved))
     == []
+}
+
+test "nor does random use of a rack that's built" {
+  set_time_limit(5m)
+  tab = open_with(built_homelab())
+  go_to(tab, each(Screen.layout, Screen.paperwork).title)
+  tab.run_random_steps(40)
+  expect audit.faults(browsing.saved_in(tab)) == []
 }

@@ -137,6 +137,25 @@ test "a proposal comes back from being saved just as it was shown" (sketches: Sk
   expect best.placements().all((id, it) => after.placements().get(id) == it)
 }
 
+test "so does one that spares what's built, whatever rack the record is of" (
+  marked: Sketches,
+  sketches: Sketches,
+  seed: u8,
+) {
+  saved = Project {
+    ..odd_rack(sketches),
+    built: changes.apply(odd_rack(marked), :mark_built).built,
+  }
+
+  var search = Search(saved, seed, 30, is_gentle: true)
+  while not search.is_done() { search.step() }
+
+  best = search.best_plan()
+  after = changes.apply(saved, :arrange(best.placements()))
+  expect best.placements().all((id, it) => Plan.of(after).placements().get(id) == it)
+  expect audit.faults(shown(after)) == []
+}
+
 test "a cord is left unplugged only if no strip could take it" (sketches: Sketches) {
   saved = shown(changes.settle(odd_rack(sketches)))
   strips = saved.devices.filter(it => it.role is :supplies(_))

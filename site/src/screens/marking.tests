@@ -269,3 +269,23 @@ test "a cord in another strip is new work, and a proposal puts it back" {
   expect tab.texts(css(".cable-row strong")) == ["D2 to Switch", "P2 to PDU"]
   expect tasks(tab) == ["Mount PDU B at U5 front"]
 }
+
+test "the work and the changed labels are printed, and the controls aren't" {
+  tab = open_with(edited(built_homelab(), [:remove_cable(2)]))
+  go_to(tab, "Labels and shopping")
+  controls = ["What's built", "Mark as built", "All labels"]
+  expect controls.all(it => tab.is_visible(it))
+  tab.set_printing(true)
+  expect not controls.any(it => tab.is_visible(it))
+  expect tab.texts(css(".steps strong, .code")) == ["P3", "P3", "Unplug P3", "Run P3"]
+}
+
+test "two tabs share the record, and marking in both buys each cable once" {
+  set_time_limit(120s)
+  (first, second) = (open_with(homelab()), open_tab("/"))
+  for tab in [first, second] { go_to(tab, "Labels and shopping") }
+  first.click("Mark as built")
+  expect second.is_visible("The rack is built as planned.")
+  second.click("Mark as built")
+  expect saved_in(second) == built_homelab()
+}

@@ -56,7 +56,11 @@ These are proved too.
 
 - **The labels' list matches the plan.** Each cable has one entry, with a code of its own, its two ends, and the very cable of yours that it was given. So the entries never ask for more of a cable than you own.
 - **The shopping list has each cable to buy exactly once,** on the line for its kind and length, and has nothing else.
-- **An edit that's accepted has what you entered, and loses nothing else** of your devices, connections, cables, circuits or the rack's sizes. A device that's removed takes its connections with it. The result always passes the checks that a saved rack gets when it's opened.
+- **Marking records the plan's places, cables and codes,** and adds to your cables just those that were to buy.
+- **An installed cable stays where it is,** unless it's too short, or each that you own like it stays installed under a lower code.
+- **A marked connection or cord keeps its code, and no other gets it.** A new one's number is above any that was marked, and no edit but forgetting lowers that mark. A newly entered device or connection gets an id that the record doesn't have. That the forms use this id is only tested.
+- **The work lists just what differs.** A built device is taken out, and a planned one is mounted, just if its units or rails aren't the same in both. A cable is left plugged in just if the plan has that cable there and neither end moves, and each of the plan's others is run. No device on the list to take out has a cable that's left in.
+- **An edit that's accepted has what you entered, and loses nothing else** of your devices, connections, cables, circuits, the rack's sizes or the record of what's built. A device that's removed takes its connections with it. The result always passes the checks that a saved rack gets when it's opened.
 - **Two devices are called hot neighbors** just when both run hot and one is directly over the other.
 - **A bolted device stays bolted, and in its spot, through every edit,** until you unbolt or remove it. That includes saving a move or a proposal, and holds even if a file has it bolted where it doesn't fit. Whether a bolted device that was in the rack still fits there is checked on every edit, which is refused if it doesn't. Undo, Redo, opening a file and starting afresh replace the whole rack, bolts and all.
 - **The layout that a move or the search arrives at** has every device that was in the rack, and the bolted ones where they were.
@@ -68,9 +72,10 @@ The proofs cover site/src/rules, and stop at the values that it gives to the pag
 - That fair edits are accepted, including a cord's move, that a loose device is mounted if there's a free spot, and that a cord is plugged in if a strip could take it.
 - That UPSes, and then the strips behind them, are plugged in whenever they can be, in the order that they were entered, and that a UPS can't be removed or changed while a strip names it.
 - That a saved move or proposal comes back with its loose devices and cords as they were, and that an edit made during a search keeps the bolts.
-- That the matching leaves the fewest cables to buy for a layout. Small cases are compared with trying every matching.
-- That proposals are good. The search is random, and isn't sure to find the best layout, or even one that fits everything when there is one. Another press may do better.
-- The forms, the conversion of units, saving and reading back, two tabs at once, and what the page shows, including the figures, the warnings, the drawings, and the words on the labels and the shopping list. How it looks on paper, and that the rack outlasts a killed browser, were only tried by hand.
+- That the steps are in order, and that none needs a place or a cable that's still taken. A model of the basement does the work a step at a time, after random changes and markings. Which labels are shown, and the count of installed cables, are tested by examples.
+- That the matching leaves the fewest cables to buy for a layout, apart from the installed ones. Small cases are compared with trying every matching.
+- That proposals are good. The search is random, and isn't sure to find the best layout, or even one that fits everything when there is one. Another press may do better. That goes for disturbing as little as possible too, which in small racks is compared with trying every layout.
+- The forms, the conversion of units, saving and reading back, two tabs at once, and what the page shows, including the figures, the warnings, the drawings, and the words on the labels and the shopping list. How it looks on real paper, and that the rack outlasts a killed browser, were only tried by hand.
 - That no screen of the sample has a control or a table's cell out of sight to the side, at six widths from 390 to 1920 px. Forms, menus, notices and a device's details are measured at three widths.
 
 ## What was decided where the brief is silent
@@ -82,6 +87,12 @@ The proofs cover site/src/rules, and stop at the values that it gives to the pag
 - **A strip** is plugged into a circuit or a UPS, and there are no other chains. Mounted strips take a UPS's outlets before any device does, in the order that they were entered, and their devices count as being on a UPS. A strip whose UPS is left out, unplugged or out of outlets feeds nothing. A UPS can't be removed, or made anything else, while a strip names it. An upright strip stands on the rear post and takes no rack unit.
 - **A device with two cords** counts in full, and once, on each strip, UPS and circuit that it reaches.
 - **A proposal** cares most that everything is mounted and powered, and then about second cords and the devices that asked for a UPS. After that it trades cables to buy against low weight, an even load, and gaps between devices of 150 W of heat or more. One cable is worth lifting 100 kg by one unit, and site/src/rules/score.stet has the other prices. It may move any cord to another strip, even a bolted device's, but never changes what a strip is plugged into.
+- **When it's to disturb as little as possible,** having a device's two cords on different circuits counts with the second cords, and so comes before what's built. A device counts at the weight that's entered now. The box is ticked again when the page is reloaded.
+- **Installed cables go by kind, length and color,** so one that you take off the list and enter again is still installed. If you own too few, only the connections that could still use one compete for them. **Installed**, under Cables, counts what the record has, up to the number that you own, so a cable that the plan has freed is both installed and spare until you mark again.
+- **A device's two cords go by their strips,** so swapping them is no work. If both are in one strip and one leaves, the lower code stays.
+- **Changing a built device's depth, weight or ports** is taken as a correction, and is no work unless a cable or a place has to change.
+- **A built device that was left out, or a cord that was unplugged,** goes back to its marked place or strip if that's free when it can next be mounted or powered. One that an edit only pushed elsewhere stays there, and is work, until you undo, move it back or propose.
+- **Marking is refused** if it would make more than 999 of one cable.
 - **An edit that would move a bolted device is refused,** and so are two devices with one name. A name that's typed is saved with single spaces.
 - **A cord can be moved to any strip that can take it as things are.** If that leaves room for a device that had no power, it comes before any second cord.
 - **A form can't be saved once another tab has changed its record,** and says so.
@@ -98,5 +109,6 @@ It uses Stet's look, data tables, undo, icons, file button, dialogs, tabs, menus
 
 - extra/sortable orders a list, but a rack has gaps, rows of several units, two faces and rows that can't move.
 - extra/zoomable pans by dragging and by the arrow keys, which here move devices.
+- extra/data_table isn't used for Work to do, which is a numbered list of sentences with nothing to sort.
 - extra/panes would add a divider, but the drawings scale to fit, and the side panel splits around them on a phone.
 - widgets/combobox is for long lists, and a plain select holds a rack's devices.

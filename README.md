@@ -12,6 +12,7 @@ A web page that orders the gear in a home server rack, so that heavy things sit 
 - **There's one post.** Upright strips share it, so two of 8U don't both fit a 12U rack.
 - **An edit may cost another device its place or its power,** with a warning. Raising a draw can unplug a smaller device, and growing a device can leave a loose neighbor out.
 - **Work is marked all at once.** There's no way to tick off some of the steps, so finish them before you mark the rack as built.
+- **A whole row of cables is corrected at once.** There's no way to correct just one of several that are alike.
 - **Strips' own cords aren't in the list** of work, so remember them when you move a strip or a UPS.
 - **Direct neighbors' ports are taken to line up.** Fixed neighbors with their ports on their faceplates, such as a switch and a patch panel, are joined directly, with only the spare for any sideways run.
 - **Two tabs that save at the same instant can lose a change.**
@@ -39,6 +40,14 @@ It opens on a badly stacked sample. Press **Propose a layout** to see what it do
   4. Run, by code, each of the plan's cables that isn't then in place.
 - **Labels** are shown and printed only if they're new, or their words or cable changed. **All labels** shows the rest too.
 - **Disturb as little as possible** is offered with a proposal, and starts out ticked. Mounting, power, second cords and UPSes still come first. Next the proposal moves the fewest kilograms of built devices from their marked places, counting each as at least 1 kg, and then takes the fewest installed cords from their strips. Its other aims come last.
+
+## Correcting a cable
+
+If the shop only had a longer blue one, or a length was mistyped, press **Edit** on its row under **Cables**. That corrects the length and color of every cable in the row, but not their kind or number. A field that's left alone keeps its exact value, in either units.
+
+- **They're the same cables.** Those that were installed stay on their connections and cords, with no work and no new labels, unless they're now too short. Every step names them as corrected, even one that unplugs them.
+- **Two rows that come out alike become one,** with their numbers added. That's refused if it would make more than 999.
+- **Nothing else changes.** You own as many of each kind as before, no device moves, no cord goes to another strip, and no code changes. One Undo takes it back.
 
 ## The rules, and what's proved
 

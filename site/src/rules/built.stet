@@ -108,6 +108,14 @@ pub fn Built.installed_from(self, stock: [Bundle]) -> List<Int> {
   counts
 }
 
+// Gives the cables on these connections and cords a new description, and leaves them installed.
+pub fn Built.describe(edit self, ties: [Tie], length: CableLength, color: Color) {
+  for tie in ties {
+    cable = @cables.get(tie) else continue
+    @cables[tie] = Installed { number: cable.number, length, color }
+  }
+}
+
 // Whether a device is built, and has the same units and rails in a layout.
 pub fn Built.stays(self, id: Id, current: Layout) -> Bool {
   was = @mounted.get(id) else return false

@@ -1,6 +1,6 @@
 // Every way in which a person can change a project.
 import ./built { Built, Installed, Tie }
-import ./gear { Bundle, Circuit, Count, Device, Id, Link, Rack }
+import ./gear { Bundle, CableLength, Circuit, Color, Count, Device, Id, Link, Rack }
 import ./layout { Layout, Mounted, Spot }
 import ./measure { System }
 import ./moves
@@ -9,6 +9,7 @@ import ./plan { Plan }
 import ./plugging
 import ./project { Placement, Project, stays_put }
 
+part correcting
 part keeping
 part marking
 
@@ -22,6 +23,7 @@ pub type Change =
   | remove_link(Id)
   | add_cables(Bundle)
   | remove_cable(bundle: Id)
+  | correct_cables(bundle: Id, length: CableLength, color: Color)
   | put_circuit(Circuit)
   | remove_circuit(Id)
   | move(device: Id, to: Spot)
@@ -31,6 +33,8 @@ pub type Change =
   | arrange(Map<Id, Placement>)
   | mark_built
   | forget_built
+
+pub fn Change.is_correction(self) -> Bool { self is :correct_cables(_, _, _) }
 
 // `reason` is a sentence for the person to read.
 pub data Refused { reason: Text }
@@ -76,10 +80,12 @@ pub fn apply(before: Project, change: Change) -> Project fails Refused {
 
   planned = Plan.of(before)
 
-  // A plan chooses strips where the project names none, and a change mustn't reshuffle those.
-  var after = recorded(before, planned)
+  // A plan chooses strips where the project names none, and a change mustn't reshuffle those. A
+  // correction has no bearing on places or strips, so it leaves them as they're saved.
+  var after = if change.is_correction() { before } else { recorded(before, planned) }
   make(edit after, change, planned)
   if after.flaw() is some(reason) { fail Refused { reason } }
+  if change.is_correction() { return after }
   settled = settle(after)
   check_bolts(planned.layout, settled)
   settled
@@ -117,6 +123,7 @@ fn make(edit after: Project, change: Change, planned: Plan) fails Refused {
     :remove_link(id) => after.links.retain(link => link.id != id)
     :add_cables(bundle) => add_cables(edit after.cables, bundle)
     :remove_cable(id) => remove_cable(edit after.cables, id)
+    :correct_cables(id, length, color) => correct_cables(edit after, id, length, color)
     :put_circuit(circuit) => put(edit after.circuits, circuit, it => it.id)
     :remove_circuit(id) => after.circuits.retain(circuit => circuit.id != id)
     :move(id, spot) => rearrange(edit after, id, current => moves.move(current, id, spot))
@@ -201,11 +208,12 @@ fn put<T: Copy + Owned>(edit items: List<T>, item: T, id_of: fn(T) -> Id) {
 }
 
 fn add_cables(edit cables: List<Bundle>, added: Bundle) fails Refused {
-  at = cables.find_where(
-    it => (it.kind, it.length, it.color) == (added.kind, added.length, added.color)
-  ) else return cables.push(added)
-  cables[at].count = Count.of(cables[at].count + added.count)
-    else fail Refused { reason: "There can be at most 999 of one cable." }
+  at = cables.find_where(it => it.is_like(added)) else return cables.push(added)
+  cables[at].count = together(cables[at], added)
+}
+
+fn together(a: Bundle, b: Bundle) -> Count fails Refused {
+  Count.of(a.count + b.count) else fail Refused { reason: "There can be at most 999 of one cable." }
 }
 
 fn remove_cable(edit cables: List<Bundle>, bundle: Id) {

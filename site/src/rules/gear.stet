@@ -145,6 +145,10 @@ pub data Bundle is Json {
   count: Count = 1,
 }
 
+pub fn Bundle.is_like(self, other: Bundle) -> Bool {
+  (@kind, @length, @color) == (other.kind, other.length, other.color)
+}
+
 // A data connection between two devices.
 pub data Link is Json { key id: Id, from: Id, to: Id, kind: CableKind }
 

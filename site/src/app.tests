@@ -95,6 +95,7 @@ test "each dialog, menu and notice, and a device's details, fit the window" {
     ("Devices", "Add a device", "[role=menu]"),
     ("Devices", "Change the rack", "dialog"),
     ("Devices", "Edit {long_name}", "dialog"),
+    ("Cables", "Edit 2.1 m blue Ethernet cable", "dialog"),
     ("Power", "Edit {long_name}_circuit", "dialog"),
     ("Power", "Remove {long_name}_circuit", ".toast"),
   ] {
@@ -124,7 +125,7 @@ test "random use of any screen breaks neither the page nor the rules" {
 test "nor does random use of a rack that's built" {
   set_time_limit(5m)
   tab = open_with(built_homelab())
-  go_to(tab, each(Screen.layout, Screen.paperwork).title)
+  go_to(tab, each(Screen.layout, Screen.cables, Screen.paperwork).title)
   tab.run_random_steps(40)
   expect audit.faults(browsing.saved_in(tab)) == []
 }

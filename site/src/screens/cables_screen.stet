@@ -6,7 +6,9 @@ import ../rules/built { Built }
 import ../rules/gear { Bundle, CableKind, Color, Count }
 import ../rules/wording
 import ../store
-import ./inputs { MeasureField }
+import ./cable_form { LengthAndColor }
+import ./dialogs
+import ./inputs { EditButton }
 
 data Row {
   id: gear.Id,
@@ -49,7 +51,7 @@ pub view CablesScreen() {
     column("installed", "Installed"),
     column("used", "In use"),
     column("spare", "Spare"),
-    data_table.actions_column("Actions", width: 96),
+    data_table.actions_column("Actions", width: 128),
   ].filter(it => it.field != "installed" or store.saved.built is not none)
   live table = data_table.table(
     @rows,
@@ -79,7 +81,7 @@ pub view CablesScreen() {
               row.color
             }
           }
-          "actions" => <Counter bundle={bundle}/>
+          "actions" => <RowButtons bundle={bundle}/>
           else => "{@table.cell_text(row, field)}"
         }
       }
@@ -87,10 +89,11 @@ pub view CablesScreen() {
   </section>
 }
 
-view Counter(bundle: Bundle) {
+view RowButtons(bundle: Bundle) {
   name = wording.bundle(bundle, store.system)
 
   <span class="button-pair">
+    <EditButton subject={name} on.press={dialogs.open(:cables(bundle))}/>
     <button
       class="ghost icon small"
       aria-label="One fewer {name}"
@@ -133,18 +136,7 @@ view NewCables() {
         for it in CableKind.all { <option value={it.name}>{it.label}</option> }
       </select>
     </label>
-    <MeasureField
-      label="Length"
-      quantity={:cable}
-      value={edit @length}
-      most={gear.most_cable_length}
-    />
-    <label>
-      "Color"
-      <select value={edit @color}>
-        for it in Color.all { <option value={it.name}>{it.name}</option> }
-      </select>
-    </label>
+    <LengthAndColor length={edit @length} color={edit @color}/>
     <label>"How many" <input inputmode="numeric" required value={edit @count}/></label>
     <button class="primary">"Add cables"</button>
   </form>

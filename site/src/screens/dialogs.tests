@@ -28,6 +28,7 @@ table Form | screen: Str | button: Str {
   device   | "Devices"   | "Edit Switch"
   circuit  | "Power"     | "Edit Circuit 7"
   rack     | "Devices"   | "Change the rack"
+  cables   | "Cables"    | "Edit 1.8 m black power cord"
 }
 
 fn before() -> Project { changed(small(), :put_circuit(circuit(7, 100))) }
@@ -45,13 +46,16 @@ fn meanwhile() -> List<(Change, Form?)> {
     (:put_circuit(circuit(7, 50)), :circuit),
     (:remove_circuit(7), :circuit),
     (:set_rack(Rack { units: 20 }), :rack),
+    (:correct_cables(2, 1800, :gray), :cables),
+    (:remove_cable(2), :cables),
+    (:correct_cables(1, 3000, :blue), none),
     (:nudge(2, true), none),
   ]
 }
 
 test "no form writes over another tab's change, and a change to something else doesn't stop it" {
   set_time_limit(120s)
-  form = Form.all[each(0..3)]
+  form = Form.all[each(0..4)]
   tab = open_tab("/")
   go_to(tab, form.screen)
   for (change, touched) in meanwhile() {
@@ -77,12 +81,12 @@ test "70 cm doesn't become 70 inches when another tab switches units" {
 }
 
 test "a switch of units in another tab changes nothing that an open form says" {
-  form = Form.all[each(0..3)]
+  form = Form.all[each(0..4)]
   tab = open_tab("/")
   go_to(tab, form.screen)
   for (from, to) in [(System.metric, System.imperial), (:imperial, :metric)] {
     tab.store(:unsent, "rack", json.encode(changed(before(), :set_system(from))))
-    tab.click(form.button)
+    tab.click(if from == :imperial { form.button.replace("1.8 m", "5.9 ft") } else { form.button })
     said = tab.texts(css("dialog label"))
     tab.store(:unsent, "rack", json.encode(changed(before(), :set_system(to))))
     expect not said.is_empty() and tab.texts(css("dialog label")) == said

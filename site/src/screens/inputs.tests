@@ -17,6 +17,7 @@ test "every length and weight that's out of range stops its form, and gives the 
       "0.1 to 200",
     ),
     ("Cables", "Add cables", "Length (m)", "0.01 to 152.4"),
+    ("Cables", "Edit 1.8 m black power cord", "Length (m)", "0.01 to 152.4"),
   )
   tab = open_with(small())
   go_to(tab, screen)

@@ -7,7 +7,7 @@ import ../rules/gear { Device, Rack }
 
 with test_tabs
 
-fn to_buy(tab: BrowserTab) -> List<Text> {
+pub fn to_buy(tab: BrowserTab) -> List<Text> {
   go_to(tab, "Labels and shopping")
   tab.texts(css(".purchases li"))
 }
@@ -41,12 +41,12 @@ fn connect(tab: BrowserTab, from: Str, to: Str) {
   tab.click("Connect")
 }
 
-fn connections(tab: BrowserTab) -> Text {
+pub fn connections(tab: BrowserTab) -> Text {
   go_to(tab, "Connections")
   cells(tab, "Your connections").replace(" | Ethernet | ", ", ").replace(" Ethernet cable | ", " ")
 }
 
-fn cables(tab: BrowserTab) -> Text {
+pub fn cables(tab: BrowserTab) -> Text {
   go_to(tab, "Cables")
   cells(tab, "Your cables")
 }
@@ -78,7 +78,7 @@ test "an installed cable isn't swapped to save a purchase, until the record is f
       + "PDU | Switch, 0.83 m | 1 m black D1"
 }
 
-fn tasks(tab: BrowserTab) -> List<Text> {
+pub fn tasks(tab: BrowserTab) -> List<Text> {
   go_to(tab, "Labels and shopping")
   tab.texts(css(".steps strong"))
 }
@@ -136,7 +136,7 @@ test "a device that takes a removed one's place gets its cables, but never its c
 }
 
 // The code of each pair of labels that's shown.
-fn labels(tab: BrowserTab) -> List<Text> {
+pub fn labels(tab: BrowserTab) -> List<Text> {
   go_to(tab, "Labels and shopping")
   tab.texts(css("figure > .flag:last-child .code"))
 }

@@ -10,7 +10,17 @@ pub data Tie is Json { kind: CableKind, from: Id, to: Id, which: Int }
 
 // `number` is that of its code. It names no bundle, since cables that are alike can stand in for
 // each other, and one that's taken off the list and entered again is in a new bundle.
-pub data Installed is Json { number: Int, length: CableLength, color: Color }
+pub data Installed is Json {
+  number: Int,
+  length: CableLength,
+  color: Color,
+  // It was off the list when a correction made others like it, and mustn't be taken for one of
+  // them.
+  is_last_in_line: Bool = false,
+}
+
+// If fewer are owned than are installed, those of the lowest rank count as the owned ones.
+pub fn Installed.rank(self) -> (Bool, Int) { (@is_last_in_line, @number) }
 
 // Its kind is in its Tie, and isn't compared.
 pub fn Installed.is_like(self, bundle: Bundle) -> Bool {
@@ -108,11 +118,17 @@ pub fn Built.installed_from(self, stock: [Bundle]) -> List<Int> {
   counts
 }
 
-// Gives the cables on these connections and cords a new description, and leaves them installed.
-pub fn Built.describe(edit self, ties: [Tie], length: CableLength, color: Color) {
-  for tie in ties {
-    cable = @cables.get(tie) else continue
-    @cables[tie] = Installed { number: cable.number, length, color }
+// Gives the cables from one bundle its `corrected` length and color. `sources` has the bundle of
+// each cable that's still on the list.
+pub fn Built.correct(edit self, corrected: Bundle, sources: Map<Tie, Id>) {
+  for tie, edit cable in @cables {
+    if sources.get(tie) == corrected.id {
+      (cable.length, cable.color) = (corrected.length, corrected.color)
+    }
+
+    if tie.kind == corrected.kind and cable.is_like(corrected) {
+      cable.is_last_in_line = not sources.has(tie)
+    }
   }
 }
 

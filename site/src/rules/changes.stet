@@ -8,6 +8,7 @@ import ./paperwork { Entry }
 import ./plan { Plan }
 import ./plugging
 import ./project { Placement, Project, stays_put }
+import ./wiring { Wiring }
 
 part correcting
 part keeping
@@ -123,7 +124,7 @@ fn make(edit after: Project, change: Change, planned: Plan) fails Refused {
     :remove_link(id) => after.links.retain(link => link.id != id)
     :add_cables(bundle) => add_cables(edit after.cables, bundle)
     :remove_cable(id) => remove_cable(edit after.cables, id)
-    :correct_cables(id, length, color) => correct_cables(edit after, id, length, color)
+    :correct_cables(id, length, color) => correct_cables(edit after, id, length, color, planned)
     :put_circuit(circuit) => put(edit after.circuits, circuit, it => it.id)
     :remove_circuit(id) => after.circuits.retain(circuit => circuit.id != id)
     :move(id, spot) => rearrange(edit after, id, current => moves.move(current, id, spot))

@@ -52,7 +52,7 @@ pub type Wiring {
     }
   }
 
-// The `installed` cables stay where they are, with the lowest codes first if there aren't enough.
+// The `installed` cables stay where they are, with the lowest ranks first if there aren't enough.
 // Of the other connections, the longest choose first, and each takes the shortest cable that will
 // do. That leaves the fewest to buy, and makes them the short, cheap ones.
 pub fn Wiring.new(
@@ -71,19 +71,19 @@ pub fn Wiring.new(
 
   var wiring = Wiring { rack, used: List.filled(stock.size, 0), stock, runs: [] }
   var rest = List<Need>()
-  by_code = needs.sorted_by(need => number_of(need, installed))
-  for at, need in by_code {
+  by_rank = needs.sorted_by(need => rank_of(need, installed))
+  for at, need in by_rank {
     invariant wiring.rack == rack and wiring.stock == old stock
-    invariant is_permutation(wiring.runs.map(run => run.need) + rest, by_code[..at])
+    invariant is_permutation(wiring.runs.map(run => run.need) + rest, by_rank[..at])
     invariant every other: Need {
       wiring.runs.count(run => run.need == other) + rest.count(it => it == other)
-        == by_code[..at].count(it => it == other)
+        == by_rank[..at].count(it => it == other)
     }
 
     invariant every run in wiring.runs { wiring.has_installed(run, installed) }
     invariant every run in wiring.runs {
-      every later in at..by_code.size {
-        number_of(run.need, installed) <= number_of(by_code[later], installed)
+      every later in at..by_rank.size {
+        rank_of(run.need, installed) <= rank_of(by_rank[later], installed)
       }
     }
 
@@ -115,8 +115,8 @@ pub fn Wiring.new(
   wiring
 }
 
-fn number_of(need: Need, installed: Map<Tie, Installed>) -> Int {
-  installed.get(need.tie())?.number else 0
+fn rank_of(need: Need, installed: Map<Tie, Installed>) -> (Bool, Int) {
+  installed.get(need.tie())?.rank() else (false, 0)
 }
 
 // Each connection has the cable that was installed on it, unless it can't.
@@ -132,15 +132,15 @@ spec fn Wiring.has_installed(self, run: Run, installed: Map<Tie, Installed>) -> 
   now.length == was.length and now.color == was.color
 }
 
-// It had none, or that's too short, or each that's owned like it stays installed under a lower
-// code.
+// It had none, or that's too short, or each that's owned like it stays installed with a lower
+// rank.
 spec fn Wiring.cannot_keep(self, need: Need, installed: Map<Tie, Installed>) -> Bool {
   was = installed.get(need.tie()) else return true
   was.length < need.length(@rack) or every at, bundle in @stock {
     if (bundle.kind, bundle.length, bundle.color) == (need.kind, was.length, was.color) {
       @used[at] == bundle.count and every run in @runs {
         if run.cable?.bundle == at {
-          @has_installed(run, installed) and number_of(run.need, installed) <= was.number
+          @has_installed(run, installed) and rank_of(run.need, installed) <= was.rank()
         }
       }
     }

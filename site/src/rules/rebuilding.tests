@@ -27,6 +27,7 @@ type Step =
   | replug(Pick, Cords, Pick)
   | gain_cable(is_power: Bool, Cords, is_red: Bool)
   | lose_cable(Pick)
+  | correct(Pick, Cords, is_red: Bool)
   | rack(Unit, Cords)
 
 // Counts back from the latest, since it's their ids that could be given out again.
@@ -70,6 +71,11 @@ fn change_for(saved: Project, step: Step, serial: Int) -> Change? {
       color: if is_red { :red } else { :black },
     })
     :lose_cable(pick) => :remove_cable((try picked(saved.cables, pick)).id)
+    :correct(pick, size, is_red) => :correct_cables(
+      (try picked(saved.cables, pick)).id,
+      600 + 200 * size,
+      if is_red { :red } else { :black },
+    )
     :rack(units, spare) => :set_rack(Rack { units: units + 2, spare: 150 * spare })
   }
 }
@@ -150,10 +156,13 @@ fn do_the_work(
   none
 }
 
+// The `late` codes had their cables taken off the list before a correction made others like them.
+fn turn(code: Str, late: Set<Text>) -> (Bool, Int) { (late.has(code), code[1..].to_int() else 0) }
+
 // The codes whose installed cables are still wanted, owned and long enough.
-fn should_stay(basement: Basement, saved: Project, listed: [Entry]) -> List<Text> {
+fn should_stay(basement: Basement, late: Set<Text>, saved: Project, listed: [Entry]) -> List<Text> {
   var left = Map.of(saved.cables, it => (sort_of(it), Int(it.count))), codes = List<Text>()
-  for entry in listed.sorted_by(it => it.code[1..].to_int() else 0) {
+  for entry in listed.sorted_by(it => turn(it.code, late)) {
     sort = basement.cables.get(entry.code)?.sort else continue
     if sort.length < entry.needed or (left.get(sort) else 0) == 0 { continue }
     left[sort] -= 1
@@ -163,12 +172,35 @@ fn should_stay(basement: Basement, saved: Project, listed: [Entry]) -> List<Text
   codes
 }
 
+fn entries_of(saved: Project) -> List<Entry> {
+  paperwork.entries(Plan.of(saved), :metric, saved.built)
+}
+
+// Nothing is unplugged or run. The cables of one `row` just turn out to be of another sort.
+fn correct(edit basement: Basement, edit late: Set<Text>, before: Project, row: Sort, now: Sort) {
+  if now == row { return }
+  staying = should_stay(basement, late, before, entries_of(before))
+  owned = before.cables.flat_map(bundle => {
+    basement.cables.keys()
+      .filter(code => basement.cables[code].sort == sort_of(bundle))
+      .sorted_by(code => (not staying.has(code), turn(code, late)))
+      .first_items(bundle.count)
+      .list()
+  })
+
+  for code, edit cable in basement.cables {
+    if cable.sort == row and owned.has(code) { cable.sort = now }
+    if cable.sort != now { continue }
+    if owned.has(code) { _ = late.swap_remove(code) } else { late.add(code) }
+  }
+}
+
 test "the work turns what's built into the plan, cables stay, and no code changes its meaning" (
   rounds: List<(Step, Step, Step)>,
 ) {
   set_time_limit(120s)
   var saved = homelab(), serials = Map.of(saved.links, link => (link.id, -link.id))
-  var basement = Basement {}, meanings = Map<Text, Job>()
+  var basement = Basement {}, meanings = Map<Text, Job>(), late = Set<Text>()
   steps = rounds.first_items(8).flat_map(round => [round.0, round.1, round.2].list())
   for serial, step in [Step.mark] + steps {
     change = change_for(saved, step, serial) else continue
@@ -181,12 +213,19 @@ test "the work turns what's built into the plan, cables stay, and no code change
     wanted = as_planned(planned, listed, serials)
     expect audit.faults(saved) == []
     expect wanted.cables.all((code, it) => (meanings.get(code) else it.job) == it.job)
+    if change is :correct_cables(id, length, color) {
+      row = sort_of(before.cables.first_where(it => it.id == id) else panic("it was picked"))
+      correct(edit basement, edit late, before, row, Sort { ..row, length, color })
+
+      // Each code is on the same connection or cord, whose ends are where they were.
+      expect listed.map(it => (it.code, it.need))
+        == entries_of(before).map(it => (it.code, it.need))
+      expect planned.placements() == Plan.of(before).placements()
+    }
+
     if step == :mark {
-      basement = as_planned(
-        Plan.of(before),
-        paperwork.entries(Plan.of(before), :metric, before.built),
-        serials,
-      )
+      late = Set()
+      basement = as_planned(Plan.of(before), entries_of(before), serials)
       for code, it in basement.cables { meanings[code] = it.job }
       expect basement == wanted and planned.wiring.missing() == 0
       expect project.from_json(json.encode(saved)) == saved
@@ -201,7 +240,7 @@ test "the work turns what's built into the plan, cables stay, and no code change
       expect was.count((code, _) => now.has(code)) == min(was.size, now.size)
     }
 
-    expect should_stay(basement, saved, listed)
+    expect should_stay(basement, late, saved, listed)
       .all(code => wanted.cables[code] == basement.cables[code])
 
     var rebuilt = copy basement

@@ -1,6 +1,7 @@
 import test_tabs { css, open_tab, wait }
-import ./browsing { open_with, piece, saved_in }
+import ./browsing { go_to, open_with, piece, saved_in }
 import ./rules/fixtures { double_bolted, small }
+import ./rules/sample
 
 with test_tabs
 
@@ -57,4 +58,23 @@ test "a proposal, or a change on top of one, keeps the bolts of a device that do
   wait(10s)
   expect piece(tab, 3) == "Box 3, U1 front"
   expect saved_in(tab).placements.get(2) == double_bolted().placements[2]
+}
+
+test "a correction during a search stops it, and saves none of its moves" {
+  set_time_limit(120s)
+  tab = open_with(sample.basement())
+  tab.set_frame_rate(1)
+  weight = tab.texts(css("#weight dd"))
+  tab.click("Propose a layout")
+  expect tab.texts(css("#weight dd")) != weight
+  go_to(tab, "Cables")
+  tab.click("Edit 1.8 m black power cord")
+  tab.type(css("dialog select"), "gray")
+  tab.click("Save")
+  wait(2s)
+  expect tab.is_visible("The search stopped, because the rack was changed.")
+  expect tab.is_visible("Edit 1.8 m gray power cord")
+  expect saved_in(tab).placements == sample.basement().placements
+  go_to(tab, "Layout")
+  expect tab.texts(css("#weight dd")) == weight
 }

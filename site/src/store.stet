@@ -36,7 +36,8 @@ pub live can_redo = @history.can_redo()
 
 // Changes the rack as the person sees it. Returns the reason if that's refused.
 pub fn attempt(wanted: Change) -> Text? {
-  shown = @preview
+  // A correction moves no device, so it doesn't save the moves of a search that's under way.
+  shown = if wanted.is_correction() { none } else { @preview }
   before = @slot.change(it => {
     after = changes.apply(shown else it, wanted)
     replace(edit it, after)

@@ -118,11 +118,27 @@ pub fn Built.installed_from(self, stock: [Bundle]) -> List<Int> {
   counts
 }
 
-// Gives the cables from one bundle its `corrected` length and color. `sources` has the bundle of
-// each cable that's still on the list.
-pub fn Built.correct(edit self, corrected: Bundle, sources: Map<Tie, Id>) {
+// Whether the two have the same devices, and the same codes on the same connections and cords.
+pub spec fn Built.has_the_codes_of(self, other: Built) -> Bool {
+  identical(@mounted, other.mounted)
+    and (@highest_data, @highest_power) == (other.highest_data, other.highest_power)
+    and every tie: Tie { @cables.get(tie)?.number == other.cables.get(tie)?.number }
+}
+
+// Gives the cables from the bundle `at` its `corrected` length and color. `sources` has the bundle
+// of each cable that's still on the list.
+pub fn Built.correct(edit self, at: Int, corrected: Bundle, sources: Map<Tie, Int>) {
+  claim @has_the_codes_of(old self)
+  claim every tie, was in old @cables {
+    if sources.get(tie) == at {
+      @cables[tie].is_like(corrected)
+    } else {
+      (@cables[tie].length, @cables[tie].color) == (was.length, was.color)
+    }
+  }
+
   for tie, edit cable in @cables {
-    if sources.get(tie) == corrected.id {
+    if sources.get(tie) == at {
       (cable.length, cable.color) = (corrected.length, corrected.color)
     }
 

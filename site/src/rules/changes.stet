@@ -1,6 +1,6 @@
 // Every way in which a person can change a project.
 import ./built { Built, Installed, Tie }
-import ./gear { Bundle, CableLength, Circuit, Color, Count, Device, Id, Link, Rack }
+import ./gear { Bundle, CableKind, CableLength, Circuit, Color, Count, Device, Id, Link, Rack }
 import ./layout { Layout, Mounted, Spot }
 import ./measure { System }
 import ./moves
@@ -58,6 +58,12 @@ pub fn apply(before: Project, change: Change) -> Project fails Refused {
   claim if succeeds { counts_cables(before.cables, result.cables, change) }
   claim if succeeds { keeps_codes(before.built, result.built, change) }
 
+  // A correction gains and loses no cable, and saves every place and strip as it was.
+  claim if succeeds and change.is_correction() {
+    (every kind: CableKind { of_kind(result.cables, kind) == of_kind(before.cables, kind) })
+      and identical(result, Project { ..before, cables: result.cables, built: result.built })
+  }
+
   // A project with a flaw would be turned down whole when the page next opened.
   claim if succeeds { result.flaw() is none }
 
@@ -94,12 +100,19 @@ pub fn apply(before: Project, change: Change) -> Project fails Refused {
 
 // `planned` is the plan that the person was looking at.
 fn make(edit after: Project, change: Change, planned: Plan) fails Refused {
+  proved require planned.wiring.stock == after.cables
   claim if succeeds {
     loses_nothing(old after, after, change) and is_carried_out(after, change)
   }
 
   claim if succeeds { counts_cables(old after.cables, after.cables, change) }
   claim if succeeds { keeps_codes(old after.built, after.built, change) }
+  claim if succeeds and change.is_correction() {
+    (every kind: CableKind {
+      of_kind(after.cables, kind) == of_kind(old after.cables, kind)
+    }) and identical(after, Project { ..old after, cables: after.cables, built: after.built })
+  }
+
   claim if succeeds {
     every device in old after.devices {
       frees(change, device.id) or stays_put(old after.placements, after.placements, device.id)

@@ -19,7 +19,11 @@ spec fn loses_nothing(before: Project, after: Project, change: Change) -> Bool {
         or (change is :put_circuit(put) and put.id == circuit.id)
     })
     and (after.rack == before.rack or change is :set_rack(_))
-    and (identical(after.built, before.built) or change is :mark_built | :forget_built)
+    and match change {
+      :mark_built | :forget_built => true
+      :correct_cables(id, length, color) => only_corrects(before, after, id, length, color)
+      else => identical(after.built, before.built)
+    }
 }
 
 // What was entered is saved just as it was entered, and what was removed has gone.
@@ -48,6 +52,23 @@ spec fn keeps_codes(before: Built?, after: Built?, change: Change) -> Bool {
     and every tie, cable in now.cables { was.allows(tie, cable.number) }
 }
 
+// The record has the same devices, cables and codes. Only a cable like those in the row may read
+// differently, and then it's as corrected.
+spec fn only_corrects(before: Project, after: Project, id: Id, length: Int, color: Color) -> Bool {
+  was = before.built else return after.built is none
+  now = after.built else return false
+  row = before.cables.first_where(it => it.id == id) else return false
+  now.has_the_codes_of(was) and every tie, cable in was.cables {
+    (now.cables[tie].length, now.cables[tie].color) == (cable.length, cable.color)
+      or ((tie.kind, cable.length, cable.color) == (row.kind, row.length, row.color)
+        and (now.cables[tie].length, now.cables[tie].color) == (length, color))
+  }
+}
+
+spec fn of_kind(cables: [Bundle], kind: CableKind) -> Int {
+  cables.sum(it => if it.kind == kind { it.count } else { 0 })
+}
+
 // How many cables of one kind, length and color there are.
 spec fn owned(cables: [Bundle], like: Bundle) -> Int { cables.sum(it => count_if_alike(it, like)) }
 
@@ -68,6 +89,11 @@ spec fn counts_cables(before: [Bundle], after: [Bundle], change: Change) -> Bool
           + min(1, before.first_where(it => it.id == id).map(it => count_if_alike(it, like)) else 0)
         == owned(before, like)
     }
+    :correct_cables(id, length, color) => before.first_where(it => it.id == id) is some(row)
+      and every like: Bundle {
+        owned(after, like) + count_if_alike(row, like)
+          == owned(before, like) + count_if_alike(Bundle { ..row, length, color }, like)
+      }
     // `mark_built` says which cables these are.
     :mark_built => every like: Bundle { owned(after, like) >= owned(before, like) }
     else => after == before

@@ -126,7 +126,7 @@ pub spec fn Wiring.leaves_installed(self, installed: Map<Tie, Installed>) -> Boo
   }
 }
 
-spec fn Wiring.has_installed(self, run: Run, installed: Map<Tie, Installed>) -> Bool {
+pub spec fn Wiring.has_installed(self, run: Run, installed: Map<Tie, Installed>) -> Bool {
   was = installed.get(run.need.tie()) else return false
   now = @stock.get(run.cable?.bundle else -1) else return false
   now.length == was.length and now.color == was.color

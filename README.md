@@ -31,7 +31,7 @@ It opens on a badly stacked sample. Press **Propose a layout** to see what it do
 
 **Mark as built** records the plan's places, cables, codes and labels as installed, in place of any earlier record. The cables on the shopping list become yours, in black. **Forget what's built** drops the record, and both can be undone. The record is saved with the rack, in files too. Without one, cables are matched and numbered afresh after each change.
 
-- **Cables stay.** An installed cable stays on its connection, or between its device and strip, while it's owned and long enough, even if a swap would save a purchase. If you own fewer than are installed, the lowest codes keep theirs. The rest are matched from spare and freed cables.
+- **Cables stay.** An installed cable stays on its connection, or between its device and strip, while it's owned and long enough, even if a swap would save a purchase. If you own fewer than are installed, the lowest codes keep theirs, though a correction never takes one from where it is. The rest are matched from spare and freed cables.
 - **Codes stay,** even if a cable is replaced. A cord in another strip is new, and so is a connection that's removed and entered again. New ones are numbered after the highest D or P code that was ever marked.
 - **Work to do** takes the place of the mounting order, and compares the plan with the record. A device moves if its units or rails differ.
   1. Unplug, by code, each installed cable that's no longer needed or is replaced, or whose device at either end moves.
@@ -66,7 +66,8 @@ These are proved too.
 - **The labels' list matches the plan.** Each cable has one entry, with a code of its own, its two ends, and the very cable of yours that it was given. So the entries never ask for more of a cable than you own.
 - **The shopping list has each cable to buy exactly once,** on the line for its kind and length, and has nothing else.
 - **Marking records the plan's places, cables and codes,** and adds to your cables just those that were to buy.
-- **An installed cable stays where it is,** unless it's too short, or each that you own like it stays installed under a lower code.
+- **An installed cable stays where it is,** unless it's too short, or each that you own like it stays installed somewhere that's ahead of it in line. That goes by the lowest code, apart from any that a correction has put last.
+- **A correction never changes how many cables of each kind you own.** The row's cables get the length and color that you entered, and no others change. Every device's saved place and strips stay as they were, and so do the record's places and codes. In the record, only a cable like the row's can change, and each that the plan had left in place from that row is corrected, provided that no two rows were alike to begin with.
 - **A marked connection or cord keeps its code, and no other gets it.** A new one's number is above any that was marked, and no edit but forgetting lowers that mark. A newly entered device or connection gets an id that the record doesn't have. That the forms use this id is only tested.
 - **The work lists just what differs.** A built device is taken out, and a planned one is mounted, just if its units or rails aren't the same in both. A cable is left plugged in just if the plan has that cable there and neither end moves, and each of the plan's others is run. No device on the list to take out has a cable that's left in.
 - **An edit that's accepted has what you entered, and loses nothing else** of your devices, connections, cables, circuits, the rack's sizes or the record of what's built. A device that's removed takes its connections with it. The result always passes the checks that a saved rack gets when it's opened.
@@ -82,6 +83,7 @@ The proofs cover site/src/rules, and stop at the values that it gives to the pag
 - That UPSes, and then the strips behind them, are plugged in whenever they can be, in the order that they were entered, and that a UPS can't be removed or changed while a strip names it.
 - That a saved move or proposal comes back with its loose devices and cords as they were, and that an edit made during a search keeps the bolts.
 - That the steps are in order, and that none needs a place or a cable that's still taken. A model of the basement does the work a step at a time, after random changes and markings. Which labels are shown, and the count of installed cables, are tested by examples.
+- That the plan after a correction has the same places, strips and codes, marked or not, and leaves each installed cable where it was if it still reaches. Correcting a cable that the plan had freed, making two rows one, and which corrections are refused are only tested too.
 - That the matching leaves the fewest cables to buy for a layout, apart from the installed ones. Small cases are compared with trying every matching.
 - That proposals are good. The search is random, and isn't sure to find the best layout, or even one that fits everything when there is one. Another press may do better. That goes for disturbing as little as possible too, which in small racks is compared with trying every layout.
 - The forms, the conversion of units, saving and reading back, two tabs at once, and what the page shows, including the figures, the warnings, the drawings, and the words on the labels and the shopping list. How it looks on real paper, and that the rack outlasts a killed browser, were only tried by hand.
@@ -98,6 +100,8 @@ The proofs cover site/src/rules, and stop at the values that it gives to the pag
 - **A proposal** cares most that everything is mounted and powered, and then about second cords and the devices that asked for a UPS. After that it trades cables to buy against low weight, an even load, and gaps between devices of 150 W of heat or more. One cable is worth lifting 100 kg by one unit, and site/src/rules/score.stet has the other prices. It may move any cord to another strip, even a bolted device's, but never changes what a strip is plugged into.
 - **When it's to disturb as little as possible,** having a device's two cords on different circuits counts with the second cords, and so comes before what's built. A device counts at the weight that's entered now. The box is ticked again when the page is reloaded.
 - **Installed cables go by kind, length and color,** so one that you take off the list and enter again is still installed. If you own too few, only the connections that could still use one compete for them. **Installed**, under Cables, counts what the record has, up to the number that you own, so a cable that the plan has freed is both installed and spare until you mark again.
+- **A cable that you took off the list isn't corrected** with the row that it was in, and is unplugged under its old length and color. If the record has more like a row than you own, the row's are those that the plan leaves in place, and then the lowest codes. If a correction makes other cables like one that you took off, that one goes last in line, whatever its code. It then counts as installed only if one is left over, as when you enter it again.
+- **A correction stops a search,** and saves none of its moves. Other edits are made on the layout that the search was showing.
 - **A device's two cords go by their strips,** so swapping them is no work. If both are in one strip and one leaves, the lower code stays.
 - **Changing a built device's depth, weight or ports** is taken as a correction, and is no work unless a cable or a place has to change.
 - **A built device that was left out, or a cord that was unplugged,** goes back to its marked place or strip if that's free when it can next be mounted or powered. One that an edit only pushed elsewhere stays there, and is work, until you undo, move it back or propose.

@@ -13,7 +13,7 @@ A web page that orders the gear in a home server rack, so that heavy things sit 
 - **An edit may cost another device its place or its power,** with a warning. Raising a draw can unplug a smaller device, and growing a device can leave a loose neighbor out.
 - **Work is marked all at once.** There's no way to tick off some of the steps, so finish them before you mark the rack as built.
 - **A whole row of cables is corrected at once.** There's no way to correct just one of several that are alike.
-- **Strips' own cords aren't in the list** of work, so remember them when you move a strip or a UPS.
+- **Strips' own cords aren't in the list** of work, so remember them when you move a strip or a UPS, or change what it's plugged into. The page may say that the rack is built as planned while a strip is still on its old circuit.
 - **Direct neighbors' ports are taken to line up.** Fixed neighbors with their ports on their faceplates, such as a switch and a patch panel, are joined directly, with only the spare for any sideways run.
 - **Two tabs that save at the same instant can lose a change.**
 
@@ -51,29 +51,34 @@ If the shop only had a longer blue one, or a length was mistyped, press **Edit**
 
 ## The rules, and what's proved
 
-Every position, cable and load that the page shows comes from a `Plan` (site/src/rules/plan.stet). These are proved of every plan, whether it was proposed, dragged together or read from a file.
+These are proved of every plan (site/src/rules/plan.stet), whether it was proposed, dragged together or read from a file.
 
 - **No two devices share a rack unit,** unless one is on the front rails and one on the rear, and their depths and your clearance fit in the rack. Nothing is mounted above the top, or is deeper than the rack, and each device is on the rails or the post that you chose for it.
 - **Each connection between mounted devices gets exactly one cable, and so does each cord that's plugged in.** There are no others. A connection runs between the panels that have its devices' ports, and a cord from its device's back to its strip's outlets.
-- **Each cable that you own is used at most once, is of the right kind, and is long enough for its routed path,** with either device pulled out as far as its rails travel. Run down the shorter side, it reaches a port anywhere across a panel, and any outlet of an upright strip. It skips the sides only between fixed neighbors. The length that's chosen for a cable to buy is long enough too, and none is bought while a spare one would do.
-- **The draws that you entered never put a circuit, a UPS or a strip over its limit,** even if devices with two cords lose one. A circuit's load includes the own draw of each UPS that's plugged into it, and a UPS's includes what's on the strips behind it. No strip or UPS is given more plugs than it has outlets. The claims in site/src/rules/loads.stet count these from what you entered, without the code's own counting.
+- **Each cable that you own is used at most once, and is of the right kind.** None is bought while a spare one would do.
+- **Each cable, owned or to buy, is long enough for its routed path,** with either device pulled out as far as its rails travel. Run down the shorter side, it reaches any outlet of an upright strip, and a port anywhere from left to right on a panel. This takes each port to be halfway up its device, and direct neighbors' ports to line up. If yours aren't, only the spare makes up for it.
+- **The draws that you entered never put a circuit, a UPS or a strip over its limit,** even if devices with two cords lose one. A circuit's load includes the own draw of each UPS that's plugged into it, and a UPS's includes what's on the strips behind it. No strip or UPS is given more plugs than it has outlets.
 - **Whatever has power has an unbroken chain to a circuit.** Each cord is in a mounted strip or UPS that's on a circuit, or in a mounted strip on a mounted UPS that is.
-
-A device that can't be mounted or powered within the rules is left out or left unplugged, and the page says so.
-
-These are proved too.
-
-- **The labels' list matches the plan.** Each cable has one entry, with a code of its own, its two ends, and the very cable of yours that it was given. So the entries never ask for more of a cable than you own.
+- **The labels' list matches the plan.** Each cable has one entry, with a code of its own, its two ends, and the cable of yours that it was given.
 - **The shopping list has each cable to buy exactly once,** on the line for its kind and length, and has nothing else.
-- **Marking records the plan's places, cables and codes,** and adds to your cables just those that were to buy.
-- **An installed cable stays where it is,** unless it's too short, or each that you own like it stays installed somewhere that's ahead of it in line. That goes by the lowest code, apart from any that a correction has put last.
-- **A correction never changes how many cables of each kind you own.** The row's cables get the length and color that you entered, and no others change. Every device's saved place and strips stay as they were, and so do the record's places and codes. In the record, only a cable like the row's can change, and each that the plan had left in place from that row is corrected, provided that no two rows were alike to begin with.
-- **A marked connection or cord keeps its code, and no other gets it.** A new one's number is above any that was marked, and no edit but forgetting lowers that mark. A newly entered device or connection gets an id that the record doesn't have. That the forms use this id is only tested.
-- **The work lists just what differs.** A built device is taken out, and a planned one is mounted, just if its units or rails aren't the same in both. A cable is left plugged in just if the plan has that cable there and neither end moves, and each of the plan's others is run. No device on the list to take out has a cable that's left in.
-- **An edit that's accepted has what you entered, and loses nothing else** of your devices, connections, cables, circuits, the rack's sizes or the record of what's built. A device that's removed takes its connections with it. The result always passes the checks that a saved rack gets when it's opened.
 - **Two devices are called hot neighbors** just when both run hot and one is directly over the other.
-- **A bolted device stays bolted, and in its spot, through every edit,** until you unbolt or remove it. That includes saving a move or a proposal, and holds even if a file has it bolted where it doesn't fit. Whether a bolted device that was in the rack still fits there is checked on every edit, which is refused if it doesn't. Undo, Redo, opening a file and starting afresh replace the whole rack, bolts and all.
-- **The layout that a move or the search arrives at** has every device that was in the rack, and the bolted ones where they were.
+
+A device that can't be mounted or powered within these rules is left out or left unplugged. That the page says so, and does it only when it must, is only tested.
+
+These are proved of edits. Undo, Redo, opening a file and starting afresh aren't edits: they replace the whole rack, with its bolts and codes.
+
+- **An edit saves the device, connection, cables, circuit or rack sizes that you entered, and loses none of the others.** A device that's removed takes its connections with it. Only marking, forgetting and correcting change the record of what's built. The result always passes the checks that a saved rack gets when it's opened.
+- **A bolted device stays bolted, and in its spot,** until you unbolt or remove it. That holds when a move or a proposal is saved, and even if a file has it bolted where it doesn't fit. Whether a bolted device that was in the rack still fits is checked on every edit, which is refused if it doesn't.
+- **A move or a search takes no device out of the rack,** and moves none that's bolted.
+
+These are proved of what's built. They don't tell apart two cables of the same kind, length and color. So if you take an installed cable off the list, another like it may be counted as installed there, with no step to run it.
+
+- **Marking records the plan's places, cables and codes,** and adds to your cables just those that were to buy.
+- **An installed cable stays on its connection or cord,** unless it's too short or you own too few like it. If you own too few, the lowest codes keep theirs, though a correction can put a code last in line. Which codes it puts last is only tested.
+- **A connection or cord keeps its code while it's in the record, and no other gets that code.** Until you forget what's built, a new one's number is above any that was ever marked. If you mark again while a device is left out, its cables leave the record, and get new codes when it's back.
+- **The work lists just the places and cables that differ from the record.** A device is taken out or mounted just if its units or rails differ. A cable is left plugged in just if the plan has it there and neither end moves, and the plan's others are run. No device is taken out with a listed cable still in it. Strips' own cords aren't covered (see Limits).
+- **A correction never changes how many cables of each kind you own.** The row's cables get the length and color that you entered, and no others on the list change. No saved place, strip or code changes.
+- **A correction reaches the record too.** The row's cables that the plan leaves in place are corrected there, and cables unlike the row's are left alone. The first half is only tested if a hand-written file has two rows alike.
 
 ## What's only tested
 
@@ -81,8 +86,10 @@ The proofs cover site/src/rules, and stop at the values that it gives to the pag
 
 - That fair edits are accepted, including a cord's move, that a loose device is mounted if there's a free spot, and that a cord is plugged in if a strip could take it.
 - That UPSes, and then the strips behind them, are plugged in whenever they can be, in the order that they were entered, and that a UPS can't be removed or changed while a strip names it.
+- That bolting, moving a device or a cord, and switching units do what you asked.
+- That the forms never pass off a new device or connection as one that's in the record. The id that they're offered is proved to be unused.
 - That a saved move or proposal comes back with its loose devices and cords as they were, and that an edit made during a search keeps the bolts.
-- That the steps are in order, and that none needs a place or a cable that's still taken. A model of the basement does the work a step at a time, after random changes and markings. Which labels are shown, and the count of installed cables, are tested by examples.
+- That marking leaves no work and nothing to buy, that the steps are in order, and that none needs a place or a cable that's still taken. A model of the basement does the work a step at a time, after random changes and markings. Which labels are shown, and the count of installed cables, are tested by examples.
 - That the plan after a correction has the same places, strips and codes, marked or not, and leaves each installed cable where it was if it still reaches. Correcting a cable that the plan had freed, making two rows one, and which corrections are refused are only tested too.
 - That the matching leaves the fewest cables to buy for a layout, apart from the installed ones. Small cases are compared with trying every matching.
 - That proposals are good. The search is random, and isn't sure to find the best layout, or even one that fits everything when there is one. Another press may do better. That goes for disturbing as little as possible too, which in small racks is compared with trying every layout.

@@ -1,6 +1,9 @@
 import ./changes { Change }
-import ./fixtures { at, box, built_homelab, drawing, edited, fixed, homelab, pdu, placed, small }
-import ./gear { Bundle, Device, Link, Rack }
+import ./fixtures {
+  at, box, built_homelab, chained, circuit, drawing, edited, fixed, homelab, pdu, pdu_on, placed,
+  small, ups, well_stocked,
+}
+import ./gear { Bundle, Device, Id, Link, Rack }
 import ./layout { Spot }
 import ./plan { Plan }
 import ./project { Project }
@@ -107,4 +110,46 @@ test "a cord that an edit unplugged goes back to its marked strip when that's re
   harmed = each(fixed(3, "NAS", 10, watts: 5000), nas, Device { ..paired, depth: 900 })
   expect tasks(edited(saved, [:put_device(harmed)])).contains("Unplug P")
   expect tasks(edited(saved, [:put_device(harmed), :put_device(paired)])) == ""
+}
+
+fn battery_on(wall: Id) -> Device {
+  Device { ..fixed(1, "UPS", 20), heat: 45, role: ups(1, wall, 1000, outlets: 6).role }
+}
+
+const pdu_on_battery = Device { ..pdu(2, "PDU"), role: chained(2, 1).role }
+
+// The UPS and the PDU are on circuit 1, and the NAS is in the PDU.
+fn built_with_a_ups() -> Project {
+  devices = [battery_on(1), pdu(2, "PDU"), fixed(3, "NAS", 10, watts: 50)]
+  edited(well_stocked(devices, [1440, 1440]), [:replug(3, 0, 2), :mark_built])
+}
+
+test "a strip that changes its source is unplugged before all other steps, and plugged in after" {
+  saved = edited(built_with_a_ups(), [:put_device(pdu_on_battery), :move(3, Spot { unit: 6 })])
+  expect tasks(saved)
+    == "Unplug PDU, Unplug P1, Take out NAS from U3 front, Mount NAS at U6 front, Run P1, "
+      + "Plug PDU into UPS"
+  expect tasks(edited(saved, [:mark_built, :put_device(battery_on(2))]))
+    == "Unplug UPS, Plug UPS into Circuit 2"
+}
+
+test "one that the plan leaves without power is only unplugged" {
+  expect tasks(edited(built_with_a_ups(), [
+    :put_circuit(circuit(2, 44)), :put_device(battery_on(2)),
+  ])) == "Unplug UPS"
+  expect tasks(edited(built_with_a_ups(), [:put_device(Device { ..battery_on(2), depth: 900 })]))
+    == "Unplug UPS, Take out UPS from U1 front"
+}
+
+test "a new circuit isn't taken for a removed one that a strip was marked on" {
+  var saved = after([
+    :put_circuit(circuit(8, 200)),
+    :put_device(pdu_on(8, 1, "PDU")),
+    :mark_built,
+    :put_device(pdu(1, "PDU")),
+    :remove_circuit(8),
+  ])
+  garage = gear.Circuit { id: saved.unused_id(), name: "Garage", limit: 1440 }
+  saved = edited(saved, [:put_circuit(garage), :put_device(pdu_on(garage.id, 1, "PDU"))])
+  expect tasks(saved) == "Unplug PDU, Plug PDU into Garage"
 }

@@ -2,7 +2,7 @@
 import test_tabs { BrowserTab, css, open_tab, wait }
 import ../browsing { cells, choose, go_to, open_with, piece, saved_in }
 import ../rules/changes
-import ../rules/fixtures { built_homelab, edited, fixed, homelab, pdu }
+import ../rules/fixtures { built_homelab, edited, fixed, homelab, pdu, well_stocked }
 import ../rules/gear { Device, Rack }
 
 with test_tabs
@@ -221,6 +221,43 @@ test "labels follow their cable and their words, and not the units of measure" {
     (:set_system(:imperial), []),
   )
   expect labels(open_with(edited(built_homelab(), [change]))) == expected
+}
+
+fn set_field(tab: BrowserTab, screen: Str, subject: Str, field: Str, text: Str) {
+  go_to(tab, screen)
+  tab.click("Edit {subject}")
+  tab.type(field, text)
+  tab.click("Save")
+}
+
+test "a strip on another circuit is work, until it's changed back or marked" {
+  set_time_limit(120s)
+  loads = [
+    fixed(2, "Server", 20, watts: 100),
+    fixed(3, "NAS", 10, watts: 50),
+    fixed(4, "Switch", 3, watts: 20),
+  ]
+  var saved = well_stocked([pdu(1, "PDU")] + loads, [200, 1440])
+  (saved.circuits[0].name, saved.circuits[1].name) = ("Lights", "Garage")
+  tab = open_with(edited(saved, [:mark_built]))
+  set_field(tab, "Devices", "PDU", "Plugged into", "Garage")
+  expect tasks(tab) == ["Unplug PDU", "Plug PDU into Garage"]
+  expect to_buy(tab) == [] and labels(tab) == []
+  set_field(tab, "Devices", "PDU", "Plugged into", "Lights")
+  expect tasks(tab) == [] and tab.is_visible("The rack is built as planned.")
+
+  set_field(tab, "Devices", "PDU", "Plugged into", "Garage")
+  set_field(tab, "Devices", "Server", "Peak draw (W)", "1000")
+  tab.reload()
+  expect tab.texts(css(".load")) == ["0 of 200 W", "1,070 of 1,440 W"]
+  expect tasks(tab) == ["Unplug PDU", "Plug PDU into Garage"]
+  expect not tab.is_visible("The rack is built as planned.")
+
+  tab.click("Mark as built")
+  expect tasks(tab) == []
+  set_field(tab, "Power", "Garage", "Name", "Shed")
+  set_field(tab, "Power", "Shed", "Limit (W)", "1200")
+  expect tasks(tab) == []
 }
 
 const gently = "Disturb as little as possible"

@@ -76,6 +76,13 @@ pub fn Project.unused_id(self) -> Id {
   claim result <= highest_id and every ids in @id_lists() { not ids.has(result) }
   claim if @built is some(record) { not record.ids().has(result) }
 
+  // Nor is it that of a circuit or a UPS that a built strip was marked on.
+  claim if @built is some(record) {
+    every _, item in record.mounted {
+      if item.device.supply() is some(supply) { supply.circuit != result and supply.ups != result }
+    }
+  }
+
   used = @id_lists().flatten() + (@built?.ids() else [])
   var id = min(used.max() else 0, highest_id - 1) + 1
   while used.has(id) { id -= 1 }

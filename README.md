@@ -13,7 +13,7 @@ A web page that orders the gear in a home server rack, so that heavy things sit 
 - **An edit may cost another device its place or its power,** with a warning. Raising a draw can unplug a smaller device, and growing a device can leave a loose neighbor out.
 - **Work is marked all at once.** There's no way to tick off some of the steps, so finish them before you mark the rack as built.
 - **A whole row of cables is corrected at once.** There's no way to correct just one of several that are alike.
-- **Strips' own cords aren't in the list** of work, so remember them when you move a strip or a UPS, or change what it's plugged into. The page may say that the rack is built as planned while a strip is still on its old circuit.
+- **A strip's own cord has no code, label or purchase,** and nor has a UPS's. It's in the list of work only if you change what a built one is plugged into. So remember it when you add, move or remove one, or when the plan cuts or restores its power.
 - **Direct neighbors' ports are taken to line up.** Fixed neighbors with their ports on their faceplates, such as a switch and a patch panel, are joined directly, with only the spare for any sideways run.
 - **Two tabs that save at the same instant can lose a change.**
 
@@ -34,10 +34,12 @@ It opens on a badly stacked sample. Press **Propose a layout** to see what it do
 - **Cables stay.** An installed cable stays on its connection, or between its device and strip, while it's owned and long enough, even if a swap would save a purchase. If you own fewer than are installed, the lowest codes keep theirs, though a correction never takes one from where it is. The rest are matched from spare and freed cables.
 - **Codes stay,** even if a cable is replaced. A cord in another strip is new, and so is a connection that's removed and entered again. New ones are numbered after the highest D or P code that was ever marked.
 - **Work to do** takes the place of the mounting order, and compares the plan with the record. A device moves if its units or rails differ.
-  1. Unplug, by code, each installed cable that's no longer needed or is replaced, or whose device at either end moves.
-  2. Take out, from the top down, each built device that moves, was removed or is left out.
-  3. Mount each moved or new device, from the floor up.
-  4. Run, by code, each of the plan's cables that isn't then in place.
+  1. Unplug each built strip or UPS that you've changed to another circuit or UPS. Renaming a circuit or changing its limit isn't such a change.
+  2. Unplug, by code, each installed cable that's no longer needed or is replaced, or whose device at either end moves.
+  3. Take out, from the top down, each built device that moves, was removed or is left out.
+  4. Mount each moved or new device, from the floor up.
+  5. Run, by code, each of the plan's cables that isn't then in place.
+  6. Plug each strip or UPS from the first step into its new circuit or UPS, unless the plan leaves it without power.
 - **Labels** are shown and printed only if they're new, or their words or cable changed. **All labels** shows the rest too.
 - **Disturb as little as possible** is offered with a proposal, and starts out ticked. Mounting, power, second cords and UPSes still come first. Next the proposal moves the fewest kilograms of built devices from their marked places, counting each as at least 1 kg, and then takes the fewest installed cords from their strips. Its other aims come last.
 
@@ -76,7 +78,8 @@ These are proved of what's built. They don't tell apart two cables of the same k
 - **Marking records the plan's places, cables and codes,** and adds to your cables just those that were to buy.
 - **An installed cable stays on its connection or cord,** unless it's too short or you own too few like it. If you own too few, the lowest codes keep theirs, though a correction can put a code last in line. Which codes it puts last is only tested.
 - **A connection or cord keeps its code while it's in the record, and no other gets that code.** Until you forget what's built, a new one's number is above any that was ever marked. If you mark again while a device is left out, its cables leave the record, and get new codes when it's back.
-- **The work lists just the places and cables that differ from the record.** A device is taken out or mounted just if its units or rails differ. A cable is left plugged in just if the plan has it there and neither end moves, and the plan's others are run. No device is taken out with a listed cable still in it. Strips' own cords aren't covered (see Limits).
+- **The work lists just the places and cables that differ from the record.** A device is taken out or mounted just if its units or rails differ. A cable is left plugged in just if the plan has it there and neither end moves, and the plan's others are run. No device is taken out with a listed cable still in it.
+- **A built strip or UPS is unplugged just if you've changed what it's plugged into,** and is then plugged in just if the plan gives it power. So there's always a step if the plan has one on another circuit than it was marked on, even through a UPS.
 - **A correction never changes how many cables of each kind you own.** The row's cables get the length and color that you entered, and no others on the list change. No saved place, strip or code changes.
 - **A correction reaches the record too.** The row's cables that the plan leaves in place are corrected there, and cables unlike the row's are left alone. The first half is only tested if a hand-written file has two rows alike.
 
@@ -87,9 +90,9 @@ The proofs cover site/src/rules, and stop at the values that it gives to the pag
 - That fair edits are accepted, including a cord's move, that a loose device is mounted if there's a free spot, and that a cord is plugged in if a strip could take it.
 - That UPSes, and then the strips behind them, are plugged in whenever they can be, in the order that they were entered, and that a UPS can't be removed or changed while a strip names it.
 - That bolting, moving a device or a cord, and switching units do what you asked.
-- That the forms never pass off a new device or connection as one that's in the record. The id that they're offered is proved to be unused.
+- That the forms never pass off a new device or connection as one that's in the record. Nor do they pass off a new circuit or UPS as one that a strip was marked on. The id that they're offered is proved to be unused.
 - That a saved move or proposal comes back with its loose devices and cords as they were, and that an edit made during a search keeps the bolts.
-- That marking leaves no work and nothing to buy, that the steps are in order, and that none needs a place or a cable that's still taken. A model of the basement does the work a step at a time, after random changes and markings. Which labels are shown, and the count of installed cables, are tested by examples.
+- That marking leaves no work and nothing to buy, that the steps are in order, and that none needs a place or a cable that's still taken. A model of the basement does the work a step at a time, after random changes and markings, and another follows the strips' own cords. Which labels are shown, and the count of installed cables, are tested by examples.
 - That the plan after a correction has the same places, strips and codes, marked or not, and leaves each installed cable where it was if it still reaches. Correcting a cable that the plan had freed, making two rows one, and which corrections are refused are only tested too.
 - That the matching leaves the fewest cables to buy for a layout, apart from the installed ones. Small cases are compared with trying every matching.
 - That proposals are good. The search is random, and isn't sure to find the best layout, or even one that fits everything when there is one. Another press may do better. That goes for disturbing as little as possible too, which in small racks is compared with trying every layout.
@@ -110,6 +113,7 @@ The proofs cover site/src/rules, and stop at the values that it gives to the pag
 - **A cable that you took off the list isn't corrected** with the row that it was in, and is unplugged under its old length and color. If the record has more like a row than you own, the row's are those that the plan leaves in place, and then the lowest codes. If a correction makes other cables like one that you took off, that one goes last in line, whatever its code. It then counts as installed only if one is left over, as when you enter it again.
 - **A correction stops a search,** and saves none of its moves. Other edits are made on the layout that the search was showing.
 - **A device's two cords go by their strips,** so swapping them is no work. If both are in one strip and one leaves, the lower code stays.
+- **Strips' own cords** are listed in the order that the strips were entered. One that's changed and then left out is unplugged, and one that's changed and then removed is only taken out. A device that becomes a strip, or stops being one, counts as a strip that's added or removed. The record has no circuits' names, so a step can't name one that has been removed.
 - **Changing a built device's depth, weight or ports** is taken as a correction, and is no work unless a cable or a place has to change.
 - **A built device that was left out, or a cord that was unplugged,** goes back to its marked place or strip if that's free when it can next be mounted or powered. One that an edit only pushed elsewhere stays there, and is work, until you undo, move it back or propose.
 - **Marking is refused** if it would make more than 999 of one cable.

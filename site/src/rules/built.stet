@@ -1,6 +1,6 @@
 // The record of what's really in the rack, from when a person last marked a plan as built.
 import json { Json }
-import ./gear { Bundle, CableKind, CableLength, Color, Id }
+import ./gear { Bundle, CableKind, CableLength, Color, Device, Id }
 import ./layout { Layout, Mounted }
 import ./route { End }
 
@@ -98,9 +98,13 @@ pub fn code(kind: CableKind, number: Int) -> Text {
   if kind == :power { "P{number}" } else { "D{number}" }
 }
 
-// The ids of the devices and connections that it knows, some of which may have been removed since.
+// The ids of the devices, connections and circuits that it names, some of which may have been
+// removed since.
 pub fn Built.ids(self) -> List<Id> {
-  @mounted.keys() + @cables.keys().filter(tie => tie.kind != :power).map(tie => tie.which)
+  supplies = @mounted.values().filter_map(item => item.device.supply())
+  @mounted.keys()
+    + @cables.keys().filter(tie => tie.kind != :power).map(tie => tie.which)
+    + supplies.filter_map(supply => supply.circuit else supply.ups)
 }
 
 // How many of each bundle are in the rack, whether or not the plan still wants them there.
@@ -153,6 +157,13 @@ pub fn Built.stays(self, id: Id, current: Layout) -> Bool {
   was = @mounted.get(id) else return false
   now = current.mounted.get(id) else return false
   was.spot == now.spot and was.device.height == now.device.height
+}
+
+// Whether a strip is built, and was marked as plugged into some other circuit or UPS.
+pub fn Built.has_elsewhere(self, strip: Device) -> Bool {
+  was = @mounted.get(strip.id)?.device.supply() else return false
+  now = strip.supply() else return false
+  (was.circuit, was.ups) != (now.circuit, now.ups)
 }
 
 // The two ends of an installed cable, as they were marked.

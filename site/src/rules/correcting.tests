@@ -13,8 +13,9 @@ fn rows(saved: Project) -> List<Text> {
 fn steps(saved: Project) -> List<Text> {
   record = saved.built else panic("nothing is built")
   planned = Plan.of(saved)
-  left = work.left_to_do(record, planned.layout, paperwork.entries(planned, :metric, record))
-  wording.steps(left, record, :metric).map(it => "{it.task}: {it.detail.cut(',').0}")
+  left =
+    work.left_to_do(record, saved.devices, planned, paperwork.entries(planned, :metric, record))
+  wording.steps(left, record, saved).map(it => "{it.task}: {it.detail.cut(',').0}")
 }
 
 test "a corrected cable stays installed, and another kind of that length and color is left alone" {

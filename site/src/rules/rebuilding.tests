@@ -121,7 +121,7 @@ fn do_the_work(
   serials: Map<Id, Int>,
 ) -> Text? {
   record = saved.built else return "nothing is built"
-  left = work.left_to_do(record, Plan.of(saved).layout, listed)
+  left = work.left_to_do(record, saved.devices, Plan.of(saved), listed)
   bought = listed.filter(it => it.owned is none).map(it => laid(it, serials).sort)
   for tie in left.unplug {
     code = built.code(tie.kind, record.cables[tie].number)

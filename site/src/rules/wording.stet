@@ -62,11 +62,31 @@ fn reads_alike(a: End, b: End) -> Bool {
 // One step of the work, such as "Mount NAS at U4 front" and "10 kg".
 pub data Step { task: Text, detail: Text }
 
-pub fn steps(left: Work, record: Built, system: System) -> List<Step> {
-  left.unplug.map(tie => unplugging(tie, record, system))
+pub fn steps(left: Work, record: Built, saved: Project) -> List<Step> {
+  system = saved.system
+  left.unplug_strips.map(strip => unplugging_strip(strip, record, saved))
+    + left.unplug.map(tie => unplugging(tie, record, system))
     + left.take_out.map(item => lifting("Take out {item.device.name} from", item, system))
     + left.mount.map(item => lifting("Mount {item.device.name} at", item, system))
     + left.run.map(entry => running(entry, system))
+    + left.plug_in_strips.map(strip => plugging_in_strip(strip, saved))
+}
+
+fn source_name(strip: Device, saved: Project) -> Text? {
+  supply = try strip.supply()
+  if supply.ups is some(ups) { saved.device(ups)?.name } else { saved.circuit(try supply.circuit)?.name }
+}
+
+// The record has no circuits, so one that has been removed has no name.
+fn unplugging_strip(strip: Device, record: Built, saved: Project) -> Step {
+  marked_ups = if strip.supply()?.ups is some(id) { record.mounted.get(id) } else { none }
+  source = marked_ups?.device.name else source_name(strip, saved) else "wherever it's plugged in"
+  Step { task: "Unplug {strip.name}", detail: "Its own cord, from {source}" }
+}
+
+fn plugging_in_strip(strip: Device, saved: Project) -> Step {
+  source = source_name(strip, saved) else panic("a strip that has power has a source")
+  Step { task: "Plug {strip.name} into {source}", detail: "Its own cord" }
 }
 
 fn lifting(task: Str, item: Mounted, system: System) -> Step {

@@ -12,7 +12,7 @@ import ./wording { Step }
 fn steps(saved: Project) -> List<Step> {
   (planned, record) = (Plan.of(saved), saved.built else panic("nothing is built"))
   listed = paperwork.entries(planned, saved.system, record)
-  wording.steps(left_to_do(record, planned.layout, listed), record, saved.system)
+  wording.steps(left_to_do(record, saved.devices, planned, listed), record, saved)
 }
 
 pub fn tasks(saved: Project) -> Text { steps(saved).map(it => it.task).join(", ") }
@@ -131,6 +131,20 @@ test "a strip that changes its source is unplugged before all other steps, and p
       + "Plug PDU into UPS"
   expect tasks(edited(saved, [:mark_built, :put_device(battery_on(2))]))
     == "Unplug UPS, Plug UPS into Circuit 2"
+}
+
+test "it's unplugged under its marked name, and from its marked source even if that was removed" {
+  on_battery = edited(built_with_a_ups(), [:put_device(pdu_on_battery), :mark_built])
+  (edits, expected): (List<Change>, Text) = each(
+    ([:put_device(pdu(2, "Strip")), :remove_device(1)], "Unplug PDU: Its own cord, from UPS"),
+    ([:put_device(battery_on(2))], "Unplug UPS: Its own cord, from Circuit 1"),
+    (
+      [:put_device(battery_on(2)), :remove_circuit(1)],
+      "Unplug UPS: Its own cord, from wherever it's plugged in",
+    ),
+  )
+  first = steps(edited(on_battery, edits))[0]
+  expect "{first.task}: {first.detail}" == expected
 }
 
 test "one that the plan leaves without power is only unplugged" {

@@ -134,8 +134,8 @@ view Flag(entry: Entry, near: End, far: End) {
 }
 
 view WorkToDo(record: Built) {
-  live left = work.left_to_do(record, store.planned.layout, store.entries)
-  live steps = wording.steps(@left, record, store.system)
+  live left = work.left_to_do(record, store.saved.devices, store.planned, store.entries)
+  live steps = wording.steps(@left, record, store.saved)
 
   <section class="sheet">
     <header>

@@ -1,7 +1,8 @@
-import test_tabs { BrowserTab, css, open_blank_tab }
-import ./browsing { open_with, piece }
+import test_tabs { BrowserTab, css, open_blank_tab, open_tab, wait }
+import ./browsing { open_with, piece, saved_in }
 import ./drawing/geometry { margin, unit_height }
 import ./rules/fixtures { small }
+import ./rules/sample
 
 with test_tabs
 
@@ -69,4 +70,52 @@ test "the arrow keys move the device that has the focus" {
   tab.press("up")
   tab.press("down")
   expect piece(tab, 2) == "Switch, U10 front"
+}
+
+// A mouse moves in the window, and doesn't follow a drawing that jumps.
+fn point_in_window(tab: BrowserTab, x: F64, y: F64) {
+  whole = tab.bounding_box(css("html"))
+  tab.point_at(css("html"), x - whole.x, y - whole.y)
+}
+
+fn scroll(tab: BrowserTab, pixels: F64) {
+  tab.scroll_by(css("html"), 0.0, pixels)
+  wait(500ms)
+}
+
+fn sample_at_the_bottom(width: Int) -> BrowserTab {
+  tab = open_tab("/")
+  tab.resize(width, 1000)
+  scroll(tab, 5000.0)
+  tab
+}
+
+const router = "#view-front [data-device='1']"
+
+test "a click that slips only chooses the device, at the bottom of a narrow window too" {
+  set_time_limit(120s)
+  tab = sample_at_the_bottom(each(960, 800))
+  before = tab.bounding_box(css("{router} .chassis"))
+  (x, y) = (before.x + 40.0, before.y + before.height / 2.0)
+  point_in_window(tab, x, y)
+  tab.pointer_down()
+  point_in_window(tab, x + 1.0, y)
+  tab.pointer_up()
+  expect piece(tab, 1) == "Router, U4 front" and tab.is_disabled("Undo")
+  expect tab.texts(css(".inspector h2")) == ["Router"]
+  expect tab.bounding_box(css("{router} .chassis")) == before
+}
+
+test "and a drag there goes as far as the pointer does" {
+  set_time_limit(120s)
+  tab = sample_at_the_bottom(each(960, 800))
+  before = tab.bounding_box(css("{router} .chassis"))
+  (x, y) = (before.x + 40.0, before.y + before.height / 2.0)
+  point_in_window(tab, x, y)
+  tab.pointer_down()
+  point_in_window(tab, x, y - 3.0 * before.height)
+  tab.pointer_up()
+  moved =
+    sample.basement().placements.filter((id, it) => saved_in(tab).placements[id].spot != it.spot)
+  expect piece(tab, 1) == "Router, U7 front" and moved.keys() == [1]
 }

@@ -1,7 +1,10 @@
+import json
 import test_tabs { BrowserTab, css, open_blank_tab, open_tab, wait }
 import ./browsing { open_with, piece, saved_in }
 import ./drawing/geometry { margin, unit_height }
-import ./rules/fixtures { small }
+import ./rules/fixtures { at, box, placed, small }
+import ./rules/gear { Device }
+import ./rules/project { Project }
 import ./rules/sample
 
 with test_tabs
@@ -118,4 +121,79 @@ test "and a drag there goes as far as the pointer does" {
   moved =
     sample.basement().placements.filter((id, it) => saved_in(tab).placements[id].spot != it.spot)
   expect piece(tab, 1) == "Router, U7 front" and moved.keys() == [1]
+}
+
+// Lifting box 2 by two units ends a warning, and makes the weight's center a longer figure.
+fn hot_pair() -> Project {
+  placed([1, 2].map(id => at(Device { ..box(id), heat: 200, weight: 9000 }, 8 + id)))
+}
+
+// Presses just inside a device's top edge, and lets go 2 px to the right, and `units` and 2 px
+// higher. Returns whether the drawing kept still meanwhile.
+fn keeps_still(tab: BrowserTab, view: Str, id: Int, units: Int) -> Bool {
+  drawing = tab.bounding_box(css("#view-{view}"))
+  panel = tab.bounding_box(css("#view-{view} [data-device='{id}'] .chassis"))
+  rise = drawing.width / F64(geometry.width) * F64(units * unit_height)
+  point_in_window(tab, panel.x + 20.0, panel.y + 2.0)
+  tab.pointer_down()
+  pressed = tab.bounding_box(css("#view-{view}"))
+  point_in_window(tab, panel.x + 22.0, panel.y - rise)
+  moved = tab.bounding_box(css("#view-{view}"))
+  tab.pointer_up()
+  pressed == drawing and moved == drawing
+}
+
+test "the drawing stays under the pointer, at every width and however it's scrolled" {
+  set_time_limit(5m)
+  tab = open_with(hot_pair())
+  (view, pixels) = each(("front", -5000.0), ("rear", 5000.0))
+  units = each(0, 2)
+  var faults = List<Text>()
+
+  // At 320 px the longer figure wraps. Each window is too short for the page.
+  for (width, height) in [
+    (320, 1300), (390, 1300), (700, 1900), (701, 720), (1000, 760), (1001, 400),
+    (1920, 500),
+  ] {
+    tab.resize(width, height)
+    scroll(tab, pixels)
+    if not keeps_still(tab, view, 2, units) { faults.push("it jumped at {width} px") }
+    if piece(tab, 2) != "Box 2, U{10 + units} front" {
+      faults.push("{piece(tab, 2)} at {width} px")
+    }
+
+    tab.store(:unsent, "rack", json.encode(hot_pair()))
+    tab.press("escape")
+  }
+
+  expect faults == []
+}
+
+// The notice makes the page taller than the window, and the side panel is taller than the drawings.
+test "it stays there under a notice too, where the side panel sets the page's height" {
+  set_time_limit(120s)
+  tab = open_tab("/")
+  tab.store(:unsent, "rack", "torn")
+  tab.reload()
+  tab.resize(1001, 900)
+  browsing.choose(tab, 3)
+  scroll(tab, 5000.0)
+  expect keeps_still(tab, "front", 2, 0)
+}
+
+test "a click moves nothing while the page is still scrolling, though a drag can be scrolled" {
+  set_time_limit(120s)
+  tab = open_tab("/")
+  tab.resize(1400, 700)
+  panel = tab.bounding_box(css("#view-front [data-device='3'] .chassis"))
+  (x, y) = (panel.x + 20.0, panel.y + panel.height / 2.0)
+  (slip, expected) = each((2.0, "PoE switch, U8 front"), (20.0, "PoE switch, U7 front"))
+  point_in_window(tab, x, y)
+  tab.pointer_down()
+  point_in_window(tab, x + slip, y)
+  tab.scroll_by(css("#view-front [data-device='3']"), 0.0, panel.height)
+  wait(500ms)
+  point_in_window(tab, x + 1.0, y)
+  tab.pointer_up()
+  expect piece(tab, 3) == expected
 }

@@ -90,6 +90,7 @@ The proofs cover site/src/rules, and stop at the values that it gives to the pag
 - That fair edits are accepted, including a cord's move, that a loose device is mounted if there's a free spot, and that a cord is plugged in if a strip could take it.
 - That UPSes, and then the strips behind them, are plugged in whenever they can be, in the order that they were entered, and that a UPS can't be removed or changed while a strip names it.
 - That bolting, moving a device or a cord, and switching units do what you asked.
+- That a click never moves a device, that a drag goes as far as the pointer does, and that the drawing keeps still under both. That's tried at seven widths from 320 to 1920 px, at the top and the bottom of the page.
 - That the forms never pass off a new device or connection as one that's in the record. Nor do they pass off a new circuit or UPS as one that a strip was marked on. The id that they're offered is proved to be unused.
 - That a saved move or proposal comes back with its loose devices and cords as they were, and that an edit made during a search keeps the bolts.
 - That marking leaves no work and nothing to buy, that the steps are in order, and that none needs a place or a cable that's still taken. A model of the basement does the work a step at a time, after random changes and markings, and another follows the strips' own cords. Which labels are shown, and the count of installed cables, are tested by examples.
@@ -117,6 +118,7 @@ The proofs cover site/src/rules, and stop at the values that it gives to the pag
 - **Changing a built device's depth, weight or ports** is taken as a correction, and is no work unless a cable or a place has to change.
 - **A built device that was left out, or a cord that was unplugged,** goes back to its marked place or strip if that's free when it can next be mounted or powered. One that an edit only pushed elsewhere stays there, and is work, until you undo, move it back or propose.
 - **Marking is refused** if it would make more than 999 of one cable.
+- **A press is a click** until the pointer has gone more than 4 px up, down or sideways in the window. After that it's a drag, and scrolling the page carries the device along too.
 - **An edit that would move a bolted device is refused,** and so are two devices with one name. A name that's typed is saved with single spaces.
 - **A cord can be moved to any strip that can take it as things are.** If that leaves room for a device that had no power, it comes before any second cord.
 - **A form can't be saved once another tab has changed its record,** and says so.

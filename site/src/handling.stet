@@ -5,8 +5,19 @@ import ./rules/gear { Id }
 import ./rules/layout { Mounted, Spot }
 import ./store
 
-// `grip` is how many units below the device's top the pointer took hold of it.
-pub data Drag { item: Mounted, pointer: Int, grip: F64, target: Spot, is_refused: Bool = false }
+// A pointer that stays within this many pixels of where it was pressed is only clicking.
+const most_slip = 4.0
+
+// `grip` is how many units below the device's top the pointer took hold of it. `click_at` is where
+// that was in the window, until the pointer has gone too far for a click.
+pub data Drag {
+  item: Mounted,
+  pointer: Int,
+  grip: F64,
+  click_at: (F64, F64)?,
+  target: Spot,
+  is_refused: Bool = false,
+}
 
 var chosen_id: Id? = none
 pub var drag: Drag? = none
@@ -19,19 +30,27 @@ pub live chosen: Mounted? = if @chosen_id is some(id) {
 
 pub fn choose(id: Id?) { @chosen_id = id }
 
-pub fn grab(item: Mounted, pointer: Int, grip: F64) {
-  if @drag is some(held) and held.pointer != pointer { return }
+pub fn grab(item: Mounted, press: PointerEvent, grip: F64) {
+  if @drag is some(held) and held.pointer != press.id { return }
   @chosen_id = item.device.id
-  if not proposing.propose.running { @drag = Drag { item, pointer, grip, target: item.spot } }
+  if proposing.propose.running { return }
+  click_at = (press.client_x, press.client_y)
+  @drag = Drag { item, pointer: press.id, grip, click_at, target: item.spot }
 }
 
 // `height` is that of the pointer above the bottom of the rack, in units.
-pub fn drag_to(pointer: Int, height: F64) {
+pub fn drag_to(motion: PointerEvent, height: F64) {
   var held = @drag else return
+  if motion.id != held.pointer { return }
+  if held.click_at.take() is some((x, y)) {
+    if max((motion.client_x - x).abs(), (motion.client_y - y).abs()) <= most_slip { return }
+    @drag = held
+  }
+
   size = held.item.device.height
   unit = (height + held.grip - F64(size - 1)).round()
     .to_int_clamped(1, store.saved.rack.units - size + 1)
-  if pointer != held.pointer or unit == held.target.unit { return }
+  if unit == held.target.unit { return }
 
   held.target.unit = unit
   moved = some(changes.apply(store.saved, :move(held.item.device.id, held.target))) catch _ { none }

@@ -153,7 +153,7 @@ test "the drawing stays under the pointer, at every width and however it's scrol
   // At 320 px the longer figure wraps. Each window is too short for the page.
   for (width, height) in [
     (320, 1300), (390, 1300), (700, 1900), (701, 720), (1000, 760), (1001, 400),
-    (1920, 500),
+    (1920, 560),
   ] {
     tab.resize(width, height)
     scroll(tab, pixels)

@@ -25,7 +25,7 @@ pub view Elevation(planned: Plan, entries: List<Entry>, side: Side) {
     class.draggable={handling.chosen?.is_bolted == false}
     role="group"
     aria-label="{side.title} view"
-    on.pointermove={handling.drag_to(event.id, geometry.units_up(@rack, event.y / event.height))}
+    on.pointermove={handling.drag_to(event, geometry.units_up(@rack, event.y / event.height))}
   >
     <Frame rack={@rack} left={side.bay_left}/>
     for item in @far_to_near key item.device.id {
@@ -86,7 +86,7 @@ view Piece(current: Layout, side: Side, item: Mounted) {
   fn grab(press: PointerEvent) {
     // A finger scrolls the page, until it has tapped a device to choose it.
     if press.button != 0 or (press.touch and not @is_chosen) { return }
-    handling.grab(item, press.id, press.y / max(press.height, 1.0) * F64(item.device.height))
+    handling.grab(item, press, press.y / max(press.height, 1.0) * F64(item.device.height))
   }
 
   outline = geometry.outline_of(current.rack, side, item)

@@ -170,10 +170,8 @@ pub fn pdu_on(circuit: Id, id: Id, name: Text, outlets: Count = 8) -> Device {
 
 // The devices go up from U1 with no gaps, the circuits' ids count from 1, and no cord is to buy.
 pub fn well_stocked(devices: [Device], limits: [Watts]) -> Project {
-  items = List.filled_by(
-    devices.size,
-    i => at(devices[i], 1 + devices[..i].sum(it => Int(it.height))),
-  )
+  items =
+    List.filled_by(devices.size, i => at(devices[i], 1 + devices[..i].sum(it => Int(it.height))))
 
   Project {
     ..placed(items, circuits: List.filled_by(limits.size, i => circuit(i + 1, limits[i]))),

@@ -74,7 +74,11 @@ pub fn steps(left: Work, record: Built, saved: Project) -> List<Step> {
 
 fn source_name(strip: Device, saved: Project) -> Text? {
   supply = try strip.supply()
-  if supply.ups is some(ups) { saved.device(ups)?.name } else { saved.circuit(try supply.circuit)?.name }
+  if supply.ups is some(ups) {
+    saved.device(ups)?.name
+  } else {
+    saved.circuit(try supply.circuit)?.name
+  }
 }
 
 // The record has no circuits, so one that has been removed has no name.

@@ -4,11 +4,12 @@
 .details { --gap: 0.75rem; margin-top: 0.75rem }
 
 /* It stays in view beside a rack that's taller than the window. */
-.sidebar { position: sticky; top: 0.5rem; width: 21.5rem; max-height: calc(100dvh - 4.75rem); overflow-y: auto }
+.sidebar { position: sticky; top: 0.5rem; width: 21.5rem; height: calc(100dvh - 4.75rem); overflow-y: auto }
 
 .primary { min-height: 2.5rem; width: 100% }
 progress { width: 6rem }
 
+.unwanted { display: none }
 .guide { margin: 0.25rem 0; padding: 0 1rem 0 2rem; color: var(--muted-foreground) }
 .guide li + li { margin-top: 0.6rem }
 .guide strong { color: var(--foreground) }
@@ -27,4 +28,11 @@ progress { width: 6rem }
   .workbench { flex-direction: column; align-items: stretch }
   .sidebar { display: contents }
   .details { order: 1; margin: 0 }
+}
+
+@media screen and (max-width: 1000px) {
+  .dragging :is(.verdict, .details) { overflow-y: clip }
+
+  /* The chosen device's details float here, so the guide keeps its room. */
+  .unwanted { display: flex; visibility: hidden }
 }

@@ -1,5 +1,6 @@
 // The main screen: the drawings, and beside them how good the plan is.
 import icons { Icon }
+import page
 import ../drawing/wall { Wall }
 import ../handling
 import ../proposing
@@ -11,10 +12,27 @@ import ./inspector { Inspector }
 import ./summary { CircuitMeter, Figures, Warnings }
 import ./toolbar
 
+// The drawings mustn't jump under the pointer. So the page's height doesn't depend on what's
+// chosen, and in a drag the panels keep their heights, whatever figures and warnings they show.
 pub view LayoutScreen() {
-  <div class="workbench">
+  var verdict_height: F64? = none
+  var details_height: F64? = none
+  live is_dragging = handling.drag is not none
+
+  task hold_heights {
+    restart on @is_dragging
+
+    @verdict_height = if @is_dragging { page.rect(".verdict")?.height } else { none }
+    @details_height = if @is_dragging { page.rect(".details")?.height } else { none }
+  }
+
+  <div class="workbench" class.dragging={@is_dragging}>
     <div class="sidebar">
-      <section class="verdict card stack" aria-label="Summary">
+      <section
+        class="verdict card stack"
+        aria-label="Summary"
+        style.height={if @verdict_height is some(it) { "{it}px" } else { "auto" }}
+      >
         <ProposeButton/>
         if store.saved.built is not none {
           <label>
@@ -30,13 +48,13 @@ pub view LayoutScreen() {
         <Figures/>
         for circuit in store.saved.circuits { <CircuitMeter circuit={circuit}/> }
       </section>
-      <div class="details stack">
+      <div
+        class="details stack"
+        style.height={if @details_height is some(it) { "{it}px" } else { "auto" }}
+      >
         <Warnings/>
-        if handling.chosen is some(item) {
-          <Inspector item={item} key={item.device.id}/>
-        } else {
-          <Guide/>
-        }
+        if handling.chosen is some(item) { <Inspector item={item} key={item.device.id}/> }
+        <div class="stack" class.unwanted={handling.chosen is not none}><Guide/></div>
       </div>
     </div>
     <div class="drawings"><Wall planned={store.planned} entries={store.entries}/></div>

@@ -1,0 +1,65 @@
+import ./changes { Change }
+import ./fixtures { drawing, edited, fixed, pdu_on, well_stocked }
+import ./gear { Count, Watts }
+import ./plan { Plan }
+import ./presets { Preset }
+import ./wording
+import ./work
+
+fn host(id: Id, name: Text, watts: Watts) -> Device {
+  Device { ..fixed(id, name, 10), role: drawing(id, watts, cords: 2).role }
+}
+
+fn adding(preset: Preset) -> Change { :put_device(Device { ..preset.device(), id: 20 }) }
+
+fn loads(saved: Project) -> List<Int> {
+  saved.circuits.map(it => Plan.of(saved).power.circuit_load(it.id))
+}
+
+fn warned(saved: Project) -> List<Text> {
+  wording.warnings(Plan.of(saved), saved).map(it => Text(it.cut('.').0))
+}
+
+test "a new device goes where there are watts to spare, and takes none from second cords" {
+  strips = [pdu_on(1, 1, "PDU A", outlets: 4), pdu_on(2, 2, "PDU B")]
+  var saved =
+    well_stocked(strips[..] + [1, 2, 3].map(n => host(2 + n, "Host {n}", 300)), [1440, 900])
+  for id in 3..=5 { saved.placements[id].strips = [1, 2] }
+  saved = edited(saved, [:mark_built, adding(:server)])
+  expect saved.placements[20].strips == [1] and loads(saved) == [1250, 900]
+  expect work.tasks(saved) == "Mount 2U server at U6–7 front, Run P7"
+}
+
+// The host is in PDU A, and in PDU B's only outlet.
+fn built_host(outlets_of_a: Count, more: [Device]) -> Project {
+  strips = [pdu_on(1, 1, "PDU A", outlets: outlets_of_a), pdu_on(2, 2, "PDU B", outlets: 1)]
+  var saved = well_stocked(strips[..] + more + [host(4, "Host", 200)], [1440, 1440])
+  saved.placements[4].strips = [1, 2]
+  edited(saved, [:mark_built])
+}
+
+test "a new device takes no second cord's outlet while another is free" {
+  saved = edited(built_host(8, [pdu_on(2, 3, "PDU C")]), [adding(:switch)])
+  expect saved.placements[20].strips is [1] | [3]
+  expect work.tasks(saved) == "Mount Switch at U5 front, Run P3"
+}
+
+test "if none is free, its first cord comes before a second one" {
+  saved = edited(built_host(1, []), [adding(:switch)])
+  expect saved.placements[20].strips == [2] and saved.placements[4].strips == [1]
+  expect warned(saved) == ["The second cord of Host is unplugged"]
+}
+
+test "a device that an edit pushes to another place keeps its outlet" {
+  var saved = well_stocked(
+    [
+      pdu_on(1, 1, "PDU", outlets: 1),
+      fixed(2, "NAS", 10, watts: 50),
+      fixed(3, "Server", 20, watts: 100),
+    ],
+    [1440],
+  )
+  saved.placements[2].strips = [1]
+  saved = edited(saved, [:put_device(Device { ..saved.devices[0], height: 2 })])
+  expect saved.placements[2].spot.unit == 4 and saved.placements[2].strips == [1]
+}

@@ -1,0 +1,186 @@
+// Edits racks that are short of outlets and watts at random, and has the audit judge what each edit
+// did to the cords.
+import ./audit
+import ./changes { Change }
+import ./fixtures { chained, circuit, drawing, stacked, strip, ups }
+import ./gear { Cords, Device, Id, Rack }
+import ./odd_racks { Few }
+import ./project { Project }
+
+type Pick = Int where 0 <= it <= 7
+
+// The strips' ids are 1 to 4. The first is a UPS, and the last is behind it.
+type Outlet = Int where 1 <= it <= 4
+data Load { hundreds: Few, is_single: Bool, first: Outlet, second: Outlet, is_deep: Bool }
+
+type Step =
+  | mark
+  | add_load(hundreds: Few, Cords)
+  | replace_strip(Pick, circuit: Cords, outlets: Few)
+  | remove(Pick)
+  | grow(Pick)
+  | replug(Pick, Cords, Pick)
+  // Each of these two makes another edit while the limit or the depth is lower, and then restores
+  // it.
+  | brown_out(circuit: Cords, removed: Pick)
+  | leave_out(removed: Pick)
+
+data Story { outlets: [Few; 4], loads: [Load; 4], is_marked: Bool, steps: [Step; 4] }
+
+fn rack_of(story: Story) -> Project {
+  var devices: List<Device> = [
+    ups(1, 1, 500, outlets: story.outlets[0] + 1),
+    strip(2, 2, outlets: story.outlets[1]),
+    strip(3, 2, outlets: story.outlets[2]),
+    chained(4, 1, outlets: story.outlets[3]),
+  ]
+  for i, it in story.loads {
+    device = drawing(5 + i, it.hundreds * 100, cords: if it.is_single { 1 } else { 2 })
+    devices.push(Device { ..device, depth: if it.is_deep { 700 } else { 600 } })
+  }
+
+  var saved = stacked(devices, 800)
+  saved.rack.units = 20
+  saved.circuits.push(circuit(2, 800))
+  for i, it in story.loads { saved.placements[5 + i].strips = [it.first, it.second] }
+  fixtures.edited(changes.settle(saved), if story.is_marked { [:mark_built] } else { [] })
+}
+
+fn picked(devices: [Device], pick: Pick) -> Device? {
+  if devices.is_empty() { none } else { devices[pick % devices.size] }
+}
+
+fn changes_for(saved: Project, step: Step) -> List<Change>? {
+  id = saved.unused_id()
+  (loads, strips) = (saved.devices.filter(it => it.cords() > 0), audit.live_strips(saved))
+  match step {
+    :mark => [:mark_built]
+    :add_load(hundreds, cords) => [:put_device(drawing(id, hundreds * 100, cords: cords))]
+    :replace_strip(pick, wall, outlets) => [
+      :put_device(strip(id, wall, outlets: outlets)),
+      :remove_device((try picked(strips, pick)).id),
+    ]
+    :remove(pick) => [:remove_device((try picked(saved.devices, pick)).id)]
+    :grow(pick) => [:put_device(Device { ..try picked(saved.devices, pick), height: 2 })]
+    :replug(pick, cord, to) => [
+      :replug((try picked(loads, pick)).id, cord - 1, (try picked(strips, to)).id),
+    ]
+    :brown_out(wall, pick) => [
+      :put_circuit(circuit(wall, 50)),
+      :remove_device((try picked(strips, pick)).id),
+      :put_circuit(circuit(wall, 800)),
+    ]
+    :leave_out(pick) => [
+      :set_rack(Rack { ..saved.rack, depth: 650 }),
+      :remove_device((try picked(strips, pick)).id),
+      :set_rack(saved.rack),
+    ]
+  }
+}
+
+// Each device's strips. One that has no power has no entry.
+type Plugs = Map<Id, List<Id>>
+
+// `unharmed` has the cords of `before` that still have their strips.
+data Edit { before: Plugs, unharmed: Plugs, now: Plugs, after: Project }
+
+fn plugs_of(saved: Project) -> Plugs {
+  Map.of_pairs(saved.placements.map((id, it) => (id, it.strips))).filter((_, it) => it.size > 0)
+}
+
+fn fits(saved: Project, plugs: Plugs) -> Bool {
+  var tried = copy saved
+  for id, edit it in tried.placements { it.strips = plugs.get(id) else [] }
+  audit.overloads(tried) + audit.strip_faults(tried) == []
+}
+
+fn plus(take plugs: Plugs, device: Id, outlet: Id) -> Plugs {
+  plugs.get_or_insert(device, []).push(outlet)
+  plugs
+}
+
+// The cords that are in both.
+fn shared(a: Plugs, b: Plugs) -> Plugs {
+  var both = Plugs()
+  for (id, outlet) in missing(a, Plugs()) {
+    if (both.get(id) else []).count(it => it == outlet)
+        < (b.get(id) else []).count(it => it == outlet) {
+      both = plus(both, id, outlet)
+    }
+  }
+
+  both
+}
+
+// The cords of `wanted` that aren't in `plugs`, each as its device and its strip.
+fn missing(wanted: Plugs, plugs: Plugs) -> List<(Id, Id)> {
+  var found = List<(Id, Id)>()
+  for id, outlets in wanted {
+    var left: List<Id> = plugs.get(id) else []
+    for outlet in outlets {
+      if left.find(outlet) is some(at) { left.remove(at) } else { found.push((id, outlet)) }
+    }
+  }
+
+  found
+}
+
+// An edit after which the unharmed cords don't all fit together is left out, as some have to go.
+fn edits_in(story: Story) -> List<Edit> {
+  var saved = rack_of(story), edits = List<Edit>()
+  for step in story.steps {
+    for change in changes_for(saved, step) else [] {
+      var before = plugs_of(saved)
+      saved = changes.apply(saved, change) catch _ { continue }
+      if change is :replug(id, cord, outlet) { before[id][cord] = outlet }
+
+      var unharmed = Plugs()
+      for (id, outlet) in missing(before, Plugs()) {
+        is_there = saved.placements.has(id) and saved.placements.has(outlet)
+        if is_there and fits(saved, plus(Plugs(), id, outlet)) {
+          unharmed = plus(unharmed, id, outlet)
+        }
+      }
+
+      if fits(saved, unharmed) {
+        edits.push(Edit { before, unharmed, now: plugs_of(saved), after: saved })
+      }
+    }
+  }
+
+  edits
+}
+
+// The first cords that an edit gave to devices that have none in `plugs`.
+fn new_firsts(it: Edit, plugs: Plugs) -> List<(Id, Id)> {
+  it.now.filter((id, _) => not plugs.has(id)).map((id, outlets) => (id, outlets[0]))
+}
+
+// Whether some of these `firsts` fit beside the `plugs`, and leave no strip with room for the rest.
+fn leaves_no_room(saved: Project, plugs: Plugs, firsts: [(Id, Id)]) -> Bool {
+  is_stuck = not firsts.is_empty()
+    and firsts.all(
+      first => audit.live_strips(saved).all(it => not fits(saved, plus(plugs, first.0, it.id)))
+    )
+  is_stuck or firsts.any(first => {
+    fuller = plus(plugs, first.0, first.1)
+    fits(saved, fuller) and leaves_no_room(saved, fuller, firsts.filter(it => it != first))
+  })
+}
+
+test "a cord gives up its strip only if it's a second, and in the way of a first that has no room" (
+  story: Story,
+) {
+  set_time_limit(120s)
+  for it in edits_in(story) {
+    firsts = new_firsts(it, it.unharmed)
+    var in_place = shared(it.unharmed, it.now)
+    expect it.unharmed.all((id, _) => in_place.has(id))
+
+    for (id, outlet) in firsts { in_place = plus(in_place, id, outlet) }
+    for (id, outlet) in missing(it.unharmed, it.now) {
+      expect leaves_no_room(it.after, it.unharmed, firsts)
+      expect not fits(it.after, plus(in_place, id, outlet))
+    }
+  }
+}

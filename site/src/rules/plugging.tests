@@ -1,6 +1,7 @@
 import ./changes { Change }
 import ./fixtures { drawing, edited, fixed, pdu_on, well_stocked }
 import ./gear { Count, Watts }
+import ./paperwork
 import ./plan { Plan }
 import ./presets { Preset }
 import ./wording
@@ -62,4 +63,46 @@ test "a device that an edit pushes to another place keeps its outlet" {
   saved.placements[2].strips = [1]
   saved = edited(saved, [:put_device(Device { ..saved.devices[0], height: 2 })])
   expect saved.placements[2].spot.unit == 4 and saved.placements[2].strips == [1]
+}
+
+// The host is in PDU A and PDU B, and the strip `replaced` is then swapped for PDU C.
+fn with_a_new_strip(replaced: Id, edits: [Change]) -> Project {
+  devices = [pdu_on(1, 1, "PDU A"), pdu_on(2, 2, "PDU B"), host(3, "Host", 200)]
+  pdu_c = Device {
+    ..Preset.pdu.device(),
+    id: 20,
+    name: "PDU C",
+    role: pdu_on(replaced, 20, "").role,
+  }
+
+  edited(
+    well_stocked(devices, [1440, 1440]),
+    edits + [:put_device(pdu_c), :remove_device(replaced)],
+  )
+}
+
+test "when a strip is replaced, one cord stays, and the other goes on a different circuit" {
+  (replaced, kept) = each((1, 2), (2, 1))
+  edits: List<Change> = each([], [:mark_built])
+  saved = with_a_new_strip(replaced, edits)
+  expect saved.placements[3].strips == [kept, 20]
+  expect loads(saved) == [200, 200] and warned(saved) == []
+}
+
+test "so only the freed cord is run again" {
+  saved = with_a_new_strip(1, [:mark_built])
+  listed = paperwork.entries(Plan.of(saved), :metric, saved.built)
+  expect listed.map(it => "{it.code} {it.need.to.item.device.name}") == ["P2 PDU B", "P3 PDU C"]
+  expect work.tasks(saved)
+    == "Unplug P1, Take out PDU A from U1 front, Mount PDU C at U1 rear, Run P3"
+}
+
+test "a freed cord goes on a different circuit, even if both were marked in the other strip" {
+  devices = [
+    pdu_on(1, 1, "PDU A"), pdu_on(2, 2, "PDU B"), pdu_on(1, 3, "PDU C"), host(4, "Host", 200),
+  ]
+  var saved = well_stocked(devices, [1440, 1440])
+  saved.placements[4].strips = [2, 2]
+  saved = edited(saved, [:mark_built, :replug(4, each(0, 1), 1), :remove_device(1)])
+  expect saved.placements[4].strips == [2, 3]
 }

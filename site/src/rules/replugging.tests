@@ -184,3 +184,29 @@ test "a cord gives up its strip only if it's a second, and in the way of a first
     }
   }
 }
+
+fn circuit_of(saved: Project, outlet: Id) -> Id? {
+  supply = try saved.device(outlet)?.supply()
+  if supply.ups is some(id) { circuit_of(saved, id) } else { supply.circuit }
+}
+
+test "of two cords, the one that has its strip stays, and the freed one shuns its circuit" (
+  story: Story,
+) {
+  set_time_limit(120s)
+  for it in edits_in(story) {
+    for id, outlets in it.unharmed {
+      if outlets.size == 2 or it.before[id].size == 1 { continue }
+      (kept, now) = (outlets[0], it.now.get(id) else [])
+      expect now.has(kept)
+
+      wall = circuit_of(it.after, kept)
+      if now.any(outlet => circuit_of(it.after, outlet) != wall) { continue }
+      for other in audit.live_strips(it.after) {
+        var tried = copy it.now
+        tried[id] = [kept, other.id]
+        expect circuit_of(it.after, other.id) == wall or not fits(it.after, tried)
+      }
+    }
+  }
+}

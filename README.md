@@ -88,6 +88,7 @@ These are proved of what's built. They don't tell apart two cables of the same k
 The proofs cover site/src/rules, and stop at the values that it gives to the page. An audit that shares no arithmetic with the code checks units, cables, circuits and strips again, after random changes to the sample, to small, crowded racks, and to racks with strips behind UPSes.
 
 - That fair edits are accepted, including a cord's move, that a loose device is mounted if there's a free spot, and that a cord is plugged in if a strip could take it.
+- That a cord which needs a strip takes no other's outlet or watts if there's room for it, and that a freed cord goes on another circuit from its pair if it can. The audit judges each of many random edits to racks that are short of both.
 - That UPSes, and then the strips behind them, are plugged in whenever they can be, in the order that they were entered, and that a UPS can't be removed or changed while a strip names it.
 - That bolting, moving a device or a cord, and switching units do what you asked.
 - That a click never moves a device, that a drag goes as far as the pointer does, and that the drawing keeps still under both. That's tried at seven widths from 320 to 1920 px, at the top and the bottom of the page.
@@ -120,6 +121,8 @@ The proofs cover site/src/rules, and stop at the values that it gives to the pag
 - **Marking is refused** if it would make more than 999 of one cable.
 - **A press is a click** until the pointer has gone more than 4 px up, down or sideways in the window. After that it's a drag, and scrolling the page carries the device along too.
 - **An edit that would move a bolted device is refused,** and so are two devices with one name. A name that's typed is saved with single spaces.
+- **A cord that has a strip keeps it,** even if an edit pushes its device or its strip elsewhere. If one of a device's two loses its strip, the other counts as its first. So add a strip's replacement before you remove it, or its cords will have found other strips.
+- **Cords that need a strip** take the room that's left, first cords before second ones, and those that draw the most first. Only a first cord that then finds none comes before other devices' second cords. That may leave a device without power where a proposal, which can move any cord, would find it some.
 - **A cord can be moved to any strip that can take it as things are.** If that leaves room for a device that had no power, it comes before any second cord.
 - **A form can't be saved once another tab has changed its record,** and says so.
 - **Starting afresh keeps your units.** A file brings its own, and its loose devices are mounted as it opens, wherever there's room.

@@ -179,11 +179,11 @@ pub fn settle(saved: Project) -> Project {
   // Nor does a loose device move if it has its spot.
   claim every id, item in plan.layout_of(saved).mounted { plan.is_at(result.placements, id, item) }
 
-  planned = Plan.of(saved)
+  spec start = plan.layout_of(saved)
   loose = saved.loose_devices()
-  var current = planned.layout
+  var current = plan.layout_of(saved)
   for device in loose {
-    invariant every id, item in planned.layout.mounted { current.mounted.get(id) == item }
+    invariant every id, item in start.mounted { current.mounted.get(id) == item }
     invariant honors_bolts(saved, current)
 
     if current.mounted.has(device.id) { continue }
@@ -194,7 +194,7 @@ pub fn settle(saved: Project) -> Project {
   }
 
   moves.mount_low(edit current, loose)
-  recorded(saved, Plan.around(saved, current, planned.wishes()))
+  recorded(saved, Plan.around(saved, current, saved.wishes()))
 }
 
 // Whether each bolted device that a layout has is where the project says.

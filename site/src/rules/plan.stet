@@ -97,8 +97,7 @@ pub fn Plan.of(saved: Project) -> Plan {
   claim if saved.built is some(record) { result.wiring.leaves_installed(record.cables) }
   claim every _, item in result.layout.mounted { saved.devices.has(item.device) }
 
-  wishes = Map.of_pairs(saved.placements.map((id, it) => (id, it.strips)))
-  Plan.around(saved, layout_of(saved), wishes)
+  Plan.around(saved, layout_of(saved), saved.wishes())
 }
 
 // Powers and cables a layout from what the project owns.

@@ -24,30 +24,69 @@ spec fn is_racked(current: Layout, strip: Strip) -> Bool {
     and current.mounted[strip.id].device.own_draw() == strip.own_draw
 }
 
-// Every device gets its first cord before any gets a second, so that a backup never takes the only
-// outlet that another device could have had.
+// Which cords a round plugs in, and which strips it tries. A device's first cord is whichever gets
+// power first, so if it loses its strip, the other takes its place.
+type Round =
+  | first_stays
+  | other_stays
+  | first_anywhere
+  | second_on_another_circuit
+  | second_anywhere
+
+// Cords that have a strip keep it, and the others take what room is left. Only a first cord that
+// finds none comes before second cords, so that a backup never has the only outlet that another
+// device could have had.
 pub fn plug_in(saved: Project, current: Layout, wishes: Wishes) -> Power {
   claim result.circuits == saved.circuits and is_for(result, current)
 
   var supplied = Power(saved.circuits, strips_of(saved, current))
-  hungriest_first =
-    current.mounted.values().map(item => item.device).sorted_by(it => (-it.watts(), it.id))
-  for cord in 0..2 {
-    for device in hungriest_first {
-      if is_next_cord(supplied, device, cord)
-          and wished_strip(supplied, wishes, device.id, cord) is some(strip) {
-        plug_into_one(edit supplied, current, device.id, [strip])
-      }
-    }
+  play(edit supplied, saved, current, wishes, [:first_stays, :other_stays, :first_anywhere])
 
-    for device in hungriest_first {
-      if not is_next_cord(supplied, device, cord) { continue }
-      choices = best_first(supplied, device.id, saved.built)
-      plug_into_one(edit supplied, current, device.id, choices)
-    }
+  var bare = supplied.without_second_cords()
+  play(edit bare, saved, current, wishes, [:first_anywhere])
+  if bare.feeds.size > supplied.feeds.size {
+    supplied = bare
+    play(edit supplied, saved, current, wishes, [:other_stays])
   }
 
+  play(edit supplied, saved, current, wishes, [:second_on_another_circuit, :second_anywhere])
   supplied
+}
+
+// In each round, the devices that draw the most choose first.
+fn play(edit supplied: Power, saved: Project, current: Layout, wishes: Wishes, rounds: [Round]) {
+  proved require is_for(supplied, current)
+  claim is_for(supplied, current) and supplied.circuits == old supplied.circuits
+
+  hungriest_first = current.mounted.values()
+    .filter(item => lacks_a_cord(supplied, item.device))
+    .map(item => item.device)
+    .sorted_by(it => (-it.watts(), it.id))
+  for round in rounds {
+    for device in hungriest_first {
+      if not lacks_a_cord(supplied, device) { continue }
+      tried = choices(round, supplied, device.id, wishes.get(device.id) else [], saved.built)
+      plug_into_one(edit supplied, current, device.id, tried)
+    }
+  }
+}
+
+fn choices(round: Round, supplied: Power, device: Id, wished: [Id], record: Built?) -> List<Strip> {
+  match (round, supplied.feeds.get(device)?.first) {
+    (:first_stays, none) => wished.first_items(1).filter_map(id => supplied.strip(id))
+    (:other_stays, first) => apart_from(wished, first).filter_map(id => supplied.strip(id))
+    (:first_anywhere, none) | (:second_anywhere, some(_)) => best_first(supplied, device, record)
+    (:second_on_another_circuit, some(first)) =>
+      best_first(supplied, device, record).filter(it => it.circuit != first.circuit)
+    else => []
+  }
+}
+
+// Leaves out one of a device's strips, if its `first` cord is in it.
+fn apart_from(strips: [Id], first: Strip?) -> List<Id> {
+  var others = strips.list()
+  if strips.find_where(id => id == first?.id) is some(at) { others.remove(at) }
+  others
 }
 
 // Whether all of these cords can go where they wish at once, with no others plugged in.
@@ -64,8 +103,8 @@ pub fn can_grant(saved: Project, current: Layout, wishes: Wishes) -> Bool {
   true
 }
 
-fn is_next_cord(supplied: Power, device: Device, cord: Int) -> Bool {
-  cord < device.cords() and cords_plugged(supplied, device.id) == cord
+fn lacks_a_cord(supplied: Power, device: Device) -> Bool {
+  cords_plugged(supplied, device.id) < device.cords()
 }
 
 // Plugs a cord into the first of the strips that can take it, if any can.

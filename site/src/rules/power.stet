@@ -148,6 +148,12 @@ pub fn Power.plug(edit self, device: Id, watts: Watts, strip: Strip) -> Bool {
   true
 }
 
+pub fn Power.without_second_cords(self) -> Power {
+  var feeds = copy @feeds
+  for _, edit feed in feeds { feed.second = none }
+  Power { ..copy self, feeds }
+}
+
 // A second cord adds nothing wherever the first, which is in `before`, is counted already.
 fn Power.can_take(self, strip: Strip, watts: Watts, before: Feed?) -> Bool {
   added = watts - (before?.watts_on_circuit(strip.circuit) else 0)

@@ -28,6 +28,11 @@ pub fn Project.circuit(self, id: Id) -> Circuit? {
 
 pub fn Project.is_bolted(self, id: Id) -> Bool { @placements.get(id)?.is_bolted else false }
 
+// The strips that each device's cords were last in.
+pub fn Project.wishes(self) -> Map<Id, List<Id>> {
+  Map.of_pairs(@placements.map((id, it) => (id, it.strips)))
+}
+
 pub fn Project.loose_devices(self) -> List<Device> {
   @devices.filter(device => not @is_bolted(device.id))
 }

@@ -1,6 +1,6 @@
 import ./changes { Change }
-import ./fixtures { drawing, edited, fixed, pdu_on, well_stocked }
-import ./gear { Count, Watts }
+import ./fixtures { circuit, drawing, edited, fixed, pdu_on, well_stocked }
+import ./gear { Count, Rack, Watts }
 import ./paperwork
 import ./plan { Plan }
 import ./presets { Preset }
@@ -105,4 +105,42 @@ test "a freed cord goes on a different circuit, even if both were marked in the 
   saved.placements[4].strips = [2, 2]
   saved = edited(saved, [:mark_built, :replug(4, each(0, 1), 1), :remove_device(1)])
   expect saved.placements[4].strips == [2, 3]
+}
+
+test "of two cords that get power again together, the one whose strip is free goes back to it" {
+  strips = [1, 2, 3].map(id => pdu_on(1, id, "PDU {["A", "B", "C"][id - 1]}", outlets: 1))
+  fed = [fixed(4, "Server", 20, watts: 100), fixed(5, "NAS", 10, watts: 50)]
+  saved = edited(well_stocked(strips[..] + fed, [1440]), [
+    :mark_built,
+    :put_circuit(circuit(1, 14)),
+    :remove_device(1),
+    :put_circuit(circuit(1, 1440)),
+  ])
+  expect saved.placements[4].strips == [3] and saved.placements[5].strips == [2]
+  expect work.tasks(saved) == "Unplug P1, Take out PDU A from U1 front, Run P3"
+}
+
+// Strips 1 to 4 have an outlet each. Host 5 is in 1 and 2, and the server is in 3. Both are left
+// out while the `edits` are made.
+fn after_a_return(more: [Device], edits: [Change]) -> Project {
+  strips = [1, 2, 3, 4].map(id => pdu_on(1, id, "PDU {id}", outlets: 1))
+  deep =
+    [host(5, "Host", 50), fixed(6, "Server", 20, watts: 100)].map(it => Device { ..it, depth: 700 })
+  var saved = well_stocked(strips[..] + deep + more, [1440])
+  saved.placements[5].strips = [1, 2]
+  saved.placements[6].strips = [3]
+  saved = edited(saved, [:mark_built, :set_rack(Rack { units: 12, depth: 600 })])
+  edited(saved, edits + [:set_rack(Rack { units: 12 })])
+}
+
+test "a second cord goes back to its strip too, if a first cord has somewhere else to go" {
+  saved = after_a_return([], [:remove_device(3)])
+  expect saved.placements[5].strips == [1, 2] and saved.placements[6].strips == [4]
+}
+
+test "if it hasn't, that second cord gives way, and not one that's plugged in" {
+  saved =
+    after_a_return([pdu_on(1, 7, "PDU 7", outlets: 1), host(8, "Other", 20)], [:remove_device(3)])
+  expect saved.placements[8].strips == [4, 7]
+  expect saved.placements[5].strips == [1] and saved.placements[6].strips == [2]
 }

@@ -6,6 +6,7 @@ import ./fixtures {
 import ./gear { Bundle, Device, Id, Link, Rack }
 import ./layout { Spot }
 import ./plan { Plan }
+import ./presets
 import ./project { Project }
 import ./wording { Step }
 
@@ -166,4 +167,26 @@ test "a new circuit isn't taken for a removed one that a strip was marked on" {
   garage = gear.Circuit { id: saved.unused_id(), name: "Garage", limit: 1440 }
   saved = edited(saved, [:put_circuit(garage), :put_device(pdu_on(garage.id, 1, "PDU"))])
   expect tasks(saved) == "Unplug PDU, Plug PDU into Garage"
+}
+
+// Marked with the NAS at U4 and the Switch at U5, which a shallower rack then leaves out.
+fn with_two_left_out() -> Project {
+  devices = homelab().devices.map(it => Device { ..it, depth: if it.id > 2 { 700 } else { 400 } })
+  saved = Project { ..well_stocked(devices, [1440]), links: homelab().links }
+  edited(saved, [:mark_built, :set_rack(Rack { units: 12, depth: 600 })])
+}
+
+test "of two devices that come back together, the one whose place is free gets it" {
+  panel = Device { ..presets.Preset.patch.device(), id: 20 }
+  saved = edited(with_two_left_out(), [:put_device(panel), :set_rack(Rack { units: 12 })])
+  expect tasks(saved)
+    == "Unplug D2, Unplug P2, Take out NAS from U4 front, Mount Patch panel at U4 front, "
+      + "Mount NAS at U6 front, Run D2, Run P2"
+}
+
+test "and one that has grown meanwhile doesn't take the other's" {
+  nas = Device { ..with_two_left_out().devices[2], height: 2 }
+  saved = edited(with_two_left_out(), [:put_device(nas), :set_rack(Rack { units: 12 })])
+  expect tasks(saved)
+    == "Unplug D2, Unplug P2, Take out NAS from U4 front, Mount NAS at U6–7 front, Run D2, Run P2"
 }

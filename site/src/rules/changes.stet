@@ -179,6 +179,13 @@ pub fn settle(saved: Project) -> Project {
   // Nor does a loose device move if it has its spot.
   claim every id, item in plan.layout_of(saved).mounted { plan.is_at(result.placements, id, item) }
 
+  // One that was left out gets its marked place, unless something with as good a right is there.
+  claim every device in saved.devices {
+    if marked_place(saved, device) is some(home) {
+      plan.is_at(result.placements, device.id, home) or is_spoken_for(saved, result, home)
+    }
+  }
+
   spec start = plan.layout_of(saved)
   loose = saved.loose_devices()
   var current = plan.layout_of(saved)
@@ -195,6 +202,24 @@ pub fn settle(saved: Project) -> Project {
 
   moves.mount_low(edit current, loose)
   recorded(saved, Plan.around(saved, current, saved.wishes()))
+}
+
+// Where a built device that's left out would be just as it was marked, if it could be.
+spec fn marked_place(saved: Project, device: Device) -> Mounted? {
+  was = try saved.built?.mounted.get(device.id)
+  home = Mounted { device, spot: was.spot }
+  is_same = was.device.height == device.height and layout.is_inside(saved.rack, home)
+  if is_same and not saved.placements.has(device.id) { home } else { none }
+}
+
+// Whether a device is in the way that never left its spot, or that's back in its own marked place.
+spec fn is_spoken_for(before: Project, after: Project, home: Mounted) -> Bool {
+  (any _, item in plan.layout_of(before).mounted { layout.collide(before.rack, home, item) })
+    or any other in before.devices {
+      marked_place(before, other) is some(item)
+        and plan.is_at(after.placements, other.id, item)
+        and layout.collide(before.rack, home, item)
+    }
 }
 
 // Whether each bolted device that a layout has is where the project says.

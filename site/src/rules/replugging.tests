@@ -210,3 +210,27 @@ test "of two cords, the one that has its strip stays, and the freed one shuns it
     }
   }
 }
+
+test "a cord that needs a strip goes back to its marked one, if the others that do leave room" (
+  story: Story,
+) {
+  set_time_limit(120s)
+  for it in edits_in(story) {
+    marked = it.after.built?.strips() else continue
+    var back = copy it.unharmed
+    for (id, outlet) in missing(shared(it.now, marked), it.unharmed) {
+      back = plus(back, id, outlet)
+    }
+
+    for (id, outlet) in missing(marked, back) {
+      is_there = it.after.placements.has(id) and it.after.placements.has(outlet)
+      if not is_there or not fits(it.after, plus(back, id, outlet)) { continue }
+
+      // A second cord may give way to a first, and a freed one would rather be on another circuit.
+      expect back.has(id)
+      is_freed = it.before.get(id)?.size == 2
+      expect (is_freed and circuit_of(it.after, outlet) == circuit_of(it.after, back[id][0]))
+        or leaves_no_room(it.after, plus(back, id, outlet), new_firsts(it, back))
+    }
+  }
+}

@@ -80,6 +80,7 @@ These are proved of what's built. They don't tell apart two cables of the same k
 - **A connection or cord keeps its code while it's in the record, and no other gets that code.** Until you forget what's built, a new one's number is above any that was ever marked. If you mark again while a device is left out, its cables leave the record, and get new codes when it's back.
 - **The work lists just the places and cables that differ from the record.** A device is taken out or mounted just if its units or rails differ. A cable is left plugged in just if the plan has it there and neither end moves, and the plan's others are run. No device is taken out with a listed cable still in it.
 - **A built strip or UPS is unplugged just if you've changed what it's plugged into,** and is then plugged in just if the plan gives it power. So there's always a step if the plan has one on another circuit than it was marked on, even through a UPS.
+- **A built device that was left out gets its marked place back** if it still fits there and is as tall as it was, unless that's taken by a device that was already in the rack, or by one that's back in its own marked place. That's proved of the step that finds room for devices after an edit, or as a file opens. A proposal may put it anywhere.
 - **A correction never changes how many cables of each kind you own.** The row's cables get the length and color that you entered, and no others on the list change. No saved place, strip or code changes.
 - **A correction reaches the record too.** The row's cables that the plan leaves in place are corrected there, and cables unlike the row's are left alone. The first half is only tested if a hand-written file has two rows alike.
 
@@ -88,7 +89,7 @@ These are proved of what's built. They don't tell apart two cables of the same k
 The proofs cover site/src/rules, and stop at the values that it gives to the page. An audit that shares no arithmetic with the code checks units, cables, circuits and strips again, after random changes to the sample, to small, crowded racks, and to racks with strips behind UPSes.
 
 - That fair edits are accepted, including a cord's move, that a loose device is mounted if there's a free spot, and that a cord is plugged in if a strip could take it.
-- That a cord which needs a strip takes no other's outlet or watts if there's room for it, and that a freed cord goes on another circuit from its pair if it can. The audit judges each of many random edits to racks that are short of both.
+- That a cord which needs a strip takes no other's outlet or watts if there's room for it, that a freed cord goes on another circuit from its pair if it can, and that cords go back to their marked strips. The audit judges each of many random edits to racks that are short of both.
 - That UPSes, and then the strips behind them, are plugged in whenever they can be, in the order that they were entered, and that a UPS can't be removed or changed while a strip names it.
 - That bolting, moving a device or a cord, and switching units do what you asked.
 - That a click never moves a device, that a drag goes as far as the pointer does, and that the drawing keeps still under both. That's tried at seven widths from 320 to 1920 px, at the top and the bottom of the page.
@@ -117,12 +118,12 @@ The proofs cover site/src/rules, and stop at the values that it gives to the pag
 - **A device's two cords go by their strips,** so swapping them is no work. If both are in one strip and one leaves, the lower code stays.
 - **Strips' own cords** are listed in the order that the strips were entered. One that's changed and then left out is unplugged, and one that's changed and then removed is only taken out. A device that becomes a strip, or stops being one, counts as a strip that's added or removed. The record has no circuits' names, so a step can't name one that has been removed.
 - **Changing a built device's depth, weight or ports** is taken as a correction, and is no work unless a cable or a place has to change.
-- **A built device that was left out, or a cord that was unplugged,** goes back to its marked place or strip if that's free when it can next be mounted or powered. One that an edit only pushed elsewhere stays there, and is work, until you undo, move it back or propose.
+- **A built device that was left out, or a cord that was unplugged,** goes back to its marked place or strip if that's free when it can next be mounted or powered. Those that can go back do so first, and the rest take what's left, as does a device whose height has changed. One that an edit only pushed elsewhere stays there, and is work, until you undo, move it back or propose.
 - **Marking is refused** if it would make more than 999 of one cable.
 - **A press is a click** until the pointer has gone more than 4 px up, down or sideways in the window. After that it's a drag, and scrolling the page carries the device along too.
 - **An edit that would move a bolted device is refused,** and so are two devices with one name. A name that's typed is saved with single spaces.
 - **A cord that has a strip keeps it,** even if an edit pushes its device or its strip elsewhere. If one of a device's two loses its strip, the other counts as its first. So add a strip's replacement before you remove it, or its cords will have found other strips.
-- **Cords that need a strip** take the room that's left, first cords before second ones, and those that draw the most first. Only a first cord that then finds none comes before other devices' second cords. That may leave a device without power where a proposal, which can move any cord, would find it some.
+- **Cords that need a strip** go back to their marked ones if they can, unless one is a second cord and a first needs that room. The rest take the room that's left, first cords before second ones, and those that draw the most first. A freed cord goes on a different circuit from its pair if it can, even if both were marked on one. Only a first cord that finds no room comes before other devices' second cords. That may leave a device without power where a proposal, which can move any cord, would find it some.
 - **A cord can be moved to any strip that can take it as things are.** If that leaves room for a device that had no power, it comes before any second cord.
 - **A form can't be saved once another tab has changed its record,** and says so.
 - **Starting afresh keeps your units.** A file brings its own, and its loose devices are mounted as it opens, wherever there's room.

@@ -171,7 +171,7 @@ fn check_bolts(before: Layout, after: Project) fails Refused {
 
 // Finds room for the devices that have none, and records the plan that results. A loose device
 // that has lost its spot takes the nearest one that's free, but a bolted one is never moved. One
-// that's built and was left out goes by its marked place.
+// that's built and was left out goes by its marked place, and those that can have theirs go first.
 pub fn settle(saved: Project) -> Project {
   claim identical(result, Project { ..saved, placements: result.placements })
   claim every device in saved.devices { stays_put(saved.placements, result.placements, device.id) }
@@ -186,9 +186,9 @@ pub fn settle(saved: Project) -> Project {
     }
   }
 
-  spec start = plan.layout_of(saved)
   loose = saved.loose_devices()
-  var current = plan.layout_of(saved)
+  var current = with_marked_places(saved)
+  spec start = current
   for device in loose {
     invariant every id, item in start.mounted { current.mounted.get(id) == item }
     invariant honors_bolts(saved, current)
@@ -201,7 +201,55 @@ pub fn settle(saved: Project) -> Project {
   }
 
   moves.mount_low(edit current, loose)
-  recorded(saved, Plan.around(saved, current, saved.wishes()))
+  settled = recorded(saved, Plan.around(saved, current, saved.wishes()))
+  prove every id, item in start.mounted { plan.is_at(settled.placements, id, item) }
+  prove every device in saved.devices {
+    if marked_place(saved, device) is some(home) {
+      if start.mounted.has(device.id) {
+        plan.is_at(settled.placements, device.id, home)
+      } else {
+        is_spoken_for(saved, settled, home)
+      }
+    }
+  }
+
+  settled
+}
+
+// The project's layout, with each built device that was left out in its marked place if that's
+// free.
+fn with_marked_places(saved: Project) -> Layout {
+  spec start = plan.layout_of(saved)
+  claim honors_bolts(saved, result)
+  claim every id, item in start.mounted { result.mounted.get(id) == item }
+  claim every id, item in result.mounted {
+    start.mounted.get(id) == item
+      or (saved.devices.has(item.device) and marked_place(saved, item.device) == item)
+  }
+
+  claim every device in saved.devices {
+    if marked_place(saved, device) is some(home) { is_mounted_or_blocked(saved.rack, result, home) }
+  }
+
+  var current = plan.layout_of(saved)
+  for at, device in saved.devices {
+    invariant every done in saved.devices[..at] {
+      if marked_place(saved, done) is some(home) {
+        is_mounted_or_blocked(saved.rack, current, home)
+      }
+    }
+
+    was = saved.built?.mounted.get(device.id) else continue
+    if saved.placements.has(device.id) or was.device.height != device.height { continue }
+    _ = current.mount(Mounted { device, spot: was.spot })
+  }
+
+  current
+}
+
+spec fn is_mounted_or_blocked(rack: Rack, current: Layout, home: Mounted) -> Bool {
+  current.mounted.has(home.device.id)
+    or any _, item in current.mounted { layout.collide(rack, home, item) }
 }
 
 // Where a built device that's left out would be just as it was marked, if it could be.

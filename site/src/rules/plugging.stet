@@ -29,18 +29,22 @@ spec fn is_racked(current: Layout, strip: Strip) -> Bool {
 type Round =
   | first_stays
   | other_stays
+  | first_goes_back
+  | second_goes_back
   | first_anywhere
   | second_on_another_circuit
   | second_anywhere
 
-// Cords that have a strip keep it, and the others take what room is left. Only a first cord that
-// finds none comes before second cords, so that a backup never has the only outlet that another
-// device could have had.
+// Cords that have a strip keep it, those that can go back to their marked strips do, and the rest
+// take what room is left. Only a first cord that finds none comes before second cords, so that a
+// backup never has the only outlet that another device could have had.
 pub fn plug_in(saved: Project, current: Layout, wishes: Wishes) -> Power {
   claim result.circuits == saved.circuits and is_for(result, current)
 
   var supplied = Power(saved.circuits, strips_of(saved, current))
-  play(edit supplied, saved, current, wishes, [:first_stays, :other_stays, :first_anywhere])
+  play(edit supplied, saved, current, wishes, [:first_stays, :other_stays, :first_goes_back])
+  send_second_cords_back(edit supplied, saved, current, wishes)
+  play(edit supplied, saved, current, wishes, [:first_anywhere])
 
   var bare = supplied.without_second_cords()
   play(edit bare, saved, current, wishes, [:first_anywhere])
@@ -49,32 +53,68 @@ pub fn plug_in(saved: Project, current: Layout, wishes: Wishes) -> Power {
     play(edit supplied, saved, current, wishes, [:other_stays])
   }
 
-  play(edit supplied, saved, current, wishes, [:second_on_another_circuit, :second_anywhere])
+  play(edit supplied, saved, current, wishes, [
+    :second_goes_back, :second_on_another_circuit, :second_anywhere,
+  ])
   supplied
 }
 
-// In each round, the devices that draw the most choose first.
+// Each goes back to its marked strip, unless a first cord would then be short of that room.
+fn send_second_cords_back(edit supplied: Power, saved: Project, current: Layout, wishes: Wishes) {
+  proved require is_for(supplied, current)
+  claim is_for(supplied, current) and supplied.circuits == old supplied.circuits
+
+  for device in waiting(supplied, current) {
+    marked = choices(:second_goes_back, supplied, device, wishes, saved.built)
+    if marked.is_empty() or not lacks_a_cord(supplied, device) { continue }
+    var tried = copy supplied
+    plug_into_one(edit tried, current, device.id, marked)
+
+    var filled = copy tried
+    play(edit filled, saved, current, wishes, [:first_anywhere])
+    var roomier = filled.without_second_cords()
+    play(edit roomier, saved, current, wishes, [:other_stays, :first_anywhere])
+    if roomier.feeds.size == filled.feeds.size { supplied = tried }
+  }
+}
+
 fn play(edit supplied: Power, saved: Project, current: Layout, wishes: Wishes, rounds: [Round]) {
   proved require is_for(supplied, current)
   claim is_for(supplied, current) and supplied.circuits == old supplied.circuits
 
-  hungriest_first = current.mounted.values()
-    .filter(item => lacks_a_cord(supplied, item.device))
-    .map(item => item.device)
-    .sorted_by(it => (-it.watts(), it.id))
+  devices = waiting(supplied, current)
   for round in rounds {
-    for device in hungriest_first {
+    for device in devices {
       if not lacks_a_cord(supplied, device) { continue }
-      tried = choices(round, supplied, device.id, wishes.get(device.id) else [], saved.built)
+      tried = choices(round, supplied, device, wishes, saved.built)
       plug_into_one(edit supplied, current, device.id, tried)
     }
   }
 }
 
-fn choices(round: Round, supplied: Power, device: Id, wished: [Id], record: Built?) -> List<Strip> {
-  match (round, supplied.feeds.get(device)?.first) {
+// The devices that lack a cord, in the order that they choose: those that draw the most are first.
+fn waiting(supplied: Power, current: Layout) -> List<Device> {
+  current.mounted.values()
+    .filter(item => lacks_a_cord(supplied, item.device))
+    .map(item => item.device)
+    .sorted_by(it => (-it.watts(), it.id))
+}
+
+fn choices(
+  round: Round,
+  supplied: Power,
+  device: Device,
+  wishes: Wishes,
+  record: Built?,
+) -> List<Strip> {
+  wished: [Id] = wishes.get(device.id) else []
+  match (round, supplied.feeds.get(device.id)?.first) {
     (:first_stays, none) => wished.first_items(1).filter_map(id => supplied.strip(id))
     (:other_stays, first) => apart_from(wished, first).filter_map(id => supplied.strip(id))
+    (:first_goes_back, none) => marked_strips(supplied, device, record)
+    // One that has just lost its strip would rather be on another circuit.
+    (:second_goes_back, some(first)) => marked_strips(supplied, device, record)
+      .filter(it => wished.size < 2 or it.circuit != first.circuit)
     (:first_anywhere, none) | (:second_anywhere, some(_)) => best_first(supplied, device, record)
     (:second_on_another_circuit, some(first)) =>
       best_first(supplied, device, record).filter(it => it.circuit != first.circuit)
@@ -152,14 +192,29 @@ fn wished_strip(supplied: Power, wishes: Wishes, device: Id, cord: Int) -> Strip
   supplied.strip(try (try wishes.get(device)).get(cord))
 }
 
-// A cord is best in the strip that it's installed in, and failing that a second cord is best on
-// another circuit. After that, the emptiest circuit comes first.
-fn best_first(supplied: Power, device: Id, record: Built?) -> List<Strip> {
-  first = supplied.feeds.get(device)?.first
-  supplied.strips.sorted_by(strip => {
-    circuit = supplied.circuits.first_where(it => it.id == strip.circuit)
-    tie = Tie { kind: :power, from: device, to: strip.id, which: Int(first?.id == strip.id) }
-    is_new = record?.cables.has(tie) != true
-    (is_new, first?.circuit == strip.circuit, circuit.map(it => supplied.percent_used(it)) else 100)
+// Whether a device's next cord was marked in a strip.
+fn was_marked_in(supplied: Power, device: Id, strip: Id, record: Built?) -> Bool {
+  which = Int(supplied.feeds.get(device)?.first.id == strip)
+  record?.cables.has(Tie { kind: :power, from: device, to: strip, which }) == true
+}
+
+fn marked_strips(supplied: Power, device: Device, record: Built?) -> List<Strip> {
+  fed = supplied.feeds.get(device.id)
+  supplied.strips.filter(strip => {
+    was_marked_in(supplied, device.id, strip.id, record)
+      and supplied.can_take(strip, device.watts(), fed)
   })
+}
+
+// The strips that can take a device's next cord. The one that it was marked in is best, and after
+// that the emptiest circuit.
+fn best_first(supplied: Power, device: Device, record: Built?) -> List<Strip> {
+  fed = supplied.feeds.get(device.id)
+  supplied.strips
+    .filter(strip => supplied.can_take(strip, device.watts(), fed))
+    .sorted_by(strip => {
+      circuit = supplied.circuits.first_where(it => it.id == strip.circuit)
+      is_new = not was_marked_in(supplied, device.id, strip.id, record)
+      (is_new, circuit.map(it => supplied.percent_used(it)) else 100)
+    })
 }

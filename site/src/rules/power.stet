@@ -155,7 +155,7 @@ pub fn Power.without_second_cords(self) -> Power {
 }
 
 // A second cord adds nothing wherever the first, which is in `before`, is counted already.
-fn Power.can_take(self, strip: Strip, watts: Watts, before: Feed?) -> Bool {
+pub fn Power.can_take(self, strip: Strip, watts: Watts, before: Feed?) -> Bool {
   added = watts - (before?.watts_on_circuit(strip.circuit) else 0)
   @strips.has(strip)
     and can_carry(@circuits, strip.circuit, @circuit_load(strip.circuit) + added)

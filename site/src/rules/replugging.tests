@@ -211,6 +211,14 @@ test "of two cords, the one that has its strip stays, and the freed one shuns it
   }
 }
 
+// Whether plugging these devices in one by one, each where there's room, can leave one with none.
+fn can_run_short(saved: Project, plugs: Plugs, devices: [Id]) -> Bool {
+  devices.any(id => {
+    ways = audit.live_strips(saved).map(it => plus(plugs, id, it.id)).filter(it => fits(saved, it))
+    ways.is_empty() or ways.any(way => can_run_short(saved, way, devices.filter(it => it != id)))
+  })
+}
+
 test "a cord that needs a strip goes back to its marked one, if the others that do leave room" (
   story: Story,
 ) {
@@ -230,7 +238,28 @@ test "a cord that needs a strip goes back to its marked one, if the others that 
       expect back.has(id)
       is_freed = it.before.get(id)?.size == 2
       expect (is_freed and circuit_of(it.after, outlet) == circuit_of(it.after, back[id][0]))
-        or leaves_no_room(it.after, plus(back, id, outlet), new_firsts(it, back))
+        or can_run_short(
+          it.after,
+          plus(back, id, outlet),
+          new_firsts(it, back).map(first => first.0),
+        )
     }
   }
+}
+
+test "if one second cord has to give way to a first, another still goes back to its strip" {
+  (light, heavy) = (
+    Load { hundreds: 2, is_single: false, first: 1, second: 1, is_deep: true },
+    Load { hundreds: 3, is_single: false, first: 4, second: 3, is_deep: true },
+  )
+  story = Story {
+    outlets: [2, 2, 1, 1],
+    loads: [light, light, heavy, light],
+    is_marked: true,
+    steps: [:mark, :mark, :mark, :leave_out(1)],
+  }
+
+  // Box 6 has lost its strip, and needs the UPS's watts that box 7's second cord had.
+  now = edits_in(story).last()?.now else Plugs()
+  expect [5, 6, 7].map(id => now.get(id) else []) == [[1, 1], [4], [3]]
 }

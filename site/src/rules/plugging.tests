@@ -1,9 +1,11 @@
 import ./changes { Change }
 import ./fixtures { circuit, drawing, edited, fixed, pdu_on, well_stocked }
 import ./gear { Count, Rack, Watts }
+import ./layout { Spot }
 import ./paperwork
 import ./plan { Plan }
 import ./presets { Preset }
+import ./project { Placement }
 import ./wording
 import ./work
 
@@ -143,4 +145,16 @@ test "if it hasn't, that second cord gives way, and not one that's plugged in" {
     after_a_return([pdu_on(1, 7, "PDU 7", outlets: 1), host(8, "Other", 20)], [:remove_device(3)])
   expect saved.placements[8].strips == [4, 7]
   expect saved.placements[5].strips == [1] and saved.placements[6].strips == [2]
+}
+
+test "a device that a file has bolted where it doesn't fit has no hold on an outlet" {
+  fed = [fixed(2, "NAS", 10, watts: 50), fixed(3, "Server", 20, watts: 100)]
+  strips = [pdu_on(1, 1, "PDU A", outlets: 1), pdu_on(1, 4, "PDU B")]
+  var saved = well_stocked(fed[..] + strips, [1440])
+  for id in [2, 3] {
+    saved.placements[id] = Placement { spot: Spot { unit: 1 }, is_bolted: true, strips: [1] }
+  }
+
+  saved = edited(saved, [:bolt(3, false)])
+  expect saved.placements[2].strips == [1] and saved.placements[3].strips == [4]
 }

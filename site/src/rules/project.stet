@@ -43,8 +43,8 @@ pub spec fn stays_put(before: Map<Id, Placement>, after: Map<Id, Placement>, id:
   not was.is_bolted or (after.get(id) is some(now) and now.is_bolted and now.spot == was.spot)
 }
 
-// A bolted device that `placements` leaves out keeps the one that it has. A plan leaves such a
-// device out if a file has it bolted where it doesn't fit, and that mustn't unbolt it.
+// A bolted device that `placements` leaves out keeps its spot, though not its strips. A plan
+// leaves such a device out if a file has it bolted where it doesn't fit, and that mustn't unbolt it.
 pub fn Project.with_placements(self, placements: Map<Id, Placement>) -> Project {
   claim identical(result, Project { ..self, placements: result.placements })
   claim every id, placement in placements { result.placements.get(id) == placement }
@@ -58,7 +58,9 @@ pub fn Project.with_placements(self, placements: Map<Id, Placement>) -> Project 
     invariant every done in @devices[..at] { merged.has(done.id) or not @is_bolted(done.id) }
 
     held = @placements.get(device.id) else continue
-    if held.is_bolted and not merged.has(device.id) { merged[device.id] = held }
+    if held.is_bolted and not merged.has(device.id) {
+      merged[device.id] = Placement { ..held, strips: [] }
+    }
   }
 
   Project { ..copy self, placements: merged }

@@ -79,7 +79,7 @@ These are proved of what's built. They don't tell apart two cables of the same k
 - **An installed cable stays on its connection or cord,** unless it's too short or you own too few like it. If you own too few, the lowest codes keep theirs, though a correction can put a code last in line. Which codes it puts last is only tested.
 - **A connection or cord keeps its code while it's in the record, and no other gets that code.** Until you forget what's built, a new one's number is above any that was ever marked. If you mark again while a device is left out, its cables leave the record, and get new codes when it's back.
 - **The work lists just the places and cables that differ from the record.** A device is taken out or mounted just if its units or rails differ. A cable is left plugged in just if the plan has it there and neither end moves, and the plan's others are run. No device is taken out with a listed cable still in it.
-- **A built strip or UPS is unplugged just if you've changed what it's plugged into,** and is then plugged in just if the plan gives it power. So there's always a step if the plan has one on another circuit than it was marked on, even through a UPS.
+- **The work unplugs a built strip or UPS just if you've changed what it's plugged into,** and then plugs it in just if the plan gives it power. So there's always a step if the plan has one on another circuit than it was marked on, even through a UPS. The steps' words and their order are only tested.
 - **A built device that was left out gets its marked place back** if it still fits there and is as tall as it was, unless that's taken by a device that was already in the rack, or by one that's back in its own marked place. That's proved of the step that finds room for devices after an edit, or as a file opens. A proposal may put it anywhere.
 - **A correction never changes how many cables of each kind you own.** The row's cables get the length and color that you entered, and no others on the list change. No saved place, strip or code changes.
 - **A correction reaches the record too.** The row's cables that the plan leaves in place are corrected there, and cables unlike the row's are left alone. The first half is only tested if a hand-written file has two rows alike.

@@ -44,7 +44,8 @@ pub spec fn stays_put(before: Map<Id, Placement>, after: Map<Id, Placement>, id:
 }
 
 // A bolted device that `placements` leaves out keeps its spot, though not its strips. A plan
-// leaves such a device out if a file has it bolted where it doesn't fit, and that mustn't unbolt it.
+// leaves such a device out if a file has it bolted where it doesn't fit, and that mustn't unbolt
+// it.
 pub fn Project.with_placements(self, placements: Map<Id, Placement>) -> Project {
   claim identical(result, Project { ..self, placements: result.placements })
   claim every id, placement in placements { result.placements.get(id) == placement }

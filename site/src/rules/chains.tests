@@ -4,9 +4,9 @@ import ./changes
 import ./fixtures { chained, circuit, drawing, stacked, strip, ups }
 import ./gear { Cords, Device, Id }
 import ./odd_racks { Few }
+import ./outcomes { proposed }
 import ./plan { Plan }
 import ./project { Project }
-import ./search { Search }
 import ./wording
 
 // The UPSes' ids are 1 and 2, the strips' are 3 to 5, and the loads' are 6 to 9.
@@ -60,10 +60,8 @@ test "no chain is overloaded or broken, as it's entered or proposed" (chains: Ch
   saved = rack_of(chains)
   expect audit.faults(saved) == []
 
-  var search = Search(saved, seed, 10)
-  while not search.is_done() { search.step() }
-  proposed = changes.apply(saved, :arrange(search.best_plan().placements()))
-  expect audit.faults(proposed) == [] and proposed.devices == saved.devices
+  after = proposed(saved, seed: seed, steps: 10)
+  expect audit.faults(after) == [] and after.devices == saved.devices
 }
 
 test "a strip has power just when its chain is whole, and is warned of if not" (chains: Chains) {

@@ -1,21 +1,17 @@
 // In `built_homelab`, bundle 1 is D1's red cable, 2 is the three cords, and 7 is D2's black cable.
 import json
 import ./fixtures { built_homelab, edited, homelab }
+import ./outcomes { steps }
 import ./project
 import ./wording
-import ./work
 
 fn rows(saved: Project) -> List<Text> {
   saved.cables.map(it => "{it.count} × {wording.bundle(it, :metric)}")
 }
 
 // Each step, without the two ends of its cable.
-fn steps(saved: Project) -> List<Text> {
-  record = saved.built else panic("nothing is built")
-  planned = Plan.of(saved)
-  left =
-    work.left_to_do(record, saved.devices, planned, paperwork.entries(planned, :metric, record))
-  wording.steps(left, record, saved).map(it => "{it.task}: {it.detail.cut(',').0}")
+fn in_short(saved: Project) -> List<Text> {
+  steps(saved).map(it => "{it.task}: {it.detail.cut(',').0}")
 }
 
 test "a corrected cable stays installed, and another kind of that length and color is left alone" {
@@ -26,24 +22,24 @@ test "a corrected cable stays installed, and another kind of that length and col
     "3 × 1.8 m gray power cord",
     "1 × 1.5 m black Ethernet cable",
   ]
-  expect steps(saved) == []
+  expect in_short(saved) == []
 }
 
 test "a cable that turns out to be too short is replaced, and is unplugged as what it is" {
-  expect steps(edited(built_homelab(), [:correct_cables(7, 689, :blue)])) == []
-  expect steps(edited(built_homelab(), [:correct_cables(7, 688, :blue)]))
+  expect in_short(edited(built_homelab(), [:correct_cables(7, 689, :blue)])) == []
+  expect in_short(edited(built_homelab(), [:correct_cables(7, 688, :blue)]))
     == ["Unplug D2: 0.69 m blue Ethernet cable", "Run D2: Buy 1 m Ethernet cable"]
 }
 
 test "a cable that's no longer needed is corrected too" {
-  expect steps(edited(built_homelab(), [:remove_link(6), :correct_cables(7, 2000, :blue)]))
+  expect in_short(edited(built_homelab(), [:remove_link(6), :correct_cables(7, 2000, :blue)]))
     == ["Unplug D2: 2 m blue Ethernet cable"]
 }
 
 test "two rows that come out alike become one, of up to 999" {
   blue = Bundle { id: 9, kind: :ethernet, length: 2000, color: :blue, count: 998 }
   saved = edited(built_homelab(), [:add_cables(blue), :correct_cables(7, 2000, :blue)])
-  expect rows(saved)[2..] == ["999 × 2 m blue Ethernet cable"] and steps(saved) == []
+  expect rows(saved)[2..] == ["999 × 2 m blue Ethernet cable"] and in_short(saved) == []
   expect apply(saved, :correct_cables(1, 2000, :blue)) fails Refused {
     reason: "There can be at most 999 of one cable.",
   }
@@ -63,25 +59,26 @@ test "a correction doesn't even mount a device that there's room for" {
 
 test "a cable that was taken off the list isn't corrected with those that are left" {
   saved = edited(built_homelab(), [:remove_cable(2), :correct_cables(2, 1800, :gray)])
-  expect steps(saved) == ["Unplug P3: 1.5 m black power cord", "Run P3: Buy 1 m power cord"]
-  expect steps(edited(saved, [:add_cables(Bundle { id: 9, kind: :power, length: 1500 })])) == []
+  expect in_short(saved) == ["Unplug P3: 1.5 m black power cord", "Run P3: Buy 1 m power cord"]
+  expect in_short(edited(saved, [:add_cables(Bundle { id: 9, kind: :power, length: 1500 })])) == []
 }
 
 test "the cable that's left is the one in use, even if a lower code had one like it" {
   alike = edited(built_homelab(), [:correct_cables(7, 800, :red)])
   saved = edited(alike, [:remove_link(5), :remove_cable(7), :correct_cables(7, 2000, :blue)])
-  expect steps(saved) == ["Unplug D1: 0.8 m red Ethernet cable"]
+  expect in_short(saved) == ["Unplug D1: 0.8 m red Ethernet cable"]
 }
 
 test "a corrected cable isn't lost to a lower code that had one like it" {
   before = edited(built_homelab(), [:remove_cable(1)])
   saved = edited(before, [:correct_cables(7, 800, :red)])
-  expect steps(saved) == ["Unplug D1: 0.8 m red Ethernet cable", "Run D1: Buy 1 m Ethernet cable"]
+  expect in_short(saved)
+    == ["Unplug D1: 0.8 m red Ethernet cable", "Run D1: Buy 1 m Ethernet cable"]
   expect project.from_json(json.encode(saved)) == saved
 
   // D1's own is still installed if it's entered again.
-  expect steps(edited(saved, [:add_cables(homelab().cables[0])])) == []
-  expect steps(edited(saved, [:correct_cables(7, 1000, :black)])) == steps(before)
+  expect in_short(edited(saved, [:add_cables(homelab().cables[0])])) == []
+  expect in_short(edited(saved, [:correct_cables(7, 1000, :black)])) == in_short(before)
 }
 
 test "saving a row as it is changes nothing, even if too few are owned" {
@@ -96,7 +93,7 @@ test "of two rows that a file has alike, only the one that's corrected changes" 
   saved = apply(saved, :correct_cables(9, 1800, :gray))
   expect saved.cables.filter(it => it.kind == :power).map(it => (Int(it.count), it.color))
     == [(2, :black), (1, :gray)]
-  expect steps(saved) == []
+  expect in_short(saved) == []
 }
 
 test "a record from before there were corrections opens as it was" {

@@ -178,3 +178,8 @@ pub fn well_stocked(devices: [Device], limits: [Watts]) -> Project {
     cables: [Bundle { id: 1, kind: :power, length: 2000, count: 12 }],
   }
 }
+
+// Turns any generated number into one of the items. A negative one counts back from the last.
+pub fn picked<T: Copy + Owned>(items: [T], pick: Int) -> T? {
+  if items.is_empty() { none } else { items[pick.floor_mod(items.size)] }
+}

@@ -6,10 +6,10 @@ import ./fixtures { at, box, circuit, drawing, placed }
 import ./gear { Bundle, Cords, Device, Face, Link, Rack, Supply }
 import ./layout { Spot }
 import ./measure { System }
+import ./outcomes { searched }
 import ./paperwork
 import ./plan { Plan }
 import ./project { Placement, Project }
-import ./search { Search }
 
 pub type Few = Int where 1 <= it <= 3
 pub type Unit = Int where 1 <= it <= 7
@@ -85,15 +85,12 @@ pub fn left_out_needlessly(saved: Project) -> Set<Text> {
 
 test "an edit that needs no bolted device to move is never refused" (sketches: Sketches) {
   saved = odd_rack(sketches)
-  var search = Search(saved, 1, 10)
-  while not search.is_done() { search.step() }
-
   var edits: List<Change> = [
     :set_system(:imperial),
     :put_device(box(99)),
     :put_circuit(circuit(1, 100)),
     :remove_cable(1),
-    :arrange(search.best_plan().placements()),
+    :arrange(searched(saved, steps: 10).placements()),
   ]
 
   mounted = shown(saved).placements
@@ -129,10 +126,7 @@ test "a loose device can be moved to any free spot, and is on the floor only if 
 
 test "a proposal comes back from being saved just as it was shown" (sketches: Sketches, seed: u8) {
   saved = odd_rack(sketches)
-  var search = Search(saved, seed, 30)
-  while not search.is_done() { search.step() }
-
-  best = search.best_plan()
+  best = searched(saved, seed: seed, steps: 30)
   after = Plan.of(changes.apply(saved, :arrange(best.placements())))
   expect best.placements().all((id, it) => after.placements().get(id) == it)
 }
@@ -147,10 +141,7 @@ test "so does one that spares what's built, whatever rack the record is of" (
     built: changes.apply(odd_rack(marked), :mark_built).built,
   }
 
-  var search = Search(saved, seed, 30, is_gentle: true)
-  while not search.is_done() { search.step() }
-
-  best = search.best_plan()
+  best = searched(saved, seed: seed, steps: 30, is_gentle: true)
   after = changes.apply(saved, :arrange(best.placements()))
   expect best.placements().all((id, it) => Plan.of(after).placements().get(id) == it)
   expect audit.faults(shown(after)) == []

@@ -1,8 +1,5 @@
 import ./fixtures { at, box, circuit, drawing, placed, small, stacked, strip, ups }
-
-fn loads(planned: Plan) -> List<Int> {
-  planned.power.circuits.map(it => planned.power.circuit_load(it.id))
-}
+import ./outcomes { loads }
 
 test "every link and cord of a small rack has the run that was worked out by hand" {
   planned = Plan.of(small())
@@ -11,7 +8,7 @@ test "every link and cord of a small rack has the run that was worked out by han
   )
   expect runs == [(1, 2, 2201), (1, 4, 1601), (1, 3, 1512), (2, 4, 1200)]
   expect planned.wiring.runs.map(run => run.cable is none) == [true, false, false, true]
-  expect loads(planned) == [300, 350]
+  expect loads(small()) == [300, 350]
 }
 
 test "a plan that's saved comes back the same" {
@@ -29,9 +26,9 @@ test "a wish for a strip is granted unless it would overload the circuit" {
   var saved = placed(items, circuits: [circuit(1, 1000), circuit(2, 500)])
   saved.placements[1].strips = [4]
   saved.placements[2].strips = [4]
-  expect loads(Plan.of(saved)) == [0, 500]
+  expect loads(saved) == [0, 500]
   saved.circuits[1].limit = 499
-  expect loads(Plan.of(saved)) == [200, 300]
+  expect loads(saved) == [200, 300]
 }
 
 test "a second cord doesn't take the last outlet from a device that has none" {
@@ -45,7 +42,7 @@ test "a device on the floor gets no cable, and a strip there feeds nothing" {
   saved.placements.retain((id, _) => id is 1 | 3)
   planned = Plan.of(saved)
   expect planned.wiring.runs.map(run => run.need.to.item.device.id) == [3, 3]
-  expect loads(planned) == [300, 0]
+  expect loads(saved) == [300, 0]
 }
 
 test "UPSes are plugged in as they were entered, whatever their ids, places and bolts" {
@@ -53,9 +50,9 @@ test "UPSes are plugged in as they were entered, whatever their ids, places and 
   var saved = stacked(heats.map(((id, heat)) => gear.Device { ..ups(id, 1, 1000), heat }), 100)
   saved.placements[9].spot.unit = 12
   saved.placements[5].is_bolted = true
-  expect Plan.of(saved).power.strips.map(it => it.id) == [7, 9] and loads(Plan.of(saved)) == [100]
+  expect Plan.of(saved).power.strips.map(it => it.id) == [7, 9] and loads(saved) == [100]
 
   // One that isn't mounted takes nothing.
   _ = saved.placements.swap_remove(9)
-  expect Plan.of(saved).power.strips.map(it => it.id) == [5, 7] and loads(Plan.of(saved)) == [81]
+  expect Plan.of(saved).power.strips.map(it => it.id) == [5, 7] and loads(saved) == [81]
 }

@@ -2,26 +2,17 @@ import ./changes { Change }
 import ./fixtures { circuit, drawing, edited, fixed, pdu_on, well_stocked }
 import ./gear { Count, Rack, Watts }
 import ./layout { Spot }
+import ./outcomes { first_sentences, loads, tasks, warned }
 import ./paperwork
 import ./plan { Plan }
 import ./presets { Preset }
 import ./project { Placement }
-import ./wording
-import ./work
 
 fn host(id: Id, name: Text, watts: Watts) -> Device {
   Device { ..fixed(id, name, 10), role: drawing(id, watts, cords: 2).role }
 }
 
 fn adding(preset: Preset) -> Change { :put_device(Device { ..preset.device(), id: 20 }) }
-
-fn loads(saved: Project) -> List<Int> {
-  saved.circuits.map(it => Plan.of(saved).power.circuit_load(it.id))
-}
-
-fn warned(saved: Project) -> List<Text> {
-  wording.warnings(Plan.of(saved), saved).map(it => Text(it.cut('.').0))
-}
 
 test "a new device goes where there are watts to spare, and takes none from second cords" {
   strips = [pdu_on(1, 1, "PDU A", outlets: 4), pdu_on(2, 2, "PDU B")]
@@ -30,7 +21,7 @@ test "a new device goes where there are watts to spare, and takes none from seco
   for id in 3..=5 { saved.placements[id].strips = [1, 2] }
   saved = edited(saved, [:mark_built, adding(:server)])
   expect saved.placements[20].strips == [1] and loads(saved) == [1250, 900]
-  expect work.tasks(saved) == "Mount 2U server at U6–7 front, Run P7"
+  expect tasks(saved) == ["Mount 2U server at U6–7 front", "Run P7"]
 }
 
 // The host is in PDU A, and in PDU B's only outlet.
@@ -44,13 +35,13 @@ fn built_host(outlets_of_a: Count, more: [Device]) -> Project {
 test "a new device takes no second cord's outlet while another is free" {
   saved = edited(built_host(8, [pdu_on(2, 3, "PDU C")]), [adding(:switch)])
   expect saved.placements[20].strips is [1] | [3]
-  expect work.tasks(saved) == "Mount Switch at U5 front, Run P3"
+  expect tasks(saved) == ["Mount Switch at U5 front", "Run P3"]
 }
 
 test "if none is free, its first cord comes before a second one" {
   saved = edited(built_host(1, []), [adding(:switch)])
   expect saved.placements[20].strips == [2] and saved.placements[4].strips == [1]
-  expect warned(saved) == ["The second cord of Host is unplugged"]
+  expect first_sentences(warned(saved)) == ["The second cord of Host is unplugged"]
 }
 
 test "a device that an edit pushes to another place keeps its outlet" {
@@ -95,8 +86,8 @@ test "so only the freed cord is run again" {
   saved = with_a_new_strip(1, [:mark_built])
   listed = paperwork.entries(Plan.of(saved), :metric, saved.built)
   expect listed.map(it => "{it.code} {it.need.to.item.device.name}") == ["P2 PDU B", "P3 PDU C"]
-  expect work.tasks(saved)
-    == "Unplug P1, Take out PDU A from U1 front, Mount PDU C at U1 rear, Run P3"
+  expect tasks(saved)
+    == ["Unplug P1", "Take out PDU A from U1 front", "Mount PDU C at U1 rear", "Run P3"]
 }
 
 test "a freed cord goes on a different circuit, even if both were marked in the other strip" {
@@ -119,7 +110,7 @@ test "of two cords that get power again together, the one whose strip is free go
     :put_circuit(circuit(1, 1440)),
   ])
   expect saved.placements[4].strips == [3] and saved.placements[5].strips == [2]
-  expect work.tasks(saved) == "Unplug P1, Take out PDU A from U1 front, Run P3"
+  expect tasks(saved) == ["Unplug P1", "Take out PDU A from U1 front", "Run P3"]
 }
 
 // Strips 1 to 4 have an outlet each. Host 5 is in 1 and 2, and the server is in 3. Both are left

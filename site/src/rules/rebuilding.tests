@@ -4,7 +4,7 @@ import json
 import ./audit
 import ./built
 import ./changes { Change }
-import ./fixtures { drawing, homelab, pdu }
+import ./fixtures { drawing, homelab, pdu, picked }
 import ./gear { Bundle, CableKind, Color, Cords, Device, Id, Link, Rack }
 import ./layout { Mounted, Spot }
 import ./paperwork { Entry }
@@ -12,7 +12,8 @@ import ./plan { Plan }
 import ./project { Project }
 import ./work
 
-type Pick = Int where 0 <= it <= 7
+// Counts back from the latest, since it's their ids that could be given out again.
+type Pick = Int where -8 <= it <= -1
 type Unit = Int where 1 <= it <= 8
 
 type Step =
@@ -29,11 +30,6 @@ type Step =
   | lose_cable(Pick)
   | correct(Pick, Cords, is_red: Bool)
   | rack(Unit, Cords)
-
-// Counts back from the latest, since it's their ids that could be given out again.
-fn picked<T: Copy + Owned>(items: [T], pick: Pick) -> T? {
-  if items.is_empty() { none } else { items[items.size - 1 - pick % items.size] }
-}
 
 // `serial` goes in a new device's name, which tells it from any other that there has been.
 fn change_for(saved: Project, step: Step, serial: Int) -> Change? {

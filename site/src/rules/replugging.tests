@@ -2,7 +2,7 @@
 // did to the cords.
 import ./audit
 import ./changes { Change }
-import ./fixtures { chained, circuit, drawing, stacked, strip, ups }
+import ./fixtures { chained, circuit, drawing, picked, stacked, strip, ups }
 import ./gear { Cords, Device, Id, Rack }
 import ./odd_racks { Few }
 import ./project { Project }
@@ -44,10 +44,6 @@ fn rack_of(story: Story) -> Project {
   saved.circuits.push(circuit(2, 800))
   for i, it in story.loads { saved.placements[5 + i].strips = [it.first, it.second] }
   fixtures.edited(changes.settle(saved), if story.is_marked { [:mark_built] } else { [] })
-}
-
-fn picked(devices: [Device], pick: Pick) -> Device? {
-  if devices.is_empty() { none } else { devices[pick % devices.size] }
 }
 
 fn changes_for(saved: Project, step: Step) -> List<Change>? {

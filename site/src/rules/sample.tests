@@ -1,20 +1,12 @@
 import json
 import ./audit
 import ./changes { Change }
+import ./outcomes { proposed }
 import ./plan { Plan }
 import ./score
-import ./search { Search }
-
-fn proposed(saved: Project, seed: Int, steps: Size) -> Project {
-  var search = Search(saved, seed, steps)
-  while not search.is_done() { search.step() }
-  changes.apply(saved, :arrange(search.best_plan().placements())) catch _ {
-    panic("a proposal was refused")
-  }
-}
 
 test "a proposal for the sample lowers its weight, and leaves just one cable to buy" {
-  saved = proposed(basement(), each(1, 2, 3), 4000)
+  saved = proposed(basement(), seed: each(1, 2, 3), steps: 4000)
   (before, after) = (Plan.of(basement()), Plan.of(saved))
   expect audit.faults(saved) == []
   expect before.layout.mounted.size == 11 and before.wiring.missing() > 3
@@ -62,7 +54,7 @@ fn change_for(saved: Project, step: Step) -> Change {
     :limit(id, watts) => :put_circuit(Circuit { id, name: "Changed", limit: watts * 70 })
     :rack(units, depth) => :set_rack(Rack { units: 18 + units, depth: 450 + depth * 30 })
     :lose_cable(id) => :remove_cable(id)
-    :propose(seed) => :arrange(proposed(saved, seed, 10).placements)
+    :propose(seed) => :arrange(proposed(saved, seed: seed, steps: 10).placements)
   }
 }
 

@@ -2,20 +2,14 @@ import ./fixtures {
   at, box, built_homelab, circuit, drawing, edited, fixed, pdu, placed, stacked, strip, ups,
 }
 import ./gear { Bundle, Draw, Link, Rack }
-import ./work
-
-fn proposed(saved: Project) -> Plan {
-  var search = Search(saved, 1, 600)
-  while not search.is_done() { search.step() }
-  search.best_plan()
-}
+import ./outcomes { proposed, searched, tasks }
 
 fn weighing(id: Id, kilograms: Int) -> Device { Device { ..box(id), weight: kilograms * 1000 } }
 
 fn unit_of(planned: Plan, id: Id) -> Int { planned.layout.mounted[id].spot.unit }
 
 test "heavy gear sinks, around what's bolted" {
-  planned = proposed(placed([
+  planned = searched(placed([
     at(weighing(1, 5), 1),
     at(weighing(2, 1), 2, is_bolted: true),
     at(weighing(3, 30), 12),
@@ -30,13 +24,13 @@ test "a light device stays up within reach of the cable that's owned" {
     cables: [Bundle { id: 1, kind: :usb, length: 700 }],
   }
 
-  planned = proposed(saved)
+  planned = searched(saved)
   expect unit_of(planned, 1) == 10 and planned.wiring.missing() == 0
 }
 
 test "hot devices get a gap" {
   (a, b) = (Device { ..weighing(1, 12), heat: 300 }, Device { ..weighing(2, 10), heat: 300 })
-  planned = proposed(placed([at(a, 1), at(b, 2)]))
+  planned = searched(placed([at(a, 1), at(b, 2)]))
   expect [1, 2].map(id => unit_of(planned, id)) == [1, 3]
 }
 
@@ -48,7 +42,7 @@ test "loads that only fit one way are all powered" {
   ])
   expect Plan.of(saved).power.feeds.size == 4
 
-  supplied = proposed(saved).power
+  supplied = searched(saved).power
   expect [1, 2].map(id => supplied.circuit_load(id)) == [600, 600]
 }
 
@@ -56,22 +50,20 @@ test "room is made for a device on the floor by mounting others back to back" {
   var saved = placed([at(box(1, depth: 200), 1), at(box(2, depth: 200), 3)])
   saved.rack = Rack { units: 3 }
   saved.devices.push(box(3, height: 2))
-  expect proposed(saved).layout.mounted.size == 3
+  expect searched(saved).layout.mounted.size == 3
 }
 
 test "an empty rack has nothing to improve" {
-  expect proposed(placed([])).layout.mounted.is_empty()
+  expect searched(placed([])).layout.mounted.is_empty()
 }
 
 test "a device that can face either way faces the front, unless the rear gains something" {
-  expect proposed(placed([at(weighing(1, 2), 5, face: :rear)])).layout.mounted[1].spot
+  expect searched(placed([at(weighing(1, 2), 5, face: :rear)])).layout.mounted[1].spot
     == Spot { unit: 1 }
 }
 
 fn gently(saved: Project, steps: Size = 600) -> Project {
-  var search = Search(saved, 1, steps, is_gentle: true)
-  while not search.is_done() { search.step() }
-  edited(saved, [:arrange(search.best_plan().placements())])
+  proposed(saved, steps: steps, is_gentle: true)
 }
 
 fn units_of(saved: Project) -> List<Int> {
@@ -89,7 +81,7 @@ fn with_a_shelf(items: [Mounted], units: gear.Units) -> Project {
 
 test "what was moved by hand goes back to its marked place, unless it's bolted where it is" {
   saved = edited(built_homelab(), [:move(2, Spot { unit: 4 }), :move(4, Spot { unit: 11 })])
-  expect work.tasks(gently(saved)) == ""
+  expect tasks(gently(saved)) == []
   expect units_of(gently(edited(saved, [:bolt(4, true)]))) == [1, 2, 4, 11]
 }
 
@@ -131,7 +123,7 @@ test "installed cords stay on one circuit, though moving one would even the load
     :put_device(strip(4, 2)),
   ])
   expect [1, 2].map(id => Plan.of(gently(saved)).power.circuit_load(id)) == [800, 0]
-  expect [1, 2].map(id => proposed(saved).power.circuit_load(id)) == [400, 400]
+  expect [1, 2].map(id => searched(saved).power.circuit_load(id)) == [400, 400]
 }
 
 test "second cords are plugged in, and on another circuit, before what's built is spared" {

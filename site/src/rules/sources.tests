@@ -2,11 +2,11 @@
 // steps' own words. It goes by names, and never reads the record.
 import ./audit
 import ./changes { Change }
-import ./fixtures { chained, circuit, edited, strip, ups, well_stocked }
+import ./fixtures { chained, picked, strip, ups, well_stocked }
 import ./gear { Device, Supply }
 import ./layout { Spot }
+import ./outcomes { tasks }
 import ./project { Project }
-import ./work
 
 type Pick = Int where 0 <= it <= 2
 
@@ -19,10 +19,6 @@ type Step =
   | remove_unused
   | move(strip: Pick)
   | deepen(strip: Pick, is_left_out: Bool)
-
-fn picked<T: Copy + Owned>(items: [T], pick: Pick) -> T? {
-  if items.is_empty() { none } else { items[pick % items.size] }
-}
 
 fn fed(saved: Project, pick: Pick, wall: Int? = none, battery: Int? = none) -> Change? {
   device = try picked(saved.devices, pick)
@@ -105,9 +101,8 @@ test "the steps move just the strips' own cords that were changed, first out and
     last = astray
       .filter(it => audit.live_strips(saved).has(it))
       .map(it => "Plug {it.name} into {source_of(saved, it)}")
-    tasks =
-      work.tasks(saved).split_text(", ").list().filter(it => not it.is_empty()).map(it => Text(it))
-    lifts = tasks.filter(it => it.starts_with("Take out") or it.starts_with("Mount"))
-    expect tasks == first + lifts + last
+    listed = tasks(saved)
+    lifts = listed.filter(it => it.starts_with("Take out") or it.starts_with("Mount"))
+    expect listed == first + lifts + last
   }
 }

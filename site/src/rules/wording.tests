@@ -1,7 +1,6 @@
 import ./fixtures { at, box, chained, circuit, drawing, placed, small, stacked, strip, ups }
+import ./outcomes { first_sentences, warned }
 import ./project { Project }
-
-fn warned(saved: Project) -> List<Text> { warnings(Plan.of(saved), saved) }
 
 expect warned(small()) == []
 
@@ -17,7 +16,7 @@ test "each device that's left out is named, with the reason" {
 test "missing power and missing backups are named" {
   loads = [at(drawing(1, 900), 1), at(drawing(2, 60, cords: 2), 2), at(drawing(3, 50, cords: 2), 3)]
   saved = placed(loads.list() + [at(strip(4, 1, outlets: 3), 4)], circuits: [circuit(1, 500)])
-  expect warned(saved).map(it => Text(it.cut('.').0)) == [
+  expect first_sentences(warned(saved)) == [
     "Box 1 has no power",
     "Both cords of Box 2 are on one circuit",
     "The second cord of Box 3 is unplugged",

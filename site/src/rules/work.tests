@@ -5,18 +5,9 @@ import ./fixtures {
 }
 import ./gear { Bundle, Device, Id, Link, Rack }
 import ./layout { Spot }
-import ./plan { Plan }
+import ./outcomes { steps, tasks }
 import ./presets
 import ./project { Project }
-import ./wording { Step }
-
-fn steps(saved: Project) -> List<Step> {
-  (planned, record) = (Plan.of(saved), saved.built else panic("nothing is built"))
-  listed = paperwork.entries(planned, saved.system, record)
-  wording.steps(left_to_do(record, saved.devices, planned, listed), record, saved)
-}
-
-pub fn tasks(saved: Project) -> Text { steps(saved).map(it => it.task).join(", ") }
 
 fn after(edits: [Change]) -> Project { edited(built_homelab(), edits) }
 
@@ -49,31 +40,50 @@ test "devices come out from the top down, and go in from the floor up" {
     :move(2, Spot { unit: 1, face: :rear }),
     :move(3, Spot { unit: 3 }),
   ])
-  expect tasks(saved)
-    == "Take out Box 3 from U9 front, Take out Box 1 from U5 front, Take out Box 2 from U1 front, "
-      + "Mount Box 2 at U1 rear, Mount Box 3 at U3 front, Mount Box 1 at U12 front"
+  expect tasks(saved) == [
+    "Take out Box 3 from U9 front",
+    "Take out Box 1 from U5 front",
+    "Take out Box 2 from U1 front",
+    "Mount Box 2 at U1 rear",
+    "Mount Box 3 at U3 front",
+    "Mount Box 1 at U12 front",
+  ]
 }
 
 test "a device that grows has moved, and one that's left out isn't mounted again" {
   switch = homelab().devices[3]
-  expect tasks(after([:put_device(Device { ..switch, height: 2 })]))
-    == "Unplug D1, Unplug D2, Unplug P3, Take out Switch from U6 front, "
-      + "Mount Switch at U6–7 front, Run D1, Run D2, Run P3"
+  expect tasks(after([:put_device(Device { ..switch, height: 2 })])) == [
+    "Unplug D1",
+    "Unplug D2",
+    "Unplug P3",
+    "Take out Switch from U6 front",
+    "Mount Switch at U6–7 front",
+    "Run D1",
+    "Run D2",
+    "Run P3",
+  ]
   expect tasks(after([:set_rack(Rack { units: 4 })]))
-    == "Unplug D1, Unplug D2, Unplug P3, Take out Switch from U6 front"
+    == ["Unplug D1", "Unplug D2", "Unplug P3", "Take out Switch from U6 front"]
 }
 
 test "moving a strip unplugs every cord in it" {
-  expect tasks(after([:move(1, Spot { unit: 5 })]))
-    == "Unplug P1, Unplug P2, Unplug P3, Take out PDU from U1 front, Mount PDU at U5 front, "
-      + "Run P1, Run P2, Run P3"
+  expect tasks(after([:move(1, Spot { unit: 5 })])) == [
+    "Unplug P1",
+    "Unplug P2",
+    "Unplug P3",
+    "Take out PDU from U1 front",
+    "Mount PDU at U5 front",
+    "Run P1",
+    "Run P2",
+    "Run P3",
+  ]
 }
 
 test "codes are in the order of their numbers" {
   links = List.filled_by(11, id => Link { id, from: 1, to: 2, kind: :usb })
   saved = Project { ..placed([at(box(1), 1), at(box(2), 2)]), links }
   expect tasks(edited(saved, [:mark_built, :remove_link(9), :remove_link(1)]))
-    == "Unplug D2, Unplug D10"
+    == ["Unplug D2", "Unplug D10"]
 }
 
 test "a change that's reversed leaves no work, and nor does one that moves nothing" {
@@ -85,18 +95,18 @@ test "a change that's reversed leaves no work, and nor does one that moves nothi
     [:bolt(2, true), :set_system(:imperial), :add_cables(Bundle { ..red, length: 760 })],
     [:put_device(Device { ..homelab().devices[2], name: "Vault", depth: 380, weight: 9000 })],
   )
-  expect tasks(after(edits)) == ""
+  expect tasks(after(edits)) == []
 }
 
 test "a device that's removed with its cord leaves the other cords alone" {
   expect tasks(after([:remove_device(2), :remove_cable(2)]))
-    == "Unplug D1, Unplug P1, Take out Server from U2–3 front"
+    == ["Unplug D1", "Unplug P1", "Take out Server from U2–3 front"]
 }
 
 test "a device that an edit left out goes back to its marked place when that's reversed" {
   switch = homelab().devices[3]
-  expect tasks(after([:put_device(Device { ..switch, depth: 900 }), :put_device(switch)])) == ""
-  expect tasks(after([:set_rack(Rack { units: 4 }), :set_rack(homelab().rack)])) == ""
+  expect tasks(after([:put_device(Device { ..switch, depth: 900 }), :put_device(switch)])) == []
+  expect tasks(after([:set_rack(Rack { units: 4 }), :set_rack(homelab().rack)])) == []
 }
 
 test "a cord that an edit unplugged goes back to its marked strip when that's reversed" {
@@ -109,8 +119,8 @@ test "a cord that an edit unplugged goes back to its marked strip when that's re
     :mark_built,
   ])
   harmed = each(fixed(3, "NAS", 10, watts: 5000), nas, Device { ..paired, depth: 900 })
-  expect tasks(edited(saved, [:put_device(harmed)])).contains("Unplug P")
-  expect tasks(edited(saved, [:put_device(harmed), :put_device(paired)])) == ""
+  expect tasks(edited(saved, [:put_device(harmed)])).any(it => it.starts_with("Unplug P"))
+  expect tasks(edited(saved, [:put_device(harmed), :put_device(paired)])) == []
 }
 
 fn battery_on(wall: Id) -> Device {
@@ -127,11 +137,16 @@ fn built_with_a_ups() -> Project {
 
 test "a strip that changes its source is unplugged before all other steps, and plugged in after" {
   saved = edited(built_with_a_ups(), [:put_device(pdu_on_battery), :move(3, Spot { unit: 6 })])
-  expect tasks(saved)
-    == "Unplug PDU, Unplug P1, Take out NAS from U3 front, Mount NAS at U6 front, Run P1, "
-      + "Plug PDU into UPS"
+  expect tasks(saved) == [
+    "Unplug PDU",
+    "Unplug P1",
+    "Take out NAS from U3 front",
+    "Mount NAS at U6 front",
+    "Run P1",
+    "Plug PDU into UPS",
+  ]
   expect tasks(edited(saved, [:mark_built, :put_device(battery_on(2))]))
-    == "Unplug UPS, Plug UPS into Circuit 2"
+    == ["Unplug UPS", "Plug UPS into Circuit 2"]
 }
 
 test "it's unplugged under its marked name, and from its marked source even if that was removed" {
@@ -151,9 +166,9 @@ test "it's unplugged under its marked name, and from its marked source even if t
 test "one that the plan leaves without power is only unplugged" {
   expect tasks(edited(built_with_a_ups(), [
     :put_circuit(circuit(2, 44)), :put_device(battery_on(2)),
-  ])) == "Unplug UPS"
+  ])) == ["Unplug UPS"]
   expect tasks(edited(built_with_a_ups(), [:put_device(Device { ..battery_on(2), depth: 900 })]))
-    == "Unplug UPS, Take out UPS from U1 front"
+    == ["Unplug UPS", "Take out UPS from U1 front"]
 }
 
 test "a new circuit isn't taken for a removed one that a strip was marked on" {
@@ -166,7 +181,7 @@ test "a new circuit isn't taken for a removed one that a strip was marked on" {
   ])
   garage = gear.Circuit { id: saved.unused_id(), name: "Garage", limit: 1440 }
   saved = edited(saved, [:put_circuit(garage), :put_device(pdu_on(garage.id, 1, "PDU"))])
-  expect tasks(saved) == "Unplug PDU, Plug PDU into Garage"
+  expect tasks(saved) == ["Unplug PDU", "Plug PDU into Garage"]
 }
 
 // Marked with the NAS at U4 and the Switch at U5, which a shallower rack then leaves out.
@@ -179,14 +194,26 @@ fn with_two_left_out() -> Project {
 test "of two devices that come back together, the one whose place is free gets it" {
   panel = Device { ..presets.Preset.patch.device(), id: 20 }
   saved = edited(with_two_left_out(), [:put_device(panel), :set_rack(Rack { units: 12 })])
-  expect tasks(saved)
-    == "Unplug D2, Unplug P2, Take out NAS from U4 front, Mount Patch panel at U4 front, "
-      + "Mount NAS at U6 front, Run D2, Run P2"
+  expect tasks(saved) == [
+    "Unplug D2",
+    "Unplug P2",
+    "Take out NAS from U4 front",
+    "Mount Patch panel at U4 front",
+    "Mount NAS at U6 front",
+    "Run D2",
+    "Run P2",
+  ]
 }
 
 test "and one that has grown meanwhile doesn't take the other's" {
   nas = Device { ..with_two_left_out().devices[2], height: 2 }
   saved = edited(with_two_left_out(), [:put_device(nas), :set_rack(Rack { units: 12 })])
-  expect tasks(saved)
-    == "Unplug D2, Unplug P2, Take out NAS from U4 front, Mount NAS at U6–7 front, Run D2, Run P2"
+  expect tasks(saved) == [
+    "Unplug D2",
+    "Unplug P2",
+    "Take out NAS from U4 front",
+    "Mount NAS at U6–7 front",
+    "Run D2",
+    "Run P2",
+  ]
 }

@@ -1,7 +1,7 @@
 // Racks with two UPSes, three strips that may be plugged into them, and too little power.
 import ./audit
 import ./changes
-import ./fixtures { chained, circuit, drawing, stacked, strip, ups }
+import ./fixtures { chained, drawing, stacked, strip, ups }
 import ./gear { Cords, Device, Id }
 import ./odd_racks { Few }
 import ./outcomes { proposed }
@@ -47,8 +47,7 @@ fn rack_of(chains: Chains) -> Project {
 
   if chains.left_out is some(id) { devices[id - 1].depth = 900 }
 
-  var saved = stacked(devices, 800)
-  saved.circuits.push(circuit(2, 300))
+  var saved = stacked(devices, [800, 300])
   saved.devices.sort_by(device => chains.turns[device.id - 1])
   for i, it in chains.loads { saved.placements[6 + i].strips = [it.first, it.second] }
   changes.settle(saved)

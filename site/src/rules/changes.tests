@@ -106,7 +106,7 @@ test "a device can be added to a file that has the highest id that's allowed" {
 }
 
 test "a file is turned down if it has any chain but a strip behind a UPS" {
-  text = json.encode(stacked([ups(1, 1, 1000), chained(2, 1), strip(3, 1), box(4)], 1000))
+  text = json.encode(stacked([ups(1, 1, 1000), chained(2, 1), strip(3, 1), box(4)], [1000]))
   expect project.from_json(text) is not none
 
   (right, wrong) = each(

@@ -1,4 +1,5 @@
-// Short ways to write gear in the rules' tests.
+// Short ways to write gear and racks in tests. A device starts as a `box`, `drawing`, `strip`,
+// `chained` or `ups`, and a project as `placed` or `stacked`.
 import ./changes { Change }
 import ./gear {
   Bundle, Circuit, Cords, Count, Depth, Device, Draw, Face, Id, Link, Rack, Supply, Units, Watts,
@@ -10,25 +11,12 @@ pub fn box(id: Id, height: Units = 1, depth: Depth = 600) -> Device {
   Device { id, name: "Box {id}", height, depth, mounting: :either }
 }
 
-pub fn at(device: Device, unit: Units, face: Face = :front, is_bolted: Bool = false) -> Mounted {
-  Mounted { device, spot: Spot { unit, face }, is_bolted }
-}
-
-pub fn racked(items: [Mounted], units: Units = 12) -> Layout {
-  var filled = Layout(Rack { units })
-  for item in items {
-    if not filled.mount(item) { panic("a test's device doesn't fit") }
-  }
-
-  filled
-}
-
 pub fn drawing(id: Id, watts: Watts, cords: Cords = 1) -> Device {
   Device { ..box(id), role: :draws(Draw { watts, cords }) }
 }
 
-pub fn strip(id: Id, circuit: Id, outlets: Count = 8) -> Device {
-  Device { ..box(id), look: :strip, role: :supplies(Supply { circuit, outlets, rating: 2000 }) }
+pub fn strip(id: Id, circuit: Id, outlets: Count = 8, rating: Watts = 2000) -> Device {
+  Device { ..box(id), look: :strip, role: :supplies(Supply { circuit, outlets, rating }) }
 }
 
 pub fn chained(id: Id, behind: Id, outlets: Count = 8, rating: Watts = 1800) -> Device {
@@ -47,6 +35,24 @@ pub fn ups(
   Device { ..box(id), name: "UPS {id}", look: :battery, heat: 45, role: :supplies(supply) }
 }
 
+// Makes any of those a named device that's 40 cm deep, and is fixed on the front rails.
+pub fn fixed(device: Device, name: Text, kilograms: Int = 2, height: Units = 1) -> Device {
+  Device { ..device, name, height, depth: 400, weight: kilograms * 1000, mounting: :front }
+}
+
+pub fn at(device: Device, unit: Units, face: Face = :front, is_bolted: Bool = false) -> Mounted {
+  Mounted { device, spot: Spot { unit, face }, is_bolted }
+}
+
+pub fn racked(items: [Mounted], units: Units = 12) -> Layout {
+  var filled = Layout(Rack { units })
+  for item in items {
+    if not filled.mount(item) { panic("a test's device doesn't fit") }
+  }
+
+  filled
+}
+
 pub fn circuit(id: Id, limit: Watts) -> Circuit { Circuit { id, name: "Circuit {id}", limit } }
 
 pub fn placed(items: [Mounted], circuits: List<Circuit> = []) -> Project {
@@ -61,10 +67,17 @@ pub fn placed(items: [Mounted], circuits: List<Circuit> = []) -> Project {
   }
 }
 
-// The devices go up the front rails in order, on one circuit whose id is 1.
-pub fn stacked(devices: [Device], limit: Watts) -> Project {
-  placed(List.filled_by(devices.size, i => at(devices[i], i + 1)), circuits: [circuit(1, limit)])
+// The devices go up the front rails from U1, with no gaps. There's a circuit for each of the
+// `limits`, and their ids count from 1.
+pub fn stacked(devices: [Device], limits: [Watts], cables: List<Bundle> = []) -> Project {
+  items =
+    List.filled_by(devices.size, i => at(devices[i], 1 + devices[..i].sum(it => Int(it.height))))
+  circuits = List.filled_by(limits.size, i => circuit(i + 1, limits[i]))
+  Project { ..placed(items, circuits: circuits), cables }
 }
+
+// With these, no cord is to buy.
+pub const twelve_cords: List<Bundle> = [Bundle { id: 1, kind: :power, length: 2000, count: 12 }]
 
 // A rack that's small enough to work out by hand. Its cables need these lengths, rounded up, in mm:
 //
@@ -112,32 +125,16 @@ pub fn double_bolted() -> Project {
   placed([at(box(1), 3, is_bolted: true), at(box(2), 3, is_bolted: true), at(heavy, 6)])
 }
 
-// A device that's 40 cm deep and is fixed on the front rails.
-pub fn fixed(
-  id: Id,
-  name: Text,
-  kilograms: Int,
-  height: Units = 1,
-  watts: Watts? = none,
-) -> Device {
-  device = Device { id, name, height, depth: 400, weight: kilograms * 1000 }
-  Device { ..device, role: :draws(Draw { watts: watts else return device }) }
-}
-
-pub fn pdu(id: Id, name: Text) -> Device {
-  Device { ..fixed(id, name, 2), role: :supplies(Supply { circuit: 1, outlets: 8, rating: 1800 }) }
-}
-
 // Its cables need these lengths, and it owns all but the one for D2:
 //
 //     D1 Server to Switch 756    D2 NAS to Switch 689
 //     P1 Server 667    P2 NAS 734    P3 Switch 823
 pub fn homelab() -> Project {
   items = [
-    at(pdu(1, "PDU"), 1),
-    at(fixed(2, "Server", 20, height: 2, watts: 100), 2),
-    at(fixed(3, "NAS", 10, watts: 50), 4),
-    at(fixed(4, "Switch", 3, watts: 20), 6),
+    at(fixed(strip(1, 1, rating: 1800), "PDU"), 1),
+    at(fixed(drawing(2, 100), "Server", kilograms: 20, height: 2), 2),
+    at(fixed(drawing(3, 50), "NAS", kilograms: 10), 4),
+    at(fixed(drawing(4, 20), "Switch", kilograms: 3), 6),
   ]
 
   Project {
@@ -162,21 +159,6 @@ pub fn edited(start: Project, edits: [Change]) -> Project {
   }
 
   saved
-}
-
-pub fn pdu_on(circuit: Id, id: Id, name: Text, outlets: Count = 8) -> Device {
-  Device { ..pdu(id, name), role: :supplies(Supply { circuit, outlets, rating: 1800 }) }
-}
-
-// The devices go up from U1 with no gaps, the circuits' ids count from 1, and no cord is to buy.
-pub fn well_stocked(devices: [Device], limits: [Watts]) -> Project {
-  items =
-    List.filled_by(devices.size, i => at(devices[i], 1 + devices[..i].sum(it => Int(it.height))))
-
-  Project {
-    ..placed(items, circuits: List.filled_by(limits.size, i => circuit(i + 1, limits[i]))),
-    cables: [Bundle { id: 1, kind: :power, length: 2000, count: 12 }],
-  }
 }
 
 // Turns any generated number into one of the items. A negative one counts back from the last.

@@ -3,7 +3,7 @@
 import ./audit
 import ./changes { Change }
 import ./fixtures { at, box, circuit, drawing, placed }
-import ./gear { Bundle, Cords, Device, Face, Link, Rack, Supply }
+import ./gear { Bundle, Cords, Device, Face, Link, Rack }
 import ./layout { Spot }
 import ./measure { System }
 import ./outcomes { searched }
@@ -31,15 +31,14 @@ pub data Sketch {
 pub type Sketches = List<Sketch> where it.size <= 8
 
 fn device_for(id: Int, sketch: Sketch) -> Device {
-  role: gear.Role = match sketch.sort {
-    :load(hundreds, cords) => drawing(id, hundreds * 100, cords: cords).role
-    :strip(wall, outlets) => :supplies(Supply { circuit: wall, outlets, rating: 400 })
+  device = match sketch.sort {
+    :load(hundreds, cords) => drawing(id, hundreds * 100, cords: cords)
+    :strip(wall, outlets) => fixtures.strip(id, wall, outlets: outlets, rating: 400)
     :ups(wall, outlets, own) =>
-      fixtures.ups(id, wall, 400, outlets: outlets, own_draw: own.map(it => it * 100)).role
+      fixtures.ups(id, wall, 400, outlets: outlets, own_draw: own.map(it => it * 100))
   }
 
-  heat = sketch.depth * 150
-  Device { ..box(id, height: sketch.height, depth: sketch.depth * 175), heat, role }
+  Device { ..device, height: sketch.height, depth: sketch.depth * 175, heat: sketch.depth * 150 }
 }
 
 pub fn odd_rack(sketches: [Sketch]) -> Project {

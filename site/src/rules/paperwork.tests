@@ -1,4 +1,4 @@
-import ./fixtures { at, box, built_homelab, drawing, edited, fixed, pdu, placed, small, stacked }
+import ./fixtures { at, box, built_homelab, drawing, edited, fixed, placed, small, stacked, strip }
 import ./gear { Device, Rack }
 import ./project { Project }
 import ./wording
@@ -72,21 +72,24 @@ test "of two connections that are alike, the one that's left keeps its own code"
 
 test "a code isn't given again, however many records ago its cable went" {
   var saved = edited(built_homelab(), [:remove_device(4), :mark_built, :mark_built])
-  saved = connected(edited(saved, [:put_device(fixed(9, "Mini PC", 2, watts: 60))]), 2, 3)
+  saved = connected(edited(saved, [:put_device(fixed(drawing(9, 60), "Mini PC"))]), 2, 3)
   expect codes(saved) == ["D3 Server–NAS", "P1 Server–PDU", "P2 NAS–PDU", "P4 Mini PC–PDU"]
 }
 
 test "a cord in another strip is a new cord, and is the old one if it goes back" {
-  saved = edited(built_homelab(), [:put_device(pdu(9, "PDU B")), :replug(3, 0, 9)])
+  saved = edited(built_homelab(), [:put_device(fixed(strip(9, 1), "PDU B")), :replug(3, 0, 9)])
   expect codes(saved)[2..] == ["P1 Server–PDU", "P3 Switch–PDU", "P4 NAS–PDU B"]
   expect codes(edited(saved, [:replug(3, 0, 1)])) == codes(built_homelab())
 }
 
 test "a device's two cords go by their strips, and in one strip the lower code stays" {
-  saved = edited(stacked([drawing(1, 100, cords: 2), pdu(2, "A"), pdu(3, "B")], 1000), [
-    :replug(1, 1, 3),
-    :mark_built,
-  ])
+  saved = edited(
+    stacked([drawing(1, 100, cords: 2), fixed(strip(2, 1), "A"), fixed(strip(3, 1), "B")], [1000]),
+    [
+      :replug(1, 1, 3),
+      :mark_built,
+    ],
+  )
   expect codes(saved) == ["P1 Box 1–A", "P2 Box 1–B"]
   expect codes(edited(saved, [:replug(1, 0, 3), :replug(1, 1, 2)])) == codes(saved)
 

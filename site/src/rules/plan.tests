@@ -47,7 +47,7 @@ test "a device on the floor gets no cable, and a strip there feeds nothing" {
 
 test "UPSes are plugged in as they were entered, whatever their ids, places and bolts" {
   heats = [(9, 60), (5, 41), (7, 40)]
-  var saved = stacked(heats.map(((id, heat)) => gear.Device { ..ups(id, 1, 1000), heat }), 100)
+  var saved = stacked(heats.map(((id, heat)) => gear.Device { ..ups(id, 1, 1000), heat }), [100])
   saved.placements[9].spot.unit = 12
   saved.placements[5].is_bolted = true
   expect Plan.of(saved).power.strips.map(it => it.id) == [7, 9] and loads(saved) == [100]

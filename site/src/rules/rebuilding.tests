@@ -4,8 +4,8 @@ import json
 import ./audit
 import ./built
 import ./changes { Change }
-import ./fixtures { drawing, homelab, pdu, picked }
-import ./gear { Bundle, CableKind, Color, Cords, Device, Id, Link, Rack }
+import ./fixtures { drawing, homelab, picked, strip }
+import ./gear { Bundle, CableKind, Color, Cords, Device, Draw, Id, Link, Rack }
 import ./layout { Mounted, Spot }
 import ./paperwork { Entry }
 import ./plan { Plan }
@@ -42,10 +42,10 @@ fn change_for(saved: Project, step: Step, serial: Int) -> Change? {
     })
     :add_load(cords) =>
       :put_device(Device { ..drawing(id, 50, cords: cords), name: "Load {serial}", depth: 300 })
-    :add_strip => :put_device(Device { ..pdu(id, "Strip {serial}"), mounting: :either, depth: 100 })
+    :add_strip => :put_device(Device { ..strip(id, 1), name: "Strip {serial}", depth: 100 })
     :resize(pick, height, cords) => {
       device = try picked(saved.devices.filter(it => it.cords() > 0), pick)
-      :put_device(Device { ..device, height, role: drawing(0, 50, cords: cords).role })
+      :put_device(Device { ..device, height, role: :draws(Draw { watts: 50, cords }) })
     }
     :remove(pick) => :remove_device((try picked(saved.devices, pick)).id)
     :connect(from, to) => :add_link(Link {
@@ -55,10 +55,10 @@ fn change_for(saved: Project, step: Step, serial: Int) -> Change? {
       kind: :ethernet,
     })
     :disconnect(pick) => :remove_link((try picked(saved.links, pick)).id)
-    :replug(pick, cord, strip) => :replug(
+    :replug(pick, cord, to) => :replug(
       (try picked(saved.devices.filter(it => it.cords() > 0), pick)).id,
       cord - 1,
-      (try picked(saved.devices.filter(it => it.cords() == 0), strip)).id,
+      (try picked(saved.devices.filter(it => it.cords() == 0), to)).id,
     )
     :gain_cable(is_power, size, is_red) => :add_cables(Bundle {
       id,

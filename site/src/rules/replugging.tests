@@ -39,9 +39,8 @@ fn rack_of(story: Story) -> Project {
     devices.push(Device { ..device, depth: if it.is_deep { 700 } else { 600 } })
   }
 
-  var saved = stacked(devices, 800)
+  var saved = stacked(devices, [800, 800])
   saved.rack.units = 20
-  saved.circuits.push(circuit(2, 800))
   for i, it in story.loads { saved.placements[5 + i].strips = [it.first, it.second] }
   fixtures.edited(changes.settle(saved), if story.is_marked { [:mark_built] } else { [] })
 }

@@ -1,5 +1,5 @@
 import ./fixtures {
-  at, box, built_homelab, circuit, drawing, edited, fixed, pdu, placed, stacked, strip, ups,
+  at, box, built_homelab, circuit, drawing, edited, fixed, placed, stacked, strip, ups,
 }
 import ./gear { Bundle, Draw, Link, Rack }
 import ./outcomes { proposed, searched, tasks }
@@ -75,7 +75,7 @@ fn with_a_shelf(items: [Mounted], units: gear.Units) -> Project {
   edited(placed(items), [
     :set_rack(Rack { units }),
     :mark_built,
-    :put_device(fixed(9, "Shelf", 5, height: 2)),
+    :put_device(fixed(box(9), "Shelf", kilograms: 5, height: 2)),
   ])
 }
 
@@ -109,7 +109,10 @@ test "a built device counts as at least a kilogram" {
 }
 
 test "an installed cord gives up its outlet to a device that asks for a UPS, and no other moves" {
-  rack = stacked([ups(1, 1, 1000, outlets: 2), drawing(2, 50), drawing(3, 50), pdu(4, "PDU")], 1440)
+  rack = stacked(
+    [ups(1, 1, 1000, outlets: 2), drawing(2, 50), drawing(3, 50), fixed(strip(4, 1), "PDU")],
+    [1440],
+  )
   needy = Device { ..box(9), role: :draws(Draw { watts: 50, wants_battery: true }) }
   saved = gently(edited(rack, [:mark_built, :put_device(needy)]))
   expect saved.placements[9].strips == [1] and units_of(saved) == [1, 2, 3, 4, 5]
@@ -156,13 +159,21 @@ test "in small racks, no other way to make room lifts less" {
   var rng = random.new(each(0..25))
   var items = List<Mounted>(), unit = 1
   for id in 0..5 {
-    device = fixed(id, "Box {id}", rng.below(9), height: if rng.chance(0.3) { 2 } else { 1 })
+    device = fixed(
+      box(id),
+      "Box {id}",
+      kilograms: rng.below(9),
+      height: if rng.chance(0.3) { 2 } else { 1 },
+    )
     items.push(at(device, unit))
     unit += device.height + Int(id % 2 == 0)
   }
 
   var saved = Project { ..placed(items), rack: Rack { units: unit - 1 } }
-  saved = edited(saved, [:mark_built, :put_device(fixed(9, "New", 20, height: rng.between(2, 3)))])
+  saved = edited(saved, [
+    :mark_built,
+    :put_device(fixed(box(9), "New", kilograms: 20, height: rng.between(2, 3))),
+  ])
   after = gently(saved, steps: 3000)
   lifted = items.filter(it => after.placements[it.device.id].spot != it.spot)
   marked = Map.of(items, it => (it.device.id, Int(it.spot.unit)))

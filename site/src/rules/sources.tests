@@ -2,7 +2,7 @@
 // steps' own words. It goes by names, and never reads the record.
 import ./audit
 import ./changes { Change }
-import ./fixtures { chained, picked, strip, ups, well_stocked }
+import ./fixtures { chained, picked, stacked, strip, twelve_cords, ups }
 import ./gear { Device, Supply }
 import ./layout { Spot }
 import ./outcomes { tasks }
@@ -80,7 +80,8 @@ test "the steps move just the strips' own cords that were changed, first out and
   rounds: List<(Step, Step, Bool)>,
 ) {
   set_time_limit(120s)
-  var saved = well_stocked([strip(1, 1), chained(2, 3), ups(3, 2, 500)], [500, 500])
+  var saved =
+    stacked([strip(1, 1), chained(2, 3), ups(3, 2, 500)], [500, 500], cables: twelve_cords)
   var basement = Map<Text, Text>()
   steps = rounds.first_items(8)
     .flat_map(round => [round.0, if round.2 { Step.mark } else { :remove_unused }, round.1].list())

@@ -32,7 +32,7 @@ test "a hot device at the rear doesn't sit on a shallow one at the front" {
 }
 
 test "a strip whose UPS is left out, or has no power, says which" {
-  var saved = stacked([chained(1, 2), ups(2, 1, 1000)], 44)
+  var saved = stacked([chained(1, 2), ups(2, 1, 1000)], [44])
   expect warned(saved) == [
     "Box 1 is unplugged, and feeds nothing. Its UPS has no power.",
     "UPS 2 is unplugged, and feeds nothing. Its circuit can't carry its own draw.",

@@ -1,7 +1,7 @@
 import ./changes { Change }
 import ./fixtures {
-  at, box, built_homelab, chained, circuit, drawing, edited, fixed, homelab, pdu, pdu_on, placed,
-  small, ups, well_stocked,
+  at, box, built_homelab, chained, circuit, drawing, edited, fixed, homelab, placed, small, stacked,
+  strip, twelve_cords, ups,
 }
 import ./gear { Bundle, Device, Id, Link, Rack }
 import ./layout { Spot }
@@ -91,7 +91,7 @@ test "a change that's reversed leaves no work, and nor does one that moves nothi
   edits: List<Change> = each(
     [:move(4, Spot { unit: 12 }), :move(4, Spot { unit: 6 })],
     [:remove_cable(1), :add_cables(red)],
-    [:put_device(fixed(9, "Disks", 30)), :remove_device(9)],
+    [:put_device(fixed(box(9), "Disks", kilograms: 30)), :remove_device(9)],
     [:bolt(2, true), :set_system(:imperial), :add_cables(Bundle { ..red, length: 760 })],
     [:put_device(Device { ..homelab().devices[2], name: "Vault", depth: 380, weight: 9000 })],
   )
@@ -110,29 +110,27 @@ test "a device that an edit left out goes back to its marked place when that's r
 }
 
 test "a cord that an edit unplugged goes back to its marked strip when that's reversed" {
-  nas = fixed(3, "NAS", 10, watts: 50)
-  paired = Device { ..nas, role: drawing(3, 50, cords: 2).role }
+  nas = fixed(drawing(3, 50), "NAS", kilograms: 10)
+  paired = fixed(drawing(3, 50, cords: 2), "NAS", kilograms: 10)
   saved = after([
-    :put_device(pdu(9, "PDU B")),
+    :put_device(fixed(strip(9, 1), "PDU B")),
     :put_device(paired),
     :replug(3, each(0, 1), 9),
     :mark_built,
   ])
-  harmed = each(fixed(3, "NAS", 10, watts: 5000), nas, Device { ..paired, depth: 900 })
+  harmed = each(fixed(drawing(3, 5000), "NAS", kilograms: 10), nas, Device { ..paired, depth: 900 })
   expect tasks(edited(saved, [:put_device(harmed)])).any(it => it.starts_with("Unplug P"))
   expect tasks(edited(saved, [:put_device(harmed), :put_device(paired)])) == []
 }
 
-fn battery_on(wall: Id) -> Device {
-  Device { ..fixed(1, "UPS", 20), heat: 45, role: ups(1, wall, 1000, outlets: 6).role }
-}
+fn battery_on(wall: Id) -> Device { fixed(ups(1, wall, 1000, outlets: 6), "UPS", kilograms: 20) }
 
-const pdu_on_battery = Device { ..pdu(2, "PDU"), role: chained(2, 1).role }
+const pdu_on_battery = fixed(chained(2, 1), "PDU")
 
 // The UPS and the PDU are on circuit 1, and the NAS is in the PDU.
 fn built_with_a_ups() -> Project {
-  devices = [battery_on(1), pdu(2, "PDU"), fixed(3, "NAS", 10, watts: 50)]
-  edited(well_stocked(devices, [1440, 1440]), [:replug(3, 0, 2), :mark_built])
+  devices = [battery_on(1), fixed(strip(2, 1), "PDU"), fixed(drawing(3, 50), "NAS", kilograms: 10)]
+  edited(stacked(devices, [1440, 1440], cables: twelve_cords), [:replug(3, 0, 2), :mark_built])
 }
 
 test "a strip that changes its source is unplugged before all other steps, and plugged in after" {
@@ -152,7 +150,10 @@ test "a strip that changes its source is unplugged before all other steps, and p
 test "it's unplugged under its marked name, and from its marked source even if that was removed" {
   on_battery = edited(built_with_a_ups(), [:put_device(pdu_on_battery), :mark_built])
   (edits, expected): (List<Change>, Text) = each(
-    ([:put_device(pdu(2, "Strip")), :remove_device(1)], "Unplug PDU: Its own cord, from UPS"),
+    (
+      [:put_device(fixed(strip(2, 1), "Strip")), :remove_device(1)],
+      "Unplug PDU: Its own cord, from UPS",
+    ),
     ([:put_device(battery_on(2))], "Unplug UPS: Its own cord, from Circuit 1"),
     (
       [:put_device(battery_on(2)), :remove_circuit(1)],
@@ -174,20 +175,20 @@ test "one that the plan leaves without power is only unplugged" {
 test "a new circuit isn't taken for a removed one that a strip was marked on" {
   var saved = after([
     :put_circuit(circuit(8, 200)),
-    :put_device(pdu_on(8, 1, "PDU")),
+    :put_device(fixed(strip(1, 8), "PDU")),
     :mark_built,
-    :put_device(pdu(1, "PDU")),
+    :put_device(fixed(strip(1, 1), "PDU")),
     :remove_circuit(8),
   ])
   garage = gear.Circuit { id: saved.unused_id(), name: "Garage", limit: 1440 }
-  saved = edited(saved, [:put_circuit(garage), :put_device(pdu_on(garage.id, 1, "PDU"))])
+  saved = edited(saved, [:put_circuit(garage), :put_device(fixed(strip(1, garage.id), "PDU"))])
   expect tasks(saved) == ["Unplug PDU", "Plug PDU into Garage"]
 }
 
 // Marked with the NAS at U4 and the Switch at U5, which a shallower rack then leaves out.
 fn with_two_left_out() -> Project {
   devices = homelab().devices.map(it => Device { ..it, depth: if it.id > 2 { 700 } else { 400 } })
-  saved = Project { ..well_stocked(devices, [1440]), links: homelab().links }
+  saved = Project { ..stacked(devices, [1440], cables: twelve_cords), links: homelab().links }
   edited(saved, [:mark_built, :set_rack(Rack { units: 12, depth: 600 })])
 }
 

@@ -70,7 +70,7 @@ test "the sample's UPS shows its own draw" {
 }
 
 test "an own draw that's entered is shown in place of the heat, and is sorted by" {
-  tab = open_with(stacked([ups(1, 1, 1000, own_draw: 70), drawing(2, 60)], 1000))
+  tab = open_with(stacked([ups(1, 1, 1000, own_draw: 70), drawing(2, 60)], [1000]))
   go_to(tab, "Devices")
   tab.click(css("th button", text: "Draw"))
   expect cells(tab, "Your devices")

@@ -2,7 +2,9 @@
 import test_tabs { BrowserTab, css, open_tab, wait }
 import ../browsing { cells, choose, go_to, open_with, piece, saved_in }
 import ../rules/changes
-import ../rules/fixtures { built_homelab, edited, fixed, homelab, pdu, well_stocked }
+import ../rules/fixtures {
+  box, built_homelab, drawing, edited, fixed, homelab, stacked, strip, twelve_cords,
+}
 import ../rules/gear { Device, Rack }
 
 with test_tabs
@@ -233,11 +235,11 @@ fn set_field(tab: BrowserTab, screen: Str, subject: Str, field: Str, text: Str) 
 test "a strip on another circuit is work, until it's changed back or marked" {
   set_time_limit(120s)
   loads = [
-    fixed(2, "Server", 20, watts: 100),
-    fixed(3, "NAS", 10, watts: 50),
-    fixed(4, "Switch", 3, watts: 20),
+    fixed(drawing(2, 100), "Server", kilograms: 20),
+    fixed(drawing(3, 50), "NAS", kilograms: 10),
+    fixed(drawing(4, 20), "Switch", kilograms: 3),
   ]
-  var saved = well_stocked([pdu(1, "PDU")] + loads, [200, 1440])
+  var saved = stacked([fixed(strip(1, 1), "PDU")] + loads, [200, 1440], cables: twelve_cords)
   (saved.circuits[0].name, saved.circuits[1].name) = ("Lights", "Garage")
   tab = open_with(edited(saved, [:mark_built]))
   set_field(tab, "Devices", "PDU", "Plugged into", "Garage")
@@ -272,7 +274,7 @@ fn propose(tab: BrowserTab) {
 test "a proposal leaves what's built alone, unless it's told that it needn't" {
   set_time_limit(120s)
   expect not open_with(homelab()).is_visible(gently)
-  tab = open_with(edited(built_homelab(), [:put_device(fixed(9, "Disks", 30))]))
+  tab = open_with(edited(built_homelab(), [:put_device(fixed(box(9), "Disks", kilograms: 30))]))
   expect tab.is_checked(gently)
   propose(tab)
   expect tasks(tab) == ["Mount Disks at U5 front"]
@@ -285,7 +287,7 @@ test "a proposal leaves what's built alone, unless it's told that it needn't" {
 
 test "a proposal makes room by lifting the least" {
   set_time_limit(120s)
-  shelf = fixed(9, "Shelf", 5, height: 2)
+  shelf = fixed(box(9), "Shelf", kilograms: 5, height: 2)
   tab = open_with(edited(built_homelab(), [:set_rack(Rack { units: 7 }), :put_device(shelf)]))
   expect tab.is_visible("There's no room for Shelf.")
   propose(tab)
@@ -295,7 +297,7 @@ test "a proposal makes room by lifting the least" {
 
 test "a cord in another strip is new work, and a proposal puts it back" {
   set_time_limit(120s)
-  tab = open_with(edited(built_homelab(), [:put_device(pdu(9, "PDU B"))]))
+  tab = open_with(edited(built_homelab(), [:put_device(fixed(strip(9, 1), "PDU B"))]))
   choose(tab, 3)
   tab.type("Cord 1", "PDU B (Circuit 1)")
   expect to_buy(tab) == [] and tasks(tab) == ["Unplug P2", "Mount PDU B at U5 front", "Run P4"]

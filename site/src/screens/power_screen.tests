@@ -1,6 +1,6 @@
 import test_tabs { BrowserTab, css, wait }
 import ../browsing { choose, go_to, open_with, saved_in }
-import ../rules/fixtures { box, chained, circuit, drawing, small, stacked, strip, ups }
+import ../rules/fixtures { box, chained, drawing, small, stacked, strip, ups }
 import ../rules/gear { Device, Draw }
 import ../rules/project { Project }
 
@@ -82,7 +82,7 @@ fn set_field(tab: BrowserTab, device: Str, field: Str, text: Str) {
 fn warned(tab: BrowserTab) -> List<Text> { tab.texts(css(".alert")).map(it => Text(it.cut('.').0)) }
 
 test "what a UPS uses itself counts on its circuit, but not against its rating" {
-  tab = open_with(stacked([ups(1, 1, 1500), drawing(2, 1000)], 1000))
+  tab = open_with(stacked([ups(1, 1, 1500), drawing(2, 1000)], [1000]))
   go_to(tab, "Power")
   expect tab.texts(css(".load")) == ["45 of 1,000 W"] and warned(tab) == ["Box 2 has no power"]
 
@@ -102,7 +102,7 @@ test "what a UPS uses itself counts on its circuit, but not against its rating" 
 }
 
 test "a new UPS draws its 45 W of heat, until it's no longer a UPS" {
-  tab = open_with(stacked([], 1000))
+  tab = open_with(stacked([], [1000]))
   go_to(tab, "Power")
   tab.click("Add a strip")
   if each(false, true) {
@@ -125,7 +125,7 @@ test "a new UPS draws its 45 W of heat, until it's no longer a UPS" {
 }
 
 test "a UPS that its circuit can't carry is unplugged, and feeds nothing" {
-  tab = open_with(stacked([ups(1, 1, 1000, own_draw: 120), strip(2, 1), drawing(3, 60)], 100))
+  tab = open_with(stacked([ups(1, 1, 1000, own_draw: 120), strip(2, 1), drawing(3, 60)], [100]))
   go_to(tab, "Power")
   expect warned(tab) == ["UPS 1 is unplugged, and feeds nothing"]
   expect tab.texts(css(".load")) == ["60 of 100 W"]
@@ -144,7 +144,7 @@ test "a UPS that its circuit can't carry is unplugged, and feeds nothing" {
 test "what's on a strip behind a UPS is on that UPS, and is held to its rating" {
   wanting = Device { ..box(3), role: :draws(Draw { watts: 700, wants_battery: true }) }
   battery = ups(1, 1, 1000, outlets: 1, own_draw: 45)
-  tab = open_with(stacked([battery, strip(2, 1), wanting], 1800))
+  tab = open_with(stacked([battery, strip(2, 1), wanting], [1800]))
   set_field(tab, "Box 2", "Plugged into", "UPS 1")
   go_to(tab, "Devices")
   tab.click("Add a device")
@@ -171,7 +171,7 @@ test "what's on a strip behind a UPS is on that UPS, and is held to its rating" 
 
 test "a strip takes its UPS's last outlet from a device, and keeps the cords that it had" {
   battery = ups(1, 1, 1000, outlets: 1)
-  tab = open_with(stacked([battery, strip(2, 1), drawing(3, 700), drawing(4, 400)], 1800))
+  tab = open_with(stacked([battery, strip(2, 1), drawing(3, 700), drawing(4, 400)], [1800]))
   set_field(tab, "Box 2", "Plugged into", "UPS 1")
   expect warned(tab) == ["Box 3 has no power"] and tab.texts(css(".load")) == ["445 of 1,800 W"]
 }
@@ -179,7 +179,7 @@ test "a strip takes its UPS's last outlet from a device, and keeps the cords tha
 fn two_pdus() -> Project {
   battery = ups(1, 1, 1000, outlets: 2, own_draw: 45)
   (a, b) = (Device { ..chained(2, 1), name: "PDU A" }, Device { ..chained(3, 1), name: "PDU B" })
-  stacked([battery, a, b, drawing(4, 600, cords: 2)], 1440)
+  stacked([battery, a, b, drawing(4, 600, cords: 2)], [1440])
 }
 
 test "two cords count once on the UPS that both reach, and move if a strip loses its outlet" {
@@ -224,8 +224,7 @@ test "a UPS can't be removed, or made anything else, while a strip names it" {
 }
 
 test "a strip is shown under its UPS, and can go back to a circuit that has the UPS's id" {
-  var saved = stacked([chained(3, 1), strip(2, 2), ups(1, 2, 1000), drawing(4, 60)], 1000)
-  saved.circuits.push(circuit(2, 500))
+  var saved = stacked([chained(3, 1), strip(2, 2), ups(1, 2, 1000), drawing(4, 60)], [1000, 500])
   saved.placements[4].strips = [3]
   tab = open_with(saved)
   go_to(tab, "Power")

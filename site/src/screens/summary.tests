@@ -1,6 +1,6 @@
 import test_tabs { css }
 import ../browsing { open_with }
-import ../rules/fixtures { chained, circuit, drawing, small, stacked, ups }
+import ../rules/fixtures { chained, drawing, small, stacked, ups }
 import ../rules/gear { Bundle }
 
 test "each circuit's bar is as full as the circuit, and has the color of its cords" with test_tabs {
@@ -17,8 +17,7 @@ test "each circuit's bar is as full as the circuit, and has the color of its cor
 }
 
 test "a cord in a strip that's behind a UPS has the color of that UPS's circuit" with test_tabs {
-  var saved = stacked([ups(1, 2, 1000, outlets: 1), chained(2, 1), drawing(3, 60)], 1000)
-  saved.circuits.push(circuit(2, 500))
+  var saved = stacked([ups(1, 2, 1000, outlets: 1), chained(2, 1), drawing(3, 60)], [1000, 500])
   saved.cables.push(Bundle { id: 1, kind: :power, length: 3000 })
   tab = open_with(saved)
   expect tab.attribute(css("#view-rear [data-cable='cable-P1']"), "style")

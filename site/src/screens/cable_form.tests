@@ -1,10 +1,12 @@
 // Correcting a row under Cables. These all start from `built_homelab`.
-import test_tabs { BrowserTab, css, open_tab }
-import ../browsing { choose, go_to, open_with, saved_in }
+import test_tabs { BrowserTab, css }
+import ../browsing {
+  add_cables, cables, choose, connections, each_way_back, from_menu, go_to, labels, open_with,
+  saved_in, tasks, to_buy,
+}
 import ../rules/fixtures { built_homelab }
 import ../rules/gear { Bundle }
 import ../rules/project
-import ./marking { cables, connections, labels, tasks, to_buy }
 
 with test_tabs
 
@@ -19,19 +21,6 @@ fn correct(tab: BrowserTab, row: Str, length: Str? = none, color: Str? = none) {
   tab.click("Save")
 }
 
-fn add_blue(tab: BrowserTab, count: Int) {
-  go_to(tab, "Cables")
-  tab.type("Length (m)", "2")
-  tab.type("Color", "blue")
-  tab.type("How many", "{count}")
-  tab.click("Add cables")
-}
-
-fn from_menu(tab: BrowserTab, item: Str) {
-  tab.click("More")
-  tab.click(item)
-}
-
 fn has_no_work(tab: BrowserTab) -> Bool {
   to_buy(tab) == [] and labels(tab) == [] and tab.is_visible("The rack is built as planned.")
 }
@@ -40,18 +29,7 @@ test "a corrected cable is still installed, after a reload or from a file too" {
   set_time_limit(120s)
   var tab = open_with(built_homelab())
   correct(tab, black, length: "2", color: "blue")
-  match each("at once", "reloaded", "from a file") {
-    "reloaded" => tab.reload()
-    "from a file" => {
-      from_menu(tab, "Save to a file")
-      file = tab.downloads()[0].body
-      tab = open_tab("/", browser: "laptop")
-      tab.add_file("rack.json", "application/json", file)
-      tab.type(css("input[type=file]"), "rack.json")
-    }
-    else => {}
-  }
-
+  tab = each_way_back(tab)
   expect cables(tab)
     == "Ethernet | red | 0.8 m | 1 | 1 | 1 | 0 | Ethernet | blue | 2 m | 1 | 1 | 1 | 0 | "
       + "Power | black | 1.5 m | 3 | 3 | 3 | 0"
@@ -78,7 +56,7 @@ test "every cable in the row is corrected, on its labels too" {
 
 test "a row that's corrected to be like another joins it" {
   tab = open_with(built_homelab())
-  add_blue(tab, 2)
+  add_cables(tab, "2", "blue", count: 2)
   correct(tab, black, length: "2", color: "blue")
   expect tab.is_focused("Edit 2 m blue Ethernet cable")
   expect cables(tab)
@@ -146,7 +124,7 @@ test "an empty length or 0 can't be saved, and Cancel leaves the row as it was" 
 
 test "a correction that would make more than 999 is refused, with the reason" {
   tab = open_with(built_homelab())
-  add_blue(tab, 999)
+  add_cables(tab, "2", "blue", count: 999)
   correct(tab, black, length: "2", color: "blue")
   expect tab.texts(css("dialog .alert")) == ["There can be at most 999 of one cable."]
   tab.click("Cancel")

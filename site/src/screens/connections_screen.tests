@@ -1,14 +1,8 @@
-import test_tabs { BrowserTab }
-import ../browsing { cells, go_to, open_with }
+import test_tabs
+import ../browsing { cells, connect, go_to, open_with }
 import ../rules/fixtures { placed, small }
 
 with test_tabs
-
-fn connect(tab: BrowserTab, from: Str, to: Str) {
-  tab.type("From device", from)
-  tab.type("To device", to)
-  tab.click("Connect")
-}
 
 test "two connections that are alike don't share the one cable" {
   tab = open_with(small())

@@ -3,7 +3,7 @@ import json
 import test_tabs { css, open_tab }
 import ../browsing { go_to, open_with, saved_in }
 import ../rules/changes { Change }
-import ../rules/fixtures { box, circuit, small }
+import ../rules/fixtures { box, circuit, edited, small }
 import ../rules/gear { Device, Rack }
 import ../rules/measure { System }
 import ../rules/project { Project }
@@ -31,11 +31,7 @@ table Form | screen: Str | button: Str {
   cables   | "Cables"    | "Edit 1.8 m black power cord"
 }
 
-fn before() -> Project { changed(small(), :put_circuit(circuit(7, 100))) }
-
-fn changed(saved: Project, change: Change) -> Project {
-  changes.apply(saved, change) catch _ { panic("a test's change was refused") }
-}
+fn before() -> Project { edited(small(), [:put_circuit(circuit(7, 100))]) }
 
 // Each of these is something that another tab does, and the form whose record that touches.
 fn meanwhile() -> List<(Change, Form?)> {
@@ -61,7 +57,7 @@ test "no form writes over another tab's change, and a change to something else d
   for (change, touched) in meanwhile() {
     tab.store(:unsent, "rack", json.encode(before()))
     tab.click(form.button)
-    theirs = changed(before(), change)
+    theirs = edited(before(), [change])
     tab.store(:unsent, "rack", json.encode(theirs))
     tab.press_in(css("dialog .fields:first-of-type > label:first-child input"), "enter")
     expect saved_in(tab) == theirs
@@ -85,10 +81,10 @@ test "a switch of units in another tab changes nothing that an open form says" {
   tab = open_tab("/")
   go_to(tab, form.screen)
   for (from, to) in [(System.metric, System.imperial), (:imperial, :metric)] {
-    tab.store(:unsent, "rack", json.encode(changed(before(), :set_system(from))))
+    tab.store(:unsent, "rack", json.encode(edited(before(), [:set_system(from)])))
     tab.click(if from == :imperial { form.button.replace("1.8 m", "5.9 ft") } else { form.button })
     said = tab.texts(css("dialog label"))
-    tab.store(:unsent, "rack", json.encode(changed(before(), :set_system(to))))
+    tab.store(:unsent, "rack", json.encode(edited(before(), [:set_system(to)])))
     expect not said.is_empty() and tab.texts(css("dialog label")) == said
     tab.click("Cancel")
   }

@@ -1,6 +1,9 @@
-// The page's side of what's built. These all start from `homelab`.
-import test_tabs { BrowserTab, css, open_tab, wait }
-import ../browsing { cells, choose, go_to, open_with, piece, saved_in }
+// Marking a rack as built, and the work, labels and proposals that the page then gives.
+import test_tabs { BrowserTab, css, open_tab }
+import ../browsing {
+  add_cables, cables, cells, choose, connect, connections, each_way_back, go_to, labels, open_with,
+  piece, propose, saved_in, set_field, tasks, to_buy,
+}
 import ../rules/changes
 import ../rules/fixtures {
   box, built_homelab, drawing, edited, fixed, homelab, stacked, strip, twelve_cords,
@@ -8,11 +11,6 @@ import ../rules/fixtures {
 import ../rules/gear { Device, Rack }
 
 with test_tabs
-
-pub fn to_buy(tab: BrowserTab) -> List<Text> {
-  go_to(tab, "Labels and shopping")
-  tab.texts(css(".purchases li"))
-}
 
 test "marking leaves nothing to buy, and it and forgetting can both be undone" {
   tab = open_with(homelab())
@@ -29,33 +27,9 @@ test "marking leaves nothing to buy, and it and forgetting can both be undone" {
   expect cells(tab, "Devices to mount").starts_with("U1 front | PDU | 2 kg | U2–3 front | Server")
 }
 
-fn add_blue_cable(tab: BrowserTab) {
-  go_to(tab, "Cables")
-  tab.type("Length (m)", "0.7")
-  tab.type("Color", "blue")
-  tab.click("Add cables")
-}
-
-fn connect(tab: BrowserTab, from: Str, to: Str) {
-  go_to(tab, "Connections")
-  tab.type("From device", from)
-  tab.type("To device", to)
-  tab.click("Connect")
-}
-
-pub fn connections(tab: BrowserTab) -> Text {
-  go_to(tab, "Connections")
-  cells(tab, "Your connections").replace(" | Ethernet | ", ", ").replace(" Ethernet cable | ", " ")
-}
-
-pub fn cables(tab: BrowserTab) -> Text {
-  go_to(tab, "Cables")
-  cells(tab, "Your cables")
-}
-
 test "Cables counts those that are installed, which are never more than are owned" {
   tab = open_with(built_homelab())
-  add_blue_cable(tab)
+  add_cables(tab, "0.7", "blue")
   tab.click("One more 0.8 m red Ethernet cable")
   tab.click("One fewer 1.5 m black power cord")
   expect tab.texts(css("thead th"))[3..7] == ["Owned", "Installed", "In use", "Spare"]
@@ -66,7 +40,7 @@ test "Cables counts those that are installed, which are never more than are owne
 
 test "an installed cable isn't swapped to save a purchase, until the record is forgotten" {
   tab = open_with(built_homelab())
-  add_blue_cable(tab)
+  add_cables(tab, "0.7", "blue")
   connect(tab, "PDU", "Switch")
   expect connections(tab)
     == "Server | Switch, 0.76 m | 0.8 m red D1 | NAS | Switch, 0.69 m | 1 m black D2 | "
@@ -78,11 +52,6 @@ test "an installed cable isn't swapped to save a purchase, until the record is f
   expect connections(tab)
     == "Server | Switch, 0.76 m | 0.8 m red D2 | NAS | Switch, 0.69 m | 0.7 m blue D3 | "
       + "PDU | Switch, 0.83 m | 1 m black D1"
-}
-
-pub fn tasks(tab: BrowserTab) -> List<Text> {
-  go_to(tab, "Labels and shopping")
-  tab.texts(css(".steps strong"))
 }
 
 fn add_device(tab: BrowserTab, name: Str, units: Int, kilograms: Int, watts: Int? = none) {
@@ -137,30 +106,12 @@ test "a device that takes a removed one's place gets its cables, but never its c
   expect tasks(tab) == ["Run D4"]
 }
 
-// The code of each pair of labels that's shown.
-pub fn labels(tab: BrowserTab) -> List<Text> {
-  go_to(tab, "Labels and shopping")
-  tab.texts(css("figure > .flag:last-child .code"))
-}
-
 test "a rack that's just marked has no work or labels, after a reload or from a file too" {
   set_time_limit(120s)
   var tab = open_with(homelab())
   expect labels(tab).size == 5 and not tab.is_visible("All labels")
   tab.click("Mark as built")
-  match each("at once", "reloaded", "from a file") {
-    "reloaded" => tab.reload()
-    "from a file" => {
-      tab.click("More")
-      tab.click("Save to a file")
-      file = tab.downloads()[0].body
-      tab = open_tab("/", browser: "laptop")
-      tab.add_file("rack.json", "application/json", file)
-      tab.type(css("input[type=file]"), "rack.json")
-    }
-    else => {}
-  }
-
+  tab = each_way_back(tab)
   expect cables(tab).contains("Ethernet | black | 1 m | 1 | 1 | 1 | 0")
   expect connections(tab).ends_with("NAS | Switch, 0.69 m | 1 m black D2")
   expect to_buy(tab) == [] and tasks(tab) == [] and labels(tab) == []
@@ -172,7 +123,7 @@ test "a rack that's just marked has no work or labels, after a reload or from a 
 
 test "a new connection is the only work, and has the only labels" {
   tab = open_with(built_homelab())
-  add_blue_cable(tab)
+  add_cables(tab, "0.7", "blue")
   connect(tab, "Server", "NAS")
   expect connections(tab)
     == "Server | Switch, 0.76 m | 0.8 m red D1 | NAS | Switch, 0.69 m | 1 m black D2 | "
@@ -225,13 +176,6 @@ test "labels follow their cable and their words, and not the units of measure" {
   expect labels(open_with(edited(built_homelab(), [change]))) == expected
 }
 
-fn set_field(tab: BrowserTab, screen: Str, subject: Str, field: Str, text: Str) {
-  go_to(tab, screen)
-  tab.click("Edit {subject}")
-  tab.type(field, text)
-  tab.click("Save")
-}
-
 test "a strip on another circuit is work, until it's changed back or marked" {
   set_time_limit(120s)
   loads = [
@@ -242,14 +186,14 @@ test "a strip on another circuit is work, until it's changed back or marked" {
   var saved = stacked([fixed(strip(1, 1), "PDU")] + loads, [200, 1440], cables: twelve_cords)
   (saved.circuits[0].name, saved.circuits[1].name) = ("Lights", "Garage")
   tab = open_with(edited(saved, [:mark_built]))
-  set_field(tab, "Devices", "PDU", "Plugged into", "Garage")
+  set_field(tab, "PDU", "Plugged into", "Garage")
   expect tasks(tab) == ["Unplug PDU", "Plug PDU into Garage"]
   expect to_buy(tab) == [] and labels(tab) == []
-  set_field(tab, "Devices", "PDU", "Plugged into", "Lights")
+  set_field(tab, "PDU", "Plugged into", "Lights")
   expect tasks(tab) == [] and tab.is_visible("The rack is built as planned.")
 
-  set_field(tab, "Devices", "PDU", "Plugged into", "Garage")
-  set_field(tab, "Devices", "Server", "Peak draw (W)", "1000")
+  set_field(tab, "PDU", "Plugged into", "Garage")
+  set_field(tab, "Server", "Peak draw (W)", "1000")
   tab.reload()
   expect tab.texts(css(".load")) == ["0 of 200 W", "1,070 of 1,440 W"]
   expect tasks(tab) == ["Unplug PDU", "Plug PDU into Garage"]
@@ -257,19 +201,12 @@ test "a strip on another circuit is work, until it's changed back or marked" {
 
   tab.click("Mark as built")
   expect tasks(tab) == []
-  set_field(tab, "Power", "Garage", "Name", "Shed")
-  set_field(tab, "Power", "Shed", "Limit (W)", "1200")
+  set_field(tab, "Garage", "Name", "Shed", screen: "Power")
+  set_field(tab, "Shed", "Limit (W)", "1200", screen: "Power")
   expect tasks(tab) == []
 }
 
 const gently = "Disturb as little as possible"
-
-fn propose(tab: BrowserTab) {
-  go_to(tab, "Layout")
-  tab.click("Propose a layout")
-  wait(2s)
-  expect tab.is_visible("Propose a layout")
-}
 
 test "a proposal leaves what's built alone, unless it's told that it needn't" {
   set_time_limit(120s)

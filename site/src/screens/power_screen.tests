@@ -1,16 +1,10 @@
-import test_tabs { BrowserTab, css, wait }
-import ../browsing { choose, go_to, open_with, saved_in }
+import test_tabs { css, wait }
+import ../browsing { choose, go_to, open_with, saved_in, set_field, warnings }
 import ../rules/fixtures { box, chained, drawing, small, stacked, strip, ups }
 import ../rules/gear { Device, Draw }
 import ../rules/project { Project }
 
 with test_tabs
-
-fn set_limit(tab: BrowserTab, circuit: Str, watts: Str) {
-  tab.click("Edit {circuit}")
-  tab.type("Limit (W)", watts)
-  tab.click("Save")
-}
 
 test "each strip lists what it feeds" {
   tab = open_with(small())
@@ -23,8 +17,8 @@ test "each strip lists what it feeds" {
 test "a load that no circuit can carry is unplugged, until there's a circuit that can" {
   tab = open_with(small())
   go_to(tab, "Power")
-  set_limit(tab, "Circuit 1", "299")
-  set_limit(tab, "Circuit 2", "299")
+  set_field(tab, "Circuit 1", "Limit (W)", "299", screen: "Power")
+  set_field(tab, "Circuit 2", "Limit (W)", "299", screen: "Power")
   expect tab.texts(css(".load")) == ["0 of 299 W", "50 of 299 W"]
   expect tab.has_text(css(".alert"), "Server has no power.")
 
@@ -61,7 +55,9 @@ test "a device that should be on a UPS is warned of, until a proposal puts it on
 
   go_to(tab, "Power")
   expect tab.texts(css(".alert")) == ["Switch isn't on a UPS."]
-  set_limit(tab, "Circuit 1", "350")  // Now an even load alone would keep the switch off it.
+
+  // With this limit, an even load alone would keep the switch off the UPS.
+  set_field(tab, "Circuit 1", "Limit (W)", "350", screen: "Power")
   go_to(tab, "Layout")
   tab.click("Propose a layout")
   wait(2s)
@@ -69,35 +65,27 @@ test "a device that should be on a UPS is warned of, until a proposal puts it on
     and tab.count(css(".alert")) == 0
 }
 
-// Changes one field of a device, and comes back to Power.
-fn set_field(tab: BrowserTab, device: Str, field: Str, text: Str) {
-  go_to(tab, "Devices")
-  tab.click("Edit {device}")
-  tab.type(field, text)
-  tab.click("Save")
-  go_to(tab, "Power")
-}
-
-// The first sentence of each warning.
-fn warned(tab: BrowserTab) -> List<Text> { tab.texts(css(".alert")).map(it => Text(it.cut('.').0)) }
-
 test "what a UPS uses itself counts on its circuit, but not against its rating" {
   tab = open_with(stacked([ups(1, 1, 1500), drawing(2, 1000)], [1000]))
   go_to(tab, "Power")
-  expect tab.texts(css(".load")) == ["45 of 1,000 W"] and warned(tab) == ["Box 2 has no power"]
+  expect tab.texts(css(".load")) == ["45 of 1,000 W"] and warnings(tab) == ["Box 2 has no power"]
 
   set_field(tab, "Box 2", "Peak draw (W)", "955")
-  expect tab.texts(css(".load")) == ["1,000 of 1,000 W"] and warned(tab) == []
+  go_to(tab, "Power")
+  expect tab.texts(css(".load")) == ["1,000 of 1,000 W"] and warnings(tab) == []
   expect tab.texts(css(".usage")) == ["1 of 8 outlets · 955 of 1,500 W"]
   expect tab.texts(css(".own-draw")) == ["Own draw: 45 W"]
 
   set_field(tab, "UPS 1", "Own draw (W)", "0")
+  go_to(tab, "Power")
   expect tab.texts(css(".load")) == ["955 of 1,000 W"]
   expect tab.texts(css(".own-draw")) == ["Own draw: 0 W"]
 
   set_field(tab, "UPS 1", "Heat (W)", "30")
+  go_to(tab, "Power")
   expect tab.texts(css(".load")) == ["955 of 1,000 W"]
   set_field(tab, "UPS 1", "Own draw (W)", "")
+  go_to(tab, "Power")
   expect tab.texts(css(".load")) == ["985 of 1,000 W"]
 }
 
@@ -127,13 +115,14 @@ test "a new UPS draws its 45 W of heat, until it's no longer a UPS" {
 test "a UPS that its circuit can't carry is unplugged, and feeds nothing" {
   tab = open_with(stacked([ups(1, 1, 1000, own_draw: 120), strip(2, 1), drawing(3, 60)], [100]))
   go_to(tab, "Power")
-  expect warned(tab) == ["UPS 1 is unplugged, and feeds nothing"]
+  expect warnings(tab) == ["UPS 1 is unplugged, and feeds nothing"]
   expect tab.texts(css(".load")) == ["60 of 100 W"]
   expect tab.texts(css(".usage"))
     == ["It's unplugged, so it feeds nothing.", "1 of 8 outlets · 60 of 2,000 W"]
 
   set_field(tab, "Box 2", "Plugged into", "UPS 1")
-  expect warned(tab) == [
+  go_to(tab, "Power")
+  expect warnings(tab) == [
     "UPS 1 is unplugged, and feeds nothing",
     "Box 2 is unplugged, and feeds nothing",
     "Box 3 has no power",
@@ -153,13 +142,14 @@ test "what's on a strip behind a UPS is on that UPS, and is held to its rating" 
   tab.type("Peak draw (W)", "400")
   tab.click("Save")
   go_to(tab, "Power")
-  expect warned(tab) == ["Box 4 has no power"] and tab.texts(css(".load")) == ["745 of 1,800 W"]
+  expect warnings(tab) == ["Box 4 has no power"] and tab.texts(css(".load")) == ["745 of 1,800 W"]
   expect tab.texts(css(".usage"))
     == ["1 of 1 outlet · 700 of 1,000 W", "1 of 8 outlets · 700 of 2,000 W"]
 
   set_field(tab, "Box 4", "Peak draw (W)", "300")
+  go_to(tab, "Power")
   for _ in ["as edited", "as proposed"] {
-    expect warned(tab) == [] and tab.texts(css(".load")) == ["1,045 of 1,800 W"]
+    expect warnings(tab) == [] and tab.texts(css(".load")) == ["1,045 of 1,800 W"]
     expect tab.texts(css(".usage"))
       == ["1 of 1 outlet · 1,000 of 1,000 W", "2 of 8 outlets · 1,000 of 2,000 W"]
     go_to(tab, "Layout")
@@ -173,7 +163,8 @@ test "a strip takes its UPS's last outlet from a device, and keeps the cords tha
   battery = ups(1, 1, 1000, outlets: 1)
   tab = open_with(stacked([battery, strip(2, 1), drawing(3, 700), drawing(4, 400)], [1800]))
   set_field(tab, "Box 2", "Plugged into", "UPS 1")
-  expect warned(tab) == ["Box 3 has no power"] and tab.texts(css(".load")) == ["445 of 1,800 W"]
+  go_to(tab, "Power")
+  expect warnings(tab) == ["Box 3 has no power"] and tab.texts(css(".load")) == ["445 of 1,800 W"]
 }
 
 fn two_pdus() -> Project {
@@ -195,6 +186,7 @@ test "two cords count once on the UPS that both reach, and move if a strip loses
   ]
 
   set_field(tab, "UPS 1", "Outlets", "1")
+  go_to(tab, "Power")
   expect tab.texts(css(".load")) == ["645 of 1,440 W"]
   expect tab.texts(css(".usage")) == [
     "1 of 1 outlet · 600 of 1,000 W",
@@ -233,8 +225,10 @@ test "a strip is shown under its UPS, and can go back to a circuit that has the 
   expect tab.texts(css(".load")) == ["0 of 1,000 W", "105 of 500 W"]
 
   set_field(tab, "Box 3", "Outlets", "4")
+  go_to(tab, "Power")
   expect tab.texts(css(".load")) == ["0 of 1,000 W", "105 of 500 W"]
   set_field(tab, "Box 3", "Plugged into", "Circuit 1")
+  go_to(tab, "Power")
   expect tab.texts(css(".load")) == ["60 of 1,000 W", "45 of 500 W"]
 }
 

@@ -48,6 +48,11 @@ pub fn add_cables(tab: BrowserTab, meters: Str, color: Str, count: Int = 1) {
   tab.click("Add cables")
 }
 
+pub fn mark(tab: BrowserTab) {
+  go_to(tab, "Labels and shopping")
+  tab.click("Mark as built")
+}
+
 // It waits for long enough for a small rack.
 pub fn propose(tab: BrowserTab) {
   go_to(tab, "Layout")

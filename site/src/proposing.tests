@@ -1,6 +1,6 @@
 import test_tabs { css, open_tab, wait }
-import ./browsing { go_to, open_with, piece, saved_in }
-import ./rules/fixtures { double_bolted, small }
+import ./browsing { go_to, mark, open_with, piece, saved_in }
+import ./rules/fixtures { double_bolted, packed_homelab, small }
 import ./rules/sample
 
 with test_tabs
@@ -77,4 +77,26 @@ test "a correction during a search stops it, and saves none of its moves" {
   expect saved_in(tab).placements == sample.basement().placements
   go_to(tab, "Layout")
   expect tab.texts(css("#weight dd")) == weight
+}
+
+test "a proposal that finds nothing better saves nothing, and its box is ticked after a reload" {
+  set_time_limit(120s)
+  tab = open_with(packed_homelab())
+  mark(tab)
+  marked = saved_in(tab)
+  browsing.propose(tab)
+  expect tab.is_visible("No better layout was found.") and saved_in(tab) == marked
+  expect [1, 2, 3, 4].map(id => piece(tab, id))
+    == ["PDU, U1 front", "Server, U2–3 front", "NAS, U4 front", "Switch, U5 front"]
+
+  // The marking is all that there is to undo.
+  tab.click("Undo")
+  expect saved_in(tab) == packed_homelab() and tab.is_disabled("Undo")
+  tab.click("Redo")
+
+  box = "Disturb as little as possible"
+  tab.click(box)
+  expect not tab.is_checked(box)
+  tab.reload()
+  expect tab.is_checked(box)
 }

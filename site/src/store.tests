@@ -1,7 +1,7 @@
 import json
 import test_tabs { css, open_tab }
-import ./browsing { choose, go_to, open_with, piece }
-import ./rules/fixtures { small }
+import ./browsing { cables, choose, go_to, open_with, piece }
+import ./rules/fixtures { packed_homelab, small }
 
 test "two tabs build on each other's changes, and neither can undo the other's" with test_tabs {
   (first, second) = (open_with(small()), open_tab("/"))
@@ -12,6 +12,17 @@ test "two tabs build on each other's changes, and neither can undo the other's" 
   second.click("Move up")
   expect piece(first, 1) == "Server, U4–5 front" and piece(first, 2) == "Switch, U9 front"
   expect first.is_disabled("Undo")
+}
+
+test "Undo goes back 200 steps, and no further" with test_tabs {
+  set_time_limit(5m)
+  tab = open_with(packed_homelab())
+  go_to(tab, "Cables")
+  for _ in 0..201 { tab.click("One more 2 m black power cord") }
+  expect cables(tab) == "Power | black | 2 m | 213 | 3 | 210"
+
+  for _ in 0..200 { tab.click("Undo") }
+  expect cables(tab) == "Power | black | 2 m | 13 | 3 | 10" and tab.is_disabled("Undo")
 }
 
 // A test can't kill its browser, but `:unsent` is the one area that's put back after a crash.

@@ -152,6 +152,11 @@ pub fn homelab() -> Project {
 
 pub fn built_homelab() -> Project { edited(homelab(), [:mark_built]) }
 
+// The same gear with no gap, so that the Switch is at U5. Its only cables are twelve cords.
+pub fn packed_homelab() -> Project {
+  Project { ..stacked(homelab().devices, [1440], cables: twelve_cords), links: homelab().links }
+}
+
 pub fn edited(start: Project, edits: [Change]) -> Project {
   var saved = copy start
   for change in edits {

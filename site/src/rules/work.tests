@@ -1,7 +1,7 @@
 import ./changes { Change }
 import ./fixtures {
-  at, box, built_homelab, chained, circuit, drawing, edited, fixed, homelab, placed, small, stacked,
-  strip, twelve_cords, ups,
+  at, box, built_homelab, chained, circuit, drawing, edited, fixed, homelab, packed_homelab, placed,
+  small, stacked, strip, twelve_cords, ups,
 }
 import ./gear { Bundle, Device, Id, Link, Rack }
 import ./layout { Spot }
@@ -187,8 +187,8 @@ test "a new circuit isn't taken for a removed one that a strip was marked on" {
 
 // Marked with the NAS at U4 and the Switch at U5, which a shallower rack then leaves out.
 fn with_two_left_out() -> Project {
-  devices = homelab().devices.map(it => Device { ..it, depth: if it.id > 2 { 700 } else { 400 } })
-  saved = Project { ..stacked(devices, [1440], cables: twelve_cords), links: homelab().links }
+  var saved = packed_homelab()
+  for edit device in saved.devices[2..] { device.depth = 700 }
   edited(saved, [:mark_built, :set_rack(Rack { units: 12, depth: 600 })])
 }
 

@@ -1,6 +1,6 @@
 import test_tabs { BrowserTab, css }
-import ../browsing { choose, go_to, open_with, piece, saved_in }
-import ../rules/fixtures { at, box, placed, small }
+import ../browsing { choose, go_to, open_with, piece, saved_in, set_field }
+import ../rules/fixtures { at, box, packed_homelab, placed, small }
 import ../rules/gear { Bundle, Device, Link }
 import ../rules/project { Project }
 
@@ -112,4 +112,22 @@ test "a travel is typed in the person's units, and adds nothing to a device that
   expect not tab.is_visible("Rail travel (in)")
   tab.click("Save")
   expect not tab.texts(css(".cable-row small"))[0].contains("to slide out")
+}
+
+test "only a strip can stand on the post, and two of 8U don't both fit there" {
+  set_time_limit(120s)
+  tab = open_with(packed_homelab())
+  set_field(tab, "NAS", "Mounting", "Upright on the rear post")
+  expect tab.texts(css("dialog .alert")) == ["Only a power strip can stand on the post."]
+  tab.click("Cancel")
+  expect tab.is_disabled("Undo")
+
+  for _ in 0..2 {
+    tab.click("Add a device")
+    tab.click("Upright strip…")
+    tab.click("Save")
+  }
+
+  go_to(tab, "Layout")
+  expect tab.texts(css(".alert")) == ["There's no room for Upright strip 2."]
 }

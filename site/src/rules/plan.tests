@@ -34,7 +34,7 @@ test "a wish for a strip is granted unless it would overload the circuit" {
 test "a second cord doesn't take the last outlet from a device that has none" {
   items = [at(drawing(1, 300, cords: 2), 1), at(drawing(2, 10), 2), at(strip(3, 1, outlets: 2), 3)]
   planned = Plan.of(placed(items, circuits: [circuit(1, 1000)]))
-  expect [1, 2].map(id => plugging.cords_plugged(planned.power, id)) == [1, 1]
+  expect [1, 2].map(id => planned.power.cords_plugged(id)) == [1, 1]
 }
 
 test "a device on the floor gets no cable, and a strip there feeds nothing" {

@@ -1,6 +1,6 @@
 import ./changes { Change }
 import ./fixtures { circuit, drawing, edited, fixed, stacked, strip, twelve_cords }
-import ./gear { Count, Rack, Watts }
+import ./gear { Count, Device, Rack, Watts }
 import ./layout { Spot }
 import ./outcomes { first_sentences, loads, tasks, warned }
 import ./paperwork

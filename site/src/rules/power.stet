@@ -120,6 +120,11 @@ pub fn Power.circuit_load(self, circuit: Id) -> Int {
     + @feeds.values().sum(feed => feed.watts_on_circuit(circuit))
 }
 
+pub fn Power.cords_plugged(self, device: Id) -> Int {
+  feed = @feeds.get(device) else return 0
+  if feed.second is none { 1 } else { 2 }
+}
+
 pub fn Power.outlets_used(self, strip: Id) -> Int { outlets_used(@strips, @feeds, strip) }
 
 // Plugs in a device's next cord. Returns false, and changes nothing, if that would break a limit.

@@ -3,7 +3,6 @@ import ./built { Built }
 import ./gear { Device, Watts }
 import ./layout { Layout, Mounted }
 import ./plan { Plan }
-import ./plugging
 import ./power { Power }
 import ./route
 
@@ -110,7 +109,7 @@ fn essential_cost(planned: Plan, device_count: Int) -> F64 {
   var total = F64(device_count - planned.layout.mounted.size) * Fault.device_on_floor.price
   for id, item in planned.layout.mounted {
     if lacks_battery(planned.power, item.device) { total += Fault.off_battery.price }
-    plugged = plugging.cords_plugged(planned.power, id)
+    plugged = planned.power.cords_plugged(id)
     if plugged < item.device.cords() {
       total += if plugged == 0 {
         Fault.device_without_power.price

@@ -5,7 +5,6 @@ import ./layout { Mounted }
 import ./measure { System }
 import ./paperwork { Entry, Purchase }
 import ./plan { Plan }
-import ./plugging
 import ./project { Project }
 import ./route { End }
 import ./score
@@ -146,7 +145,7 @@ pub fn power_warning(planned: Plan, device: Device) -> Text? {
 
   why = "No strip has both an outlet and the watts to spare."
   feed = planned.power.feeds.get(device.id) else return "{device.name} has no power. {why}"
-  if plugging.cords_plugged(planned.power, device.id) < device.cords() {
+  if planned.power.cords_plugged(device.id) < device.cords() {
     return "The second cord of {device.name} is unplugged. {why}"
   }
 

@@ -1,3 +1,4 @@
+// Examples of which strip a cord gets. plugging_random_edits.tests tries the same rules at random.
 import ./changes { Change }
 import ./fixtures { circuit, drawing, edited, fixed, stacked, strip, twelve_cords }
 import ./gear { Count, Device, Rack, Watts }

@@ -1,3 +1,4 @@
+// Examples of the work to do. The two work_random files check it against models of the basement.
 import ./changes { Change }
 import ./fixtures {
   at, box, built_homelab, chained, circuit, drawing, edited, fixed, homelab, packed_homelab, placed,

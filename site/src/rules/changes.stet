@@ -11,7 +11,7 @@ import ./project { Placement, Project, stays_put }
 import ./wiring { Wiring }
 
 part correcting
-part keeping
+part promises
 part marking
 
 // A `put` replaces the record that has the same id, or else adds one.

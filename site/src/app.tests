@@ -1,10 +1,10 @@
 import test_tabs { BrowserTab, css, open_tab }
 import ./browsing { go_to, open_with }
 import ./rules/audit
-import ./rules/changes
 import ./rules/fixtures { built_homelab, edited, small }
 import ./rules/project
 import ./rules/sample
+import ./rules/settling
 
 with test_tabs
 
@@ -115,7 +115,7 @@ test "each dialog, menu and notice, and a device's details, fit the window" {
 
 test "random use of any screen breaks neither the page nor the rules" {
   set_time_limit(5m)
-  tab = open_with(changes.settle(small()))
+  tab = open_with(settling.settle(small()))
   go_to(tab, Screen.all[each(0..6)].title)
   tab.run_random_steps(40)
   expect project.from_json(tab.stored(:unsent, "rack") else "").map(saved => audit.faults(saved))

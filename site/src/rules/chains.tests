@@ -7,6 +7,7 @@ import ./odd_racks { Few }
 import ./outcomes { proposed }
 import ./plan { Plan }
 import ./project { Project }
+import ./settling
 import ./wording
 
 // The UPSes' ids are 1 and 2, the strips' are 3 to 5, and the loads' are 6 to 9.
@@ -50,7 +51,7 @@ fn rack_of(chains: Chains) -> Project {
   var saved = stacked(devices, [800, 300])
   saved.devices.sort_by(device => chains.turns[device.id - 1])
   for i, it in chains.loads { saved.placements[6 + i].strips = [it.first, it.second] }
-  changes.settle(saved)
+  settling.settle(saved)
 }
 
 fn is_sound(saved: Project) -> Bool { audit.overloads(saved) + audit.strip_faults(saved) == [] }

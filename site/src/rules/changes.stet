@@ -1,13 +1,14 @@
 // Every way in which a person can change a project.
 import ./built { Built, Installed, Tie }
 import ./gear { Bundle, CableKind, CableLength, Circuit, Color, Count, Device, Id, Link, Rack }
-import ./layout { Layout, Mounted, Spot }
+import ./layout { Layout, Spot }
 import ./measure { System }
 import ./moves
 import ./paperwork { Entry }
 import ./plan { Plan }
 import ./plugging
 import ./project { Placement, Project, stays_put }
+import ./settling { recorded, settle }
 import ./wiring { Wiring }
 
 part correcting
@@ -167,123 +168,6 @@ fn check_bolts(before: Layout, after: Project) fails Refused {
   for id, item in before.mounted {
     if after.is_bolted(id) and not current.mounted.has(id) { fail must_unbolt(item.device) }
   }
-}
-
-// Finds room for the devices that have none, and records the plan that results. A loose device
-// that has lost its spot takes the nearest one that's free, but a bolted one is never moved. One
-// that's built and was left out goes by its marked place, and those that can have theirs go first.
-pub fn settle(saved: Project) -> Project {
-  claim identical(result, Project { ..saved, placements: result.placements })
-  claim every device in saved.devices { stays_put(saved.placements, result.placements, device.id) }
-
-  // Nor does a loose device move if it has its spot.
-  claim every id, item in plan.layout_of(saved).mounted { plan.is_at(result.placements, id, item) }
-
-  // One that was left out gets its marked place, unless something with as good a right is there.
-  claim every device in saved.devices {
-    if marked_place(saved, device) is some(home) {
-      plan.is_at(result.placements, device.id, home) or is_spoken_for(saved, result, home)
-    }
-  }
-
-  loose = saved.loose_devices()
-  var current = with_marked_places(saved)
-  spec start = current
-  for device in loose {
-    invariant every id, item in start.mounted { current.mounted.get(id) == item }
-    invariant honors_bolts(saved, current)
-
-    if current.mounted.has(device.id) { continue }
-    marked = saved.built?.mounted.get(device.id)?.spot
-    wish = saved.placements.get(device.id)?.spot else marked else continue
-    spot = moves.nearest_free(current, device, wish) else continue
-    _ = current.mount(Mounted { device, spot })
-  }
-
-  moves.mount_low(edit current, loose)
-  settled = recorded(saved, Plan.around(saved, current, saved.wishes()))
-  prove every id, item in start.mounted { plan.is_at(settled.placements, id, item) }
-  prove every device in saved.devices {
-    if marked_place(saved, device) is some(home) {
-      if start.mounted.has(device.id) {
-        plan.is_at(settled.placements, device.id, home)
-      } else {
-        is_spoken_for(saved, settled, home)
-      }
-    }
-  }
-
-  settled
-}
-
-// The project's layout, with each built device that was left out in its marked place if that's
-// free.
-fn with_marked_places(saved: Project) -> Layout {
-  spec start = plan.layout_of(saved)
-  claim honors_bolts(saved, result)
-  claim every id, item in start.mounted { result.mounted.get(id) == item }
-  claim every id, item in result.mounted {
-    start.mounted.get(id) == item
-      or (saved.devices.has(item.device) and marked_place(saved, item.device) == item)
-  }
-
-  claim every device in saved.devices {
-    if marked_place(saved, device) is some(home) { is_mounted_or_blocked(saved.rack, result, home) }
-  }
-
-  var current = plan.layout_of(saved)
-  for at, device in saved.devices {
-    invariant every done in saved.devices[..at] {
-      if marked_place(saved, done) is some(home) {
-        is_mounted_or_blocked(saved.rack, current, home)
-      }
-    }
-
-    was = saved.built?.mounted.get(device.id) else continue
-    if saved.placements.has(device.id) or was.device.height != device.height { continue }
-    _ = current.mount(Mounted { device, spot: was.spot })
-  }
-
-  current
-}
-
-spec fn is_mounted_or_blocked(rack: Rack, current: Layout, home: Mounted) -> Bool {
-  current.mounted.has(home.device.id)
-    or any _, item in current.mounted { layout.collide(rack, home, item) }
-}
-
-// Where a built device that's left out would be just as it was marked, if it could be.
-spec fn marked_place(saved: Project, device: Device) -> Mounted? {
-  was = try saved.built?.mounted.get(device.id)
-  home = Mounted { device, spot: was.spot }
-  is_same = was.device.height == device.height and layout.is_inside(saved.rack, home)
-  if is_same and not saved.placements.has(device.id) { home } else { none }
-}
-
-// Whether a device is in the way that never left its spot, or that's back in its own marked place.
-spec fn is_spoken_for(before: Project, after: Project, home: Mounted) -> Bool {
-  (any _, item in plan.layout_of(before).mounted { layout.collide(before.rack, home, item) })
-    or any other in before.devices {
-      marked_place(before, other) is some(item)
-        and plan.is_at(after.placements, other.id, item)
-        and layout.collide(before.rack, home, item)
-    }
-}
-
-// Whether each bolted device that a layout has is where the project says.
-spec fn honors_bolts(saved: Project, current: Layout) -> Bool {
-  every id, item in current.mounted {
-    not saved.is_bolted(id) or plan.is_at(saved.placements, id, item)
-  }
-}
-
-fn recorded(saved: Project, planned: Plan) -> Project {
-  proved require honors_bolts(saved, planned.layout)
-  claim identical(result, Project { ..saved, placements: result.placements })
-  claim every device in saved.devices { stays_put(saved.placements, result.placements, device.id) }
-  claim every id, item in planned.layout.mounted { plan.is_at(result.placements, id, item) }
-
-  saved.with_placements(planned.placements())
 }
 
 fn put<T: Copy + Owned>(edit items: List<T>, item: T, id_of: fn(T) -> Id) {

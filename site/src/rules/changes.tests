@@ -2,6 +2,7 @@ import json
 import ./fixtures {
   at, box, chained, circuit, double_bolted, drawing, placed, small, stacked, strip, ups,
 }
+import ./layout { Mounted }
 import ./project
 
 fn unit_of(saved: Project, id: Id) -> Int? { saved.placements.get(id).map(it => Int(it.spot.unit)) }

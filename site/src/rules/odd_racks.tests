@@ -10,6 +10,7 @@ import ./outcomes { searched }
 import ./paperwork
 import ./plan { Plan }
 import ./project { Placement, Project }
+import ./settling
 
 pub type Few = Int where 1 <= it <= 3
 pub type Unit = Int where 1 <= it <= 7
@@ -106,7 +107,7 @@ test "an edit that needs no bolted device to move is never refused" (sketches: S
 test "a loose device can be moved to any free spot, and is on the floor only if none is" (
   sketches: Sketches,
 ) {
-  saved = changes.settle(odd_rack(sketches))
+  saved = settling.settle(odd_rack(sketches))
   before = shown(saved)
   for device in saved.loose_devices() {
     for unit in 1..=6 {
@@ -147,7 +148,7 @@ test "so does one that spares what's built, whatever rack the record is of" (
 }
 
 test "a cord is left unplugged only if no strip could take it" (sketches: Sketches) {
-  saved = shown(changes.settle(odd_rack(sketches)))
+  saved = shown(settling.settle(odd_rack(sketches)))
   strips = saved.devices.filter(it => it.role is :supplies(_))
   for id, _ in saved.placements {
     for strip in strips {
@@ -159,7 +160,7 @@ test "a cord is left unplugged only if no strip could take it" (sketches: Sketch
 }
 
 test "a strip has power just when the audit finds that it should" (sketches: Sketches) {
-  saved = changes.settle(odd_rack(sketches))
+  saved = settling.settle(odd_rack(sketches))
   expect Plan.of(saved).power.strips.map(it => it.id)
     == audit.live_strips(shown(saved)).map(it => it.id).sorted()
 }
@@ -175,7 +176,7 @@ fn short_of_power(loads: [Load; 4], outlets: Few) -> Project {
   )
   var saved = placed(strips[..] + fed, circuits: [circuit(1, 400), circuit(2, 500)])
   for i, load in loads { saved.placements[3 + i].strips = [load.first, load.second] }
-  changes.settle(saved)
+  settling.settle(saved)
 }
 
 test "a cord is moved if the strip can take it, and nothing loses its power" (
@@ -203,7 +204,7 @@ test "buying what's on the shopping list leaves nothing to buy" (
   sketches: Sketches,
   system: System,
 ) {
-  var saved = changes.settle(odd_rack(sketches))
+  var saved = settling.settle(odd_rack(sketches))
   for line in paperwork.shopping_list(paperwork.entries(Plan.of(saved), system, none)) {
     bought = Bundle {
       id: saved.unused_id(),

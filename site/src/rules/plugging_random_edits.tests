@@ -6,6 +6,7 @@ import ./fixtures { chained, circuit, drawing, picked, stacked, strip, ups }
 import ./gear { Cords, Device, Id, Rack }
 import ./odd_racks { Few }
 import ./project { Project }
+import ./settling
 
 type Pick = Int where 0 <= it <= 7
 
@@ -42,7 +43,7 @@ fn rack_of(story: Story) -> Project {
   var saved = stacked(devices, [800, 800])
   saved.rack.units = 20
   for i, it in story.loads { saved.placements[5 + i].strips = [it.first, it.second] }
-  fixtures.edited(changes.settle(saved), if story.is_marked { [:mark_built] } else { [] })
+  fixtures.edited(settling.settle(saved), if story.is_marked { [:mark_built] } else { [] })
 }
 
 fn changes_for(saved: Project, step: Step) -> List<Change>? {

@@ -9,6 +9,7 @@ import ./moves
 import ./plan { Plan }
 import ./project { Project }
 import ./score { Cost }
+import ./settling
 
 // These are in the units of `Cost.excess_over`.
 const first_temperature = 120.0
@@ -180,11 +181,7 @@ fn put_back(current: Layout, record: Built, devices: [Device], first: [Mounted])
 
   var packed = current.only_bolted()
   for item in first { _ = packed.mount(item) }
-
-  for device in devices {
-    was = record.mounted.get(device.id) else continue
-    if was.device.height == device.height { _ = packed.mount(Mounted { device, spot: was.spot }) }
-  }
+  settling.mount_as_marked(edit packed, record, devices)
 
   for item in current.mounted.values().sorted_by(it => -it.device.height) {
     invariant keeps_bolts(current, packed)

@@ -7,10 +7,10 @@ import widgets/dialog
 import widgets/menus
 import widgets/toasts
 import ../handling
-import ../rules/changes
 import ../rules/measure { System }
 import ../rules/project { Project }
 import ../rules/sample
+import ../rules/settling
 import ../store
 
 pub view Toolbar() {
@@ -100,5 +100,5 @@ action open_file(file: File) {
   text = await Files.read_text(file) else ""
   opened = project.from_json(text)
     else return toasts.show("That isn't a rack that this page saved.", kind: :error)
-  start_from(changes.settle(opened))
+  start_from(settling.settle(opened))
 }

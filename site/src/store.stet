@@ -2,7 +2,8 @@
 import storage
 import extra/undo
 import widgets/toasts
-import ./rules/changes { Change }
+import ./rules/changes { Change, Refused }
+import ./rules/gear { CableLength, Color, Id }
 import ./rules/paperwork
 import ./rules/plan { Plan }
 import ./rules/project { Project }
@@ -36,10 +37,19 @@ pub live can_redo = @history.can_redo()
 
 // Changes the rack as the person sees it. Returns the reason if that's refused.
 pub fn attempt(wanted: Change) -> Text? {
-  // A correction moves no device, so it doesn't save the moves of a search that's under way.
-  shown = if wanted.is_correction() { none } else { @preview }
+  shown = @preview
+  save(stored => changes.apply(shown else stored, wanted))
+}
+
+// Corrects a row of cables in the rack as it's saved, and so without the moves of any search that's
+// under way. Returns the reason if that's refused.
+pub fn correct(row: Id, length: CableLength, color: Color) -> Text? {
+  save(stored => changes.correct(stored, row, length, color))
+}
+
+fn save(changed: fn(Project) -> Project fails Refused) -> Text? {
   before = @slot.change(it => {
-    after = changes.apply(shown else it, wanted)
+    after = changed(it)
     replace(edit it, after)
   }) catch refused {
     return refused.reason

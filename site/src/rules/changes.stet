@@ -1,4 +1,5 @@
-// Every way in which a person can change a project.
+// Every way in which a person can change a project: `apply` makes an edit, and `correct` corrects a
+// row of cables.
 import ./built { Built, Installed, Tie }
 import ./gear { Bundle, CableKind, CableLength, Circuit, Color, Count, Device, Id, Link, Rack }
 import ./layout { Layout, Spot }
@@ -15,7 +16,7 @@ part correcting
 part promises
 part marking
 
-// A `put` replaces the record that has the same id, or else adds one.
+// An edit. A `put` replaces the record that has the same id, or else adds one.
 pub type Change =
   | set_rack(Rack)
   | set_system(System)
@@ -25,7 +26,6 @@ pub type Change =
   | remove_link(Id)
   | add_cables(Bundle)
   | remove_cable(bundle: Id)
-  | correct_cables(bundle: Id, length: CableLength, color: Color)
   | put_circuit(Circuit)
   | remove_circuit(Id)
   | move(device: Id, to: Spot)
@@ -36,46 +36,18 @@ pub type Change =
   | mark_built
   | forget_built
 
-pub fn Change.is_correction(self) -> Bool { self is :correct_cables(_, _, _) }
-
 // `reason` is a sentence for the person to read.
 pub data Refused { reason: Text }
 
 const gone = Refused { reason: "That device is no longer in the rack." }
 
-// Whether the person asked for this very device to be unbolted or taken out.
-spec fn frees(change: Change, id: Id) -> Bool {
-  match change {
-    :remove_device(device) | :bolt(device, false) => device == id
-    else => false
-  }
-}
-
 pub fn apply(before: Project, change: Change) -> Project fails Refused {
-  claim if succeeds {
-    loses_nothing(before, result, change) and is_carried_out(result, change)
-  }
-
-  claim if succeeds { counts_cables(before.cables, result.cables, change) }
-  claim if succeeds { keeps_codes(before.built, result.built, change) }
-
-  // A correction gains and loses no cable, and saves every place and strip as it was.
-  claim if succeeds and change.is_correction() {
-    (every kind: CableKind { of_kind(result.cables, kind) == of_kind(before.cables, kind) })
-      and identical(result, Project { ..before, cables: result.cables, built: result.built })
-  }
+  claim if succeeds { keeps_promises(before, result, change) }
 
   // A project with a flaw would be turned down whole when the page next opened.
   claim if succeeds { result.flaw() is none }
 
-  // A bolted device stays put in what's saved, even if it doesn't fit there.
-  claim if succeeds {
-    every device in before.devices {
-      frees(change, device.id) or stays_put(before.placements, result.placements, device.id)
-    }
-  }
-
-  // And one that the page showed is still shown, in the same place.
+  // A bolted device that the page showed is still shown, in the same place.
   claim if succeeds {
     every id, was in plan.layout_of(before).mounted {
       if was.is_bolted and not frees(change, id) {
@@ -88,38 +60,19 @@ pub fn apply(before: Project, change: Change) -> Project fails Refused {
 
   planned = Plan.of(before)
 
-  // A plan chooses strips where the project names none, and a change mustn't reshuffle those. A
-  // correction has no bearing on places or strips, so it leaves them as they're saved.
-  var after = if change.is_correction() { before } else { recorded(before, planned) }
+  // A plan chooses strips where the project names none, and a change mustn't reshuffle those.
+  var after = recorded(before, planned)
   make(edit after, change, planned)
-  if after.flaw() is some(reason) { fail Refused { reason } }
-  if change.is_correction() { return after }
+  check_flaws(after)
   settled = settle(after)
+  prove keeps_bolted(before, settled, change)
   check_bolts(planned.layout, settled)
   settled
 }
 
 // `planned` is the plan that the person was looking at.
 fn make(edit after: Project, change: Change, planned: Plan) fails Refused {
-  proved require planned.wiring.stock == after.cables
-  claim if succeeds {
-    loses_nothing(old after, after, change) and is_carried_out(after, change)
-  }
-
-  claim if succeeds { counts_cables(old after.cables, after.cables, change) }
-  claim if succeeds { keeps_codes(old after.built, after.built, change) }
-  claim if succeeds and change.is_correction() {
-    (every kind: CableKind {
-      of_kind(after.cables, kind) == of_kind(old after.cables, kind)
-    }) and identical(after, Project { ..old after, cables: after.cables, built: after.built })
-  }
-
-  claim if succeeds {
-    every device in old after.devices {
-      frees(change, device.id) or stays_put(old after.placements, after.placements, device.id)
-    }
-  }
-
+  claim if succeeds { keeps_promises(old after, after, change) }
   claim if succeeds {
     every device in old after.devices {
       frees(change, device.id) or any kept in after.devices { kept.id == device.id }
@@ -138,7 +91,6 @@ fn make(edit after: Project, change: Change, planned: Plan) fails Refused {
     :remove_link(id) => after.links.retain(link => link.id != id)
     :add_cables(bundle) => add_cables(edit after.cables, bundle)
     :remove_cable(id) => remove_cable(edit after.cables, id)
-    :correct_cables(id, length, color) => correct_cables(edit after, id, length, color, planned)
     :put_circuit(circuit) => put(edit after.circuits, circuit, it => it.id)
     :remove_circuit(id) => after.circuits.retain(circuit => circuit.id != id)
     :move(id, spot) => rearrange(edit after, id, current => moves.move(current, id, spot))
@@ -152,6 +104,10 @@ fn make(edit after: Project, change: Change, planned: Plan) fails Refused {
     :mark_built => mark_built(edit after, planned)
     :forget_built => after.built = none
   }
+}
+
+fn check_flaws(after: Project) fails Refused {
+  if after.flaw() is some(reason) { fail Refused { reason } }
 }
 
 fn must_unbolt(device: Device) -> Refused {

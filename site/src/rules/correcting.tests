@@ -15,8 +15,7 @@ fn in_short(saved: Project) -> List<Text> {
 }
 
 test "a corrected cable stays installed, and another kind of that length and color is left alone" {
-  saved =
-    edited(built_homelab(), [:correct_cables(7, 1500, :black), :correct_cables(2, 1800, :gray)])
+  saved = correct(correct(built_homelab(), 7, 1500, :black), 2, 1800, :gray)
   expect rows(saved) == [
     "1 × 0.8 m red Ethernet cable",
     "3 × 1.8 m gray power cord",
@@ -26,71 +25,71 @@ test "a corrected cable stays installed, and another kind of that length and col
 }
 
 test "a cable that turns out to be too short is replaced, and is unplugged as what it is" {
-  expect in_short(edited(built_homelab(), [:correct_cables(7, 689, :blue)])) == []
-  expect in_short(edited(built_homelab(), [:correct_cables(7, 688, :blue)]))
+  expect in_short(correct(built_homelab(), 7, 689, :blue)) == []
+  expect in_short(correct(built_homelab(), 7, 688, :blue))
     == ["Unplug D2: 0.69 m blue Ethernet cable", "Run D2: Buy 1 m Ethernet cable"]
 }
 
 test "a cable that's no longer needed is corrected too" {
-  expect in_short(edited(built_homelab(), [:remove_link(6), :correct_cables(7, 2000, :blue)]))
+  expect in_short(correct(edited(built_homelab(), [:remove_link(6)]), 7, 2000, :blue))
     == ["Unplug D2: 2 m blue Ethernet cable"]
 }
 
 test "two rows that come out alike become one, of up to 999" {
   blue = Bundle { id: 9, kind: :ethernet, length: 2000, color: :blue, count: 998 }
-  saved = edited(built_homelab(), [:add_cables(blue), :correct_cables(7, 2000, :blue)])
+  saved = correct(edited(built_homelab(), [:add_cables(blue)]), 7, 2000, :blue)
   expect rows(saved)[2..] == ["999 × 2 m blue Ethernet cable"] and in_short(saved) == []
-  expect apply(saved, :correct_cables(1, 2000, :blue)) fails Refused {
+  expect correct(saved, 1, 2000, :blue) fails Refused {
     reason: "There can be at most 999 of one cable.",
   }
 
-  expect apply(saved, :correct_cables(7, 2000, :blue)) == saved
+  expect correct(saved, 7, 2000, :blue) == saved
 }
 
 test "a row that has gone can't be corrected" {
-  expect apply(homelab(), :correct_cables(7, 2000, :blue)) fails Refused { .. }
+  expect correct(homelab(), 7, 2000, :blue) fails Refused { .. }
 }
 
 test "a correction doesn't even mount a device that there's room for" {
   saved = Project { ..homelab(), placements: Map() }
-  after = apply(saved, :correct_cables(1, 2000, :blue))
+  after = correct(saved, 1, 2000, :blue)
   expect after == Project { ..saved, cables: after.cables }
 }
 
 test "a cable that was taken off the list isn't corrected with those that are left" {
-  saved = edited(built_homelab(), [:remove_cable(2), :correct_cables(2, 1800, :gray)])
+  saved = correct(edited(built_homelab(), [:remove_cable(2)]), 2, 1800, :gray)
   expect in_short(saved) == ["Unplug P3: 1.5 m black power cord", "Run P3: Buy 1 m power cord"]
   expect in_short(edited(saved, [:add_cables(Bundle { id: 9, kind: :power, length: 1500 })])) == []
 }
 
 test "the cable that's left is the one in use, even if a lower code had one like it" {
-  alike = edited(built_homelab(), [:correct_cables(7, 800, :red)])
-  saved = edited(alike, [:remove_link(5), :remove_cable(7), :correct_cables(7, 2000, :blue)])
+  alike = correct(built_homelab(), 7, 800, :red)
+  saved = correct(edited(alike, [:remove_link(5), :remove_cable(7)]), 7, 2000, :blue)
   expect in_short(saved) == ["Unplug D1: 0.8 m red Ethernet cable"]
 }
 
 test "a corrected cable isn't lost to a lower code that had one like it" {
   before = edited(built_homelab(), [:remove_cable(1)])
-  saved = edited(before, [:correct_cables(7, 800, :red)])
+  saved = correct(before, 7, 800, :red)
   expect in_short(saved)
     == ["Unplug D1: 0.8 m red Ethernet cable", "Run D1: Buy 1 m Ethernet cable"]
   expect project.from_json(json.encode(saved)) == saved
 
   // D1's own is still installed if it's entered again.
   expect in_short(edited(saved, [:add_cables(homelab().cables[0])])) == []
-  expect in_short(edited(saved, [:correct_cables(7, 1000, :black)])) == in_short(before)
+  expect in_short(correct(saved, 7, 1000, :black)) == in_short(before)
 }
 
 test "saving a row as it is changes nothing, even if too few are owned" {
   saved = edited(built_homelab(), [:remove_cable(2)])
-  expect apply(saved, :correct_cables(2, 1500, :black)) == saved
+  expect correct(saved, 2, 1500, :black) == saved
 }
 
 test "of two rows that a file has alike, only the one that's corrected changes" {
   var saved = built_homelab()
   saved.cables[1].count = 2
   saved.cables.push(Bundle { id: 9, kind: :power, length: 1500 })
-  saved = apply(saved, :correct_cables(9, 1800, :gray))
+  saved = correct(saved, 9, 1800, :gray)
   expect saved.cables.filter(it => it.kind == :power).map(it => (Int(it.count), it.color))
     == [(2, :black), (1, :gray)]
   expect in_short(saved) == []
@@ -131,7 +130,7 @@ test "whatever has come off the list, a correction costs no cord a cable that st
 
     row = saved.cables.first_where(it => it.is_like(cord(from))) else continue
     before = kept(saved)
-    saved = apply(saved, :correct_cables(row.id, cord(to).length, :black))
+    saved = correct(saved, row.id, cord(to).length, :black)
     for at, needed in [667, 734, 823] {
       had = before[at] else continue
       length = if had == row.length { cord(to).length } else { had }

@@ -1,5 +1,13 @@
-// What an edit may do to the things that a person has listed.
+// What an edit or a correction promises about the things that a person has listed.
 part of changes
+
+spec fn keeps_promises(before: Project, after: Project, change: Change) -> Bool {
+  is_carried_out(after, change)
+    and loses_nothing(before, after, change)
+    and counts_cables(before.cables, after.cables, change)
+    and keeps_codes(before.built, after.built, change)
+    and keeps_bolted(before, after, change)
+}
 
 // Whether every record is still there, apart from those that the change itself is about.
 spec fn loses_nothing(before: Project, after: Project, change: Change) -> Bool {
@@ -19,11 +27,7 @@ spec fn loses_nothing(before: Project, after: Project, change: Change) -> Bool {
         or (change is :put_circuit(put) and put.id == circuit.id)
     })
     and (after.rack == before.rack or change is :set_rack(_))
-    and match change {
-      :mark_built | :forget_built => true
-      :correct_cables(id, length, color) => only_corrects(before, after, id, length, color)
-      else => identical(after.built, before.built)
-    }
+    and (identical(after.built, before.built) or change is :mark_built | :forget_built)
 }
 
 // What was entered is saved just as it was entered, and what was removed has gone.
@@ -52,21 +56,19 @@ spec fn keeps_codes(before: Built?, after: Built?, change: Change) -> Bool {
     and every tie, cable in now.cables { was.allows(tie, cable.number) }
 }
 
-// The record has the same devices, cables and codes. Only a cable like those in the row may read
-// differently, and then it's as corrected.
-spec fn only_corrects(before: Project, after: Project, id: Id, length: Int, color: Color) -> Bool {
-  was = before.built else return after.built is none
-  now = after.built else return false
-  row = before.cables.first_where(it => it.id == id) else return false
-  now.has_the_codes_of(was) and every tie, cable in was.cables {
-    (now.cables[tie].length, now.cables[tie].color) == (cable.length, cable.color)
-      or ((tie.kind, cable.length, cable.color) == (row.kind, row.length, row.color)
-        and (now.cables[tie].length, now.cables[tie].color) == (length, color))
+// A bolted device stays put in what's saved, even if it doesn't fit there.
+spec fn keeps_bolted(before: Project, after: Project, change: Change) -> Bool {
+  every device in before.devices {
+    frees(change, device.id) or stays_put(before.placements, after.placements, device.id)
   }
 }
 
-spec fn of_kind(cables: [Bundle], kind: CableKind) -> Int {
-  cables.sum(it => if it.kind == kind { it.count } else { 0 })
+// Whether the person asked for this very device to be unbolted or taken out.
+spec fn frees(change: Change, id: Id) -> Bool {
+  match change {
+    :remove_device(device) | :bolt(device, false) => device == id
+    else => false
+  }
 }
 
 // How many cables of one kind, length and color there are.
@@ -89,13 +91,40 @@ spec fn counts_cables(before: [Bundle], after: [Bundle], change: Change) -> Bool
           + min(1, before.first_where(it => it.id == id).map(it => count_if_alike(it, like)) else 0)
         == owned(before, like)
     }
-    :correct_cables(id, length, color) => before.first_where(it => it.id == id) is some(row)
-      and every like: Bundle {
-        owned(after, like) + count_if_alike(row, like)
-          == owned(before, like) + count_if_alike(Bundle { ..row, length, color }, like)
-      }
     // `mark_built` says which cables these are.
     :mark_built => every like: Bundle { owned(after, like) >= owned(before, like) }
     else => after == before
   }
+}
+
+// The cables of the row `id` become as many of the new length and color, and no others change.
+spec fn corrects_the_row(
+  before: [Bundle],
+  after: [Bundle],
+  id: Id,
+  length: CableLength,
+  color: Color,
+) -> Bool {
+  row = before.first_where(it => it.id == id) else return false
+  every like: Bundle {
+    owned(after, like) + count_if_alike(row, like)
+      == owned(before, like) + count_if_alike(Bundle { ..row, length, color }, like)
+  }
+}
+
+// The record has the same devices, cables and codes. Only a cable like those in the row may read
+// differently, and then it's as corrected.
+spec fn only_corrects(before: Project, after: Project, id: Id, length: Int, color: Color) -> Bool {
+  was = before.built else return after.built is none
+  now = after.built else return false
+  row = before.cables.first_where(it => it.id == id) else return false
+  now.has_the_codes_of(was) and every tie, cable in was.cables {
+    (now.cables[tie].length, now.cables[tie].color) == (cable.length, cable.color)
+      or ((tie.kind, cable.length, cable.color) == (row.kind, row.length, row.color)
+        and (now.cables[tie].length, now.cables[tie].color) == (length, color))
+  }
+}
+
+spec fn of_kind(cables: [Bundle], kind: CableKind) -> Int {
+  cables.sum(it => if it.kind == kind { it.count } else { 0 })
 }

@@ -31,7 +31,8 @@ type Step =
   | correct(Pick, Cords, is_red: Bool)
   | rack(Unit, Cords)
 
-// `serial` goes in a new device's name, which tells it from any other that there has been.
+// `serial` goes in a new device's name, which tells it from any other that there has been. A
+// correction isn't an edit, and is left to `correction_for`.
 fn change_for(saved: Project, step: Step, serial: Int) -> Change? {
   id = saved.unused_id()
   match step {
@@ -67,13 +68,16 @@ fn change_for(saved: Project, step: Step, serial: Int) -> Change? {
       color: if is_red { :red } else { :black },
     })
     :lose_cable(pick) => :remove_cable((try picked(saved.cables, pick)).id)
-    :correct(pick, size, is_red) => :correct_cables(
-      (try picked(saved.cables, pick)).id,
-      600 + 200 * size,
-      if is_red { :red } else { :black },
-    )
+    :correct(_, _, _) => none
     :rack(units, spare) => :set_rack(Rack { units: units + 2, spare: 150 * spare })
   }
+}
+
+// A row of cables as it is, and as it's to be corrected.
+fn correction_for(saved: Project, step: Step) -> (Bundle, Bundle)? {
+  :correct(pick, size, is_red) = step else return none
+  row = try picked(saved.cables, pick)
+  (row, Bundle { ..row, length: 600 + 200 * size, color: if is_red { :red } else { :black } })
 }
 
 data Sort { kind: CableKind, length: Int, color: Color }
@@ -199,19 +203,23 @@ test "the work turns what's built into the plan, cables stay, and no code change
   var basement = Basement {}, meanings = Map<Text, Job>(), late = Set<Text>()
   steps = rounds.first_items(8).flat_map(round => [round.0, round.1, round.2].list())
   for serial, step in [Step.mark] + steps {
-    change = change_for(saved, step, serial) else continue
     before = copy saved
-    saved = changes.apply(before, change) catch _ { continue }
-    if change is :add_link(link) { serials[link.id] = serial }
+    correction = correction_for(before, step)
+    if correction is some((_, now)) {
+      saved = changes.correct(before, now.id, now.length, now.color) catch _ { continue }
+    } else {
+      change = change_for(before, step, serial) else continue
+      saved = changes.apply(before, change) catch _ { continue }
+      if change is :add_link(link) { serials[link.id] = serial }
+    }
 
     planned = Plan.of(saved)
     listed = paperwork.entries(planned, :metric, saved.built)
     wanted = as_planned(planned, listed, serials)
     expect audit.faults(saved) == []
     expect wanted.cables.all((code, it) => (meanings.get(code) else it.job) == it.job)
-    if change is :correct_cables(id, length, color) {
-      row = sort_of(before.cables.first_where(it => it.id == id) else panic("it was picked"))
-      correct(edit basement, edit late, before, row, Sort { ..row, length, color })
+    if correction is some((row, now)) {
+      correct(edit basement, edit late, before, sort_of(row), sort_of(now))
 
       // Each code is on the same connection or cord, whose ends are where they were.
       expect listed.map(it => (it.code, it.need))

@@ -10,7 +10,7 @@ pub view CableForm(start: Bundle, on.close) {
   var problem: Text? = none
 
   fn save() {
-    @problem = store.attempt(:correct_cables(start.id, @length else return, @color))
+    @problem = store.correct(start.id, @length else return, @color)
     if @problem is none { on.close() }
   }
 

@@ -33,19 +33,21 @@ table Form | screen: Str | button: Str {
 
 fn before() -> Project { edited(small(), [:put_circuit(circuit(7, 100))]) }
 
-// Each of these is something that another tab does, and the form whose record that touches.
-fn meanwhile() -> List<(Change, Form?)> {
+fn after(change: Change) -> Project { edited(before(), [change]) }
+
+// Each of these is a rack that another tab saves, and the form whose record that touches.
+fn meanwhile() -> List<(Project, Form?)> {
   [
-    (:put_device(Device { ..small().devices[1], weight: 5000 }), :device),
-    (:put_device(box(2)), :device),
-    (:remove_device(2), :device),
-    (:put_circuit(circuit(7, 50)), :circuit),
-    (:remove_circuit(7), :circuit),
-    (:set_rack(Rack { units: 20 }), :rack),
-    (:correct_cables(2, 1800, :gray), :cables),
-    (:remove_cable(2), :cables),
-    (:correct_cables(1, 3000, :blue), none),
-    (:nudge(2, true), none),
+    (after(:put_device(Device { ..small().devices[1], weight: 5000 })), :device),
+    (after(:put_device(box(2))), :device),
+    (after(:remove_device(2)), :device),
+    (after(:put_circuit(circuit(7, 50))), :circuit),
+    (after(:remove_circuit(7)), :circuit),
+    (after(:set_rack(Rack { units: 20 })), :rack),
+    (changes.correct(before(), 2, 1800, :gray), :cables),
+    (after(:remove_cable(2)), :cables),
+    (changes.correct(before(), 1, 3000, :blue), none),
+    (after(:nudge(2, true)), none),
   ]
 }
 
@@ -54,10 +56,9 @@ test "no form writes over another tab's change, and a change to something else d
   form = Form.all[each(0..4)]
   tab = open_tab("/")
   go_to(tab, form.screen)
-  for (change, touched) in meanwhile() {
+  for (theirs, touched) in meanwhile() {
     tab.store(:unsent, "rack", json.encode(before()))
     tab.click(form.button)
-    theirs = edited(before(), [change])
     tab.store(:unsent, "rack", json.encode(theirs))
     tab.press_in(css("dialog .fields:first-of-type > label:first-child input"), "enter")
     expect saved_in(tab) == theirs
@@ -81,10 +82,10 @@ test "a switch of units in another tab changes nothing that an open form says" {
   tab = open_tab("/")
   go_to(tab, form.screen)
   for (from, to) in [(System.metric, System.imperial), (:imperial, :metric)] {
-    tab.store(:unsent, "rack", json.encode(edited(before(), [:set_system(from)])))
+    tab.store(:unsent, "rack", json.encode(after(:set_system(from))))
     tab.click(if from == :imperial { form.button.replace("1.8 m", "5.9 ft") } else { form.button })
     said = tab.texts(css("dialog label"))
-    tab.store(:unsent, "rack", json.encode(edited(before(), [:set_system(to)])))
+    tab.store(:unsent, "rack", json.encode(after(:set_system(to))))
     expect not said.is_empty() and tab.texts(css("dialog label")) == said
     tab.click("Cancel")
   }

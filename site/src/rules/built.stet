@@ -1,6 +1,6 @@
 // The record of what's really in the rack, from when a person last marked a plan as built.
 import json { Json }
-import ./gear { Bundle, CableKind, CableLength, Color, Device, Id }
+import ./gear { CableKind, CableLength, CableSort, Color, Device, Id }
 import ./layout { Layout, Mounted }
 import ./route { End }
 
@@ -14,17 +14,18 @@ pub data Installed is Json {
   number: Int,
   length: CableLength,
   color: Color,
-  // It was off the list when a correction made others like it, and mustn't be taken for one of
-  // them.
+  // It was off the list when a correction made others like it. Say that D1's red cable is taken off
+  // the list, and D2's black one is then corrected to red. Two red ones are on record, and one is
+  // owned. By its lower code D1 would get that one, which is really on D2, so D1 goes last in line.
   is_last_in_line: Bool = false,
 }
 
 // If fewer are owned than are installed, those of the lowest rank count as the owned ones.
 pub fn Installed.rank(self) -> (Bool, Int) { (@is_last_in_line, @number) }
 
-// Its kind is in its Tie, and isn't compared.
-pub fn Installed.is_like(self, bundle: Bundle) -> Bool {
-  @length == bundle.length and @color == bundle.color
+// The kind of an installed cable is that of the connection or cord that it's on.
+pub fn Installed.sort_on(self, tie: Tie) -> CableSort {
+  CableSort { kind: tie.kind, length: @length, color: @color }
 }
 
 // The highest numbers are those of any record so far, so they may be of cables that have gone.
@@ -107,21 +108,6 @@ pub fn Built.ids(self) -> List<Id> {
     + supplies.filter_map(supply => supply.circuit else supply.ups)
 }
 
-// How many of each bundle are in the rack, whether or not the plan still wants them there.
-pub fn Built.installed_from(self, stock: [Bundle]) -> List<Int> {
-  var counts = List.filled(stock.size, 0)
-  for tie, cable in @cables {
-    for at, bundle in stock {
-      if bundle.kind == tie.kind and cable.is_like(bundle) and counts[at] < bundle.count {
-        counts[at] += 1
-        break
-      }
-    }
-  }
-
-  counts
-}
-
 // Whether the two have the same devices, and the same codes on the same connections and cords.
 pub spec fn Built.has_the_codes_of(self, other: Built) -> Bool {
   identical(@mounted, other.mounted)
@@ -129,26 +115,24 @@ pub spec fn Built.has_the_codes_of(self, other: Built) -> Bool {
     and every tie: Tie { @cables.get(tie)?.number == other.cables.get(tie)?.number }
 }
 
-// Gives the cables from the bundle `at` its `corrected` length and color. `sources` has the bundle
-// of each cable that's still on the list.
-pub fn Built.correct(edit self, at: Int, corrected: Bundle, sources: Map<Tie, Int>) {
+// Makes the cables from the bundle `at` the `corrected` sort. `bundles` has the position of the
+// bundle of each cable that's still on the list.
+pub fn Built.correct(edit self, at: Int, corrected: CableSort, bundles: Map<Tie, Int>) {
   claim @has_the_codes_of(old self)
   claim every tie, was in old @cables {
-    if sources.get(tie) == at {
-      @cables[tie].is_like(corrected)
+    if bundles.get(tie) == at {
+      (@cables[tie].length, @cables[tie].color) == (corrected.length, corrected.color)
     } else {
       (@cables[tie].length, @cables[tie].color) == (was.length, was.color)
     }
   }
 
   for tie, edit cable in @cables {
-    if sources.get(tie) == at {
+    if bundles.get(tie) == at {
       (cable.length, cable.color) = (corrected.length, corrected.color)
     }
 
-    if tie.kind == corrected.kind and cable.is_like(corrected) {
-      cable.is_last_in_line = not sources.has(tie)
-    }
+    if cable.sort_on(tie) == corrected { cable.is_last_in_line = not bundles.has(tie) }
   }
 }
 

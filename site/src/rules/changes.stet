@@ -10,7 +10,6 @@ import ./plan { Plan }
 import ./plugging
 import ./project { Placement, Project, stays_put }
 import ./settling { recorded, settle }
-import ./wiring { Wiring }
 
 part correcting
 part promises
@@ -135,7 +134,7 @@ fn put<T: Copy + Owned>(edit items: List<T>, item: T, id_of: fn(T) -> Id) {
 }
 
 fn add_cables(edit cables: List<Bundle>, added: Bundle) fails Refused {
-  at = cables.find_where(it => it.is_like(added)) else return cables.push(added)
+  at = cables.find_where(it => it.sort() == added.sort()) else return cables.push(added)
   cables[at].count = together(cables[at], added)
 }
 

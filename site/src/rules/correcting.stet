@@ -37,55 +37,16 @@ pub fn correct(before: Project, id: Id, length: CableLength, color: Color) -> Pr
   now = Bundle { ..before.cables[at], length, color }
   var after = before
   if now != before.cables[at] and edit after.built is some(record) {
-    record.correct(at, now, sources(record, planned.wiring))
+    record.correct(at, now.sort(), planned.wiring.share_out(record.cables))
   }
 
   // If that makes the row like another, it takes the other in.
   after.cables[at] = now
-  if after.cables.find_where(it => it.id != id and it.is_like(now)) is some(twin) {
+  if after.cables.find_where(it => it.id != id and it.sort() == now.sort()) is some(twin) {
     after.cables[at].count = together(now, after.cables[twin])
     after.cables.remove(twin)
   }
 
   check_flaws(after)
   after
-}
-
-// The position of the bundle that each installed cable is from, unless it has been taken off the
-// list. Those that the plan leaves where they are come first, and the others go by rank.
-fn sources(record: Built, wired: Wiring) -> Map<Tie, Int> {
-  claim every tie, at in result {
-    wired.stock.get(at) is some(bundle)
-      and bundle.kind == tie.kind
-      and record.cables.get(tie) is some(cable)
-      and cable.is_like(bundle)
-  }
-
-  claim every run in wired.runs {
-    if wired.has_installed(run, record.cables) { result.has(run.need.tie()) }
-  }
-
-  var found = Map<Tie, Int>(), left = wired.stock.map(it => Int(it.count))
-  for done, run in wired.runs {
-    invariant every it in wired.runs[..done] {
-      if wired.has_installed(it, record.cables) { found.has(it.need.tie()) }
-    }
-
-    cable = record.cables.get(run.need.tie()) else continue
-    at = run.cable?.bundle else continue
-    if not cable.is_like(wired.stock[at]) { continue }
-    found[run.need.tie()] = at
-    left[at] -= 1
-  }
-
-  for tie in record.cables.keys().sorted_by(it => record.cables[it].rank()) {
-    for at, bundle in wired.stock {
-      is_alike = bundle.kind == tie.kind and record.cables[tie].is_like(bundle)
-      if found.has(tie) or not is_alike or left[at] == 0 { continue }
-      found[tie] = at
-      left[at] -= 1
-    }
-  }
-
-  found
 }

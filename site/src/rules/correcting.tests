@@ -124,11 +124,12 @@ test "whatever has come off the list, a correction costs no cord a cable that st
       saved = apply(saved, :add_cables(Bundle { ..cord(sort), id: saved.unused_id() }))
     }
 
-    if lost is some(sort) and saved.cables.first_where(it => it.is_like(cord(sort))) is some(row) {
+    if lost is some(sort)
+        and saved.cables.first_where(it => it.sort() == cord(sort).sort()) is some(row) {
       saved = apply(saved, :remove_cable(row.id))
     }
 
-    row = saved.cables.first_where(it => it.is_like(cord(from))) else continue
+    row = saved.cables.first_where(it => it.sort() == cord(from).sort()) else continue
     before = kept(saved)
     saved = correct(saved, row.id, cord(to).length, :black)
     for at, needed in [667, 734, 823] {

@@ -136,7 +136,10 @@ pub CableKind is Json
 pub type Color = black | gray | white | blue | green | yellow | orange | red | purple
 pub Color is Json
 
-// Some cables that the person owns, which are all alike.
+// Cables of one sort are alike, and can stand in for each other.
+pub data CableSort { kind: CableKind, length: CableLength, color: Color }
+
+// Some cables of one sort that the person owns. It's a row of the list under Cables.
 pub data Bundle is Json {
   key id: Id,
   kind: CableKind,
@@ -145,9 +148,7 @@ pub data Bundle is Json {
   count: Count = 1,
 }
 
-pub fn Bundle.is_like(self, other: Bundle) -> Bool {
-  (@kind, @length, @color) == (other.kind, other.length, other.color)
-}
+pub fn Bundle.sort(self) -> CableSort { CableSort { kind: @kind, length: @length, color: @color } }
 
 // A data connection between two devices.
 pub data Link is Json { key id: Id, from: Id, to: Id, kind: CableKind }

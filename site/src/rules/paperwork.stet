@@ -30,7 +30,7 @@ pub fn Entry.serves(self, link: Link) -> Bool {
 // Whether it has the cable that was installed for it.
 pub fn Entry.keeps_its_cable(self, record: Built) -> Bool {
   cable = record.cables.get(@need.tie()) else return false
-  @owned is some(bundle) and cable.is_like(bundle)
+  @owned?.sort() == cable.sort_on(@need.tie())
 }
 
 // Whether an entry describes the very cable that its run was given, or else one to buy.

@@ -147,15 +147,15 @@ spec fn Wiring.cannot_keep(self, need: Need, installed: Map<Tie, Installed>) -> 
   }
 }
 
-fn Wiring.connect(edit self, need: Need, source: Size?) {
-  proved require if source is some(bundle) {
+fn Wiring.connect(edit self, need: Need, chosen: Size?) {
+  proved require if chosen is some(bundle) {
     bundle < @stock.size and @would_do(bundle, need.kind, need.length(@rack))
   } else {
     every bundle in 0..@stock.size { not @would_do(bundle, need.kind, need.length(@rack)) }
   }
 
   var cable: Cable? = none
-  if source is some(bundle) {
+  if chosen is some(bundle) {
     cable = Cable { bundle, number: @used[bundle] }
     @used[bundle] += 1
   }
@@ -165,10 +165,10 @@ fn Wiring.connect(edit self, need: Need, source: Size?) {
 
 // The bundle that a connection's installed cable is from, if one is left and it's long enough.
 fn Wiring.installed_bundle(self, need: Need, installed: Map<Tie, Installed>) -> Size? {
-  cable = try installed.get(need.tie())
+  sort = (try installed.get(need.tie())).sort_on(need.tie())
   length = need.length(@rack)
   for bundle in 0..@stock.size {
-    if cable.is_like(@stock[bundle]) and @would_do(bundle, need.kind, length) { return bundle }
+    if @stock[bundle].sort() == sort and @would_do(bundle, need.kind, length) { return bundle }
   }
 
   none
@@ -195,6 +195,54 @@ fn Wiring.shortest_spare(self, kind: CableKind, length: Int) -> Size? {
   }
 
   shortest
+}
+
+// Shares out the owned cables among the `installed` ones, and gives the position of each one's
+// bundle. Those that these runs leave where they are come first, and the others go by rank. One
+// that gets none has been taken off the list.
+pub fn Wiring.share_out(self, installed: Map<Tie, Installed>) -> Map<Tie, Int> {
+  claim every tie, at in result {
+    @stock.get(at) is some(bundle)
+      and installed.get(tie) is some(cable)
+      and (bundle.kind, bundle.length, bundle.color) == (tie.kind, cable.length, cable.color)
+  }
+
+  claim every run in @runs {
+    if @has_installed(run, installed) { result.has(run.need.tie()) }
+  }
+
+  var found = Map<Tie, Int>(), left = @stock.map(it => Int(it.count))
+  for done, run in @runs {
+    invariant every it in @runs[..done] {
+      if @has_installed(it, installed) { found.has(it.need.tie()) }
+    }
+
+    tie = run.need.tie()
+    at = run.cable?.bundle else continue
+    if installed.get(tie)?.sort_on(tie) != @stock[at].sort() { continue }
+    found[tie] = at
+    left[at] -= 1
+  }
+
+  others = installed.keys().filter(tie => not found.has(tie))
+  for tie in others.sorted_by(it => installed[it].rank()) {
+    sort = installed[tie].sort_on(tie)
+    for at, bundle in @stock {
+      if bundle.sort() != sort or left[at] == 0 { continue }
+      found[tie] = at
+      left[at] -= 1
+      break
+    }
+  }
+
+  found
+}
+
+// How many of each bundle are in the rack, whether or not these runs still want them there.
+pub fn Wiring.installed_counts(self, installed: Map<Tie, Installed>) -> List<Int> {
+  var counts = List.filled(@stock.size, 0)
+  for _, at in @share_out(installed) { counts[at] += 1 }
+  counts
 }
 
 pub fn Wiring.bundle_for(self, run: Run) -> Bundle? { @stock[(try run.cable).bundle] }

@@ -1,6 +1,6 @@
 // How a plan is put into words.
 import ./built { Built, Tie }
-import ./gear { Bundle, Device, Rack, Supply }
+import ./gear { Bundle, CableSort, Device, Rack, Supply }
 import ./layout { Mounted }
 import ./measure { System }
 import ./paperwork { Entry, Purchase }
@@ -23,9 +23,11 @@ pub fn socket(end: End) -> Text {
   "{units(end.item)}, plug at {end.facing().name}"
 }
 
-pub fn bundle(owned: Bundle, system: System) -> Text {
-  "{system.show(:cable, owned.length)} {owned.color.name} {owned.kind.noun}"
+fn described(sort: CableSort, system: System) -> Text {
+  "{system.show(:cable, sort.length)} {sort.color.name} {sort.kind.noun}"
 }
+
+pub fn bundle(owned: Bundle, system: System) -> Text { described(owned.sort(), system) }
 
 pub fn cable(entry: Entry, system: System) -> Text {
   if entry.owned is some(owned) { return bundle(owned, system) }
@@ -99,10 +101,9 @@ fn lifting(task: Str, item: Mounted, system: System) -> Step {
 fn unplugging(tie: Tie, record: Built, system: System) -> Step {
   was = record.cables[tie]
   (from, to) = record.ends(tie)
-  sort = Bundle { id: 0, kind: tie.kind, length: was.length, color: was.color }
   Step {
     task: "Unplug {built.code(tie.kind, was.number)}",
-    detail: "{bundle(sort, system)}, from {plug(from)} to {plug(to)}",
+    detail: "{described(was.sort_on(tie), system)}, from {plug(from)} to {plug(to)}",
   }
 }
 

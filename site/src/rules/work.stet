@@ -110,7 +110,7 @@ spec fn is_undisturbed(record: Built, current: Layout, entry: Entry) -> Bool {
   was = record.cables.get(entry.need.tie()) else return false
   now = entry.owned else return false
   (from, to) = (entry.need.from.item.device.id, entry.need.to.item.device.id)
-  (was.length, was.color) == (now.length, now.color)
+  (entry.need.kind, was.length, was.color) == (now.kind, now.length, now.color)
     and is_same_place(record.mounted[from], current.mounted.get(from))
     and is_same_place(record.mounted[to], current.mounted.get(to))
 }

@@ -2,7 +2,6 @@ import fields
 import icons { Icon }
 import extra/data_table { column }
 import ../drawing/colors
-import ../rules/built { Built }
 import ../rules/gear { Bundle, CableKind, Color, Count }
 import ../rules/wording
 import ../store
@@ -38,7 +37,7 @@ fn row_for(bundle: Bundle, installed: Int, used: Int) -> Row {
 
 pub view CablesScreen() {
   live wiring = store.planned.wiring
-  live installed = (store.saved.built else Built.nothing()).installed_from(@wiring.stock)
+  live installed = @wiring.installed_counts(store.saved.built?.cables else Map())
   live rows = List.filled_by(
     @wiring.stock.size,
     at => row_for(@wiring.stock[at], @installed[at], @wiring.used[at]),

@@ -26,5 +26,5 @@ pub fn of_circuit(circuits: [Circuit], id: Id?) -> Literal {
 pub fn of_cable(entry: Entry, supplied: Power) -> Literal {
   bundle = entry.owned else return "#fbbf24"
   if bundle.kind != :power { return of_jacket(bundle.color) }
-  of_circuit(supplied.circuits, supplied.strip(entry.need.to.item.device.id)?.circuit)
+  of_circuit(supplied.circuits, supplied.strip(entry.need.to.item.device.id)?.root_circuit)
 }

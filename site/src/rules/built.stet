@@ -102,10 +102,9 @@ pub fn code(kind: CableKind, number: Int) -> Text {
 // The ids of the devices, connections and circuits that it names, some of which may have been
 // removed since.
 pub fn Built.ids(self) -> List<Id> {
-  supplies = @mounted.values().filter_map(item => item.device.supply())
   @mounted.keys()
     + @cables.keys().filter(tie => tie.kind != :power).map(tie => tie.which)
-    + supplies.filter_map(supply => supply.circuit else supply.ups)
+    + @mounted.values().filter_map(item => item.device.source()?.id())
 }
 
 // Whether the two have the same devices, and the same codes on the same connections and cords.
@@ -145,9 +144,8 @@ pub fn Built.stays(self, id: Id, current: Layout) -> Bool {
 
 // Whether a strip is built, and was marked as plugged into some other circuit or UPS.
 pub fn Built.has_elsewhere(self, strip: Device) -> Bool {
-  was = @mounted.get(strip.id)?.device.supply() else return false
-  now = strip.supply() else return false
-  (was.circuit, was.ups) != (now.circuit, now.ups)
+  was = @mounted.get(strip.id)?.device.source() else return false
+  strip.source() is some(now) and now != was
 }
 
 // The two ends of an installed cable, as they were marked.

@@ -69,7 +69,16 @@ pub Look is Json
 
 pub data Draw is Json { watts: Watts, cords: Cords = 1, wants_battery: Bool = false }
 
-// It's plugged into a `circuit`, or else into the device `ups`.
+// What a strip's own cord is plugged into.
+pub type Source = circuit(Id) | ups(Id)
+
+pub fn Source.id(self) -> Id {
+  match self {
+    :circuit(id) | :ups(id) => id
+  }
+}
+
+// `circuit` and `ups` are how its Source is saved. Code goes through `new` and `source`.
 pub data Supply is Json {
   circuit: Id? = none,
   ups: Id? = none,
@@ -79,6 +88,25 @@ pub data Supply is Json {
   // This only counts for a UPS. Left empty, it's the device's heat.
   own_draw: Watts? = none,
 } where (circuit is none) != (ups is none)
+
+pub fn Supply.new(
+  source: Source,
+  outlets: Count,
+  rating: Watts,
+  has_battery: Bool = false,
+  own_draw: Watts? = none,
+) -> Supply {
+  claim result.source() == source
+
+  match source {
+    :circuit(circuit) => Supply { circuit, outlets, rating, has_battery, own_draw }
+    :ups(ups) => Supply { ups, outlets, rating, has_battery, own_draw }
+  }
+}
+
+pub fn Supply.source(self) -> Source {
+  if @ups is some(id) { :ups(id) } else { :circuit(@circuit else panic("it has one of the two")) }
+}
 
 // A power strip or a UPS is a device that supplies power. The code calls both of them strips.
 pub type Role = passive | draws(Draw) | supplies(Supply)
@@ -112,6 +140,8 @@ pub fn Device.cords(self) -> Int {
 pub fn Device.supply(self) -> Supply? {
   if @role is :supplies(supply) { supply } else { none }
 }
+
+pub fn Device.source(self) -> Source? { @supply()?.source() }
 
 pub fn Device.is_ups(self) -> Bool { @supply()?.has_battery else false }
 

@@ -119,16 +119,18 @@ pub proof fn no_circuit_is_overloaded(planned: Plan, circuit: gear.Circuit) {
 
   prove every it in fed { entered_watts(planned.layout, it.key) == it.value.watts }
   prove every it in fed {
-    entered_circuit(planned.layout, it.value.first.id) == it.value.first.circuit
+    entered_circuit(planned.layout, it.value.first.id) == it.value.first.root_circuit
   }
 
   prove every it in fed {
-    if it.value.second is some(strip) { entered_circuit(planned.layout, strip.id) == strip.circuit }
+    if it.value.second is some(strip) {
+      entered_circuit(planned.layout, strip.id) == strip.root_circuit
+    }
   }
 
   prove every it in planned.power.strips {
     entered_own_draw(planned.layout, it.id, circuit.id)
-      == if it.circuit == circuit.id { it.own_draw } else { 0 }
+      == if it.root_circuit == circuit.id { it.own_draw } else { 0 }
   }
 
   prove own == planned.power.strips.sum(it => it.own_draw_on(circuit.id))

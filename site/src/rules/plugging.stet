@@ -1,6 +1,6 @@
 // Choosing a strip for each power cord. Power turns down any choice that would break a limit.
 import ./built { Built, Tie }
-import ./gear { Id, Watts }
+import ./gear { Id, Source, Watts }
 import ./layout { Layout }
 import ./power { Power, Strip }
 import ./project { Project }
@@ -195,8 +195,8 @@ fn live_strips(supplied: Power, ids: [Id]) -> List<Strip> {
 
 // Those of the `strips` that aren't on the circuit of a device's first cord.
 fn on_another_circuit(supplied: Power, load: Load, strips: [Strip]) -> List<Strip> {
-  shunned = first_strip(supplied, load)?.circuit
-  strips.filter(strip => strip.circuit != shunned)
+  shunned = first_strip(supplied, load)?.root_circuit
+  strips.filter(strip => strip.root_circuit != shunned)
 }
 
 // Whether a device's next cord was marked in a strip.
@@ -226,7 +226,7 @@ fn marked_strips_for_second(supplied: Power, load: Load, record: Built?) -> List
 fn best_strips(supplied: Power, load: Load, record: Built?) -> List<Strip> {
   fed = supplied.feeds.get(load.id)
   supplied.strips.filter(strip => supplied.can_take(strip, load.watts, fed)).sorted_by(strip => {
-    circuit = supplied.circuits.first_where(it => it.id == strip.circuit)
+    circuit = supplied.circuits.first_where(it => it.id == strip.root_circuit)
     is_new = not was_marked_in(supplied, load, strip.id, record)
     (is_new, circuit.map(it => supplied.percent_used(it)) else 100)
   })
@@ -257,17 +257,22 @@ fn strips_of(saved: Project, current: Layout) -> List<Strip> {
   for entered in saved.devices {
     item = current.mounted.get(entered.id) else continue
     supply = item.device.supply() else continue
-    on_the_wall = if supply.ups is some(ups) {
-      current.mounted.get(ups)?.device.supply()
-    } else {
-      supply
-    }
-
-    circuit = on_the_wall?.circuit else continue
-    strips.push(Strip { id: entered.id, supply, circuit, own_draw: item.device.own_draw() })
+    root_circuit = circuit_under(supply.source(), current) else continue
+    strips.push(Strip { id: entered.id, supply, root_circuit, own_draw: item.device.own_draw() })
   }
 
   strips
+}
+
+// A UPS only leads to a circuit if it's in the rack.
+fn circuit_under(source: Source, current: Layout) -> Id? {
+  on_the_wall = if source is :ups(id) {
+    try current.mounted.get(id)?.device.source()
+  } else {
+    source
+  }
+
+  if on_the_wall is :circuit(id) { id } else { none }
 }
 
 // Whether all of these cords can go where they wish at once, with no others plugged in.

@@ -1,17 +1,21 @@
 // Which strip each device is plugged into, and the rule that nothing is overloaded.
-import ./gear { Circuit, Id, Supply, Watts }
+import ./gear { Circuit, Id, Source, Supply, Watts }
 
-// `circuit` is the one that it's on, whether directly or through its UPS.
-pub data Strip { id: Id, supply: Supply, circuit: Id, own_draw: Watts = 0 }
+// `root_circuit` is the one that its power comes from, whether directly or through its UPS.
+pub data Strip { id: Id, supply: Supply, root_circuit: Id, own_draw: Watts = 0 }
+
+fn Strip.is_behind(self, ups: Id) -> Bool { @supply.source() == :ups(ups) }
+
+fn Strip.is_chained(self) -> Bool { @supply.source() is :ups(_) }
 
 // Whether what's plugged into it loads the strip `id`, which may be itself or its UPS.
-fn Strip.draws_through(self, id: Id) -> Bool { @id == id or @supply.ups == id }
+fn Strip.draws_through(self, id: Id) -> Bool { @id == id or @is_behind(id) }
 
 pub fn Strip.own_draw_on(self, circuit: Id) -> Int {
-  if @circuit == circuit { @own_draw } else { 0 }
+  if @root_circuit == circuit { @own_draw } else { 0 }
 }
 
-pub fn Strip.is_on_battery(self) -> Bool { @supply.has_battery or @supply.ups is not none }
+pub fn Strip.is_on_battery(self) -> Bool { @supply.has_battery or @is_chained() }
 
 // A device's draw, and the strips that its one or two cords go to. Either cord may have to carry
 // all of it, so the whole draw counts once on each strip, UPS and circuit that it reaches.
@@ -22,9 +26,9 @@ pub fn Feed.strips(self) -> List<Strip> {
 }
 
 pub fn Feed.watts_on_circuit(self, circuit: Id) -> Int {
-  claim every strip in @strips() { strip.circuit != circuit or result == @watts }
+  claim every strip in @strips() { strip.root_circuit != circuit or result == @watts }
 
-  if @first.circuit == circuit or @second?.circuit == circuit { @watts } else { 0 }
+  if @first.root_circuit == circuit or @second?.root_circuit == circuit { @watts } else { 0 }
 }
 
 fn Feed.cords_in(self, strip: Id) -> Int {
@@ -38,13 +42,13 @@ fn Feed.watts_on_strip(self, strip: Id) -> Int {
 }
 
 // Whether one tripped breaker would cut both of its cords.
-pub fn Feed.doubles_up(self) -> Bool { @second?.circuit == @first.circuit }
+pub fn Feed.doubles_up(self) -> Bool { @second?.root_circuit == @first.root_circuit }
 
 pub fn strip_load(feeds: Map<Id, Feed>, strip: Id) -> Int {
   feeds.values().sum(feed => feed.watts_on_strip(strip))
 }
 
-fn strips_behind(strips: [Strip], ups: Id) -> Int { strips.count(strip => strip.supply.ups == ups) }
+fn strips_behind(strips: [Strip], ups: Id) -> Int { strips.count(strip => strip.is_behind(ups)) }
 
 fn outlets_used(strips: [Strip], feeds: Map<Id, Feed>, strip: Id) -> Int {
   strips_behind(strips, strip) + feeds.values().sum(feed => feed.cords_in(strip))
@@ -74,12 +78,11 @@ pub type Power {
 
 // A strip is on a circuit, or else isn't a UPS and is behind one of `strips` that's on a circuit.
 fn has_source(circuits: [Circuit], strips: [Strip], strip: Strip) -> Bool {
-  if not circuits.any(circuit => circuit.id == strip.circuit) { return false }
-  ups = strip.supply.ups else return strip.supply.circuit == strip.circuit
+  if not circuits.any(circuit => circuit.id == strip.root_circuit) { return false }
+  wall = Source.circuit(strip.root_circuit)
+  :ups(ups) = strip.supply.source() else return strip.supply.source() == wall
   not strip.supply.has_battery
-    and strips.any(
-      it => it.id == ups and it.supply.has_battery and it.supply.circuit == strip.circuit
-    )
+    and strips.any(it => it.id == ups and it.supply.has_battery and it.supply.source() == wall)
 }
 
 // Plugs in each strip that can be, in the order given, except that those behind a UPS come last.
@@ -88,7 +91,7 @@ pub fn Power.new(take circuits: List<Circuit>, offered: [Strip]) -> Power {
   claim every strip in result.strips { offered.has(strip) }
 
   var strips = List<Strip>()
-  for strip in offered.sorted_by(it => it.supply.ups is not none) {
+  for strip in offered.sorted_by(it => it.is_chained()) {
     invariant every it in strips { offered.has(it) and has_source(circuits, strips, it) }
     invariant every it in strips { strips_behind(strips, it.id) <= it.supply.outlets }
     invariant every it in circuits { strips.sum(ups => ups.own_draw_on(it.id)) <= it.limit }
@@ -100,12 +103,12 @@ pub fn Power.new(take circuits: List<Circuit>, offered: [Strip]) -> Power {
 }
 
 fn can_join(circuits: [Circuit], strips: [Strip], strip: Strip) -> Bool {
-  own_draws = strips.sum(ups => ups.own_draw_on(strip.circuit)) + strip.own_draw
+  own_draws = strips.sum(ups => ups.own_draw_on(strip.root_circuit)) + strip.own_draw
   has_source(circuits, strips, strip)
-    and can_carry(circuits, strip.circuit, own_draws)
+    and can_carry(circuits, strip.root_circuit, own_draws)
     and strips.all(it => it.id != strip.id)
     and strips.all(
-      it => it.id != strip.supply.ups or strips_behind(strips, it.id) < it.supply.outlets
+      it => not strip.is_behind(it.id) or strips_behind(strips, it.id) < it.supply.outlets
     )
 }
 
@@ -161,9 +164,9 @@ pub fn Power.without_second_cords(self) -> Power {
 
 // A second cord adds nothing wherever the first, which is in `before`, is counted already.
 pub fn Power.can_take(self, strip: Strip, watts: Watts, before: Feed?) -> Bool {
-  added = watts - (before?.watts_on_circuit(strip.circuit) else 0)
+  added = watts - (before?.watts_on_circuit(strip.root_circuit) else 0)
   @strips.has(strip)
-    and can_carry(@circuits, strip.circuit, @circuit_load(strip.circuit) + added)
+    and can_carry(@circuits, strip.root_circuit, @circuit_load(strip.root_circuit) + added)
     and @strips.all(it => it.id != strip.id or @outlets_used(it.id) < it.supply.outlets)
     and @strips.all(it => {
       not strip.draws_through(it.id)
@@ -182,7 +185,7 @@ pub fn Power.percent_used(self, circuit: Circuit) -> Int {
 // cords, and the rest on their first.
 spec fn real_draw(feed: Feed, circuit: Id, on_second: [Feed]) -> Int {
   strip = if on_second.has(feed) { feed.second else feed.first } else { feed.first }
-  if strip.circuit == circuit { feed.watts } else { 0 }
+  if strip.root_circuit == circuit { feed.watts } else { 0 }
 }
 
 // Whichever cords fail, the load that moves to the others trips no breaker.

@@ -1,5 +1,5 @@
 fn on_circuit(id: Id, circuit: Id, rating: Watts) -> Strip {
-  Strip { id, circuit, supply: Supply { circuit, outlets: 3, rating } }
+  Strip { id, root_circuit: circuit, supply: Supply { circuit, outlets: 3, rating } }
 }
 
 const left = on_circuit(10, 1, 1000)

@@ -35,8 +35,8 @@ pub fn Preset.device(self) -> Device {
     ports: if @look is :network | :patch | :strip { :faceplate } else { :back },
     role: match @look {
       :patch => :passive
-      :battery => :supplies(Supply { circuit: 0, outlets: 6, rating: 1000, has_battery: true })
-      :strip => :supplies(Supply { circuit: 0, outlets: 8, rating: 1800 })
+      :battery => :supplies(Supply(:circuit(0), outlets: 6, rating: 1000, has_battery: true))
+      :strip => :supplies(Supply(:circuit(0), outlets: 8, rating: 1800))
       else => :draws(Draw { watts: @watts })
     },
   }

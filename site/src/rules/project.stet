@@ -1,7 +1,7 @@
 // All that's saved: the gear, where it was last put, and what has been built.
 import json { Json }
 import ./built { Built }
-import ./gear { Bundle, Circuit, Device, Id, Link, Rack }
+import ./gear { Bundle, Circuit, Device, Id, Link, Rack, Source }
 import ./layout { Spot }
 import ./measure { System }
 
@@ -24,6 +24,13 @@ pub fn Project.device(self, id: Id) -> Device? { @devices.first_where(device => 
 
 pub fn Project.circuit(self, id: Id) -> Circuit? {
   @circuits.first_where(circuit => circuit.id == id)
+}
+
+pub fn Project.name_of(self, source: Source) -> Text? {
+  match source {
+    :circuit(id) => @circuit(id)?.name
+    :ups(id) => @device(id)?.name
+  }
 }
 
 pub fn Project.is_bolted(self, id: Id) -> Bool { @placements.get(id)?.is_bolted else false }
@@ -141,15 +148,14 @@ pub fn Project.flaw(self) -> Text? {
       return "Only a power strip can stand on the post."
     }
 
-    supply = device.supply() else continue
-    if supply.circuit is some(circuit) and @circuit(circuit) is none {
-      return "{device.name} would have no circuit. Plug it into another one first."
-    }
-
-    ups = supply.ups else continue
-    if supply.has_battery { return "A UPS has to be plugged straight into a circuit." }
-    if @device(ups)?.is_ups() != true {
-      return "{device.name} would have no UPS. Plug it into something else first."
+    source = device.source() else continue
+    match source {
+      :circuit(id) if @circuit(id) is none =>
+        return "{device.name} would have no circuit. Plug it into another one first."
+      :ups(_) if device.is_ups() => return "A UPS has to be plugged straight into a circuit."
+      :ups(id) if @device(id)?.is_ups() != true =>
+        return "{device.name} would have no UPS. Plug it into something else first."
+      else => {}
     }
   }
 

@@ -52,9 +52,9 @@ fn draws(watts: Watts, cords: Cords = 1) -> Role { :draws(Draw { watts, cords })
 
 fn Gear.role(self) -> Role {
   match self {
-    :ups => :supplies(Supply { circuit: 1, outlets: 4, rating: 1000, has_battery: true })
-    :pdu => :supplies(Supply { circuit: 2, outlets: 8, rating: 1800 })
-    :post => :supplies(Supply { circuit: 1, outlets: 6, rating: 1800 })
+    :ups => :supplies(Supply(:circuit(1), outlets: 4, rating: 1000, has_battery: true))
+    :pdu => :supplies(Supply(:circuit(2), outlets: 8, rating: 1800))
+    :post => :supplies(Supply(:circuit(1), outlets: 6, rating: 1800))
     :patch => :passive
     :host => draws(@heat, cords: 2)
     // Most of what the switch draws leaves the rack over its cables.

@@ -98,8 +98,9 @@ pub fn lacks_battery(supplied: Power, device: Device) -> Bool {
 }
 
 fn imbalance(supplied: Power) -> Int {
-  wired =
-    supplied.circuits.filter(circuit => supplied.strips.any(strip => strip.circuit == circuit.id))
+  wired = supplied.circuits.filter(
+    circuit => supplied.strips.any(strip => strip.root_circuit == circuit.id)
+  )
   shares = wired.map(circuit => supplied.percent_used(circuit))
   (shares.max() else 0) - (shares.min() else 0)
 }

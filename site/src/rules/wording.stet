@@ -1,6 +1,6 @@
 // How a plan is put into words.
 import ./built { Built, Tie }
-import ./gear { Bundle, CableSort, Device, Rack, Supply }
+import ./gear { Bundle, CableSort, Device, Rack, Source }
 import ./layout { Mounted }
 import ./measure { System }
 import ./paperwork { Entry, Purchase }
@@ -73,25 +73,18 @@ pub fn steps(left: Work, record: Built, saved: Project) -> List<Step> {
     + left.plug_in_strips.map(strip => plugging_in_strip(strip, saved))
 }
 
-fn source_name(strip: Device, saved: Project) -> Text? {
-  supply = try strip.supply()
-  if supply.ups is some(ups) {
-    saved.device(ups)?.name
-  } else {
-    saved.circuit(try supply.circuit)?.name
-  }
-}
-
-// The record has no circuits, so one that has been removed has no name.
+// A UPS goes by its marked name. The record has no circuits, so one that has been removed has none.
 fn unplugging_strip(strip: Device, record: Built, saved: Project) -> Step {
-  marked_ups = if strip.supply()?.ups is some(id) { record.mounted.get(id) } else { none }
-  source = marked_ups?.device.name else source_name(strip, saved) else "wherever it's plugged in"
-  Step { task: "Unplug {strip.name}", detail: "Its own cord, from {source}" }
+  source = strip.source() else panic("it was marked as a strip")
+  marked_ups = if source is :ups(id) { record.mounted.get(id) } else { none }
+  name = marked_ups?.device.name else saved.name_of(source) else "wherever it's plugged in"
+  Step { task: "Unplug {strip.name}", detail: "Its own cord, from {name}" }
 }
 
 fn plugging_in_strip(strip: Device, saved: Project) -> Step {
-  source = source_name(strip, saved) else panic("a strip that has power has a source")
-  Step { task: "Plug {strip.name} into {source}", detail: "Its own cord" }
+  source = strip.source() else panic("only a strip has its own cord")
+  name = saved.name_of(source) else panic("a strip that has power has a source")
+  Step { task: "Plug {strip.name} into {name}", detail: "Its own cord" }
 }
 
 fn lifting(task: Str, item: Mounted, system: System) -> Step {
@@ -138,8 +131,8 @@ pub fn warnings(planned: Plan, saved: Project) -> List<Text> {
 
 pub fn power_warning(planned: Plan, device: Device) -> Text? {
   if not planned.layout.mounted.has(device.id) { return none }
-  if device.supply() is some(supply) and planned.power.strip(device.id) is none {
-    return "{device.name} is unplugged, and feeds nothing. {why_unplugged(planned, supply)}"
+  if device.source() is some(source) and planned.power.strip(device.id) is none {
+    return "{device.name} is unplugged, and feeds nothing. {why_unplugged(planned, source)}"
   }
 
   if device.cords() == 0 { return none }
@@ -154,8 +147,8 @@ pub fn power_warning(planned: Plan, device: Device) -> Text? {
   if feed.doubles_up() { "Both cords of {device.name} are on one circuit." } else { none }
 }
 
-fn why_unplugged(planned: Plan, supply: Supply) -> Str {
-  ups = supply.ups else return "Its circuit can't carry its own draw."
+fn why_unplugged(planned: Plan, source: Source) -> Str {
+  :ups(ups) = source else return "Its circuit can't carry its own draw."
   if not planned.layout.mounted.has(ups) { return "Its UPS isn't in the rack." }
   if planned.power.strip(ups) is none {
     "Its UPS has no power."

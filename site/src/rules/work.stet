@@ -97,7 +97,7 @@ spec fn marked_circuit(record: Built, strip: Id) -> Id? {
 pub proof fn no_load_moves_unseen(record: Built, devices: [Device], planned: Plan, strip: Strip) {
   require every _, item in planned.layout.mounted { devices.has(item.device) }
   require planned.power.strips.has(strip)
-  require marked_circuit(record, strip.id) is some(real) and real != strip.circuit
+  require marked_circuit(record, strip.id) is some(real) and real != strip.root_circuit
   claim any device in devices { has_new_source(record, device) }
 }
 

@@ -1,5 +1,7 @@
 import unicode
-import ../rules/gear { Count, Device, Draw, Id, Look, Mounting, Panel, Role, Supply, Units, Watts }
+import ../rules/gear {
+  Count, Device, Draw, Look, Mounting, Panel, Role, Source, Supply, Units, Watts,
+}
 import ../rules/presets { Preset }
 import ../store
 import ./inputs { FormDialog, MeasureField }
@@ -36,13 +38,12 @@ pub view DeviceForm(start: Device, is_new: Bool, on.close) {
   var powering = powering_of(start.role)
   var watts: Watts? = start.watts()
   var heat: Watts? = if start.heat == start.watts() { none } else { start.heat }
-  var circuit: Id? = if start.supply() is some(supply) and not is_new {
-    supply.circuit
+  var source: Source? = if start.source() is some(it) and not is_new {
+    it
   } else {
-    store.saved.circuits.first()?.id
+    store.saved.circuits.first().map(it => Source.circuit(it.id))
   }
 
-  var ups: Id? = start.supply()?.ups
   var outlets: Count? = start.supply()?.outlets else 8
   var rating: Watts? = start.supply()?.rating else 1800
   var has_battery = start.supply()?.has_battery else false
@@ -52,7 +53,7 @@ pub view DeviceForm(start: Device, is_new: Bool, on.close) {
 
   // A UPS is offered no other. One that's chosen already stays, so that Save can say what's wrong.
   live ups_choices = store.saved.devices.filter(it => {
-    it.is_ups() and (is_new or it.id != start.id) and (not @has_battery or it.id == @ups)
+    it.is_ups() and (is_new or it.id != start.id) and (not @has_battery or @source == :ups(it.id))
   })
 
   // A new UPS with no heat would seem to draw nothing, whichever preset it started from.
@@ -65,15 +66,15 @@ pub view DeviceForm(start: Device, is_new: Bool, on.close) {
       :passive => :passive
       :one_cord => :draws(Draw { watts: try @watts, wants_battery: @wants_battery })
       :two_cords => :draws(Draw { watts: try @watts, cords: 2, wants_battery: @wants_battery })
-      :supplies if @circuit is none and @ups is none => none
-      :supplies => :supplies(Supply {
-        circuit: @circuit,
-        ups: @ups,
-        outlets: try @outlets,
-        rating: try @rating,
-        has_battery: @has_battery,
-        own_draw: @own_draw,
-      })
+      :supplies => :supplies(
+        Supply(
+          try @source,
+          try @outlets,
+          try @rating,
+          has_battery: @has_battery,
+          own_draw: @own_draw,
+        )
+      )
     }
   }
 
@@ -163,7 +164,7 @@ pub view DeviceForm(start: Device, is_new: Bool, on.close) {
     </div>
     if @powering == :supplies {
       <div class="fields">
-        <SourceField circuit={edit @circuit} ups={edit @ups} choices={@ups_choices}/>
+        <SourceField source={edit @source} choices={@ups_choices}/>
         <label>"Outlets" <input inputmode="numeric" required value={edit @outlets}/></label>
         <label>"Rated for (W)" <input inputmode="numeric" required value={edit @rating}/></label>
       </div>
@@ -202,25 +203,39 @@ view MountingFields(edit mounting: Mounting, edit ports: Panel, edit slides: Boo
   <label><input type="checkbox" checked={edit @slides}/>"It slides out on rails"</label>
 }
 
-view SourceField(edit circuit: Id?, edit ups: Id?, choices: List<Device>) {
-  // A circuit and a device may have the same id, so a UPS's option is marked.
-  live chosen: Text = @ups.map(id => "ups {id}") else @circuit.map(id => "{id}") else ""
-
-  fn choose(option: Str) {
-    @circuit = option.to_int()
-    @ups = option.strip_prefix("ups ")?.to_int()
+// A circuit and a device may have the same id, so a UPS's option is marked.
+fn option_for(source: Source) -> Text {
+  match source {
+    :circuit(id) => "{id}"
+    :ups(id) => "ups {id}"
   }
+}
+
+fn source_for(option: Str) -> Source? {
+  if option.strip_prefix("ups ") is some(id) {
+    :ups(try id.to_int())
+  } else {
+    :circuit(try option.to_int())
+  }
+}
+
+view SourceField(edit source: Source?, choices: List<Device>) {
+  live chosen: Text = @source.map(it => option_for(it)) else ""
 
   <label>
     "Plugged into"
-    <select required value={@chosen} on.change={choose(value)}>
+    <select required value={@chosen} on.change={@source = source_for(value)}>
       if store.saved.circuits.is_empty() { <option value="">"Add a circuit under Power"</option> }
       <optgroup label="Circuits">
-        for it in store.saved.circuits { <option value="{it.id}">{it.name}</option> }
+        for it in store.saved.circuits {
+          <option value={option_for(:circuit(it.id))}>{it.name}</option>
+        }
       </optgroup>
       if not choices.is_empty() {
         <optgroup label="UPSes">
-          for it in choices { <option value="ups {it.id}">{it.name}</option> }
+          for it in choices {
+            <option value={option_for(:ups(it.id))}>{it.name}</option>
+          }
         </optgroup>
       }
     </select>

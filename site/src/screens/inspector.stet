@@ -80,7 +80,7 @@ view Plugs(device: Device) {
       <select value={strip.id} on.change={store.change(:replug(device.id, cord, value))}>
         for choice in store.planned.power.strips key choice.id {
           <option value="{choice.id}">
-            "{store.saved.device(choice.id)?.name else ""} ({store.saved.circuit(choice.circuit)?.name else ""})"
+            "{store.saved.device(choice.id)?.name else ""} ({store.saved.circuit(choice.root_circuit)?.name else ""})"
           </option>
         }
       </select>

@@ -36,7 +36,7 @@ pub view PowerScreen() {
 }
 
 view CircuitCard(circuit: Circuit) {
-  live strips = store.saved.devices.filter(device => device.supply()?.circuit == circuit.id)
+  live strips = store.saved.devices.filter(device => device.source() == :circuit(circuit.id))
 
   <section class="card stack">
     <div class="line">
@@ -50,7 +50,7 @@ view CircuitCard(circuit: Circuit) {
     for strip in @strips {
       <StripLine strip={strip}/>
       for chained in store.saved.devices {
-        if chained.supply()?.ups == strip.id { <StripLine strip={chained}/> }
+        if chained.source() == :ups(strip.id) { <StripLine strip={chained}/> }
       }
     }
   </section>
@@ -61,10 +61,10 @@ view StripLine(strip: Device) {
   feeds = store.planned.power.feeds
   cords = store.entries.filter(entry => entry.need.kind == :power and entry.touches(strip.id))
 
-  <div class="line strip" class.chained={supply.ups is not none}>
+  <div class="line strip" class.chained={supply.source() is :ups(_)}>
     <div>
       <strong>{strip.name}</strong>
-      if supply.ups is some(id) and store.saved.device(id) is some(ups) {
+      if supply.source() is :ups(id) and store.saved.device(id) is some(ups) {
         <span class="muted">" on {ups.name}"</span>
       }
       <p class="usage muted">

@@ -83,67 +83,8 @@ pub fn between(rack: Rack, from: End, to: End) -> Route {
   }
 }
 
-spec fn can_slide(end: End, pulled: Int) -> Bool {
-  pulled == 0
-    or (end.item.device.slides
-      and 0 <= pulled <= (end.item.device.travel else end.item.device.depth))
-}
-
-// Where a plug is once its device has been pulled out, worked out without `setback`.
-spec fn plug_position(rack: Rack, end: End, pulled: Int) -> Int {
-  match (end.item.spot.face, end.panel) {
-    (:front, :faceplate) => -pulled
-    (:front, :back) => end.item.device.depth - pulled
-    (:rear, :faceplate) => rack.depth + pulled
-    (:rear, :back) => rack.depth - end.item.device.depth + pulled
-    (:post, _) => rack.depth
-  }
-}
-
-// However far either device is slid out, the cable still covers its path with its spare left over.
-pub proof fn sliding_pulls_no_plug(rack: Rack, from: End, to: End, from_out: Int, to_out: Int) {
-  require can_slide(from, from_out) and can_slide(to, to_out)
-
-  spec path = between(rack, from, to)
-  spec apart = plug_position(rack, from, from_out) - plug_position(rack, to, to_out)
-  claim path.length()
-    >= path.across + path.along_strip + path.vertical + max(apart, -apart) + rack.spare
-}
-
-// The rest of the path, against the real sizes of a rack: 44.45 mm a unit, and 450 mm wide inside.
-pub proof fn covers_the_rise_and_the_width(rack: Rack, from: End, to: End) {
-  spec path = between(rack, from, to)
-  spec rise = (from.item.spot.unit + from.item.top()) - (to.item.spot.unit + to.item.top())
-  claim path.vertical * 200 >= max(rise, -rise) * 4445
-  claim if (from.item.spot.face != :post or to.item.spot.face != :post)
-      and not is_direct(from, to) {
-    path.across == 450
-  }
-}
-
-// Two devices that stay put on the same rails, one right on the other, with both plugs on that
-// face.
-spec fn are_side_by_side(from: End, to: End) -> Bool {
-  (a, b) = (from.item, to.item)
-  (a.spot.face, b.spot.face) is (:front, :front) | (:rear, :rear)
-    and (from.panel, to.panel, a.device.slides, b.device.slides)
-      is (:faceplate, :faceplate, false, false)
-    and (a.spot.unit + a.device.height == b.spot.unit
-      or b.spot.unit + b.device.height == a.spot.unit)
-}
-
-// From the middle of a panel to the side of the rack, or of an upright strip to its farthest
-// outlet.
-spec fn microns_to_side(end: End) -> Int {
-  if end.item.spot.face == :post { end.item.device.height * 44_450 / 2 } else { 225_000 }
-}
-
-// Unlike the claims above, this doesn't take `is_direct` on trust, or leave out upright strips.
-pub proof fn only_neighbors_skip_the_sides(rack: Rack, from: End, to: End) {
-  spec path = between(rack, from, to)
-  claim are_side_by_side(from, to)
-    or (path.across + path.along_strip) * 1000 >= microns_to_side(from) + microns_to_side(to)
-}
+// The rest of this file checks `between` against the real sizes of a rack: 44.45 mm a unit, and
+// 450 mm wide inside. On purpose, it uses none of the functions above to say where things are.
 
 // Where a socket really is: `aside` millimeters from the post's side of the rack, `up` microns
 // above the floor, and `pulled` millimeters out on its rails.
@@ -162,12 +103,57 @@ spec fn is_possible(socket: Socket) -> Bool {
     }
 }
 
-// Wherever its sockets are, a cable that's run down the better side has all its spare left over.
-pub proof fn reaches_every_socket(rack: Rack, a: Socket, b: Socket) {
-  require is_possible(a) and is_possible(b) and not are_side_by_side(a.end, b.end)
+spec fn can_slide(end: End, pulled: Int) -> Bool {
+  pulled == 0
+    or (end.item.device.slides
+      and 0 <= pulled <= (end.item.device.travel else end.item.device.depth))
+}
 
-  spec sideways = min(a.aside + b.aside, (450 - a.aside) + (450 - b.aside))
-  spec apart = plug_position(rack, a.end, a.pulled) - plug_position(rack, b.end, b.pulled)
-  claim between(rack, a.end, b.end).length() * 1000
-    >= (sideways + max(apart, -apart) + rack.spare) * 1000 + max(a.up - b.up, b.up - a.up)
+// Where a plug is once its device has been pulled out, worked out without `setback`.
+spec fn plug_position(rack: Rack, end: End, pulled: Int) -> Int {
+  match (end.item.spot.face, end.panel) {
+    (:front, :faceplate) => -pulled
+    (:front, :back) => end.item.device.depth - pulled
+    (:rear, :faceplate) => rack.depth + pulled
+    (:rear, :back) => rack.depth - end.item.device.depth + pulled
+    (:post, _) => rack.depth
+  }
+}
+
+// How high the middle of a socket's device is, in microns.
+spec fn middle_of(socket: Socket) -> Int {
+  (socket.end.item.spot.unit - 1) * 44_450 + socket.end.item.device.height * 22_225
+}
+
+spec fn distance(a: Int, b: Int) -> Int { max(a - b, b - a) }
+
+// Two devices that stay put on the same rails, one right on the other, with both plugs on that
+// face.
+spec fn are_side_by_side(from: End, to: End) -> Bool {
+  (a, b) = (from.item, to.item)
+  (a.spot.face, b.spot.face) is (:front, :front) | (:rear, :rear)
+    and (from.panel, to.panel, a.device.slides, b.device.slides)
+      is (:faceplate, :faceplate, false, false)
+    and (a.spot.unit + a.device.height == b.spot.unit
+      or b.spot.unit + b.device.height == a.spot.unit)
+}
+
+// Wherever its sockets are, and however far either device is slid out, a cable that's run down the
+// better side has all its spare left over. Direct neighbors' ports are taken to line up.
+pub proof fn reaches_every_socket(rack: Rack, a: Socket, b: Socket) {
+  require is_possible(a) and is_possible(b)
+
+  spec path = between(rack, a.end, b.end)
+  spec are_neighbors = are_side_by_side(a.end, b.end)
+  spec by_a_side = min(a.aside + b.aside, (450 - a.aside) + (450 - b.aside))
+  spec sideways = if are_neighbors { 0 } else { by_a_side }
+  spec apart = distance(plug_position(rack, a.end, a.pulled), plug_position(rack, b.end, b.pulled))
+  claim path.length() * 1000 >= (sideways + apart + rack.spare) * 1000 + distance(a.up, b.up)
+
+  // The page shows each leg too, so none may make up for another that's short.
+  spec are_on_the_post = a.end.item.spot.face == :post and b.end.item.spot.face == :post
+  claim path.across == if are_neighbors or are_on_the_post { 0 } else { 450 }
+  claim path.along_strip * 1000 >= distance(a.up, middle_of(a)) + distance(b.up, middle_of(b))
+  claim path.vertical * 1000 >= distance(middle_of(a), middle_of(b))
+  claim path.length() >= path.across + path.along_strip + path.vertical + apart + rack.spare
 }

@@ -1,5 +1,5 @@
 import test_tabs { css, open_tab, wait }
-import ./browsing { go_to, mark, open_with, piece, saved_in }
+import ./browsing { go_to, labels, mark, open_with, piece, saved_in, to_buy }
 import ./rules/fixtures { double_bolted, packed_homelab, small }
 import ./rules/sample
 
@@ -11,6 +11,24 @@ test "the summary has the figures that were worked out by hand" {
   expect tab.texts(css("#weight dd")) == ["3.6U up", "25 kg in all"]
   expect tab.texts(css("#heat dd")) == ["340 W", "1,160 BTU/h"]
   expect tab.texts(css(".load")) == ["300 of 1,000 W", "350 of 500 W"]
+}
+
+test "README.md's example goes from the sample to labels and a shopping list" {
+  set_time_limit(120s)
+  tab = open_tab("/")
+  expect tab.texts(css("#to-buy dd"))[0] == "7" and tab.texts(css("#weight dd"))[0] == "9.3U up"
+  expect tab.count(css(".alert")) == 2
+  tab.click("Propose a layout")
+  wait(3s)
+  expect tab.is_visible("Here's a new layout, with 1 cable to buy.")
+  expect [0, 8].map(id => piece(tab, id))
+    == ["UPS, U1–2 front, bolted", "Patch panel, U20 front, bolted"]
+
+  // Which connection gets the new cable, and where the NAS goes, are up to the search.
+  expect to_buy(tab).map(it => Text(it.cut_text(" for ").0)) == ["1 × 3 m Ethernet cable"]
+  expect labels(tab).size == 19 and tab.texts(css(".flag strong"))[0] == "D1 UPS"
+  expect tab.texts(css(".here"))[0] == "U1–2, plug at rear"
+  expect tab.texts(css(".there"))[0].starts_with("to NAS, U")
 }
 
 test "a proposal lowers the server and saves a cable, is kept, and is one step to undo" {

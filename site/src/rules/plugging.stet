@@ -24,10 +24,11 @@ spec fn is_racked(current: Layout, strip: Strip) -> Bool {
     and current.mounted[strip.id].device.own_draw() == strip.own_draw
 }
 
-// A mounted device that draws power. `had` has the strips that its cords were in, or wish to be.
+// A mounted device that draws power. `had` has its entry in the Wishes: the strips that its cords
+// were in, or that a move or a search has just chosen for them.
 data Load { id: Id, watts: Watts, cords: Int, had: [Id] }
 
-// What each step keeps true: it changes only cords, and gives no device more than it has.
+// What each step keeps true: it changes only cords, and each is a device's own, at its own watts.
 spec fn only_feeds(before: Power, after: Power, loads: [Load]) -> Bool {
   after.circuits == before.circuits
     and after.strips == before.strips
@@ -80,6 +81,7 @@ fn keep_first_cords(edit supplied: Power, loads: [Load]) {
   }
 }
 
+// Each device tries the strips that it had, apart from the one that its first cord is now in.
 fn keep_other_cords(edit supplied: Power, loads: [Load]) {
   claim only_feeds(old supplied, supplied, loads)
 
@@ -129,7 +131,7 @@ fn place_first_cords(edit supplied: Power, loads: [Load], record: Built?) {
   }
 }
 
-// Which second cords give way.
+// Which second cords give way: all of them in step 4, and in step 2 just those that it sent back.
 type Yielding = every_second_cord | those_sent_back
 
 // Unplugs those second cords, and lets the devices with no power try again. Returns none unless one

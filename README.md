@@ -148,7 +148,7 @@ These can give a worse plan, or needless work.
 - **An edit may cost other devices their places or their power,** with a warning. Raising a draw can unplug several smaller devices, and growing a device can leave a loose neighbor out. Typing the old size back doesn't bring back a device that was only pushed aside, so use Undo.
 - **An edit leaves cords in their strips,** and so may leave a device without power where a proposal, which can move any cord, would find it some. Add a strip's replacement before you remove it, or its cords will have found other strips.
 - **A proposal isn't sure to find the best layout,** or even one that fits everything when there is one. Another press may do better, though the page doesn't say so, and a very full rack can need ten or more.
-- **A proposal for a large rack is slow.** For 48 devices it takes 10 to 15 seconds, and for 120 it takes minutes. You can stop it and keep the best so far.
+- **A proposal for a large rack is slow.** For 48 devices it takes about 10 seconds. For 120 it takes from 40 seconds to a few minutes, the longer the more connections there are. You can stop it and keep the best so far.
 
 These are about the record.
 
